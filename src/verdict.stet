@@ -1,0 +1,53 @@
+// How a claimed amount is divided into what is approved and what is refused.
+
+must only panic explicitly
+
+// An amount of money in its currency's smallest unit, such as cents or yen.
+pub type Amount = Int where it >= 0
+
+// Why an amount was refused.
+pub type Reason =
+  // The day or the night was part of a personal side trip.
+  | personal
+  // The first and last days earn only part of the allowance.
+  | partial_day
+  // The host paid for this meal.
+  | paid_by_host
+
+Reason is Shown {
+  fn text(self) -> Text {
+    match self {
+      :personal => "part of a personal side trip"
+      :partial_day => "the first and last days are partial days"
+      :paid_by_host => "the host paid for this meal"
+    }
+  }
+}
+
+// An amount that was refused, which is never 0, and the reason for it.
+pub data Cut { reason: Reason, amount: Amount } where amount > 0
+
+// The decision on one claimed amount, in the policy's currency. `approved` and `refused` add up to
+// `claimed`, and the cuts add up to `refused`.
+pub data Verdict { claimed: Amount, approved: Amount, refused: Amount, cuts: List<Cut> }
+  where refused == claimed - approved and cuts.sum(cut => i128(cut.amount)) == refused
+
+// allow(slow-guard): there are no cuts to add up yet.
+pub fn Verdict.in_full(claimed: Amount) -> Verdict {
+  Verdict { claimed, approved: claimed, refused: 0, cuts: [] }
+}
+
+// Refuses whatever is still approved above `limit`.
+// allow(slow-guard): a verdict has only a few cuts.
+pub fn Verdict.limit_to(edit self, limit: Amount, reason: Reason) {
+  claim @claimed == old @claimed and @approved == min(old @approved, limit)
+
+  if @approved <= limit { return }
+  amount = @approved - limit
+  @cuts.push(Cut { reason, amount })
+  @refused += amount
+  @approved = limit
+}
+
+// Refuses all that is still approved.
+pub fn Verdict.refuse(edit self, reason: Reason) { @limit_to(0, reason) }
