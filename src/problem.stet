@@ -1,0 +1,22 @@
+// What can keep a trip from being assessed at all.
+
+// A fault in the input, which someone has to correct. An index counts from 0, in the list that was
+// passed in.
+pub type Problem =
+  // The itinerary is empty.
+  | no_stops
+  // This stop is left before it's reached.
+  | stop_runs_backward(index: Size)
+  // This stop doesn't begin on the day that the one before it ends.
+  | stops_do_not_join(index: Size)
+
+Problem is Shown {
+  fn text(self) -> Text {
+    match self {
+      :no_stops => "the itinerary has no stops"
+      :stop_runs_backward(index) => "stop {index + 1} ends before it begins"
+      :stops_do_not_join(index) =>
+        "stop {index + 1} doesn't begin on the day that stop {index} ends"
+    }
+  }
+}
