@@ -2,3 +2,56 @@
 // every amount that it cuts.
 
 must only panic explicitly
+
+import ./src/allowances { Allowance, allowance_for }
+import ./src/itinerary { Stop, travel_days }
+import ./src/meals { DatedMeal }
+import ./src/policy { Policy }
+import ./src/problem { Problem }
+import ./src/verdict { Amount, Verdict }
+
+// What an employee comes home with.
+pub data Trip {
+  // The itinerary, in order. Each stop begins on the day that the one before it ends.
+  stops: List<Stop>,
+  // The meals that the host paid for.
+  hosted_meals: List<DatedMeal> = [],
+}
+
+// The sums of all of an assessment's verdicts.
+pub data Totals { claimed: Amount, approved: Amount, refused: Amount }
+  where refused == claimed - approved
+
+// The decisions on a trip. Every amount is in the policy's currency.
+pub data Assessment {
+  // One for each day of the trip, in order.
+  allowances: List<Allowance>,
+  totals: Totals,
+}
+
+// Decides how much of a trip the company pays for.
+export fn assess(trip: Trip, policy: Policy) -> Assessment fails Problem {
+  days = travel_days(trip.stops)
+  paid_meals = meals.paid_by_host(trip.hosted_meals, days)
+  allowances = days.map(day => allowance_for(day, policy, paid_meals))
+
+  Assessment { totals: add_up(allowances), allowances }
+}
+
+fn add_up(allowances: [Allowance]) -> Totals fails Problem {
+  var totals = Totals { claimed: 0, approved: 0, refused: 0 }
+  for allowance in allowances {
+    totals.add(allowance.breakfast)
+    totals.add(allowance.lunch)
+    totals.add(allowance.dinner)
+    totals.add(allowance.incidentals)
+  }
+
+  totals
+}
+
+fn Totals.add(edit self, verdict: Verdict) fails Problem {
+  @claimed = @claimed.checked_add(verdict.claimed) else fail :too_large
+  @approved += verdict.approved
+  @refused += verdict.refused
+}

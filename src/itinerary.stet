@@ -56,6 +56,12 @@ pub fn travel_days(stops: [Stop]) -> List<TravelDay> fails Problem {
   days
 }
 
+// Finds a date in a list that `travel_days` made.
+pub fn day_on(days: [TravelDay], date: Date) -> read TravelDay? {
+  first = try days.first()
+  days.get(time.days_between(first.date, date))
+}
+
 // Fails unless each night of the trip is spent in exactly one place. To guess at a gap or an
 // overlap would be to guess at a day's rate.
 fn check_order(stops: [Stop]) fails Problem {

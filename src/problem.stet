@@ -9,6 +9,12 @@ pub type Problem =
   | stop_runs_backward(index: Size)
   // This stop doesn't begin on the day that the one before it ends.
   | stops_do_not_join(index: Size)
+  // The policy has no rates for this place, and none for `elsewhere`.
+  | unknown_place(place: Text)
+  // This hosted meal isn't on a day of the trip.
+  | hosted_meal_outside_trip(index: Size)
+  // An amount or a total doesn't fit in 64 bits.
+  | too_large
 
 Problem is Shown {
   fn text(self) -> Text {
@@ -17,6 +23,9 @@ Problem is Shown {
       :stop_runs_backward(index) => "stop {index + 1} ends before it begins"
       :stops_do_not_join(index) =>
         "stop {index + 1} doesn't begin on the day that stop {index} ends"
+      :unknown_place(place) => "the policy has no rates for {place}"
+      :hosted_meal_outside_trip(index) => "hosted meal {index + 1} isn't on a day of the trip"
+      :too_large => "an amount is too large to work with"
     }
   }
 }

@@ -2,9 +2,30 @@
 
 import time { Date }
 import ./itinerary { Purpose, Stop }
+import ./meals { DatedMeal, Meal }
+import ./policy { Policy, Rates }
+import ./verdict { Reason, Verdict }
 
 pub fn march(day: Int) -> Date { Date.of(2027, 3, day) else panic("March has no day {day}") }
 
 pub fn stop(place: Str, arrives: Int, leaves: Int, purpose: Purpose = :business) -> Stop {
   Stop { place, arrives: march(arrives), leaves: march(leaves), purpose }
+}
+
+pub fn meal_on(day: Int, meal: Meal) -> DatedMeal { DatedMeal { date: march(day), meal } }
+
+// A full day comes to 80.00 in Paris, 100.00 in London and 60.00 in Nice.
+pub fn sample_policy() -> Policy {
+  Policy {
+    places: Map.of_pairs([
+      ("Paris", Rates { breakfast: 1200, lunch: 2400, dinner: 3600, incidentals: 800 }),
+      ("London", Rates { breakfast: 1600, lunch: 2800, dinner: 4400, incidentals: 1200 }),
+      ("Nice", Rates { breakfast: 1000, lunch: 1800, dinner: 2800, incidentals: 400 }),
+    ]),
+    partial_day_percent: 75,
+  }
+}
+
+pub fn outcome(verdict: Verdict) -> (Int, List<(Reason, Int)>) {
+  (verdict.approved, verdict.cuts.map(cut => (cut.reason, Int(cut.amount))))
 }

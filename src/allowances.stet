@@ -1,0 +1,58 @@
+// Works out a day's allowance.
+
+must only panic explicitly
+
+import time { Date }
+import ./itinerary { TravelDay }
+import ./meals { DatedMeal, Meal, PaidMeals }
+import ./policy { Percent, Policy }
+import ./problem { Problem }
+import ./verdict { Amount, Verdict }
+
+// One day's allowance. Each part claims the full rate for `place`.
+pub data Allowance {
+  date: Date,
+  // Where the traveler slept that night, or last slept if this is the day home.
+  place: Text,
+  breakfast: Verdict,
+  lunch: Verdict,
+  dinner: Verdict,
+  incidentals: Verdict,
+}
+
+pub fn allowance_for(day: TravelDay, policy: Policy, paid: PaidMeals) -> Allowance fails Problem {
+  rates = policy.rates_in(day.place)
+  percent = policy.partial_day_percent
+  Allowance {
+    date: day.date,
+    place: day.place,
+    breakfast: meal_part(:breakfast, rates.breakfast, day, percent, paid),
+    lunch: meal_part(:lunch, rates.lunch, day, percent, paid),
+    dinner: meal_part(:dinner, rates.dinner, day, percent, paid),
+    incidentals: earned(rates.incidentals, day, percent),
+  }
+}
+
+fn meal_part(
+  meal: Meal,
+  rate: Amount,
+  day: TravelDay,
+  percent: Percent,
+  paid: PaidMeals,
+) -> Verdict {
+  var verdict = earned(rate, day, percent)
+  if paid.get(DatedMeal { date: day.date, meal }) is some(reason) { verdict.refuse(reason) }
+  verdict
+}
+
+// Decides how much of a full day's rate this day earns.
+fn earned(rate: Amount, day: TravelDay, partial_day_percent: Percent) -> Verdict {
+  var verdict = Verdict.in_full(rate)
+  if day.purpose == :personal { verdict.refuse(:personal) }
+  if day.is_partial {
+    share = rate.mul_div(partial_day_percent, 100, :half_up) else never
+    verdict.limit_to(share, :partial_day)
+  }
+
+  verdict
+}

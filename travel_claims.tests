@@ -1,0 +1,71 @@
+import ./src/policy { Rates }
+import ./src/samples { march, meal_on, outcome, sample_policy, stop }
+
+fn assessed(trip: Trip) -> Assessment { assess(trip, sample_policy()) }
+
+fn paid_each_day(assessment: Assessment) -> List<Int> {
+  assessment.allowances.map(
+    day => day.breakfast.approved
+      + day.lunch.approved
+      + day.dinner.approved
+      + day.incidentals.approved
+  )
+}
+
+test "each day earns the rate of the place slept, and the first and last a part of it" {
+  assessment = assessed(Trip { stops: [stop("Paris", 1, 3), stop("London", 3, 4)] })
+  expect paid_each_day(assessment) == [6000, 8000, 10_000, 7500]
+  expect outcome(assessment.allowances[0].dinner) == (2700, [(:partial_day, 900)])
+  expect assessment.totals == Totals { claimed: 36_000, approved: 31_500, refused: 4500 }
+}
+
+test "a trip of one day is reduced once" {
+  expect paid_each_day(assessed(Trip { stops: [stop("Paris", 1, 1)] })) == [6000]
+}
+
+test "each part of a partial day is rounded to the nearest unit, and a half goes up" {
+  var policy = sample_policy()
+  edit rates = policy.places.get("Paris") else panic("Paris has rates")
+  (rates.breakfast, rates.lunch, rates.dinner) = (1001, 1002, 1003)
+  day = assess(Trip { stops: [stop("Paris", 1, 1)] }, policy).allowances[0]
+  expect (day.breakfast.approved, day.lunch.approved, day.dinner.approved) == (751, 752, 752)
+}
+
+test "a personal side trip earns nothing" {
+  stops = [stop("Paris", 1, 2), stop("Nice", 2, 4, :personal), stop("London", 4, 5)]
+  assessment = assessed(Trip { stops })
+  expect paid_each_day(assessment) == [6000, 0, 0, 10_000, 7500]
+  expect outcome(assessment.allowances[1].incidentals) == (0, [(:personal, 400)])
+}
+
+test "a hosted meal is taken off once, however often it's listed" {
+  hosted_meals = [meal_on(2, :lunch), meal_on(1, :dinner), meal_on(2, :lunch)]
+  assessment = assessed(Trip { stops: [stop("Paris", 1, 3)], hosted_meals })
+  expect paid_each_day(assessment) == [3300, 5600, 6000]
+  expect outcome(assessment.allowances[0].dinner)
+    == (0, [(:partial_day, 900), (:paid_by_host, 2700)])
+}
+
+test "a hosted meal has to be on a day of the trip" {
+  hosted_meals = [meal_on(2, :lunch), meal_on(each(1, 4), :lunch)]
+  expect assessed(Trip {
+    stops: [stop("Paris", 2, 3)],
+    hosted_meals,
+  }) fails :hosted_meal_outside_trip(1)
+}
+
+test "a place that isn't listed needs the rates for elsewhere" {
+  trip = Trip { stops: [stop("Oslo", 1, 2)] }
+  var policy = sample_policy()
+  expect assess(trip, policy) fails :unknown_place("Oslo")
+
+  policy.elsewhere = policy.places.get("Nice")
+  expect paid_each_day(assess(trip, policy)) == [4500, 4500]
+}
+
+test "totals that don't fit are a failure" {
+  var policy = sample_policy()
+  edit rates = policy.places.get("Paris") else panic("Paris has rates")
+  rates.dinner = Int.max_value()
+  expect assess(Trip { stops: [stop("Paris", 1, 1)] }, policy) fails :too_large
+}
