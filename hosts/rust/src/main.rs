@@ -1,0 +1,9 @@
+//! Prints the statement for the sample trip.
+use expenses::{sample, statement};
+
+fn main() -> Result<(), Box<dyn std::error::Error>> {
+    let trip = sample::trip();
+    let assessment = stet_travel_claims::assess(&trip, &sample::policy())?;
+    println!("{}", statement(&assessment));
+    Ok(())
+}

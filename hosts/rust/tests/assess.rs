@@ -1,0 +1,40 @@
+use expenses::sample::{self, march};
+use expenses::statement;
+use stet_travel_claims::{assess, stet, Assessment, Problem, Totals, Trip};
+
+fn assessed(trip: &Trip) -> Result<Assessment, stet::Error<Problem>> {
+    assess(trip, &sample::policy())
+}
+
+fn is_rejected(result: Result<Assessment, stet::Error<Problem>>) -> bool {
+    matches!(result, Err(stet::Error::Call(error)) if error.kind == stet::ErrorKind::InvalidArgument)
+}
+
+#[test]
+fn the_sample_trip_adds_up() {
+    let totals = assessed(&sample::trip()).unwrap().totals;
+    assert_eq!(totals, Totals { claimed: 520_00, approved: 391_00, refused: 129_00 });
+}
+
+#[test]
+fn the_statement_gives_the_reason_for_a_cut() {
+    let text = statement(&assessed(&sample::trip()).unwrap());
+    assert!(text.contains("less  24.00: the host paid for this meal (lunch)"), "{text}");
+}
+
+#[test]
+fn a_gap_in_the_itinerary_names_its_stop() {
+    let mut trip = sample::trip();
+    trip.stops[2].arrives = march(8);
+    let Err(stet::Error::Failed(problem)) = assessed(&trip) else { panic!("the gap was accepted") };
+    assert_eq!(problem, Problem::StopsDoNotJoin { index: 2 });
+    assert_eq!(problem.to_string(), "stop 3 doesn't begin on the day that stop 2 ends");
+}
+
+#[test]
+fn a_date_that_does_not_exist_is_rejected() {
+    let mut trip = sample::trip();
+    trip.stops[0].arrives.month = 2;
+    trip.stops[0].arrives.day = 30;
+    assert!(is_rejected(assessed(&trip)));
+}
