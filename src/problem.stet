@@ -1,5 +1,7 @@
 // What can keep a trip from being assessed at all.
 
+import time { Date }
+
 // A fault in the input, which someone has to correct. An index counts from 0, in the list that was
 // passed in.
 pub type Problem =
@@ -13,6 +15,10 @@ pub type Problem =
   | unknown_place(place: Text)
   // This hosted meal isn't on a day of the trip.
   | hosted_meal_outside_trip(index: Size)
+  // This currency has no rate from this date or before.
+  | no_exchange_rate(currency: Text, date: Date)
+  // This currency has two different rates from this date.
+  | conflicting_exchange_rates(currency: Text, date: Date)
   // An amount or a total doesn't fit in 64 bits.
   | too_large
 
@@ -25,6 +31,8 @@ Problem is Shown {
         "stop {index + 1} doesn't begin on the day that stop {index} ends"
       :unknown_place(place) => "the policy has no rates for {place}"
       :hosted_meal_outside_trip(index) => "hosted meal {index + 1} isn't on a day of the trip"
+      :no_exchange_rate(currency, date) => "there's no exchange rate for {currency} on {date}"
+      :conflicting_exchange_rates(currency, date) => "{currency} has two exchange rates on {date}"
       :too_large => "an amount is too large to work with"
     }
   }
