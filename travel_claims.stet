@@ -4,16 +4,19 @@
 must only panic explicitly
 
 import ./src/allowances { Allowance, allowance_for }
+import ./src/exchange { Exchange, ExchangeRate }
 import ./src/itinerary { Stop, travel_days }
 import ./src/meals { DatedMeal }
 import ./src/policy { Policy }
 import ./src/problem { Problem }
+import ./src/receipts { AssessedReceipt, Receipt }
 import ./src/verdict { Amount, Verdict }
 
 // What an employee comes home with.
 pub data Trip {
   // The itinerary, in order. Each stop begins on the day that the one before it ends.
   stops: List<Stop>,
+  receipts: List<Receipt> = [],
   // The meals that the host paid for.
   hosted_meals: List<DatedMeal> = [],
 }
@@ -26,19 +29,24 @@ pub data Totals { claimed: Amount, approved: Amount, refused: Amount }
 pub data Assessment {
   // One for each day of the trip, in order.
   allowances: List<Allowance>,
+  // One for each receipt, in the order that they were handed in.
+  receipts: List<AssessedReceipt>,
   totals: Totals,
 }
 
 // Decides how much of a trip the company pays for.
-export fn assess(trip: Trip, policy: Policy) -> Assessment fails Problem {
+export fn assess(trip: Trip, policy: Policy, exchange_rates: [ExchangeRate]) -> Assessment
+    fails Problem {
   days = travel_days(trip.stops)
+  exchange = Exchange(policy.currency, exchange_rates)
+  items = receipts.screen(trip.receipts, days, exchange)
   paid_meals = meals.paid_by_host(trip.hosted_meals, days)
   allowances = days.map(day => allowance_for(day, policy, paid_meals))
 
-  Assessment { totals: add_up(allowances), allowances }
+  Assessment { totals: add_up(allowances, items), allowances, receipts: items }
 }
 
-fn add_up(allowances: [Allowance]) -> Totals fails Problem {
+fn add_up(allowances: [Allowance], items: [AssessedReceipt]) -> Totals fails Problem {
   var totals = Totals { claimed: 0, approved: 0, refused: 0 }
   for allowance in allowances {
     totals.add(allowance.breakfast)
@@ -47,6 +55,7 @@ fn add_up(allowances: [Allowance]) -> Totals fails Problem {
     totals.add(allowance.incidentals)
   }
 
+  for item in items { totals.add(item.verdict) }
   totals
 }
 

@@ -1,7 +1,6 @@
-import ./src/policy { Rates }
-import ./src/samples { march, meal_on, outcome, sample_policy, stop }
+import ./src/samples { march, meal_on, outcome, receipt, sample_policy, stop }
 
-fn assessed(trip: Trip) -> Assessment { assess(trip, sample_policy()) }
+fn assessed(trip: Trip) -> Assessment { assess(trip, sample_policy(), []) }
 
 fn paid_each_day(assessment: Assessment) -> List<Int> {
   assessment.allowances.map(
@@ -27,7 +26,7 @@ test "each part of a partial day is rounded to the nearest unit, and a half goes
   var policy = sample_policy()
   edit rates = policy.places.get("Paris") else panic("Paris has rates")
   (rates.breakfast, rates.lunch, rates.dinner) = (1001, 1002, 1003)
-  day = assess(Trip { stops: [stop("Paris", 1, 1)] }, policy).allowances[0]
+  day = assess(Trip { stops: [stop("Paris", 1, 1)] }, policy, []).allowances[0]
   expect (day.breakfast.approved, day.lunch.approved, day.dinner.approved) == (751, 752, 752)
 }
 
@@ -57,15 +56,37 @@ test "a hosted meal has to be on a day of the trip" {
 test "a place that isn't listed needs the rates for elsewhere" {
   trip = Trip { stops: [stop("Oslo", 1, 2)] }
   var policy = sample_policy()
-  expect assess(trip, policy) fails :unknown_place("Oslo")
+  expect assess(trip, policy, []) fails :unknown_place("Oslo")
 
   policy.elsewhere = policy.places.get("Nice")
-  expect paid_each_day(assess(trip, policy)) == [4500, 4500]
+  expect paid_each_day(assess(trip, policy, [])) == [4500, 4500]
 }
 
 test "totals that don't fit are a failure" {
   var policy = sample_policy()
   edit rates = policy.places.get("Paris") else panic("Paris has rates")
   rates.dinner = Int.max_value()
-  expect assess(Trip { stops: [stop("Paris", 1, 1)] }, policy) fails :too_large
+  expect assess(Trip { stops: [stop("Paris", 1, 1)] }, policy, []) fails :too_large
+}
+
+test "a receipt is paid only on a business day of the trip" {
+  stops = [stop("Paris", 2, 3), stop("Nice", 3, 4, :personal), stop("Paris", 4, 5)]
+  assessment = assessed(Trip { stops, receipts: [1, 2, 3, 5, 6].map(day => receipt(day, 900)) })
+  expect assessment.receipts.map(item => outcome(item.verdict)) == [
+    (0, [(:outside_trip, 900)]),
+    (900, []),
+    (0, [(:personal, 900)]),
+    (900, []),
+    (0, [(:outside_trip, 900)]),
+  ]
+}
+
+test "a foreign receipt claims its converted amount, which counts in the totals" {
+  fare = Receipt { ..receipt(1, 2500), currency: "GBP" }
+  trip = Trip { stops: [stop("London", 1, 1)], receipts: [fare] }
+  pounds = ExchangeRate { currency: "GBP", since: march(1), foreign: 100, home: 118 }
+  assessment = assess(trip, sample_policy(), [pounds])
+  expect assessment.receipts == [AssessedReceipt { receipt: fare, verdict: Verdict.in_full(2950) }]
+  expect assessment.totals == Totals { claimed: 12_950, approved: 10_450, refused: 2500 }
+  expect assessed(trip) fails :no_exchange_rate("GBP", march(1))
 }

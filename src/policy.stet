@@ -17,6 +17,8 @@ pub data Rates {
 }
 
 pub data Policy {
+  // The currency of the rates, and of every amount in an assessment.
+  currency: Text,
   // The rates for each place, whose name has to match a stop's exactly.
   places: Map<Text, Rates>,
   // The rates for any other place. Without them, sleeping in such a place is an error.

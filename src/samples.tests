@@ -4,7 +4,8 @@ import time { Date }
 import ./itinerary { Purpose, Stop }
 import ./meals { DatedMeal, Meal }
 import ./policy { Policy, Rates }
-import ./verdict { Reason, Verdict }
+import ./receipts { Expense, Receipt }
+import ./verdict { Amount, Reason, Verdict }
 
 pub fn march(day: Int) -> Date { Date.of(2027, 3, day) else panic("March has no day {day}") }
 
@@ -14,9 +15,14 @@ pub fn stop(place: Str, arrives: Int, leaves: Int, purpose: Purpose = :business)
 
 pub fn meal_on(day: Int, meal: Meal) -> DatedMeal { DatedMeal { date: march(day), meal } }
 
+pub fn receipt(day: Int, cents: Amount, take expense: Expense = :other) -> Receipt {
+  Receipt { expense, date: march(day), merchant: "Chez Paul", currency: "EUR", amount: cents }
+}
+
 // A full day comes to 80.00 in Paris, 100.00 in London and 60.00 in Nice.
 pub fn sample_policy() -> Policy {
   Policy {
+    currency: "EUR",
     places: Map.of_pairs([
       ("Paris", Rates { breakfast: 1200, lunch: 2400, dinner: 3600, incidentals: 800 }),
       ("London", Rates { breakfast: 1600, lunch: 2800, dinner: 4400, incidentals: 1200 }),

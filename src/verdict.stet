@@ -7,6 +7,8 @@ pub type Amount = Int where it >= 0
 
 // Why an amount was refused.
 pub type Reason =
+  // The day or the night wasn't part of the trip.
+  | outside_trip
   // The day or the night was part of a personal side trip.
   | personal
   // The first and last days earn only part of the allowance.
@@ -17,6 +19,7 @@ pub type Reason =
 Reason is Shown {
   fn text(self) -> Text {
     match self {
+      :outside_trip => "outside the dates of the trip"
       :personal => "part of a personal side trip"
       :partial_day => "the first and last days are partial days"
       :paid_by_host => "the host paid for this meal"

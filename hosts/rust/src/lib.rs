@@ -1,9 +1,9 @@
 //! A small expense service: it has a trip assessed, and writes the employee's statement.
 pub mod sample;
 
-use stet_travel_claims::{Assessment, Verdict};
+use stet_travel_claims::{AssessedReceipt, Assessment, Verdict};
 
-/// Lists what is paid for each day, with each cut and its reason underneath.
+/// Lists what is paid for each day and receipt, with each cut and its reason underneath.
 pub fn statement(assessment: &Assessment) -> String {
     let mut lines = vec![columns("", "claimed", "approved")];
     for day in &assessment.allowances {
@@ -19,6 +19,12 @@ pub fn statement(assessment: &Assessment) -> String {
         for (name, part) in parts {
             lines.extend(cuts(part).map(|cut| format!("{cut} ({name})")));
         }
+    }
+
+    for AssessedReceipt { receipt, verdict } in &assessment.receipts {
+        let title = format!("{} {}", receipt.date, receipt.merchant);
+        lines.push(row(&title, verdict.claimed, verdict.approved));
+        lines.extend(cuts(verdict));
     }
 
     let totals = &assessment.totals;

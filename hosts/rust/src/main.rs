@@ -3,7 +3,8 @@ use expenses::{sample, statement};
 
 fn main() -> Result<(), Box<dyn std::error::Error>> {
     let trip = sample::trip();
-    let assessment = stet_travel_claims::assess(&trip, &sample::policy())?;
+    let assessment =
+        stet_travel_claims::assess(&trip, &sample::policy(), &sample::exchange_rates())?;
     println!("{}", statement(&assessment));
     Ok(())
 }

@@ -1,5 +1,7 @@
 //! A policy in euros, and a trip to Paris and London with a personal day in Nice.
-use stet_travel_claims::{DatedMeal, Meal, Policy, Purpose, Rates, Stop, TimeDate, Trip};
+use stet_travel_claims::{
+    DatedMeal, ExchangeRate, Expense, Meal, Policy, Purpose, Rates, Receipt, Stop, TimeDate, Trip,
+};
 
 pub fn march(day: i64) -> TimeDate {
     TimeDate { year: 2027, month: 3, day }
@@ -10,10 +12,16 @@ pub fn policy() -> Policy {
     let london = Rates { breakfast: 16_00, lunch: 28_00, dinner: 44_00, incidentals: 12_00 };
     let elsewhere = Rates { breakfast: 10_00, lunch: 18_00, dinner: 28_00, incidentals: 4_00 };
     Policy {
+        currency: "EUR".into(),
         places: [("Paris".into(), paris), ("London".into(), london)].into(),
         elsewhere: Some(elsewhere),
         partial_day_percent: 75,
     }
+}
+
+/// 100.00 pounds are worth 118.40 euros.
+pub fn exchange_rates() -> Vec<ExchangeRate> {
+    vec![ExchangeRate { currency: "GBP".into(), since: march(1), foreign: 100_00, home: 118_40 }]
 }
 
 pub fn trip() -> Trip {
@@ -23,10 +31,24 @@ pub fn trip() -> Trip {
             stop("Nice", 6, 7, Purpose::Personal),
             stop("London", 7, 9, Purpose::Business),
         ],
+        receipts: vec![
+            receipt(6, "Taxi Riviera", "EUR", 32_00, Expense::Other),
+            receipt(7, "Heathrow Express", "GBP", 25_00, Expense::Other),
+        ],
         hosted_meals: vec![DatedMeal { date: march(5), meal: Meal::Lunch }],
     }
 }
 
 fn stop(place: &str, arrives: i64, leaves: i64, purpose: Purpose) -> Stop {
     Stop { place: place.into(), arrives: march(arrives), leaves: march(leaves), purpose }
+}
+
+pub fn receipt(day: i64, merchant: &str, currency: &str, amount: i64, expense: Expense) -> Receipt {
+    Receipt {
+        expense,
+        date: march(day),
+        merchant: merchant.into(),
+        currency: currency.into(),
+        amount,
+    }
 }

@@ -3,7 +3,7 @@ use expenses::statement;
 use stet_travel_claims::{assess, stet, Assessment, Problem, Totals, Trip};
 
 fn assessed(trip: &Trip) -> Result<Assessment, stet::Error<Problem>> {
-    assess(trip, &sample::policy())
+    assess(trip, &sample::policy(), &sample::exchange_rates())
 }
 
 fn is_rejected(result: Result<Assessment, stet::Error<Problem>>) -> bool {
@@ -13,7 +13,7 @@ fn is_rejected(result: Result<Assessment, stet::Error<Problem>>) -> bool {
 #[test]
 fn the_sample_trip_adds_up() {
     let totals = assessed(&sample::trip()).unwrap().totals;
-    assert_eq!(totals, Totals { claimed: 520_00, approved: 391_00, refused: 129_00 });
+    assert_eq!(totals, Totals { claimed: 581_60, approved: 420_60, refused: 161_00 });
 }
 
 #[test]
@@ -36,5 +36,12 @@ fn a_date_that_does_not_exist_is_rejected() {
     let mut trip = sample::trip();
     trip.stops[0].arrives.month = 2;
     trip.stops[0].arrives.day = 30;
+    assert!(is_rejected(assessed(&trip)));
+}
+
+#[test]
+fn a_negative_amount_is_rejected() {
+    let mut trip = sample::trip();
+    trip.receipts[0].amount = -1;
     assert!(is_rejected(assessed(&trip)));
 }

@@ -1,0 +1,45 @@
+// Receipts, and the checks that come before any cap.
+
+must only panic explicitly
+
+import time { Date }
+import ./exchange { Exchange }
+import ./itinerary { TravelDay, day_on }
+import ./problem { Problem }
+import ./verdict { Amount, Verdict }
+
+// What a receipt is for.
+pub type Expense =
+  // Fares, fees and anything else that has no cap.
+  | other
+
+pub data Receipt {
+  expense: Expense,
+  // The day on which the expense was used, even if it was paid for earlier.
+  date: Date,
+  merchant: Text,
+  currency: Text,
+  // In the smallest unit of `currency`.
+  amount: Amount,
+}
+
+// A receipt as it was handed in, and the decision on it.
+pub data AssessedReceipt { receipt: Receipt, verdict: Verdict }
+
+// Converts each receipt, and refuses those that aren't for a business day of the trip.
+pub fn screen(receipts: [Receipt], days: [TravelDay], exchange: Exchange) -> List<AssessedReceipt>
+    fails Problem {
+  var items = List<AssessedReceipt>()
+  for receipt in receipts {
+    var verdict = Verdict.in_full(exchange.convert(receipt.amount, receipt.currency, receipt.date))
+    check_day(edit verdict, receipt.date, days)
+    items.push(AssessedReceipt { receipt, verdict })
+  }
+
+  items
+}
+
+fn check_day(edit verdict: Verdict, date: Date, days: [TravelDay]) {
+  day = day_on(days, date) else return verdict.refuse(:outside_trip)
+  if day.purpose == :personal { verdict.refuse(:personal) }
+}
