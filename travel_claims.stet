@@ -4,6 +4,7 @@
 must only panic explicitly
 
 import ./src/allowances { Allowance, allowance_for }
+import ./src/duplicates
 import ./src/exchange { Exchange, ExchangeRate }
 import ./src/itinerary { Stop, travel_days }
 import ./src/meals { DatedMeal }
@@ -39,7 +40,8 @@ export fn assess(trip: Trip, policy: Policy, exchange_rates: [ExchangeRate]) -> 
     fails Problem {
   days = travel_days(trip.stops)
   exchange = Exchange(policy.currency, exchange_rates)
-  items = receipts.screen(trip.receipts, days, exchange)
+  var items = receipts.screen(trip.receipts, days, exchange)
+  duplicates.refuse_copies(edit items)
   paid_meals = meals.paid_by_host(trip.hosted_meals, days)
   allowances = days.map(day => allowance_for(day, policy, paid_meals))
 

@@ -18,6 +18,8 @@ pub data Receipt {
   // The day on which the expense was used, even if it was paid for earlier.
   date: Date,
   merchant: Text,
+  // The number that's printed on it, or empty if it has none.
+  number: Text = "",
   currency: Text,
   // In the smallest unit of `currency`.
   amount: Amount,

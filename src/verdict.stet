@@ -7,6 +7,8 @@ pub type Amount = Int where it >= 0
 
 // Why an amount was refused.
 pub type Reason =
+  // It's a copy of the receipt at this index, which counts from 0.
+  | duplicate(original: Size)
   // The day or the night wasn't part of the trip.
   | outside_trip
   // The day or the night was part of a personal side trip.
@@ -19,6 +21,7 @@ pub type Reason =
 Reason is Shown {
   fn text(self) -> Text {
     match self {
+      :duplicate(original) => "a duplicate of receipt {original + 1}"
       :outside_trip => "outside the dates of the trip"
       :personal => "part of a personal side trip"
       :partial_day => "the first and last days are partial days"

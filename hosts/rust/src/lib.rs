@@ -21,8 +21,8 @@ pub fn statement(assessment: &Assessment) -> String {
         }
     }
 
-    for AssessedReceipt { receipt, verdict } in &assessment.receipts {
-        let title = format!("{} {}", receipt.date, receipt.merchant);
+    for (index, AssessedReceipt { receipt, verdict }) in assessment.receipts.iter().enumerate() {
+        let title = format!("{} Receipt {}, {}", receipt.date, index + 1, receipt.merchant);
         lines.push(row(&title, verdict.claimed, verdict.approved));
         lines.extend(cuts(verdict));
     }

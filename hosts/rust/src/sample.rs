@@ -34,6 +34,7 @@ pub fn trip() -> Trip {
         receipts: vec![
             receipt(6, "Taxi Riviera", "EUR", 32_00, Expense::Other),
             receipt(7, "Heathrow Express", "GBP", 25_00, Expense::Other),
+            receipt(7, "HEATHROW EXPRESS", "GBP", 25_00, Expense::Other),
         ],
         hosted_meals: vec![DatedMeal { date: march(5), meal: Meal::Lunch }],
     }
@@ -48,6 +49,7 @@ pub fn receipt(day: i64, merchant: &str, currency: &str, amount: i64, expense: E
         expense,
         date: march(day),
         merchant: merchant.into(),
+        number: String::new(),
         currency: currency.into(),
         amount,
     }

@@ -13,13 +13,14 @@ fn is_rejected(result: Result<Assessment, stet::Error<Problem>>) -> bool {
 #[test]
 fn the_sample_trip_adds_up() {
     let totals = assessed(&sample::trip()).unwrap().totals;
-    assert_eq!(totals, Totals { claimed: 581_60, approved: 420_60, refused: 161_00 });
+    assert_eq!(totals, Totals { claimed: 611_20, approved: 420_60, refused: 190_60 });
 }
 
 #[test]
 fn the_statement_gives_the_reason_for_a_cut() {
     let text = statement(&assessed(&sample::trip()).unwrap());
     assert!(text.contains("less  24.00: the host paid for this meal (lunch)"), "{text}");
+    assert!(text.contains("less  29.60: a duplicate of receipt 2"), "{text}");
 }
 
 #[test]

@@ -1,0 +1,40 @@
+// Finds receipts that were handed in more than once.
+
+must only panic explicitly
+
+import time { Date }
+import unicode
+import ./receipts { AssessedReceipt, Receipt }
+import ./verdict { Amount }
+
+// What two copies of a receipt have in common. The kind of expense is left out, so that one bill
+// can't be paid as both a lunch and a dinner.
+data Purchase { merchant: Text, date: Date, currency: Text, amount: Amount, number: Text }
+
+fn purchase_of(receipt: Receipt) -> Purchase {
+  Purchase {
+    merchant: unicode.name_key(receipt.merchant),
+    date: receipt.date,
+    currency: receipt.currency,
+    amount: receipt.amount,
+    number: unicode.name_key(receipt.number),
+  }
+}
+
+// Refuses every copy of a receipt but one.
+pub fn refuse_copies(edit items: [AssessedReceipt]) {
+  purchases = items.map(item => purchase_of(item.receipt))
+
+  // A card slip has no number, and is a copy of the numbered bill even if it's handed in first.
+  var originals = Map<Purchase, Size>()
+  for index, purchase in purchases {
+    if purchase.number != "" {
+      _ = originals.get_or_insert(Purchase { ..purchase, number: "" }, index)
+    }
+  }
+
+  for index, purchase in purchases {
+    original = originals.get_or_insert(purchase, index)
+    if original != index { items[index].verdict.refuse(:duplicate(original: original)) }
+  }
+}

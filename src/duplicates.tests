@@ -1,0 +1,42 @@
+import ./samples { march, receipt }
+import ./verdict { Verdict }
+
+// For each receipt, gives the index of the one that it's refused as a copy of.
+fn originals(receipts: [Receipt]) -> List<Size?> {
+  var items = receipts.map(receipt => AssessedReceipt { receipt, verdict: Verdict.in_full(900) })
+  refuse_copies(edit items)
+  items.map(item => if item.verdict.cuts.first()?.reason is some(:duplicate(at)) {
+    at
+  } else {
+    none
+  })
+}
+
+fn numbered(number: Str) -> Receipt { Receipt { ..receipt(1, 900), number } }
+
+test "every later copy points to the first" {
+  ticket = numbered(each("", "A7"))
+  expect originals([receipt(2, 900), ticket, ticket, ticket]) == [none, none, 1, 1]
+}
+
+test "case, and spaces at either end, don't hide a copy" {
+  bill = Receipt { ..numbered("A7"), merchant: "Café Noir" }
+  expect originals([bill, Receipt { ..numbered(" a7"), merchant: "CAFÉ NOIR " }]) == [none, 0]
+}
+
+test "a receipt that differs in any detail is another purchase" {
+  bill = numbered("A7")
+  other = each(
+    Receipt { ..bill, merchant: "Chez Marie" },
+    Receipt { ..bill, date: march(2) },
+    Receipt { ..bill, currency: "GBP" },
+    Receipt { ..bill, amount: 901 },
+    Receipt { ..bill, number: "A8" },
+  )
+  expect originals([bill, other]) == [none, none]
+}
+
+test "a slip without a number is a copy of a numbered bill, before or after it" {
+  expect originals([numbered(""), numbered("A7"), numbered("A8"), numbered(" ")])
+    == [1, none, none, 1]
+}
