@@ -6,6 +6,7 @@ must only panic explicitly
 import ./src/allowances { Allowance, allowance_for }
 import ./src/duplicates
 import ./src/exchange { Exchange, ExchangeRate }
+import ./src/hotels
 import ./src/itinerary { Stop, travel_days }
 import ./src/meals { DatedMeal }
 import ./src/policy { Policy }
@@ -42,6 +43,7 @@ export fn assess(trip: Trip, policy: Policy, exchange_rates: [ExchangeRate]) -> 
   exchange = Exchange(policy.currency, exchange_rates)
   var items = receipts.screen(trip.receipts, days, exchange)
   duplicates.refuse_copies(edit items)
+  hotels.apply_caps(edit items, days, policy)
   paid_meals = meals.paid_by_host(trip.hosted_meals, days)
   allowances = days.map(day => allowance_for(day, policy, paid_meals))
 

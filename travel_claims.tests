@@ -1,4 +1,5 @@
-import ./src/samples { march, meal_on, outcome, receipt, sample_policy, stop }
+import ./src/samples { hotel, march, meal_on, outcome, receipt, sample_policy, stop }
+import ./src/verdict { Reason }
 
 fn assessed(trip: Trip) -> Assessment { assess(trip, sample_policy(), []) }
 
@@ -9,6 +10,10 @@ fn paid_each_day(assessment: Assessment) -> List<Int> {
       + day.dinner.approved
       + day.incidentals.approved
   )
+}
+
+fn outcomes(assessment: Assessment) -> List<(Int, List<(Reason, Int)>)> {
+  assessment.receipts.map(item => outcome(item.verdict))
 }
 
 test "each day earns the rate of the place slept, and the first and last a part of it" {
@@ -72,7 +77,7 @@ test "totals that don't fit are a failure" {
 test "a receipt is paid only on a business day of the trip" {
   stops = [stop("Paris", 2, 3), stop("Nice", 3, 4, :personal), stop("Paris", 4, 5)]
   assessment = assessed(Trip { stops, receipts: [1, 2, 3, 5, 6].map(day => receipt(day, 900)) })
-  expect assessment.receipts.map(item => outcome(item.verdict)) == [
+  expect outcomes(assessment) == [
     (0, [(:outside_trip, 900)]),
     (900, []),
     (0, [(:personal, 900)]),
@@ -89,4 +94,34 @@ test "a foreign receipt claims its converted amount, which counts in the totals"
   expect assessment.receipts == [AssessedReceipt { receipt: fare, verdict: Verdict.in_full(2950) }]
   expect assessment.totals == Totals { claimed: 12_950, approved: 10_450, refused: 2500 }
   expect assessed(trip) fails :no_exchange_rate("GBP", march(1))
+}
+
+test "each night is held to the cap of the place slept" {
+  stops = [stop("Paris", 1, 3), stop("London", 3, 4)]
+  assessment = assessed(Trip { stops, receipts: [hotel(1, 2, 36_001), hotel(3, 1, 22_000)] })
+  expect outcomes(assessment) == [(36_000, [(:over_hotel_cap, 1)]), (22_000, [])]
+}
+
+test "one bill can be cut for nights outside the trip, personal nights and the cap" {
+  stops = [stop("Paris", 2, 4), stop("Paris", 4, 5, :personal)]
+  expect outcomes(assessed(Trip { stops, receipts: [hotel(1, 5, 100_002)] }))
+    == [(36_000, [(:outside_trip, 40_001), (:personal, 20_000), (:over_hotel_cap, 4001)])]
+}
+
+test "bills for the same night share its cap, and a duplicate takes none of it" {
+  bills = [hotel(1, 1, 10_000), hotel(1, 1, 10_000), hotel(1, 2, 18_000)]
+  expect outcomes(assessed(Trip { stops: [stop("Paris", 1, 3)], receipts: bills }))
+    == [(10_000, []), (0, [(:duplicate(0), 10_000)]), (17_000, [(:over_hotel_cap, 1000)])]
+}
+
+test "a business visit doesn't make the company pay for a personal night" {
+  stops = [stop("Paris", 1, 1), stop("Nice", 1, 2, :personal)]
+  expect outcomes(assessed(Trip { stops, receipts: [hotel(1, 1, 9000), receipt(1, 500)] }))
+    == [(0, [(:personal, 9000)]), (500, [])]
+}
+
+test "a bill may have any number of nights" {
+  bill = hotel(1, Int.max_value(), 5)
+  expect outcomes(assessed(Trip { stops: [stop("Paris", 2, 4)], receipts: [bill] }))
+    == [(2, [(:outside_trip, 3)])]
 }

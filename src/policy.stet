@@ -14,6 +14,8 @@ pub data Rates {
   lunch: Amount,
   dinner: Amount,
   incidentals: Amount,
+  // The most that is paid for one night.
+  hotel_cap: Amount,
 }
 
 pub data Policy {

@@ -8,8 +8,12 @@ import ./itinerary { TravelDay, day_on }
 import ./problem { Problem }
 import ./verdict { Amount, Verdict }
 
+pub type Nights = Int where it >= 1
+
 // What a receipt is for.
 pub type Expense =
+  // A stay that begins on the receipt's date.
+  | hotel(nights: Nights)
   // Fares, fees and anything else that has no cap.
   | other
 
@@ -28,13 +32,14 @@ pub data Receipt {
 // A receipt as it was handed in, and the decision on it.
 pub data AssessedReceipt { receipt: Receipt, verdict: Verdict }
 
-// Converts each receipt, and refuses those that aren't for a business day of the trip.
+// Converts each receipt, and refuses those that aren't for a business day of the trip. A hotel
+// bill is left to be checked night by night.
 pub fn screen(receipts: [Receipt], days: [TravelDay], exchange: Exchange) -> List<AssessedReceipt>
     fails Problem {
   var items = List<AssessedReceipt>()
   for receipt in receipts {
     var verdict = Verdict.in_full(exchange.convert(receipt.amount, receipt.currency, receipt.date))
-    check_day(edit verdict, receipt.date, days)
+    if receipt.expense is not :hotel(_) { check_day(edit verdict, receipt.date, days) }
     items.push(AssessedReceipt { receipt, verdict })
   }
 

@@ -4,7 +4,7 @@ import time { Date }
 import ./itinerary { Purpose, Stop }
 import ./meals { DatedMeal, Meal }
 import ./policy { Policy, Rates }
-import ./receipts { Expense, Receipt }
+import ./receipts { Expense, Nights, Receipt }
 import ./verdict { Amount, Reason, Verdict }
 
 pub fn march(day: Int) -> Date { Date.of(2027, 3, day) else panic("March has no day {day}") }
@@ -19,14 +19,27 @@ pub fn receipt(day: Int, cents: Amount, take expense: Expense = :other) -> Recei
   Receipt { expense, date: march(day), merchant: "Chez Paul", currency: "EUR", amount: cents }
 }
 
+pub fn hotel(check_in: Int, nights: Nights, cents: Amount) -> Receipt {
+  receipt(check_in, cents, :hotel(nights: nights))
+}
+
 // A full day comes to 80.00 in Paris, 100.00 in London and 60.00 in Nice.
 pub fn sample_policy() -> Policy {
   Policy {
     currency: "EUR",
     places: Map.of_pairs([
-      ("Paris", Rates { breakfast: 1200, lunch: 2400, dinner: 3600, incidentals: 800 }),
-      ("London", Rates { breakfast: 1600, lunch: 2800, dinner: 4400, incidentals: 1200 }),
-      ("Nice", Rates { breakfast: 1000, lunch: 1800, dinner: 2800, incidentals: 400 }),
+      (
+        "Paris",
+        Rates { breakfast: 1200, lunch: 2400, dinner: 3600, incidentals: 800, hotel_cap: 18_000 },
+      ),
+      (
+        "London",
+        Rates { breakfast: 1600, lunch: 2800, dinner: 4400, incidentals: 1200, hotel_cap: 22_000 },
+      ),
+      (
+        "Nice",
+        Rates { breakfast: 1000, lunch: 1800, dinner: 2800, incidentals: 400, hotel_cap: 12_000 },
+      ),
     ]),
     partial_day_percent: 75,
   }

@@ -17,6 +17,8 @@ pub type Reason =
   | partial_day
   // The host paid for this meal.
   | paid_by_host
+  // The night cost more than the hotel cap for the place slept.
+  | over_hotel_cap
 
 Reason is Shown {
   fn text(self) -> Text {
@@ -26,6 +28,7 @@ Reason is Shown {
       :personal => "part of a personal side trip"
       :partial_day => "the first and last days are partial days"
       :paid_by_host => "the host paid for this meal"
+      :over_hotel_cap => "over the nightly hotel cap"
     }
   }
 }

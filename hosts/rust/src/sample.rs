@@ -8,9 +8,27 @@ pub fn march(day: i64) -> TimeDate {
 }
 
 pub fn policy() -> Policy {
-    let paris = Rates { breakfast: 12_00, lunch: 24_00, dinner: 36_00, incidentals: 8_00 };
-    let london = Rates { breakfast: 16_00, lunch: 28_00, dinner: 44_00, incidentals: 12_00 };
-    let elsewhere = Rates { breakfast: 10_00, lunch: 18_00, dinner: 28_00, incidentals: 4_00 };
+    let paris = Rates {
+        breakfast: 12_00,
+        lunch: 24_00,
+        dinner: 36_00,
+        incidentals: 8_00,
+        hotel_cap: 180_00,
+    };
+    let london = Rates {
+        breakfast: 16_00,
+        lunch: 28_00,
+        dinner: 44_00,
+        incidentals: 12_00,
+        hotel_cap: 220_00,
+    };
+    let elsewhere = Rates {
+        breakfast: 10_00,
+        lunch: 18_00,
+        dinner: 28_00,
+        incidentals: 4_00,
+        hotel_cap: 120_00,
+    };
     Policy {
         currency: "EUR".into(),
         places: [("Paris".into(), paris), ("London".into(), london)].into(),
@@ -35,6 +53,7 @@ pub fn trip() -> Trip {
             receipt(6, "Taxi Riviera", "EUR", 32_00, Expense::Other),
             receipt(7, "Heathrow Express", "GBP", 25_00, Expense::Other),
             receipt(7, "HEATHROW EXPRESS", "GBP", 25_00, Expense::Other),
+            receipt(4, "Hotel du Nord", "EUR", 390_00, Expense::Hotel { nights: 2 }),
         ],
         hosted_meals: vec![DatedMeal { date: march(5), meal: Meal::Lunch }],
     }

@@ -1,0 +1,59 @@
+// Checks hotel bills night by night.
+
+must only panic explicitly
+
+import time { Date }
+import ./itinerary { TravelDay }
+import ./policy { Policy }
+import ./problem { Problem }
+import ./receipts { AssessedReceipt, Nights }
+import ./verdict { Amount, Verdict }
+
+// Limits the hotel bills to the business nights of the trip, and each night to its cap. Bills for
+// the same night share its cap, in the order that they were handed in.
+pub fn apply_caps(edit items: [AssessedReceipt], days: [TravelDay], policy: Policy) fails Problem {
+  var caps_left = days.map(day => policy.rates_in(day.place).hotel_cap)
+  for edit item in items {
+    :hotel(nights) = item.receipt.expense else continue
+
+    // A duplicate mustn't use up the cap.
+    if item.verdict.approved == 0 { continue }
+    cap_bill(edit item.verdict, item.receipt.date, nights, days, edit caps_left)
+  }
+}
+
+fn cap_bill(
+  edit verdict: Verdict,
+  check_in: Date,
+  nights: Nights,
+  days: [TravelDay],
+  edit caps_left: [Amount],
+) {
+  require caps_left.size == days.size
+
+  var on_trip: Amount = 0, on_business: Amount = 0, within_cap: Amount = 0
+  for index, day in days {
+    night = time.days_between(check_in, day.date)
+    if not 0 <= night < nights { continue }
+    purpose = day.night else continue
+    price = price_of_night(verdict.claimed, nights, night)
+    on_trip = on_trip.checked_add(price) else panic("a bill's nights add up to the bill")
+    if purpose == :personal { continue }
+
+    paid = min(price, caps_left[index])
+    caps_left[index] -= paid
+    on_business += price
+    within_cap += paid
+  }
+
+  verdict.limit_to(on_trip, :outside_trip)
+  verdict.limit_to(on_business, :personal)
+  verdict.limit_to(within_cap, :over_hotel_cap)
+}
+
+// Spreads a bill evenly over its nights, counted from 0. The first nights take any odd units.
+fn price_of_night(bill: Amount, nights: Nights, night: Int) -> Amount {
+  require 0 <= night < nights
+
+  bill / nights + if night < bill % nights { 1 } else { 0 }
+}
