@@ -8,6 +8,7 @@ import ./src/duplicates
 import ./src/exchange { Exchange, ExchangeRate }
 import ./src/hotels
 import ./src/itinerary { Stop, travel_days }
+import ./src/meal_receipts
 import ./src/meals { DatedMeal }
 import ./src/policy { Policy }
 import ./src/problem { Problem }
@@ -44,7 +45,9 @@ export fn assess(trip: Trip, policy: Policy, exchange_rates: [ExchangeRate]) -> 
   var items = receipts.screen(trip.receipts, days, exchange)
   duplicates.refuse_copies(edit items)
   hotels.apply_caps(edit items, days, policy)
-  paid_meals = meals.paid_by_host(trip.hosted_meals, days)
+
+  var paid_meals = meals.paid_by_host(trip.hosted_meals, days)
+  meal_receipts.settle(edit items, edit paid_meals, days, policy)
   allowances = days.map(day => allowance_for(day, policy, paid_meals))
 
   Assessment { totals: add_up(allowances, items), allowances, receipts: items }

@@ -125,3 +125,54 @@ test "a bill may have any number of nights" {
   expect outcomes(assessed(Trip { stops: [stop("Paris", 2, 4)], receipts: [bill] }))
     == [(2, [(:outside_trip, 3)])]
 }
+
+// Assesses three days in Paris, where a full dinner's allowance is 36.00 and the meal cap is 50.00.
+fn in_paris(take receipts: List<Receipt>) -> Assessment {
+  assessed(Trip { stops: [stop("Paris", 1, 3)], receipts })
+}
+
+test "a receipt for more than the meal's allowance is paid in its place" {
+  assessment = in_paris([receipt(2, 3601, :meal(:dinner))])
+  expect outcomes(assessment) == [(3601, [])]
+  expect outcome(assessment.allowances[1].dinner) == (0, [(:paid_by_receipt, 3600)])
+  expect paid_each_day(assessment) == [6000, 4400, 6000]
+}
+
+test "a receipt for no more than the allowance leaves the allowance standing" {
+  cents: Amount = each(300, 3600)
+  assessment = in_paris([receipt(2, cents, :meal(:dinner))])
+  expect outcomes(assessment) == [(0, [(:covered_by_allowance, cents)])]
+  expect paid_each_day(assessment) == [6000, 8000, 6000]
+}
+
+test "on a partial day a receipt only has to beat the reduced allowance" {
+  expect outcomes(in_paris([receipt(1, 3000, :meal(:dinner))])) == [(3000, [])]
+}
+
+test "receipts for one meal count together, and share its cap" {
+  expect outcomes(in_paris([receipt(2, 3000, :meal(:dinner)), receipt(2, 2500, :meal(:dinner))]))
+    == [(3000, []), (2000, [(:over_meal_cap, 500)])]
+}
+
+test "one bill isn't paid as two meals, or counted twice toward one" {
+  bills = [receipt(2, 2000, :meal(:dinner)), receipt(2, 2000, :meal(each(:breakfast, :dinner)))]
+  expect outcomes(in_paris(bills))
+    == [(0, [(:covered_by_allowance, 2000)]), (0, [(:duplicate(0), 2000)])]
+}
+
+test "where the meal cap is 0, only the allowance is paid" {
+  trip = Trip { stops: [stop("Nice", 1, 3)], receipts: [receipt(2, 9000, :meal(:dinner))] }
+  expect outcomes(assessed(trip)) == [(0, [(:covered_by_allowance, 9000)])]
+  expect paid_each_day(assessed(trip)) == [4500, 6000, 4500]
+}
+
+test "a hosted meal is paid neither way" {
+  assessment = assessed(Trip {
+    stops: [stop("Paris", 1, 3)],
+    receipts: [receipt(2, 4000, :meal(:lunch))],
+    hosted_meals: [meal_on(2, :lunch)],
+  })
+
+  expect outcomes(assessment) == [(0, [(:paid_by_host, 4000)])]
+  expect outcome(assessment.allowances[1].lunch) == (0, [(:paid_by_host, 2400)])
+}

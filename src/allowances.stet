@@ -46,7 +46,7 @@ fn meal_part(
 }
 
 // Decides how much of a full day's rate this day earns.
-fn earned(rate: Amount, day: TravelDay, partial_day_percent: Percent) -> Verdict {
+pub fn earned(rate: Amount, day: TravelDay, partial_day_percent: Percent) -> Verdict {
   var verdict = Verdict.in_full(rate)
   if day.purpose == :personal { verdict.refuse(:personal) }
   if day.is_partial {

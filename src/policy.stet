@@ -2,6 +2,7 @@
 
 must only panic explicitly
 
+import ./meals { Meal }
 import ./problem { Problem }
 import ./verdict { Amount }
 
@@ -16,6 +17,16 @@ pub data Rates {
   incidentals: Amount,
   // The most that is paid for one night.
   hotel_cap: Amount,
+  // The most that is paid for one meal's receipts. With 0, meals are paid by the allowance only.
+  meal_cap: Amount,
+}
+
+pub fn Rates.for_meal(self, meal: Meal) -> Amount {
+  match meal {
+    :breakfast => @breakfast
+    :lunch => @lunch
+    :dinner => @dinner
+  }
 }
 
 pub data Policy {

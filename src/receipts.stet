@@ -5,6 +5,7 @@ must only panic explicitly
 import time { Date }
 import ./exchange { Exchange }
 import ./itinerary { TravelDay, day_on }
+import ./meals { DatedMeal, Meal }
 import ./problem { Problem }
 import ./verdict { Amount, Verdict }
 
@@ -14,6 +15,7 @@ pub type Nights = Int where it >= 1
 pub type Expense =
   // A stay that begins on the receipt's date.
   | hotel(nights: Nights)
+  | meal(Meal)
   // Fares, fees and anything else that has no cap.
   | other
 
@@ -27,6 +29,11 @@ pub data Receipt {
   currency: Text,
   // In the smallest unit of `currency`.
   amount: Amount,
+}
+
+// Returns the meal that this is a receipt for, if it's for one.
+pub fn Receipt.meal(self) -> DatedMeal? {
+  if @expense is :meal(meal) { DatedMeal { date: @date, meal } } else { none }
 }
 
 // A receipt as it was handed in, and the decision on it.

@@ -30,15 +30,36 @@ pub fn sample_policy() -> Policy {
     places: Map.of_pairs([
       (
         "Paris",
-        Rates { breakfast: 1200, lunch: 2400, dinner: 3600, incidentals: 800, hotel_cap: 18_000 },
+        Rates {
+          breakfast: 1200,
+          lunch: 2400,
+          dinner: 3600,
+          incidentals: 800,
+          hotel_cap: 18_000,
+          meal_cap: 5000,
+        },
       ),
       (
         "London",
-        Rates { breakfast: 1600, lunch: 2800, dinner: 4400, incidentals: 1200, hotel_cap: 22_000 },
+        Rates {
+          breakfast: 1600,
+          lunch: 2800,
+          dinner: 4400,
+          incidentals: 1200,
+          hotel_cap: 22_000,
+          meal_cap: 6000,
+        },
       ),
       (
         "Nice",
-        Rates { breakfast: 1000, lunch: 1800, dinner: 2800, incidentals: 400, hotel_cap: 12_000 },
+        Rates {
+          breakfast: 1000,
+          lunch: 1800,
+          dinner: 2800,
+          incidentals: 400,
+          hotel_cap: 12_000,
+          meal_cap: 0,
+        },
       ),
     ]),
     partial_day_percent: 75,

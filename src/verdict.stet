@@ -19,6 +19,12 @@ pub type Reason =
   | paid_by_host
   // The night cost more than the hotel cap for the place slept.
   | over_hotel_cap
+  // The receipts for this meal came to more than the meal cap for the day's place.
+  | over_meal_cap
+  // This meal's receipts are paid in place of its allowance.
+  | paid_by_receipt
+  // This meal's allowance is paid in place of its receipts.
+  | covered_by_allowance
 
 Reason is Shown {
   fn text(self) -> Text {
@@ -29,6 +35,9 @@ Reason is Shown {
       :partial_day => "the first and last days are partial days"
       :paid_by_host => "the host paid for this meal"
       :over_hotel_cap => "over the nightly hotel cap"
+      :over_meal_cap => "over the cap for one meal"
+      :paid_by_receipt => "this meal is paid by its receipt"
+      :covered_by_allowance => "the daily allowance covers this meal"
     }
   }
 }

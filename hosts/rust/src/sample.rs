@@ -14,6 +14,7 @@ pub fn policy() -> Policy {
         dinner: 36_00,
         incidentals: 8_00,
         hotel_cap: 180_00,
+        meal_cap: 50_00,
     };
     let london = Rates {
         breakfast: 16_00,
@@ -21,6 +22,7 @@ pub fn policy() -> Policy {
         dinner: 44_00,
         incidentals: 12_00,
         hotel_cap: 220_00,
+        meal_cap: 60_00,
     };
     let elsewhere = Rates {
         breakfast: 10_00,
@@ -28,6 +30,7 @@ pub fn policy() -> Policy {
         dinner: 28_00,
         incidentals: 4_00,
         hotel_cap: 120_00,
+        meal_cap: 40_00,
     };
     Policy {
         currency: "EUR".into(),
@@ -54,6 +57,8 @@ pub fn trip() -> Trip {
             receipt(7, "Heathrow Express", "GBP", 25_00, Expense::Other),
             receipt(7, "HEATHROW EXPRESS", "GBP", 25_00, Expense::Other),
             receipt(4, "Hotel du Nord", "EUR", 390_00, Expense::Hotel { nights: 2 }),
+            receipt(5, "Chez Paul", "EUR", 58_00, Expense::Meal(Meal::Dinner)),
+            receipt(8, "Corner Cafe", "GBP", 6_50, Expense::Meal(Meal::Lunch)),
         ],
         hosted_meals: vec![DatedMeal { date: march(5), meal: Meal::Lunch }],
     }
