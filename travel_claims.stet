@@ -47,6 +47,7 @@ export fn assess(trip: Trip, policy: Policy, exchange_rates: [ExchangeRate]) -> 
   hotels.apply_caps(edit items, days, policy)
 
   var paid_meals = meals.paid_by_host(trip.hosted_meals, days)
+  hotels.add_breakfasts(edit paid_meals, items, days)
   meal_receipts.settle(edit items, edit paid_meals, days, policy)
   allowances = days.map(day => allowance_for(day, policy, paid_meals))
 

@@ -176,3 +176,25 @@ test "a hosted meal is paid neither way" {
   expect outcomes(assessment) == [(0, [(:paid_by_host, 4000)])]
   expect outcome(assessment.allowances[1].lunch) == (0, [(:paid_by_host, 2400)])
 }
+
+test "a breakfast on a hotel bill isn't paid again, by allowance or by receipt" {
+  bill = hotel(1, 2, 30_000, includes_breakfast: true)
+  assessment = in_paris([receipt(2, 2000, :meal(:breakfast)), bill])
+  expect outcomes(assessment) == [(0, [(:included_in_hotel, 2000)]), (30_000, [])]
+  expect assessment.allowances.map(day => outcome(day.breakfast)) == [
+    (900, [(:partial_day, 300)]),
+    (0, [(:included_in_hotel, 1200)]),
+    (0, [(:partial_day, 300), (:included_in_hotel, 900)]),
+  ]
+}
+
+test "the breakfast after a personal night keeps its allowance" {
+  stops = [stop("Paris", 1, 2, :personal), stop("Paris", 2, 4)]
+  assessment = assessed(Trip { stops, receipts: [hotel(1, 2, 30_000, includes_breakfast: true)] })
+  expect assessment.allowances.map(day => day.breakfast.approved) == [0, 1200, 0, 900]
+}
+
+test "a hotel bill that's refused takes no breakfast away" {
+  bills = [hotel(1, 2, 36_000), hotel(1, 2, 5000, includes_breakfast: true)]
+  expect paid_each_day(in_paris(bills)) == [6000, 8000, 6000]
+}

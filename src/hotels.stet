@@ -4,6 +4,7 @@ must only panic explicitly
 
 import time { Date }
 import ./itinerary { TravelDay }
+import ./meals { DatedMeal, PaidMeals }
 import ./policy { Policy }
 import ./problem { Problem }
 import ./receipts { AssessedReceipt, Nights }
@@ -14,7 +15,7 @@ import ./verdict { Amount, Verdict }
 pub fn apply_caps(edit items: [AssessedReceipt], days: [TravelDay], policy: Policy) fails Problem {
   var caps_left = days.map(day => policy.rates_in(day.place).hotel_cap)
   for edit item in items {
-    :hotel(nights) = item.receipt.expense else continue
+    :hotel(nights, _) = item.receipt.expense else continue
 
     // A duplicate mustn't use up the cap.
     if item.verdict.approved == 0 { continue }
@@ -32,13 +33,11 @@ fn cap_bill(
   require caps_left.size == days.size
 
   var on_trip: Amount = 0, on_business: Amount = 0, within_cap: Amount = 0
-  for index, day in days {
-    night = time.days_between(check_in, day.date)
-    if not 0 <= night < nights { continue }
-    purpose = day.night else continue
-    price = price_of_night(verdict.claimed, nights, night)
+  (start, end) = billed_days(check_in, nights, days)
+  for index in max(start, 0)..end {
+    price = price_of_night(verdict.claimed, nights, index - start)
     on_trip = on_trip.checked_add(price) else panic("a bill's nights add up to the bill")
-    if purpose == :personal { continue }
+    if days[index].night == :personal { continue }
 
     paid = min(price, caps_left[index])
     caps_left[index] -= paid
@@ -49,6 +48,30 @@ fn cap_bill(
   verdict.limit_to(on_trip, :outside_trip)
   verdict.limit_to(on_business, :personal)
   verdict.limit_to(within_cap, :over_hotel_cap)
+}
+
+// Adds the breakfasts that the company pays for through a hotel bill to `paid`. The traveler pays
+// for a personal night, so the breakfast after it doesn't count.
+pub fn add_breakfasts(edit paid: PaidMeals, items: [AssessedReceipt], days: [TravelDay]) {
+  for item in items {
+    :hotel(nights, true) = item.receipt.expense else continue
+    if item.verdict.approved == 0 { continue }
+
+    (start, end) = billed_days(item.receipt.date, nights, days)
+    for index in max(start, 0)..end {
+      if days[index].night == :personal { continue }
+      breakfast = DatedMeal { date: days[index + 1].date, meal: :breakfast }
+      _ = paid.get_or_insert(breakfast, :included_in_hotel)
+    }
+  }
+}
+
+// Returns a stay's check-in and check-out as indexes of `days`. The first is negative if the stay
+// begins before the trip, and the second goes no further than the day home.
+fn billed_days(check_in: Date, nights: Nights, days: [TravelDay]) -> (Int, Int) {
+  first = days.first() else panic("a trip has at least one day")
+  start = time.days_between(first.date, check_in)
+  (start, start + min(nights, days.size - 1 - start))
 }
 
 // Spreads a bill evenly over its nights, counted from 0. The first nights take any odd units.

@@ -13,8 +13,9 @@ pub type Nights = Int where it >= 1
 
 // What a receipt is for.
 pub type Expense =
-  // A stay that begins on the receipt's date.
-  | hotel(nights: Nights)
+  // A stay that begins on the receipt's date. An included breakfast is on the morning after each
+  // night.
+  | hotel(nights: Nights, includes_breakfast: Bool)
   | meal(Meal)
   // Fares, fees and anything else that has no cap.
   | other
@@ -46,7 +47,7 @@ pub fn screen(receipts: [Receipt], days: [TravelDay], exchange: Exchange) -> Lis
   var items = List<AssessedReceipt>()
   for receipt in receipts {
     var verdict = Verdict.in_full(exchange.convert(receipt.amount, receipt.currency, receipt.date))
-    if receipt.expense is not :hotel(_) { check_day(edit verdict, receipt.date, days) }
+    if receipt.expense is not :hotel(_, _) { check_day(edit verdict, receipt.date, days) }
     items.push(AssessedReceipt { receipt, verdict })
   }
 

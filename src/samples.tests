@@ -19,8 +19,13 @@ pub fn receipt(day: Int, cents: Amount, take expense: Expense = :other) -> Recei
   Receipt { expense, date: march(day), merchant: "Chez Paul", currency: "EUR", amount: cents }
 }
 
-pub fn hotel(check_in: Int, nights: Nights, cents: Amount) -> Receipt {
-  receipt(check_in, cents, :hotel(nights: nights))
+pub fn hotel(
+  check_in: Int,
+  nights: Nights,
+  cents: Amount,
+  includes_breakfast: Bool = false,
+) -> Receipt {
+  receipt(check_in, cents, :hotel(nights: nights, includes_breakfast: includes_breakfast))
 }
 
 // A full day comes to 80.00 in Paris, 100.00 in London and 60.00 in Nice.

@@ -17,6 +17,8 @@ pub type Reason =
   | partial_day
   // The host paid for this meal.
   | paid_by_host
+  // This breakfast is included in a hotel bill that is paid.
+  | included_in_hotel
   // The night cost more than the hotel cap for the place slept.
   | over_hotel_cap
   // The receipts for this meal came to more than the meal cap for the day's place.
@@ -34,6 +36,7 @@ Reason is Shown {
       :personal => "part of a personal side trip"
       :partial_day => "the first and last days are partial days"
       :paid_by_host => "the host paid for this meal"
+      :included_in_hotel => "the hotel bill includes this breakfast"
       :over_hotel_cap => "over the nightly hotel cap"
       :over_meal_cap => "over the cap for one meal"
       :paid_by_receipt => "this meal is paid by its receipt"

@@ -56,7 +56,13 @@ pub fn trip() -> Trip {
             receipt(6, "Taxi Riviera", "EUR", 32_00, Expense::Other),
             receipt(7, "Heathrow Express", "GBP", 25_00, Expense::Other),
             receipt(7, "HEATHROW EXPRESS", "GBP", 25_00, Expense::Other),
-            receipt(4, "Hotel du Nord", "EUR", 390_00, Expense::Hotel { nights: 2 }),
+            receipt(
+                4,
+                "Hotel du Nord",
+                "EUR",
+                390_00,
+                Expense::Hotel { nights: 2, includes_breakfast: true },
+            ),
             receipt(5, "Chez Paul", "EUR", 58_00, Expense::Meal(Meal::Dinner)),
             receipt(8, "Corner Cafe", "GBP", 6_50, Expense::Meal(Meal::Lunch)),
         ],

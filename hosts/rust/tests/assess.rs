@@ -13,7 +13,7 @@ fn is_rejected(result: Result<Assessment, stet::Error<Problem>>) -> bool {
 #[test]
 fn the_sample_trip_adds_up() {
     let totals = assessed(&sample::trip()).unwrap().totals;
-    assert_eq!(totals, Totals { claimed: 1066_90, approved: 794_60, refused: 272_30 });
+    assert_eq!(totals, Totals { claimed: 1066_90, approved: 782_60, refused: 284_30 });
 }
 
 #[test]
