@@ -13,6 +13,7 @@ import ./src/meals { DatedMeal }
 import ./src/policy { Policy }
 import ./src/problem { Problem }
 import ./src/receipts { AssessedReceipt, Receipt }
+import ./src/rules
 import ./src/verdict { Amount, Verdict }
 
 // What an employee comes home with.
@@ -40,6 +41,13 @@ pub data Assessment {
 // Decides how much of a trip the company pays for.
 export fn assess(trip: Trip, policy: Policy, exchange_rates: [ExchangeRate]) -> Assessment
     fails Problem {
+  // Each day uses the rate for the place slept, or last slept on the day home.
+  claim if succeeds { rules.lists_each_day_once(result.allowances, trip.stops) }
+  claim if succeeds { rules.goes_by_place_slept(result.allowances, trip.stops) }
+  claim if succeeds {
+    every day in result.allowances { rules.claims_rates_of_place(day, policy) }
+  }
+
   days = travel_days(trip.stops)
   exchange = Exchange(policy.currency, exchange_rates)
   var items = receipts.screen(trip.receipts, days, exchange)

@@ -7,6 +7,7 @@ import ./itinerary { TravelDay }
 import ./meals { DatedMeal, Meal, PaidMeals }
 import ./policy { Percent, Policy }
 import ./problem { Problem }
+import ./rules
 import ./verdict { Amount, Verdict }
 
 // One day's allowance. Each part claims the full rate for `place`.
@@ -21,6 +22,9 @@ pub data Allowance {
 }
 
 pub fn allowance_for(day: TravelDay, policy: Policy, paid: PaidMeals) -> Allowance fails Problem {
+  claim if succeeds { result.date == day.date and result.place == day.place }
+  claim if succeeds { rules.claims_rates_of_place(result, policy) }
+
   rates = policy.rates_in(day.place)
   percent = policy.partial_day_percent
   Allowance {

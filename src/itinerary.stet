@@ -23,17 +23,76 @@ pub data TravelDay {
 
 fn Stop.nights(self) -> Int { time.days_between(@arrives, @leaves) }
 
+pub spec fn Stop.has_night(self, date: Date) -> Bool {
+  @arrives.day_number() <= date.day_number() < @leaves.day_number()
+}
+
+pub spec fn has_business_visit(stops: [Stop], date: Date) -> Bool {
+  any stop in stops {
+    stop.purpose == :business and stop.arrives == date and stop.leaves == date
+  }
+}
+
+spec fn is_in_order(stops: [Stop]) -> Bool {
+  (every stop in stops { stop.arrives.day_number() <= stop.leaves.day_number() })
+    and every i in 1..stops.size { stops[i].arrives == stops[i - 1].leaves }
+}
+
+pub spec fn is_consecutive(days: [TravelDay], first: Date) -> Bool {
+  every i, day in days { day.date.day_number() == first.day_number() + i }
+}
+
+spec fn follows_nights(days: [TravelDay], stops: [Stop]) -> Bool {
+  every day in days, stop in stops {
+    if stop.has_night(day.date) { day.place == stop.place and day.night == stop.purpose }
+  }
+}
+
+spec fn removes_side_trips(days: [TravelDay], stops: [Stop]) -> Bool {
+  every day in days {
+    if day.night == :personal {
+      day.purpose == :personal or has_business_visit(stops, day.date)
+    }
+  }
+}
+
 // Lists every day from the first stop's arrival to the day home.
 pub fn travel_days(stops: [Stop]) -> List<TravelDay> fails Problem {
+  claim succeeds == (stops.size > 0 and is_in_order(stops))
+  claim if succeeds { result.size > 0 and is_consecutive(result, stops[0].arrives) }
+  claim if succeeds { result[result.size - 1].date == stops[stops.size - 1].leaves }
+  claim if succeeds {
+    follows_nights(result, stops) and removes_side_trips(result, stops)
+  }
+
+  claim if succeeds and result.size > 1 {
+    result[result.size - 1].place == result[result.size - 2].place
+  }
+
   check_order(stops)
   first = stops[0]
   last = stops[stops.size - 1]
   visits = business_visits(stops)
+  spec start = first.arrives.day_number()
 
-  var days = List<TravelDay>()
-  for stop in stops {
+  var days = List<TravelDay>(), last_slept = stops.size - 1
+  for at, stop in stops {
+    invariant start + days.size == if at == 0 { start } else { stops[at - 1].leaves.day_number() }
+    invariant every earlier in stops[..at] { earlier.leaves.day_number() <= start + days.size }
+    invariant is_consecutive(days, first.arrives) and follows_nights(days, stops[..at])
+    invariant removes_side_trips(days, stops)
+    invariant 0 <= last_slept < stops.size
+    invariant if days.size > 0 { days[days.size - 1].place == stops[last_slept].place }
+
     for number in stop.arrives.day_number()..stop.leaves.day_number() {
+      invariant start + days.size == number
+      invariant is_consecutive(days, first.arrives) and follows_nights(days, stops[..at + 1])
+      invariant removes_side_trips(days, stops)
+      invariant 0 <= last_slept < stops.size
+      invariant if days.size > 0 { days[days.size - 1].place == stops[last_slept].place }
+
       date = Date.from_day_number(number)
+      proof time.date_round_trip_from_day(number)
       days.push(TravelDay {
         date,
         place: stop.place,
@@ -41,14 +100,15 @@ pub fn travel_days(stops: [Stop]) -> List<TravelDay> fails Problem {
         night: stop.purpose,
         is_partial: date == first.arrives,
       })
+
+      last_slept = at
     }
   }
 
-  last_slept = stops.last_where(stop => stop.nights() > 0) else last
   days.push(TravelDay {
     date: last.leaves,
-    place: last_slept.place,
-    purpose: if visits.has(last.leaves) { :business } else { last_slept.purpose },
+    place: stops[last_slept].place,
+    purpose: if visits.has(last.leaves) { :business } else { stops[last_slept].purpose },
     night: none,
     is_partial: true,
   })
@@ -65,7 +125,7 @@ pub fn day_on(days: [TravelDay], date: Date) -> read TravelDay? {
 // Fails unless each night of the trip is spent in exactly one place. To guess at a gap or an
 // overlap would be to guess at a day's rate.
 fn check_order(stops: [Stop]) fails Problem {
-  claim if succeeds { stops.size > 0 }
+  claim succeeds == (stops.size > 0 and is_in_order(stops))
 
   if stops.is_empty() { fail :no_stops }
   for index, stop in stops {
@@ -77,6 +137,8 @@ fn check_order(stops: [Stop]) fails Problem {
 // Returns the dates of the business stops that have no night. Such a day is a business day wherever
 // the traveler then sleeps.
 fn business_visits(stops: [Stop]) -> Set<Date> {
+  claim every date in result { has_business_visit(stops, date) }
+
   var dates = Set<Date>()
   for stop in stops {
     if stop.purpose == :business and stop.arrives == stop.leaves { dates.add(stop.arrives) }
