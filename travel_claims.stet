@@ -48,6 +48,22 @@ export fn assess(trip: Trip, policy: Policy, exchange_rates: [ExchangeRate]) -> 
     every day in result.allowances { rules.claims_rates_of_place(day, policy) }
   }
 
+  // A meal is never paid through both an allowance and a receipt.
+  claim if succeeds {
+    every meal: DatedMeal {
+      not (rules.allowance_pays(result.allowances, meal)
+        and rules.receipt_pays(result.receipts, meal))
+    }
+  }
+
+  // A meal that the host paid for is paid through neither.
+  claim if succeeds {
+    every meal in trip.hosted_meals {
+      not rules.allowance_pays(result.allowances, meal)
+        and not rules.receipt_pays(result.receipts, meal)
+    }
+  }
+
   days = travel_days(trip.stops)
   exchange = Exchange(policy.currency, exchange_rates)
   var items = receipts.screen(trip.receipts, days, exchange)

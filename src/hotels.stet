@@ -53,6 +53,8 @@ fn cap_bill(
 // Adds the breakfasts that the company pays for through a hotel bill to `paid`. The traveler pays
 // for a personal night, so the breakfast after it doesn't count.
 pub fn add_breakfasts(edit paid: PaidMeals, items: [AssessedReceipt], days: [TravelDay]) {
+  claim every meal, _ in old paid { paid.has(meal) }
+
   for item in items {
     :hotel(nights, true) = item.receipt.expense else continue
     if item.verdict.approved == 0 { continue }

@@ -7,7 +7,8 @@ import ./itinerary { TravelDay, day_on }
 import ./meals { DatedMeal, PaidMeals }
 import ./policy { Policy }
 import ./problem { Problem }
-import ./receipts { AssessedReceipt }
+import ./receipts { AssessedReceipt, only_cut }
+import ./rules { receipt_pays }
 import ./verdict { Amount }
 
 // Decides each meal receipt, and adds the meals that receipts pay for to `paid`.
@@ -17,13 +18,31 @@ pub fn settle(
   days: [TravelDay],
   policy: Policy,
 ) fails Problem {
-  for edit item in items {
+  claim only_cut(items, old items)
+  claim every meal, _ in old paid { paid.has(meal) }
+  claim if succeeds {
+    every meal: DatedMeal {
+      if receipt_pays(items, meal) { paid.has(meal) and not (old paid).has(meal) }
+    }
+  }
+
+  for at, edit item in items {
+    invariant every done in items[..at] {
+      if done.receipt.meal() is some(meal) and paid.has(meal) { done.verdict.approved == 0 }
+    }
+
     meal = item.receipt.meal() else continue
     if paid.get(meal) is some(reason) { item.verdict.refuse(reason) }
   }
 
   var caps_left = caps_where_receipts_win(spent_on_each_meal(items), days, policy)
-  for edit item in items {
+  spec before = items
+  for at, edit item in items {
+    invariant only_cut(items, before)
+    invariant every done in items[..at] {
+      if done.receipt.meal() is some(meal) and done.verdict.approved > 0 { paid.has(meal) }
+    }
+
     meal = item.receipt.meal() else continue
     if edit caps_left.get(meal) is some(left) {
       item.verdict.limit_to(left, :over_meal_cap)

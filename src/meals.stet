@@ -16,6 +16,10 @@ pub data DatedMeal { date: Date, meal: Meal }
 pub type PaidMeals = Map<DatedMeal, Reason>
 
 pub fn paid_by_host(hosted: [DatedMeal], days: [TravelDay]) -> PaidMeals fails Problem {
+  claim if succeeds {
+    every meal in hosted { result.has(meal) }
+  }
+
   var paid = PaidMeals()
   for index, meal in hosted {
     // If a mistyped date were ignored, the meal that was meant would be paid for twice.

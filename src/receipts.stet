@@ -40,6 +40,15 @@ pub fn Receipt.meal(self) -> DatedMeal? {
 // A receipt as it was handed in, and the decision on it.
 pub data AssessedReceipt { receipt: Receipt, verdict: Verdict }
 
+// Says that the receipts and what they claim are the same, and that no more of any is approved.
+pub spec fn only_cut(items: [AssessedReceipt], earlier: [AssessedReceipt]) -> Bool {
+  items.size == earlier.size and every i, item in items {
+    item.receipt == earlier[i].receipt
+      and item.verdict.claimed == earlier[i].verdict.claimed
+      and item.verdict.approved <= earlier[i].verdict.approved
+  }
+}
+
 // Converts each receipt, and refuses those that aren't for a business day of the trip. A hotel
 // bill is left to be checked night by night.
 pub fn screen(receipts: [Receipt], days: [TravelDay], exchange: Exchange) -> List<AssessedReceipt>

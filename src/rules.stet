@@ -2,7 +2,9 @@
 
 import ./allowances { Allowance }
 import ./itinerary { Stop }
+import ./meals { DatedMeal }
 import ./policy { Policy }
+import ./receipts { AssessedReceipt }
 
 pub spec fn lists_each_day_once(allowances: [Allowance], stops: [Stop]) -> Bool {
   stops.size > 0
@@ -25,4 +27,24 @@ pub spec fn claims_rates_of_place(day: Allowance, policy: Policy) -> Bool {
     and day.lunch.claimed == rates.lunch
     and day.dinner.claimed == rates.dinner
     and day.incidentals.claimed == rates.incidentals
+}
+
+pub spec fn pays_for(day: Allowance, meal: DatedMeal) -> Bool {
+  day.date == meal.date and match meal.meal {
+    :breakfast => day.breakfast.approved > 0
+    :lunch => day.lunch.approved > 0
+    :dinner => day.dinner.approved > 0
+  }
+}
+
+pub spec fn allowance_pays(allowances: [Allowance], meal: DatedMeal) -> Bool {
+  any day in allowances { pays_for(day, meal) }
+}
+
+pub spec fn receipt_pays(items: [AssessedReceipt], meal: DatedMeal) -> Bool {
+  any item in items {
+    item.receipt.expense == :meal(meal.meal)
+      and item.receipt.date == meal.date
+      and item.verdict.approved > 0
+  }
 }
