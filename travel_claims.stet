@@ -56,6 +56,11 @@ export fn assess(trip: Trip, policy: Policy, exchange_rates: [ExchangeRate]) -> 
     }
   }
 
+  // That holds for a breakfast on a hotel bill too.
+  claim if succeeds {
+    rules.pays_hotel_breakfasts_once(result.allowances, result.receipts, trip.stops)
+  }
+
   // A meal that the host paid for is paid through neither.
   claim if succeeds {
     every meal in trip.hosted_meals {
@@ -72,8 +77,20 @@ export fn assess(trip: Trip, policy: Policy, exchange_rates: [ExchangeRate]) -> 
 
   var paid_meals = meals.paid_by_host(trip.hosted_meals, days)
   hotels.add_breakfasts(edit paid_meals, items, days)
+  spec before_receipts = paid_meals
   meal_receipts.settle(edit items, edit paid_meals, days, policy)
   allowances = days.map(day => allowance_for(day, policy, paid_meals))
+  prove every i in 1..days.size, item in items {
+    if days[i - 1].night == :business and rules.hotel_pays_for_breakfast(item, days[i].date) {
+      before_receipts.has(DatedMeal { date: days[i].date, meal: :breakfast })
+    }
+  }
+
+  prove every i, day in allowances {
+    day.date == days[i].date
+      and not (before_receipts.has(DatedMeal { date: day.date, meal: :breakfast })
+        and day.breakfast.approved > 0)
+  }
 
   Assessment { totals: add_up(allowances, items), allowances, receipts: items }
 }

@@ -25,7 +25,7 @@ pub fn allowance_for(day: TravelDay, policy: Policy, paid: PaidMeals) -> Allowan
   claim if succeeds { result.date == day.date and result.place == day.place }
   claim if succeeds { rules.claims_rates_of_place(result, policy) }
   claim if succeeds {
-    every meal: DatedMeal { not (paid.has(meal) and rules.pays_for(result, meal)) }
+    every meal, _ in paid { not rules.pays_for(result, meal) }
   }
 
   rates = policy.rates_in(day.place)

@@ -3,11 +3,12 @@
 must only panic explicitly
 
 import time { Date }
-import ./itinerary { TravelDay }
+import ./itinerary { TravelDay, is_consecutive }
 import ./meals { DatedMeal, PaidMeals }
 import ./policy { Policy }
 import ./problem { Problem }
 import ./receipts { AssessedReceipt, Nights }
+import ./rules { hotel_pays_for_breakfast }
 import ./verdict { Amount, Verdict }
 
 // Limits the hotel bills to the business nights of the trip, and each night to its cap. Bills for
@@ -53,17 +54,40 @@ fn cap_bill(
 // Adds the breakfasts that the company pays for through a hotel bill to `paid`. The traveler pays
 // for a personal night, so the breakfast after it doesn't count.
 pub fn add_breakfasts(edit paid: PaidMeals, items: [AssessedReceipt], days: [TravelDay]) {
+  proved require days.size > 0 and is_consecutive(days, days[0].date)
   claim every meal, _ in old paid { paid.has(meal) }
+  claim every item in items { has_breakfasts(paid, item, days, days.size) }
 
-  for item in items {
+  for at, item in items {
+    invariant every meal, _ in old paid { paid.has(meal) }
+    invariant every done in items[..at] { has_breakfasts(paid, done, days, days.size) }
+
     :hotel(nights, true) = item.receipt.expense else continue
     if item.verdict.approved == 0 { continue }
 
     (start, end) = billed_days(item.receipt.date, nights, days)
     for index in max(start, 0)..end {
+      invariant every meal, _ in old paid { paid.has(meal) }
+      invariant every done in items[..at] { has_breakfasts(paid, done, days, days.size) }
+      invariant has_breakfasts(paid, item, days, index + 1)
+
       if days[index].night == :personal { continue }
       breakfast = DatedMeal { date: days[index + 1].date, meal: :breakfast }
       _ = paid.get_or_insert(breakfast, :included_in_hotel)
+    }
+  }
+}
+
+// Says that `paid` has the bill's breakfasts on the first `count` days.
+spec fn has_breakfasts(
+  paid: PaidMeals,
+  bill: AssessedReceipt,
+  days: [TravelDay],
+  count: Int,
+) -> Bool {
+  every i in 1..min(count, days.size) {
+    if days[i - 1].night == :business and hotel_pays_for_breakfast(bill, days[i].date) {
+      paid.has(DatedMeal { date: days[i].date, meal: :breakfast })
     }
   }
 }

@@ -1,5 +1,6 @@
 // The rules that `assess` is proved to keep, stated on its input and its answer. Nothing here runs.
 
+import time { Date }
 import ./allowances { Allowance }
 import ./itinerary { Stop }
 import ./meals { DatedMeal }
@@ -46,5 +47,26 @@ pub spec fn receipt_pays(items: [AssessedReceipt], meal: DatedMeal) -> Bool {
     item.receipt.expense == :meal(meal.meal)
       and item.receipt.date == meal.date
       and item.verdict.approved > 0
+  }
+}
+
+pub spec fn hotel_pays_for_breakfast(item: AssessedReceipt, morning: Date) -> Bool {
+  item.receipt.expense is :hotel(nights, true)
+    and item.verdict.approved > 0
+    and 1 <= morning.day_number() - item.receipt.date.day_number() <= nights
+}
+
+pub spec fn pays_hotel_breakfasts_once(
+  allowances: [Allowance],
+  items: [AssessedReceipt],
+  stops: [Stop],
+) -> Bool {
+  every i in 1..allowances.size, stop in stops, item in items {
+    if stop.purpose == :business
+        and stop.has_night(allowances[i - 1].date)
+        and hotel_pays_for_breakfast(item, allowances[i].date) {
+      allowances[i].breakfast.approved == 0
+        and not receipt_pays(items, DatedMeal { date: allowances[i].date, meal: :breakfast })
+    }
   }
 }
