@@ -3,6 +3,7 @@
 
 must only panic explicitly
 
+import time
 import ./src/allowances { Allowance, allowance_for }
 import ./src/duplicates
 import ./src/exchange { Exchange, ExchangeRate }
@@ -69,9 +70,39 @@ export fn assess(trip: Trip, policy: Policy, exchange_rates: [ExchangeRate]) -> 
     }
   }
 
+  // A day that ends in a personal night earns no allowance, and its meals and fares aren't paid.
+  claim if succeeds {
+    every day in result.allowances {
+      if rules.is_on_side_trip(day.date, trip.stops) { day.approved() == 0 }
+    }
+  }
+
+  claim if succeeds {
+    every item in result.receipts {
+      if rules.is_on_side_trip(item.receipt.date, trip.stops) {
+        item.receipt.expense is :hotel(_, _) or item.verdict.approved == 0
+      }
+    }
+  }
+
+  // A receipt that's handed in twice is paid at most once.
+  claim if succeeds { rules.pays_no_copy(result.receipts) }
+
   days = travel_days(trip.stops)
   exchange = Exchange(policy.currency, exchange_rates)
   var items = receipts.screen(trip.receipts, days, exchange)
+  prove every item in items, stop in trip.stops {
+    if stop.purpose == :personal
+        and stop.has_night(item.receipt.date)
+        and item.receipt.expense is not :hotel(_, _)
+        and item.verdict.approved > 0 {
+      itinerary.has_business_visit(trip.stops, item.receipt.date)
+    }
+  } by {
+    time.epoch_day_round_trip(item.receipt.date)
+    time.epoch_day_round_trip(days[time.days_between(days[0].date, item.receipt.date)].date)
+  }
+
   duplicates.refuse_copies(edit items)
   hotels.apply_caps(edit items, days, policy)
 

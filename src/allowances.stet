@@ -21,12 +21,18 @@ pub data Allowance {
   incidentals: Verdict,
 }
 
+pub spec fn Allowance.approved(self) -> Int {
+  @breakfast.approved + @lunch.approved + @dinner.approved + @incidentals.approved
+}
+
 pub fn allowance_for(day: TravelDay, policy: Policy, paid: PaidMeals) -> Allowance fails Problem {
   claim if succeeds { result.date == day.date and result.place == day.place }
   claim if succeeds { rules.claims_rates_of_place(result, policy) }
   claim if succeeds {
     every meal, _ in paid { not rules.pays_for(result, meal) }
   }
+
+  claim if succeeds and day.purpose == :personal { result.approved() == 0 }
 
   rates = policy.rates_in(day.place)
   percent = policy.partial_day_percent

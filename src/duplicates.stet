@@ -4,7 +4,8 @@ must only panic explicitly
 
 import time { Date }
 import unicode
-import ./receipts { AssessedReceipt, Receipt }
+import ./receipts { AssessedReceipt, Receipt, only_cut }
+import ./rules { pays_no_copy }
 import ./verdict { Amount }
 
 // What two copies of a receipt have in common. The kind of expense is left out, so that one bill
@@ -23,17 +24,25 @@ fn purchase_of(receipt: Receipt) -> Purchase {
 
 // Refuses every copy of a receipt but one.
 pub fn refuse_copies(edit items: [AssessedReceipt]) {
+  claim only_cut(items, old items) and pays_no_copy(items)
+
   purchases = items.map(item => purchase_of(item.receipt))
 
   // A card slip has no number, and is a copy of the numbered bill even if it's handed in first.
   var originals = Map<Purchase, Size>()
   for index, purchase in purchases {
+    invariant every key, at in originals { at < index and purchases[at] != key }
+
     if purchase.number != "" {
       _ = originals.get_or_insert(Purchase { ..purchase, number: "" }, index)
     }
   }
 
   for index, purchase in purchases {
+    invariant only_cut(items, old items) and pays_no_copy(items[..index])
+    invariant every i in 0..index { originals.has(purchases[i]) }
+    invariant every key, at in originals { at < index or purchases[at] != key }
+
     original = originals.get_or_insert(purchase, index)
     if original != index { items[index].verdict.refuse(:duplicate(original: original)) }
   }

@@ -7,13 +7,15 @@ import ./itinerary { TravelDay, is_consecutive }
 import ./meals { DatedMeal, PaidMeals }
 import ./policy { Policy }
 import ./problem { Problem }
-import ./receipts { AssessedReceipt, Nights }
+import ./receipts { AssessedReceipt, Nights, only_cut }
 import ./rules { hotel_pays_for_breakfast }
 import ./verdict { Amount, Verdict }
 
 // Limits the hotel bills to the business nights of the trip, and each night to its cap. Bills for
 // the same night share its cap, in the order that they were handed in.
 pub fn apply_caps(edit items: [AssessedReceipt], days: [TravelDay], policy: Policy) fails Problem {
+  claim only_cut(items, old items)
+
   var caps_left = days.map(day => policy.rates_in(day.place).hotel_cap)
   for edit item in items {
     :hotel(nights, _) = item.receipt.expense else continue
@@ -32,6 +34,7 @@ fn cap_bill(
   edit caps_left: [Amount],
 ) {
   require caps_left.size == days.size
+  claim verdict.claimed == old verdict.claimed and verdict.approved <= old verdict.approved
 
   var on_trip: Amount = 0, on_business: Amount = 0, within_cap: Amount = 0
   (start, end) = billed_days(check_in, nights, days)

@@ -53,6 +53,14 @@ pub spec fn only_cut(items: [AssessedReceipt], earlier: [AssessedReceipt]) -> Bo
 // bill is left to be checked night by night.
 pub fn screen(receipts: [Receipt], days: [TravelDay], exchange: Exchange) -> List<AssessedReceipt>
     fails Problem {
+  claim if succeeds {
+    every item in result {
+      if item.receipt.expense is not :hotel(_, _) and item.verdict.approved > 0 {
+        day_on(days, item.receipt.date)?.purpose == :business
+      }
+    }
+  }
+
   var items = List<AssessedReceipt>()
   for receipt in receipts {
     var verdict = Verdict.in_full(exchange.convert(receipt.amount, receipt.currency, receipt.date))

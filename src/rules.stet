@@ -2,10 +2,10 @@
 
 import time { Date }
 import ./allowances { Allowance }
-import ./itinerary { Stop }
+import ./itinerary { Stop, has_business_visit }
 import ./meals { DatedMeal }
 import ./policy { Policy }
-import ./receipts { AssessedReceipt }
+import ./receipts { AssessedReceipt, Receipt }
 
 pub spec fn lists_each_day_once(allowances: [Allowance], stops: [Stop]) -> Bool {
   stops.size > 0
@@ -67,6 +67,27 @@ pub spec fn pays_hotel_breakfasts_once(
         and hotel_pays_for_breakfast(item, allowances[i].date) {
       allowances[i].breakfast.approved == 0
         and not receipt_pays(items, DatedMeal { date: allowances[i].date, meal: :breakfast })
+    }
+  }
+}
+
+pub spec fn is_on_side_trip(date: Date, stops: [Stop]) -> Bool {
+  not has_business_visit(stops, date)
+    and any stop in stops { stop.purpose == :personal and stop.has_night(date) }
+}
+
+pub spec fn is_same_purchase(a: Receipt, b: Receipt) -> Bool {
+  a.merchant == b.merchant
+    and a.number == b.number
+    and a.date == b.date
+    and a.currency == b.currency
+    and a.amount == b.amount
+}
+
+pub spec fn pays_no_copy(items: [AssessedReceipt]) -> Bool {
+  every later in 0..items.size, earlier in 0..later {
+    if is_same_purchase(items[earlier].receipt, items[later].receipt) {
+      items[later].verdict.approved == 0
     }
   }
 }
