@@ -42,6 +42,16 @@ pub data Assessment {
 // Decides how much of a trip the company pays for.
 export fn assess(trip: Trip, policy: Policy, exchange_rates: [ExchangeRate]) -> Assessment
     fails Problem {
+  // Nothing that's claimed is lost. Verdict and Totals say that their own parts add up.
+  claim if succeeds {
+    rules.lists_each_receipt(result.receipts, trip.receipts, policy.currency)
+  }
+
+  claim if succeeds {
+    result.totals.claimed == rules.total_claimed(result.allowances, result.receipts)
+      and result.totals.approved == rules.total_approved(result.allowances, result.receipts)
+  }
+
   // Each day uses the rate for the place slept, or last slept on the day home.
   claim if succeeds { rules.lists_each_day_once(result.allowances, trip.stops) }
   claim if succeeds { rules.goes_by_place_slept(result.allowances, trip.stops) }
@@ -127,6 +137,9 @@ export fn assess(trip: Trip, policy: Policy, exchange_rates: [ExchangeRate]) -> 
 }
 
 fn add_up(allowances: [Allowance], items: [AssessedReceipt]) -> Totals fails Problem {
+  claim if succeeds { result.claimed == rules.total_claimed(allowances, items) }
+  claim if succeeds { result.approved == rules.total_approved(allowances, items) }
+
   var totals = Totals { claimed: 0, approved: 0, refused: 0 }
   for allowance in allowances {
     totals.add(allowance.breakfast)

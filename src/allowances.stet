@@ -21,6 +21,10 @@ pub data Allowance {
   incidentals: Verdict,
 }
 
+pub spec fn Allowance.claimed(self) -> Int {
+  @breakfast.claimed + @lunch.claimed + @dinner.claimed + @incidentals.claimed
+}
+
 pub spec fn Allowance.approved(self) -> Int {
   @breakfast.approved + @lunch.approved + @dinner.approved + @incidentals.approved
 }

@@ -19,7 +19,7 @@ pub data ExchangeRate {
 }
 
 // Each currency's rates are kept oldest first.
-pub type Exchange { home_currency: Text, rates: Map<Text, List<ExchangeRate>> }
+pub type Exchange { pub readonly home_currency: Text, rates: Map<Text, List<ExchangeRate>> }
 
 pub fn Exchange.new(home_currency: Str, rates: [ExchangeRate]) -> Exchange fails Problem {
   var by_currency = Map<Text, List<ExchangeRate>>()

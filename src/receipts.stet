@@ -7,6 +7,7 @@ import ./exchange { Exchange }
 import ./itinerary { TravelDay, day_on }
 import ./meals { DatedMeal, Meal }
 import ./problem { Problem }
+import ./rules { lists_each_receipt }
 import ./verdict { Amount, Verdict }
 
 pub type Nights = Int where it >= 1
@@ -53,6 +54,7 @@ pub spec fn only_cut(items: [AssessedReceipt], earlier: [AssessedReceipt]) -> Bo
 // bill is left to be checked night by night.
 pub fn screen(receipts: [Receipt], days: [TravelDay], exchange: Exchange) -> List<AssessedReceipt>
     fails Problem {
+  claim if succeeds { lists_each_receipt(result, receipts, exchange.home_currency) }
   claim if succeeds {
     every item in result {
       if item.receipt.expense is not :hotel(_, _) and item.verdict.approved > 0 {

@@ -91,3 +91,22 @@ pub spec fn pays_no_copy(items: [AssessedReceipt]) -> Bool {
     }
   }
 }
+
+pub spec fn total_claimed(allowances: [Allowance], items: [AssessedReceipt]) -> Int {
+  allowances.sum(day => day.claimed()) + items.sum(item => item.verdict.claimed)
+}
+
+pub spec fn total_approved(allowances: [Allowance], items: [AssessedReceipt]) -> Int {
+  allowances.sum(day => day.approved()) + items.sum(item => item.verdict.approved)
+}
+
+pub spec fn lists_each_receipt(
+  items: [AssessedReceipt],
+  receipts: [Receipt],
+  currency: Str,
+) -> Bool {
+  items.size == receipts.size and every i, item in items {
+    item.receipt == receipts[i]
+      and (item.receipt.currency != currency or item.verdict.claimed == item.receipt.amount)
+  }
+}
