@@ -1,7 +1,18 @@
 //! A small expense service: it has a trip assessed, and writes the employee's statement.
 pub mod sample;
 
-use stet_travel_claims::{AssessedReceipt, Assessment, Verdict};
+use stet_travel_claims::{
+    assess, stet, AssessedReceipt, Assessment, ExchangeRate, Policy, Problem, Trip, Verdict,
+};
+
+/// Assesses a trip in at most 64 MB. A mistyped year can make a trip millions of days long.
+pub fn assess_within_limit(
+    trip: &Trip,
+    policy: &Policy,
+    exchange_rates: &[ExchangeRate],
+) -> Result<Assessment, stet::Error<Problem>> {
+    stet::Limits::new().memory(64 << 20).run(|| assess(trip, policy, exchange_rates))
+}
 
 /// Lists what is paid for each day and receipt, with each cut and its reason underneath.
 pub fn statement(assessment: &Assessment) -> String {

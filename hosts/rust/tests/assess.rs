@@ -1,9 +1,9 @@
 use expenses::sample::{self, march};
-use expenses::statement;
-use stet_travel_claims::{assess, stet, Assessment, Problem, Totals, Trip};
+use expenses::{assess_within_limit, statement};
+use stet_travel_claims::{stet, Assessment, Problem, Totals, Trip};
 
 fn assessed(trip: &Trip) -> Result<Assessment, stet::Error<Problem>> {
-    assess(trip, &sample::policy(), &sample::exchange_rates())
+    assess_within_limit(trip, &sample::policy(), &sample::exchange_rates())
 }
 
 fn is_rejected(result: Result<Assessment, stet::Error<Problem>>) -> bool {
@@ -45,4 +45,12 @@ fn a_negative_amount_is_rejected() {
     let mut trip = sample::trip();
     trip.receipts[0].amount = -1;
     assert!(is_rejected(assessed(&trip)));
+}
+
+#[test]
+fn a_mistyped_year_stops_at_the_memory_limit() {
+    let mut trip = sample::trip();
+    trip.stops[2].leaves.year = 9027;
+    let Err(stet::Error::Call(error)) = assessed(&trip) else { panic!("it wasn't stopped") };
+    assert_eq!(error.kind, stet::ErrorKind::TooLarge);
 }

@@ -1,0 +1,38 @@
+use expenses::sample::{self, march, receipt};
+use stet_travel_claims::{assess, ExchangeRate, Expense, Meal, Purpose, Stop, TimeDate, Trip};
+
+fn in_paris(arrives: TimeDate, leaves: TimeDate) -> Trip {
+    let stop = Stop { place: "Paris".into(), arrives, leaves, purpose: Purpose::Business };
+    Trip::with_defaults(vec![stop])
+}
+
+#[test]
+fn many_receipts_and_exchange_rates() {
+    let mut trip = in_paris(march(1), march(31));
+    for n in 0..50_000 {
+        let day = 1 + n % 30;
+        let stay = Expense::Hotel { nights: 1, includes_breakfast: true };
+        let dinner = Expense::Meal(Meal::Dinner);
+        trip.receipts.push(receipt(day, &format!("Hotel {n}"), "GBP", 100_00, stay));
+        trip.receipts.push(receipt(day, &format!("Cafe {n}"), "GBP", 20_00, dinner));
+        trip.receipts.push(receipt(day, "Taxi", "GBP", 10_00, Expense::Other));
+    }
+    let rates: Vec<_> = (0..12 * 5000)
+        .map(|n| TimeDate { year: n / 12, month: 1 + n % 12, day: 1 })
+        .map(|since| ExchangeRate { currency: "GBP".into(), since, foreign: 1, home: 2 })
+        .collect();
+
+    let assessment = assess(&trip, &sample::policy(), &rates).unwrap();
+    let paid: i64 = assessment.receipts.iter().map(|item| item.verdict.approved).sum();
+    // Each of 30 days gets its hotel cap, its meal cap and one taxi.
+    assert_eq!(paid, 30 * (180_00 + 50_00 + 20_00));
+}
+
+#[test]
+fn the_longest_trip_that_dates_allow() {
+    let first = TimeDate { year: 0, month: 1, day: 1 };
+    let last = TimeDate { year: 9999, month: 12, day: 31 };
+    let assessment = assess(&in_paris(first, last), &sample::policy(), &[]).unwrap();
+    assert_eq!(assessment.allowances.len(), 3_652_425);
+    assert_eq!(assessment.totals.approved, 3_652_425 * 80_00 - 2 * 20_00);
+}
