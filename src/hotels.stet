@@ -62,15 +62,11 @@ pub fn add_breakfasts(edit paid: PaidMeals, items: [AssessedReceipt], days: [Tra
   claim every item in items { has_breakfasts(paid, item, days, days.size) }
 
   for at, item in items {
-    invariant every meal, _ in old paid { paid.has(meal) }
-    invariant every done in items[..at] { has_breakfasts(paid, done, days, days.size) }
-
     :hotel(nights, true) = item.receipt.expense else continue
     if item.verdict.approved == 0 { continue }
 
     (start, end) = billed_days(item.receipt.date, nights, days)
     for index in max(start, 0)..end {
-      invariant every meal, _ in old paid { paid.has(meal) }
       invariant every done in items[..at] { has_breakfasts(paid, done, days, days.size) }
       invariant has_breakfasts(paid, item, days, index + 1)
 

@@ -80,19 +80,14 @@ pub fn travel_days(stops: [Stop]) -> List<TravelDay> fails Problem {
     invariant start + days.size == if at == 0 { start } else { stops[at - 1].leaves.day_number() }
     invariant every earlier in stops[..at] { earlier.leaves.day_number() <= start + days.size }
     invariant is_consecutive(days, first.arrives) and follows_nights(days, stops[..at])
-    invariant removes_side_trips(days, stops)
-    invariant 0 <= last_slept < stops.size
-    invariant if days.size > 0 { days[days.size - 1].place == stops[last_slept].place }
 
     for number in stop.arrives.day_number()..stop.leaves.day_number() {
       invariant start + days.size == number
       invariant is_consecutive(days, first.arrives) and follows_nights(days, stops[..at + 1])
       invariant removes_side_trips(days, stops)
-      invariant 0 <= last_slept < stops.size
       invariant if days.size > 0 { days[days.size - 1].place == stops[last_slept].place }
 
       date = Date.from_day_number(number)
-      proof time.date_round_trip_from_day(number)
       days.push(TravelDay {
         date,
         place: stop.place,

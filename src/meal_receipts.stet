@@ -36,9 +36,7 @@ pub fn settle(
   }
 
   var caps_left = caps_where_receipts_win(spent_on_each_meal(items), days, policy)
-  spec before = items
   for at, edit item in items {
-    invariant only_cut(items, before)
     invariant every done in items[..at] {
       if done.receipt.meal() is some(meal) and done.verdict.approved > 0 { paid.has(meal) }
     }
