@@ -2,6 +2,7 @@
 
 ## Open questions about the spec
 - **Which days belong to a personal side trip?** A day goes with the night that sets its rate. So the day of leaving for a side trip is personal, and so is the day home straight from one, fares included. A business stop without a night keeps such a day a business day, at the rate for the place slept.
+- **Does a side trip at either end move the partial days?** No. They are the first and last days away from home, so a business day that follows an opening side trip is a full day.
 - **What is the rate when the traveler slept in no city?** A night on a plane or a train has to be a stop of its own, such as "In transit", with rates in the policy. A trip with no night at all uses its last stop.
 - **When a meal has both an allowance and receipts, which is paid?** Whichever gives the traveler more, within the policy's meal cap. A cap of 0 means the allowance only.
 - **In which currency do amounts add up?** In the policy's. A receipt is converted once, and that is its claimed amount.
@@ -14,3 +15,16 @@
 5. The company pays nothing for a personal day, a personal night or a meal that the host paid for.
 6. A receipt that is handed in twice is paid at most once.
 7. No night costs the company more than its hotel cap, however many bills cover it.
+
+## Other rules that a user would notice
+- Dates are local calendar days. Times of day play no part, and a trip of one day is reduced once.
+- A receipt is dated by the day that it was used, so a flight that's dated by its purchase is refused as outside the trip. A hotel bill is dated, and converted, by its check-in.
+- Conversions and each part of a partial day round to the nearest unit, and a half goes up. The first nights of a hotel bill take its odd units.
+- Receipts for the same night or the same meal share its cap, in the order that they were handed in.
+- When a meal's receipts and its allowance would pay the same, the allowance is paid.
+- Merchants and receipt numbers are compared without regard to case or to spaces at either end. Places and currencies have to match exactly.
+- The kind of expense doesn't tell duplicates apart. The first copy is the one assessed, except that a copy with a number wins over one without. Other trips' receipts aren't looked at.
+- An exchange rate never expires, and two different rates for one currency and day are an error.
+- Every place slept needs rates and every foreign receipt an exchange rate, even on a side trip, since what's refused is reported too.
+- A hosted meal outside the trip is an error. One that's listed twice counts once.
+- There are no negative amounts, so a refund has to be taken off its receipt first.
