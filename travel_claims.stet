@@ -101,6 +101,8 @@ export fn assess(trip: Trip, policy: Policy, exchange_rates: [ExchangeRate]) -> 
   days = travel_days(trip.stops)
   exchange = Exchange(policy.currency, exchange_rates)
   var items = receipts.screen(trip.receipts, days, exchange)
+
+  // `screen` finds a day by its number, and the rule on side trips speaks of its date.
   prove every item in items, stop in trip.stops {
     if stop.purpose == :personal
         and stop.has_night(item.receipt.date)
@@ -121,6 +123,8 @@ export fn assess(trip: Trip, policy: Policy, exchange_rates: [ExchangeRate]) -> 
   spec before_receipts = paid_meals
   meal_receipts.settle(edit items, edit paid_meals, days, policy)
   allowances = days.map(day => allowance_for(day, policy, paid_meals))
+
+  // Each hotel breakfast was marked as paid before the meal receipts and allowances were decided.
   prove every i in 1..days.size, item in items {
     if days[i - 1].night == :business and rules.hotel_pays_for_breakfast(item, days[i].date) {
       before_receipts.has(DatedMeal { date: days[i].date, meal: :breakfast })
