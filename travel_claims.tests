@@ -35,6 +35,13 @@ test "each part of a partial day is rounded to the nearest unit, and a half goes
   expect (day.breakfast.approved, day.lunch.approved, day.dinner.approved) == (751, 752, 752)
 }
 
+test "the policy says how much of a partial day is paid" {
+  (percent, cents) = each((0, 0), (1, 80), (50, 4000), (99, 7920), (100, 8000))
+  policy = Policy { ..sample_policy(), partial_day_percent: percent }
+  assessment = assess(Trip { stops: [stop("Paris", 1, 3)] }, policy, [])
+  expect paid_each_day(assessment) == [cents, 8000, cents]
+}
+
 test "a personal side trip earns nothing" {
   stops = [stop("Paris", 1, 2), stop("Nice", 2, 4, :personal), stop("London", 4, 5)]
   assessment = assessed(Trip { stops })
@@ -147,6 +154,15 @@ test "a receipt for no more than the allowance leaves the allowance standing" {
 
 test "on a partial day a receipt only has to beat the reduced allowance" {
   expect outcomes(in_paris([receipt(1, 3000, :meal(:dinner))])) == [(3000, [])]
+}
+
+test "the allowance that a receipt has to beat is reduced by the policy's own percentage" {
+  (percent, allowance) = each((50, 1800), (100, 3600))
+  policy = Policy { ..sample_policy(), partial_day_percent: percent }
+  dinners = [receipt(1, allowance, :meal(:dinner)), receipt(3, allowance + 1, :meal(:dinner))]
+  assessment = assess(Trip { stops: [stop("Paris", 1, 3)], receipts: dinners }, policy, [])
+  expect assessment.receipts.map(item => Int(item.verdict.approved)) == [0, allowance + 1]
+  expect assessment.allowances.map(day => Int(day.dinner.approved)) == [allowance, 3600, 0]
 }
 
 test "receipts for one meal count together, and share its cap" {

@@ -6,7 +6,7 @@ import /travel_claims { Trip, assess }
 import /src/exchange { ExchangeRate }
 import /src/itinerary { Purpose, Stop }
 import /src/meals { DatedMeal, Meal }
-import /src/policy { Rates }
+import /src/policy { Percent, Policy, Rates }
 import /src/receipts { Receipt }
 import /src/samples { march, sample_policy }
 
@@ -29,7 +29,7 @@ table City | title: Str {
 
 data Leg { city: City, nights: Few, purpose: Purpose }
 data Bill { day: Int, kind: Kind, price: Price, number: Few, is_in_pounds: Bool }
-data Model { legs: List<Leg>, bills: List<Bill>, hosted: List<(Int, Meal)> }
+data Model { legs: List<Leg>, bills: List<Bill>, hosted: List<(Int, Meal)>, percent: Percent }
 
 fn Model.day_home(self) -> Int { @legs.sum(leg => leg.nights) }
 fn Model.arrival(self, at: Int) -> Int { @legs[..at].sum(leg => leg.nights) }
@@ -59,7 +59,7 @@ fn Model.is_business_day(self, day: Int) -> Bool {
 
 fn Model.earned(self, day: Int, rate: Int) -> Int {
   if not @is_business_day(day) { return 0 }
-  if day == 0 or day == @day_home() { (rate * 75 + 50) / 100 } else { rate }
+  if day == 0 or day == @day_home() { (rate * @percent + 50) / 100 } else { rate }
 }
 
 fn Model.meal_allowance(self, day: Int, meal: Meal) -> Int {
@@ -198,7 +198,8 @@ test "every amount agrees with a plain model" (first: Leg, drawn: Model) {
   for edit bill in model.bills { bill.day = bill.day.floor_mod(day_count + 2) - 1 }
   model.hosted = drawn.hosted.first_items(3).map(((day, meal)) => (day.floor_mod(day_count), meal))
 
-  assessment = assess(model.trip(), sample_policy(), [
+  policy = Policy { ..sample_policy(), partial_day_percent: model.percent }
+  assessment = assess(model.trip(), policy, [
     ExchangeRate { currency: "GBP", since: date(2), foreign: 100, home: 125 },
     ExchangeRate { currency: "GBP", since: date(-1), foreign: 100, home: 118 },
   ])
