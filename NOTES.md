@@ -22,6 +22,7 @@
 - Conversions and each part of a partial day round to the nearest unit, and a half goes up. The first nights of a hotel bill take its odd units.
 - Receipts for the same night or the same meal share its cap, in the order that they were handed in.
 - When a meal's receipts and its allowance would pay the same, the allowance is paid.
+- An amount with several grounds for a cut gets the first reason of these: outside the trip, personal, a duplicate, a partial day, paid by the host, included in a hotel bill, and then a cap or the choice between receipts and allowance. But a copy of a hotel bill is always refused as a duplicate.
 - Merchants and receipt numbers are compared without regard to case or to spaces at either end. Places and currencies have to match exactly.
 - The kind of expense doesn't tell duplicates apart. The first copy is the one assessed, except that a copy with a number wins over one without. Other trips' receipts aren't looked at.
 - An exchange rate never expires, and two different rates for one currency and day are an error.

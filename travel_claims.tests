@@ -204,6 +204,17 @@ test "a breakfast on a hotel bill isn't paid again, by allowance or by receipt" 
   ]
 }
 
+test "a breakfast that's both hosted and on a hotel bill is cut once, as hosted" {
+  assessment = assessed(Trip {
+    stops: [stop("Paris", 1, 3)],
+    receipts: [hotel(1, 1, 15_000, includes_breakfast: true), receipt(2, 2000, :meal(:breakfast))],
+    hosted_meals: [meal_on(2, :breakfast)],
+  })
+
+  expect outcomes(assessment) == [(15_000, []), (0, [(:paid_by_host, 2000)])]
+  expect outcome(assessment.allowances[1].breakfast) == (0, [(:paid_by_host, 1200)])
+}
+
 test "the breakfast after a personal night keeps its allowance" {
   stops = [stop("Paris", 1, 2, :personal), stop("Paris", 2, 4)]
   assessment = assessed(Trip { stops, receipts: [hotel(1, 2, 30_000, includes_breakfast: true)] })

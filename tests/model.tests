@@ -1,5 +1,5 @@
-// Compares `assess` with a slow, plain reading of the rules, on generated trips. The model counts
-// days from 0, and shares no code with the library.
+// Compares every amount and every reason that `assess` gives with a slow, plain reading of the
+// rules. The model counts days from 0, and shares no code with the library.
 
 import time { Date }
 import /travel_claims { Trip, assess }
@@ -8,7 +8,8 @@ import /src/itinerary { Purpose, Stop }
 import /src/meals { DatedMeal, Meal }
 import /src/policy { Percent, Policy, Rates }
 import /src/receipts { Receipt }
-import /src/samples { march, sample_policy }
+import /src/samples { march, outcome, sample_policy }
+import /src/verdict { Reason }
 
 // There are few choices of each thing, so that receipts often meet on one meal or one night.
 type Few = Int where 0 <= it <= 2
@@ -73,29 +74,34 @@ fn Bill.euros(self) -> Int {
   (@price.cents * (if @day < 2 { 118 } else { 125 }) + 50) / 100
 }
 
-// A number of 0 stands for a receipt without one.
-fn Model.is_duplicate(self, at: Int) -> Bool {
+// Finds the bill that this one is a copy of. A number of 0 stands for a receipt without one.
+fn Model.original(self, at: Int) -> Size? {
   bill = @bills[at]
-  for other_at, other in @bills {
-    if (other.day, other.price, other.is_in_pounds) != (bill.day, bill.price, bill.is_in_pounds) {
-      continue
-    }
-
-    if other.number == bill.number and other_at < at { return true }
-    if other.number != 0 and bill.number == 0 { return true }
+  if bill.number == 0 {
+    numbered = @bills.find_where(other => other.looks_like(bill) and other.number != 0)
+    if numbered is not none { return numbered }
   }
 
-  false
+  @bills[..at].find_where(other => other.looks_like(bill) and other.number == bill.number)
 }
 
-// What the first `count` bills ask for one night, dealing each bill out a cent at a time.
+fn Bill.looks_like(self, other: Bill) -> Bool {
+  (@day, @price, @is_in_pounds) == (other.day, other.price, other.is_in_pounds)
+}
+
+fn Model.is_duplicate(self, at: Int) -> Bool { @original(at) is not none }
+
+// Deals a hotel bill out to its nights, a cent at a time.
+fn Bill.share_of(self, night: Int) -> Int {
+  :hotel(extra, _) = @kind else return 0
+  if @day <= night <= @day + extra { (@euros() + extra - (night - @day)) / (extra + 1) } else { 0 }
+}
+
+// What the first `count` bills ask for one night.
 fn Model.asked_for_night(self, night: Int, count: Int) -> Int {
   var total = 0
   for at, bill in @bills[..count] {
-    :hotel(extra, _) = bill.kind else continue
-    if bill.day <= night <= bill.day + extra and not @is_duplicate(at) {
-      total += (bill.euros() + extra - (night - bill.day)) / (extra + 1)
-    }
+    if not @is_duplicate(at) { total += bill.share_of(night) }
   }
 
   total
@@ -112,14 +118,18 @@ fn Model.paid_for_hotel(self, at: Int) -> Int {
   total
 }
 
-fn Model.is_provided(self, day: Int, meal: Meal) -> Bool {
+// Says who else pays for a meal, if anyone does.
+fn Model.provider(self, day: Int, meal: Meal) -> Reason? {
+  if @hosted.has((day, meal)) { return :paid_by_host }
   for at, bill in @bills {
     :hotel(extra, true) = bill.kind else continue
     covers_last_night = bill.day <= day - 1 <= bill.day + extra and @is_business_night(day - 1)
-    if meal == :breakfast and covers_last_night and @paid_for_hotel(at) > 0 { return true }
+    if meal == :breakfast and covers_last_night and @paid_for_hotel(at) > 0 {
+      return :included_in_hotel
+    }
   }
 
-  @hosted.has((day, meal))
+  none
 }
 
 // What the first `count` bills could be paid for one meal.
@@ -138,25 +148,75 @@ fn Model.receipts_win(self, day: Int, meal: Meal) -> Bool {
   @allowable_for_meal(day, meal, @bills.size) > @meal_allowance(day, meal)
 }
 
-fn Model.paid_for_bill(self, at: Int) -> Int {
-  bill = @bills[at]
-  match bill.kind {
-    :fare => if @is_business_day(bill.day) and not @is_duplicate(at) { bill.euros() } else { 0 }
-    :hotel(_, _) => @paid_for_hotel(at)
-    :meal(meal) if @is_provided(bill.day, meal) or not @receipts_win(bill.day, meal) => 0
-    :meal(meal) =>
-      @allowable_for_meal(bill.day, meal, at + 1) - @allowable_for_meal(bill.day, meal, at)
-  }
+// What is approved, and each amount that is cut with its reason.
+type Outcome = (Int, List<(Reason, Int)>)
+
+fn paid_after(claimed: Int, cuts: [(Reason, Int)]) -> Outcome {
+  (claimed - cuts.sum(cut => cut.1), cuts.filter(cut => cut.1 != 0))
 }
 
-fn Model.paid_for_day(self, day: Int) -> List<Int> {
-  meals = Meal.all.map(meal => if @is_provided(day, meal) or @receipts_win(day, meal) {
-    0
-  } else {
-    @meal_allowance(day, meal)
-  })
+fn refused(claimed: Int, reason: Reason) -> Outcome { paid_after(claimed, [(reason, claimed)]) }
 
-  meals + [@earned(day, @rates(day).incidentals)]
+fn Model.hotel_outcome(self, at: Int) -> Outcome {
+  bill = @bills[at]
+  if @original(at) is some(original) { return refused(bill.euros(), :duplicate(original)) }
+
+  var outside = 0, personal = 0, business = 0
+  for night in bill.day..=bill.day + 2 {
+    match @bed(night)?.purpose {
+      none => outside += bill.share_of(night)
+      some(:personal) => personal += bill.share_of(night)
+      some(:business) => business += bill.share_of(night)
+    }
+  }
+
+  paid_after(bill.euros(), [
+    (:outside_trip, outside),
+    (:personal, personal),
+    (:over_hotel_cap, business - @paid_for_hotel(at)),
+  ])
+}
+
+fn Model.bill_outcome(self, at: Int) -> Outcome {
+  bill = @bills[at]
+  claimed = bill.euros()
+  if bill.kind is :hotel(_, _) { return @hotel_outcome(at) }
+  if bill.day < 0 or bill.day > @day_home() { return refused(claimed, :outside_trip) }
+  if not @is_business_day(bill.day) { return refused(claimed, :personal) }
+  if @original(at) is some(original) { return refused(claimed, :duplicate(original)) }
+
+  :meal(meal) = bill.kind else return (claimed, [])
+  if @provider(bill.day, meal) is some(reason) { return refused(claimed, reason) }
+  if not @receipts_win(bill.day, meal) { return refused(claimed, :covered_by_allowance) }
+  paid = @allowable_for_meal(bill.day, meal, at + 1) - @allowable_for_meal(bill.day, meal, at)
+  paid_after(claimed, [(:over_meal_cap, claimed - paid)])
+}
+
+// One part of a day's allowance. Incidentals have no meal.
+fn Model.part_outcome(self, day: Int, rate: Int, part: Meal?) -> Outcome {
+  if not @is_business_day(day) { return refused(rate, :personal) }
+
+  earned = @earned(day, rate)
+  var cuts: List<(Reason, Int)> = [(:partial_day, rate - earned)]
+  if part is some(meal) {
+    if @provider(day, meal) is some(reason) {
+      cuts.push((reason, earned))
+    } else if @receipts_win(day, meal) {
+      cuts.push((:paid_by_receipt, earned))
+    }
+  }
+
+  paid_after(rate, cuts)
+}
+
+fn Model.day_outcomes(self, day: Int) -> List<Outcome> {
+  rates = @rates(day)
+  [
+    @part_outcome(day, rates.breakfast, :breakfast),
+    @part_outcome(day, rates.lunch, :lunch),
+    @part_outcome(day, rates.dinner, :dinner),
+    @part_outcome(day, rates.incidentals, none),
+  ]
 }
 
 // Day 0 is March 30, so that most trips cross the end of a month.
@@ -190,14 +250,7 @@ fn Model.trip(self) -> Trip {
   }
 }
 
-test "every amount agrees with a plain model" (first: Leg, drawn: Model) {
-  var model = Model { ..drawn, legs: [first] + drawn.legs.first_items(4) }
-  day_count = model.day_home() + 1
-
-  // Bills fall on the trip's days, and one day beyond each end.
-  for edit bill in model.bills { bill.day = bill.day.floor_mod(day_count + 2) - 1 }
-  model.hosted = drawn.hosted.first_items(3).map(((day, meal)) => (day.floor_mod(day_count), meal))
-
+fn expect_agreement(model: Model) {
   policy = Policy { ..sample_policy(), partial_day_percent: model.percent }
   assessment = assess(model.trip(), policy, [
     ExchangeRate { currency: "GBP", since: date(2), foreign: 100, home: 125 },
@@ -205,20 +258,55 @@ test "every amount agrees with a plain model" (first: Leg, drawn: Model) {
   ])
 
   var total = 0
-  expect assessment.allowances.size == day_count
+  expect assessment.allowances.size == model.day_home() + 1
   for day, allowance in assessment.allowances {
     parts = [allowance.breakfast, allowance.lunch, allowance.dinner, allowance.incidentals]
     expect allowance.date == date(day) and allowance.place == model.governing(day).city.title
-    expect parts.map(part => Int(part.approved)) == model.paid_for_day(day)
-    total += model.paid_for_day(day).sum()
+    expect parts.map(part => outcome(part)) == model.day_outcomes(day)
+    total += model.day_outcomes(day).sum(part => part.0)
   }
 
   expect assessment.receipts.size == model.bills.size
   for at, item in assessment.receipts {
     expect item.verdict.claimed == model.bills[at].euros()
-    expect item.verdict.approved == model.paid_for_bill(at)
-    total += model.paid_for_bill(at)
+    expect outcome(item.verdict) == model.bill_outcome(at)
+    total += model.bill_outcome(at).0
   }
 
   expect assessment.totals.approved == total
+}
+
+test "every amount and reason agrees with a plain model" (first: Leg, drawn: Model) {
+  var model = Model { ..drawn, legs: [first] + drawn.legs.first_items(4) }
+  day_count = model.day_home() + 1
+
+  // Bills fall on the trip's days, and one day beyond each end.
+  for edit bill in model.bills { bill.day = bill.day.floor_mod(day_count + 2) - 1 }
+  model.hosted = drawn.hosted.first_items(3).map(((day, meal)) => (day.floor_mod(day_count), meal))
+  expect_agreement(model)
+}
+
+// Generated trips seldom have several grounds to cut one amount, so this tries every way for them
+// to meet: on the first day, a middle one, the day home and outside the trip.
+test "every pair of bills on a two-night trip agrees with the model" {
+  kinds: List<Kind> = [:fare, :meal(:breakfast), :hotel(0, true), :hotel(2, true), :hotel(1, false)]
+  var bills = List<Bill>()
+  for day in -1..=2 {
+    for kind in kinds {
+      for price in [Price.snack, :room] {
+        bills.push(Bill { day, kind, price, number: 0, is_in_pounds: false })
+      }
+    }
+  }
+
+  legs: List<Leg> = [
+    Leg { city: :paris, nights: 1, purpose: each(Purpose.all) },
+    Leg { city: :london, nights: 1, purpose: each(Purpose.all) },
+  ]
+  hosted = List.filled_by(each(0, 3), day => (Int(day), Meal.breakfast))
+  for first in bills {
+    for second in bills {
+      expect_agreement(Model { legs, bills: [first, second], hosted, percent: 60 })
+    }
+  }
 }
