@@ -1,6 +1,6 @@
 use expenses::sample::{self, march};
 use expenses::{assess_within_limit, statement};
-use stet_travel_claims::{stet, Assessment, Problem, Totals, Trip};
+use stet_travel_claims::{stet, Assessment, Expense, Policy, Problem, Totals, Trip};
 
 fn assessed(trip: &Trip) -> Result<Assessment, stet::Error<Problem>> {
     assess_within_limit(trip, &sample::policy(), &sample::exchange_rates())
@@ -21,6 +21,12 @@ fn the_statement_gives_the_reason_for_a_cut() {
     let text = statement(&assessed(&sample::trip()).unwrap());
     assert!(text.contains("less  24.00: the host paid for this meal (lunch)"), "{text}");
     assert!(text.contains("less  29.60: a duplicate of receipt 2"), "{text}");
+}
+
+#[test]
+fn the_whole_statement_is_as_expected() {
+    let text = statement(&assessed(&sample::trip()).unwrap());
+    assert_eq!(text, include_str!("statement.txt").trim_end());
 }
 
 #[test]
@@ -45,6 +51,31 @@ fn a_negative_amount_is_rejected() {
     let mut trip = sample::trip();
     trip.receipts[0].amount = -1;
     assert!(is_rejected(assessed(&trip)));
+}
+
+#[test]
+fn a_percentage_outside_0_to_100_is_rejected() {
+    for (partial_day_percent, is_valid) in [(-1, false), (0, true), (100, true), (101, false)] {
+        let policy = Policy { partial_day_percent, ..sample::policy() };
+        let result = assess_within_limit(&sample::trip(), &policy, &sample::exchange_rates());
+        assert!(if is_valid { result.is_ok() } else { is_rejected(result) });
+    }
+}
+
+#[test]
+fn a_hotel_bill_without_a_night_is_rejected() {
+    let mut trip = sample::trip();
+    trip.receipts[3].expense = Expense::Hotel { nights: 0, includes_breakfast: false };
+    assert!(is_rejected(assessed(&trip)));
+}
+
+#[test]
+fn an_exchange_rate_of_zero_is_rejected() {
+    for (foreign, home) in [(0, 1), (1, 0)] {
+        let mut rates = sample::exchange_rates();
+        (rates[0].foreign, rates[0].home) = (foreign, home);
+        assert!(is_rejected(assess_within_limit(&sample::trip(), &sample::policy(), &rates)));
+    }
 }
 
 #[test]
