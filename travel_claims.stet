@@ -3,7 +3,6 @@
 
 must only panic explicitly
 
-import time
 import ./src/allowances { Allowance, allowance_for }
 import ./src/duplicates
 import ./src/exchange { Exchange, ExchangeRate }
@@ -80,16 +79,18 @@ export fn assess(trip: Trip, policy: Policy, exchange_rates: [ExchangeRate]) -> 
     }
   }
 
-  // A day that ends in a personal night earns no allowance, and its meals and fares aren't paid.
+  // A day that ends in a personal night earns no allowance, and nor does the day home from one.
   claim if succeeds {
     every day in result.allowances {
       if rules.is_on_side_trip(day.date, trip.stops) { day.approved() == 0 }
     }
   }
 
+  // Meals and fares aren't paid on such a day, or on one outside the trip.
   claim if succeeds {
     every item in result.receipts {
-      if rules.is_on_side_trip(item.receipt.date, trip.stops) {
+      if rules.is_on_side_trip(item.receipt.date, trip.stops)
+          or rules.is_outside_trip(item.receipt.date, trip.stops) {
         item.receipt.expense is :hotel(_, _) or item.verdict.approved == 0
       }
     }
@@ -102,18 +103,8 @@ export fn assess(trip: Trip, policy: Policy, exchange_rates: [ExchangeRate]) -> 
   exchange = Exchange(policy.currency, exchange_rates)
   var items = receipts.screen(trip.receipts, days, exchange)
 
-  // `screen` finds a day by its number, and the rule on side trips speaks of its date.
-  prove every item in items, stop in trip.stops {
-    if stop.purpose == :personal
-        and stop.has_night(item.receipt.date)
-        and item.receipt.expense is not :hotel(_, _)
-        and item.verdict.approved > 0 {
-      itinerary.has_business_visit(trip.stops, item.receipt.date)
-    }
-  } by {
-    time.epoch_day_round_trip(item.receipt.date)
-    time.epoch_day_round_trip(days[time.days_between(days[0].date, item.receipt.date)].date)
-  }
+  proof itinerary.finds_business_days(days, trip.stops)
+  proof itinerary.side_trips_are_not_business(trip.stops)
 
   duplicates.refuse_copies(edit items)
   hotels.apply_caps(edit items, days, policy)

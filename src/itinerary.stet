@@ -2,8 +2,11 @@
 
 must only panic explicitly
 
+part proofs/itinerary
+
 import time { Date }
 import ./problem { Problem }
+import ./rules { is_business_day, is_day_home, is_first_day, is_spent_on }
 
 pub type Purpose = business | personal
 
@@ -33,7 +36,7 @@ pub spec fn has_business_visit(stops: [Stop], date: Date) -> Bool {
   }
 }
 
-spec fn is_in_order(stops: [Stop]) -> Bool {
+pub spec fn is_in_order(stops: [Stop]) -> Bool {
   (every stop in stops { stop.arrives.day_number() <= stop.leaves.day_number() })
     and every i in 1..stops.size { stops[i].arrives == stops[i - 1].leaves }
 }
@@ -48,28 +51,38 @@ spec fn follows_nights(days: [TravelDay], stops: [Stop]) -> Bool {
   }
 }
 
-spec fn removes_side_trips(days: [TravelDay], stops: [Stop]) -> Bool {
+// Says that `days` has the trip's business days, business nights and partial days, and no others.
+spec fn describes(days: [TravelDay], stops: [Stop]) -> Bool {
   every day in days {
-    if day.night == :personal {
-      day.purpose == :personal or has_business_visit(stops, day.date)
-    }
+    (day.purpose == :business) == is_business_day(day.date, stops)
+      and (day.night == :business) == is_spent_on(:business, day.date.day_number(), stops)
+      and (day.night is none) == is_day_home(day.date, stops)
+      and day.is_partial == (is_first_day(day.date, stops) or is_day_home(day.date, stops))
   }
+}
+
+// Says that `days` is what `travel_days` makes of `stops`.
+pub spec fn are_days_of(days: [TravelDay], stops: [Stop]) -> Bool {
+  stops.size > 0
+    and is_in_order(stops)
+    and days.size > 0
+    and is_consecutive(days, stops[0].arrives)
+    and days[days.size - 1].date == stops[stops.size - 1].leaves
+    and describes(days, stops)
 }
 
 // Lists every day from the first stop's arrival to the day home.
 pub fn travel_days(stops: [Stop]) -> List<TravelDay> fails Problem {
   claim succeeds == (stops.size > 0 and is_in_order(stops))
-  claim if succeeds { result.size > 0 and is_consecutive(result, stops[0].arrives) }
-  claim if succeeds { result[result.size - 1].date == stops[stops.size - 1].leaves }
-  claim if succeeds {
-    follows_nights(result, stops) and removes_side_trips(result, stops)
-  }
-
+  claim if succeeds { are_days_of(result, stops) and follows_nights(result, stops) }
   claim if succeeds and result.size > 1 {
     result[result.size - 1].place == result[result.size - 2].place
   }
 
+  claim if succeeds and result.size == 1 { result[0].place == stops[stops.size - 1].place }
+
   check_order(stops)
+  proof never_overlap(stops)
   first = stops[0]
   last = stops[stops.size - 1]
   visits = business_visits(stops)
@@ -80,14 +93,28 @@ pub fn travel_days(stops: [Stop]) -> List<TravelDay> fails Problem {
     invariant start + days.size == if at == 0 { start } else { stops[at - 1].leaves.day_number() }
     invariant every earlier in stops[..at] { earlier.leaves.day_number() <= start + days.size }
     invariant is_consecutive(days, first.arrives) and follows_nights(days, stops[..at])
+    invariant describes(days, stops) and 0 <= last_slept < stops.size
+    invariant if days.size == 0 {
+      last_slept == stops.size - 1
+    } else {
+      stops[last_slept].has_night(days[days.size - 1].date)
+    }
 
     for number in stop.arrives.day_number()..stop.leaves.day_number() {
       invariant start + days.size == number
       invariant is_consecutive(days, first.arrives) and follows_nights(days, stops[..at + 1])
-      invariant removes_side_trips(days, stops)
+      invariant describes(days, stops) and 0 <= last_slept < stops.size
+      invariant if days.size == 0 {
+        last_slept == stops.size - 1
+      } else {
+        stops[last_slept].has_night(days[days.size - 1].date)
+      }
+
       invariant if days.size > 0 { days[days.size - 1].place == stops[last_slept].place }
 
       date = Date.from_day_number(number)
+      proof time.epoch_day_round_trip(date)
+      proof time.epoch_day_round_trip(first.arrives)
       days.push(TravelDay {
         date,
         place: stop.place,
@@ -132,7 +159,7 @@ fn check_order(stops: [Stop]) fails Problem {
 // Returns the dates of the business stops that have no night. Such a day is a business day wherever
 // the traveler then sleeps.
 fn business_visits(stops: [Stop]) -> Set<Date> {
-  claim every date in result { has_business_visit(stops, date) }
+  claim every date: Date { result.has(date) == has_business_visit(stops, date) }
 
   var dates = Set<Date>()
   for stop in stops {

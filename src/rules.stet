@@ -2,7 +2,7 @@
 
 import time { Date }
 import ./allowances { Allowance }
-import ./itinerary { Stop, has_business_visit }
+import ./itinerary { Purpose, Stop, has_business_visit }
 import ./meals { DatedMeal }
 import ./policy { Policy }
 import ./receipts { AssessedReceipt, Receipt }
@@ -16,10 +16,34 @@ pub spec fn lists_each_day_once(allowances: [Allowance], stops: [Stop]) -> Bool 
 
 pub spec fn goes_by_place_slept(allowances: [Allowance], stops: [Stop]) -> Bool {
   home = allowances.size - 1
-  (home < 1 or allowances[home].place == allowances[home - 1].place)
+  stops.size > 0
+    and home >= 0
+    and allowances[home].place
+      == (if home > 0 { allowances[home - 1].place } else { stops[stops.size - 1].place })
     and every day in allowances, stop in stops {
       if stop.has_night(day.date) { day.place == stop.place }
     }
+}
+
+pub spec fn is_first_day(date: Date, stops: [Stop]) -> Bool {
+  stops.size > 0 and date.day_number() == stops[0].arrives.day_number()
+}
+
+pub spec fn is_day_home(date: Date, stops: [Stop]) -> Bool {
+  stops.size > 0 and date.day_number() == stops[stops.size - 1].leaves.day_number()
+}
+
+// A night has the number of the day that it follows.
+pub spec fn is_spent_on(purpose: Purpose, night: Int, stops: [Stop]) -> Bool {
+  any stop in stops {
+    stop.purpose == purpose and stop.arrives.day_number() <= night < stop.leaves.day_number()
+  }
+}
+
+pub spec fn is_business_day(date: Date, stops: [Stop]) -> Bool {
+  has_business_visit(stops, date)
+    or is_spent_on(:business, date.day_number(), stops)
+    or (is_day_home(date, stops) and is_spent_on(:business, date.day_number() - 1, stops))
 }
 
 pub spec fn claims_rates_of_place(day: Allowance, policy: Policy) -> Bool {
@@ -72,8 +96,16 @@ pub spec fn pays_hotel_breakfasts_once(
 }
 
 pub spec fn is_on_side_trip(date: Date, stops: [Stop]) -> Bool {
-  not has_business_visit(stops, date)
-    and any stop in stops { stop.purpose == :personal and stop.has_night(date) }
+  not has_business_visit(stops, date) and any stop in stops {
+    stop.purpose == :personal
+      and (stop.has_night(date)
+        or (is_day_home(date, stops) and stop.arrives != date and stop.leaves == date))
+  }
+}
+
+pub spec fn is_outside_trip(date: Date, stops: [Stop]) -> Bool {
+  (every stop in stops { date.day_number() < stop.arrives.day_number() })
+    or every stop in stops { date.day_number() > stop.leaves.day_number() }
 }
 
 pub spec fn is_same_purchase(a: Receipt, b: Receipt) -> Bool {
