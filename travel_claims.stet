@@ -4,6 +4,7 @@
 must only panic explicitly
 
 import ./src/allowances { Allowance, allowance_for }
+import ./src/due
 import ./src/duplicates
 import ./src/exchange { Exchange, ExchangeRate }
 import ./src/hotels
@@ -98,6 +99,14 @@ export fn assess(trip: Trip, policy: Policy, exchange_rates: [ExchangeRate]) -> 
 
   // A receipt that's handed in twice is paid at most once.
   claim if succeeds { rules.pays_no_copy(result.receipts) }
+  claim if succeeds {
+    every i, item in result.receipts {
+      if due.is_copy(i, trip.receipts) { item.verdict.approved == 0 }
+    }
+  }
+
+  // All that's due is paid, and no more.
+  claim if succeeds { due.pays_fares(result.receipts, trip.receipts, trip.stops) }
 
   days = travel_days(trip.stops)
   exchange = Exchange(policy.currency, exchange_rates)
@@ -106,6 +115,7 @@ export fn assess(trip: Trip, policy: Policy, exchange_rates: [ExchangeRate]) -> 
   proof itinerary.finds_business_days(days, trip.stops)
   proof itinerary.side_trips_are_not_business(trip.stops)
 
+  prove items.map(item => item.receipt) == trip.receipts
   duplicates.refuse_copies(edit items)
   hotels.apply_caps(edit items, days, policy)
 
@@ -127,6 +137,8 @@ export fn assess(trip: Trip, policy: Policy, exchange_rates: [ExchangeRate]) -> 
       and not (before_receipts.has(DatedMeal { date: day.date, meal: :breakfast })
         and day.breakfast.approved > 0)
   }
+
+  prove every day in allowances, meal in trip.hosted_meals { not rules.pays_for(day, meal) }
 
   Assessment { totals: add_up(allowances, items), allowances, receipts: items }
 }

@@ -4,6 +4,7 @@ must only panic explicitly
 
 import time { Date }
 import unicode
+import ./due { is_copy }
 import ./receipts { AssessedReceipt, Receipt, only_cut }
 import ./rules { pays_no_copy }
 import ./verdict { Amount }
@@ -24,7 +25,12 @@ fn purchase_of(receipt: Receipt) -> Purchase {
 
 // Refuses every copy of a receipt but one.
 pub fn refuse_copies(edit items: [AssessedReceipt]) {
+  spec receipts = (old items).map(item => item.receipt)
+
   claim only_cut(items, old items) and pays_no_copy(items)
+  claim every i, item in items {
+    item.verdict.approved == if is_copy(i, receipts) { 0 } else { (old items)[i].verdict.approved }
+  }
 
   purchases = items.map(item => purchase_of(item.receipt))
 
@@ -32,6 +38,10 @@ pub fn refuse_copies(edit items: [AssessedReceipt]) {
   var originals = Map<Purchase, Size>()
   for index, purchase in purchases {
     invariant every key, at in originals { at < index and purchases[at] != key }
+    invariant every key, at in originals { at < index and is_slip_for(key, purchases[at]) }
+    invariant every earlier in purchases[..index] {
+      earlier.number == "" or originals.has(Purchase { ..earlier, number: "" })
+    }
 
     if purchase.number != "" {
       _ = originals.get_or_insert(Purchase { ..purchase, number: "" }, index)
@@ -42,8 +52,26 @@ pub fn refuse_copies(edit items: [AssessedReceipt]) {
     invariant only_cut(items, old items) and pays_no_copy(items[..index])
     invariant every i in 0..index { originals.has(purchases[i]) }
     invariant every key, at in originals { at < index or purchases[at] != key }
+    invariant every key, at in originals {
+      at < purchases.size
+        and ((at < index and purchases[at] == key) or is_slip_for(key, purchases[at]))
+    }
+
+    invariant every bill in purchases {
+      bill.number == "" or originals.has(Purchase { ..bill, number: "" })
+    }
+
+    invariant every i, item in items {
+      item.verdict.approved
+        == if i < index and is_copy(i, receipts) { 0 } else { (old items)[i].verdict.approved }
+    }
 
     original = originals.get_or_insert(purchase, index)
+    prove (original != index) == is_copy(index, receipts)
     if original != index { items[index].verdict.refuse(:duplicate(original: original)) }
   }
+}
+
+spec fn is_slip_for(slip: Purchase, bill: Purchase) -> Bool {
+  bill.number != "" and slip == Purchase { ..bill, number: "" }
 }

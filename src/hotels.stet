@@ -15,6 +15,9 @@ import ./verdict { Amount, Verdict }
 // the same night share its cap, in the order that they were handed in.
 pub fn apply_caps(edit items: [AssessedReceipt], days: [TravelDay], policy: Policy) fails Problem {
   claim only_cut(items, old items)
+  claim every i, item in items {
+    item.receipt.expense is :hotel(_, _) or item == (old items)[i]
+  }
 
   var caps_left = days.map(day => policy.rates_in(day.place).hotel_cap)
   for edit item in items {

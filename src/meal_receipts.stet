@@ -19,6 +19,7 @@ pub fn settle(
   policy: Policy,
 ) fails Problem {
   claim only_cut(items, old items)
+  claim every i, item in items { item.receipt.expense is :meal(_) or item == (old items)[i] }
   claim every meal, _ in old paid { paid.has(meal) }
   claim if succeeds {
     every meal: DatedMeal {

@@ -57,9 +57,9 @@ pub fn screen(receipts: [Receipt], days: [TravelDay], exchange: Exchange) -> Lis
   claim if succeeds { lists_each_receipt(result, receipts, exchange.home_currency) }
   claim if succeeds {
     every item in result {
-      if item.receipt.expense is not :hotel(_, _) and item.verdict.approved > 0 {
-        day_on(days, item.receipt.date)?.purpose == :business
-      }
+      is_kept = item.receipt.expense is :hotel(_, _)
+        or day_on(days, item.receipt.date)?.purpose == :business
+      item.verdict.approved == if is_kept { item.verdict.claimed } else { 0 }
     }
   }
 
