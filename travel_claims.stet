@@ -106,7 +106,11 @@ export fn assess(trip: Trip, policy: Policy, exchange_rates: [ExchangeRate]) -> 
   }
 
   // All that's due is paid, and no more.
-  claim if succeeds { due.pays_fares(result.receipts, trip.receipts, trip.stops) }
+  claim if succeeds {
+    charges = due.charges(result.receipts, trip.receipts, trip.stops)
+    nights = due.nights(result.allowances, trip.stops, policy)
+    due.pays_fares(result.receipts, charges) and due.pays_hotels(result.receipts, charges, nights)
+  }
 
   days = travel_days(trip.stops)
   exchange = Exchange(policy.currency, exchange_rates)
@@ -117,6 +121,7 @@ export fn assess(trip: Trip, policy: Policy, exchange_rates: [ExchangeRate]) -> 
 
   prove items.map(item => item.receipt) == trip.receipts
   duplicates.refuse_copies(edit items)
+  spec charges = receipts.standing(items)
   hotels.apply_caps(edit items, days, policy)
 
   var paid_meals = meals.paid_by_host(trip.hosted_meals, days)
@@ -138,7 +143,11 @@ export fn assess(trip: Trip, policy: Policy, exchange_rates: [ExchangeRate]) -> 
         and day.breakfast.approved > 0)
   }
 
+  prove every meal in trip.hosted_meals { paid_meals.has(meal) }
   prove every day in allowances, meal in trip.hosted_meals { not rules.pays_for(day, meal) }
+
+  prove due.charges(items, trip.receipts, trip.stops) == charges
+  prove due.nights(allowances, trip.stops, policy) == hotels.nights_of(days, policy)
 
   Assessment { totals: add_up(allowances, items), allowances, receipts: items }
 }

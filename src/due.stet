@@ -1,10 +1,13 @@
 // What the company owes for a trip, as README.md and NOTES.md define it. `assess` is proved to pay
 // exactly this. Nothing here runs.
 
+import time { Date }
 import unicode { name_key }
+import ./allowances { Allowance }
 import ./itinerary { Stop }
-import ./receipts { AssessedReceipt, Receipt }
-import ./rules { is_business_day }
+import ./policy { Policy }
+import ./receipts { AssessedReceipt, Expense, Receipt }
+import ./rules { hotel_cap_in, is_business_day, is_spent_on }
 
 spec fn looks_like(a: Receipt, b: Receipt) -> Bool {
   name_key(a.merchant) == name_key(b.merchant)
@@ -27,11 +30,69 @@ pub spec fn is_copy(at: Int, receipts: [Receipt]) -> Bool {
   }
 }
 
-pub spec fn pays_fares(items: [AssessedReceipt], receipts: [Receipt], stops: [Stop]) -> Bool {
-  every i, item in items {
-    if item.receipt.expense == :other {
-      is_due = is_business_day(item.receipt.date, stops) and not is_copy(i, receipts)
-      item.verdict.approved == if is_due { item.verdict.claimed } else { 0 }
+// What a receipt asks for before any cap.
+pub spec data Charge { expense: Expense, date: Date, amount: Int }
+
+// A copy asks for nothing. Nor does a meal or a fare that isn't from a business day.
+pub spec fn charges(items: [AssessedReceipt], receipts: [Receipt], stops: [Stop]) -> [Charge] {
+  range_list(0, items.size).map(i => {
+    item = items[i]
+    is_for_trip = item.receipt.expense is :hotel(_, _) or is_business_day(item.receipt.date, stops)
+    Charge {
+      expense: item.receipt.expense,
+      date: item.receipt.date,
+      amount: if is_for_trip and not is_copy(i, receipts) { item.verdict.claimed } else { 0 },
+    }
+  })
+}
+
+pub spec fn pays_fares(items: [AssessedReceipt], charges: [Charge]) -> Bool {
+  items.size == charges.size and every i, item in items {
+    if item.receipt.expense == :other { item.verdict.approved == charges[i].amount }
+  }
+}
+
+// A night, by the number of the day that it follows, and the most that the company pays for it.
+pub spec data Night { number: Int, cap: Int }
+
+pub spec fn nights(allowances: [Allowance], stops: [Stop], policy: Policy) -> [Night] {
+  allowances.map(day => {
+    number = day.date.day_number()
+    Night {
+      number,
+      cap: if is_spent_on(:business, number, stops) { hotel_cap_in(day.place, policy) } else { 0 },
+    }
+  })
+}
+
+// Deals a hotel bill out to its nights, a unit at a time.
+pub spec fn share(bill: Charge, night: Int) -> Int {
+  opaque
+
+  claim result >= 0
+
+  :hotel(nights, _) = bill.expense else return 0
+  earlier = night - bill.date.day_number()
+  if bill.amount > 0 and 0 <= earlier < nights {
+    (bill.amount + nights - 1 - earlier) / nights
+  } else {
+    0
+  }
+}
+
+pub spec fn cap_left(night: Night, earlier: [Charge]) -> Int {
+  max(night.cap - earlier.sum(bill => share(bill, night.number)), 0)
+}
+
+// Each night's share is paid, as far as the earlier bills have left any of that night's cap.
+pub spec fn for_stay(bill: Charge, earlier: [Charge], nights: [Night]) -> Int {
+  nights.sum(night => min(share(bill, night.number), cap_left(night, earlier)))
+}
+
+pub spec fn pays_hotels(items: [AssessedReceipt], charges: [Charge], nights: [Night]) -> Bool {
+  items.size == charges.size and every i, item in items {
+    if item.receipt.expense is :hotel(_, _) {
+      item.verdict.approved == for_stay(charges[i], charges[..i], nights)
     }
   }
 }

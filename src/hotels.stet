@@ -2,31 +2,60 @@
 
 must only panic explicitly
 
+part proofs/hotels
+
 import time { Date }
-import ./itinerary { TravelDay, is_consecutive }
+import ./due { Charge, Night, cap_left, for_stay, pays_hotels, share }
+import ./itinerary { TravelDay, ends_at_home, is_consecutive }
 import ./meals { DatedMeal, PaidMeals }
 import ./policy { Policy }
 import ./problem { Problem }
-import ./receipts { AssessedReceipt, Nights, only_cut }
-import ./rules { hotel_pays_for_breakfast }
+import ./receipts { AssessedReceipt, Nights, only_cut, standing }
+import ./rules { hotel_cap_in, hotel_pays_for_breakfast }
 import ./verdict { Amount, Verdict }
 
 // Limits the hotel bills to the business nights of the trip, and each night to its cap. Bills for
 // the same night share its cap, in the order that they were handed in.
 pub fn apply_caps(edit items: [AssessedReceipt], days: [TravelDay], policy: Policy) fails Problem {
+  proved require ends_at_home(days)
+  proved require every item in items { item.verdict.approved == 0 or item.verdict.refused == 0 }
+  spec bills = standing(old items)
+  spec all_nights = nights_of(days, policy)
+
+  claim if succeeds { pays_hotels(items, bills, all_nights) }
   claim only_cut(items, old items)
   claim every i, item in items {
     item.receipt.expense is :hotel(_, _) or item == (old items)[i]
   }
 
   var caps_left = days.map(day => policy.rates_in(day.place).hotel_cap)
-  for edit item in items {
+  for at, edit item in items {
+    invariant items.size == bills.size and every i in at..items.size { items[i] == (old items)[i] }
+    invariant are_left(caps_left, days, all_nights, bills[..at])
+    invariant pays_hotels(items[..at], bills[..at], all_nights)
+
+    spec before = caps_left
+    prove item == (old items)[at]
+    proof only_stays_take_a_cap(caps_left, days, all_nights, bills, at)
     :hotel(nights, _) = item.receipt.expense else continue
 
     // A duplicate mustn't use up the cap.
     if item.verdict.approved == 0 { continue }
     cap_bill(edit item.verdict, item.receipt.date, nights, days, edit caps_left)
+    prove every day in days {
+      share(bills[at], day.date.day_number())
+        == share(Charge { ..bills[at], expense: :hotel(nights, false) }, day.date.day_number())
+    }
+
+    proof takes_what_is_due(caps_left, before, days, policy, bills, at)
   }
+}
+
+pub spec fn nights_of(days: [TravelDay], policy: Policy) -> [Night] {
+  days.map(day => Night {
+    number: day.date.day_number(),
+    cap: if day.night == :business { hotel_cap_in(day.place, policy) } else { 0 },
+  })
 }
 
 fn cap_bill(
@@ -37,12 +66,25 @@ fn cap_bill(
   edit caps_left: [Amount],
 ) {
   require caps_left.size == days.size
+  proved require ends_at_home(days) and verdict.refused == 0
+  spec bill = Charge { expense: :hotel(nights, false), date: check_in, amount: old verdict.claimed }
+
   claim verdict.claimed == old verdict.claimed and verdict.approved <= old verdict.approved
+  claim verdict.approved == (old caps_left).sum() - caps_left.sum()
+  claim takes_shares(caps_left, old caps_left, bill, days, days.size)
 
   var on_trip: Amount = 0, on_business: Amount = 0, within_cap: Amount = 0
   (start, end) = billed_days(check_in, nights, days)
   for index in max(start, 0)..end {
+    invariant within_cap
+      <= on_business
+      <= on_trip
+      <= price_of_first(verdict.claimed, nights, index - start)
+    invariant within_cap == (old caps_left).sum() - caps_left.sum()
+    invariant takes_shares(caps_left, old caps_left, bill, days, index)
+
     price = price_of_night(verdict.claimed, nights, index - start)
+    prove price == share(bill, days[index].date.day_number())
     on_trip = on_trip.checked_add(price) else panic("a bill's nights add up to the bill")
     if days[index].night == :personal { continue }
 

@@ -45,6 +45,13 @@ pub spec fn is_consecutive(days: [TravelDay], first: Date) -> Bool {
   every i, day in days { day.date.day_number() == first.day_number() + i }
 }
 
+// Each day but the last is followed by a night.
+pub spec fn ends_at_home(days: [TravelDay]) -> Bool {
+  days.size > 0
+    and is_consecutive(days, days[0].date)
+    and every i, day in days { (day.night is none) == (i == days.size - 1) }
+}
+
 spec fn follows_nights(days: [TravelDay], stops: [Stop]) -> Bool {
   every day in days, stop in stops {
     if stop.has_night(day.date) { day.place == stop.place and day.night == stop.purpose }

@@ -3,6 +3,7 @@
 must only panic explicitly
 
 import time { Date }
+import ./due { Charge }
 import ./exchange { Exchange }
 import ./itinerary { TravelDay, day_on }
 import ./meals { DatedMeal, Meal }
@@ -48,6 +49,15 @@ pub spec fn only_cut(items: [AssessedReceipt], earlier: [AssessedReceipt]) -> Bo
       and item.verdict.claimed == earlier[i].verdict.claimed
       and item.verdict.approved <= earlier[i].verdict.approved
   }
+}
+
+// What is still approved of each receipt.
+pub spec fn standing(items: [AssessedReceipt]) -> [Charge] {
+  items.map(item => Charge {
+    expense: item.receipt.expense,
+    date: item.receipt.date,
+    amount: item.verdict.approved,
+  })
 }
 
 // Converts each receipt, and refuses those that aren't for a business day of the trip. A hotel
