@@ -97,6 +97,16 @@ export fn assess(trip: Trip, policy: Policy, exchange_rates: [ExchangeRate]) -> 
     }
   }
 
+  // A personal night isn't paid, and nor is one outside the trip.
+  claim if succeeds {
+    rules.pays_only_business_nights(result.allowances, result.receipts, trip.stops)
+  }
+
+  // No night costs more than its cap, however many bills cover it.
+  claim if succeeds {
+    rules.keeps_hotel_caps(result.allowances, result.receipts, trip.stops, policy)
+  }
+
   // A receipt that's handed in twice is paid at most once.
   claim if succeeds { rules.pays_no_copy(result.receipts) }
   claim if succeeds {
@@ -148,6 +158,7 @@ export fn assess(trip: Trip, policy: Policy, exchange_rates: [ExchangeRate]) -> 
 
   prove due.charges(items, trip.receipts, trip.stops) == charges
   prove due.nights(allowances, trip.stops, policy) == hotels.nights_of(days, policy)
+  proof due.hotels_keep_the_rules(allowances, items, trip.receipts, trip.stops, policy)
 
   Assessment { totals: add_up(allowances, items), allowances, receipts: items }
 }

@@ -1,13 +1,15 @@
 // What the company owes for a trip, as README.md and NOTES.md define it. `assess` is proved to pay
 // exactly this. Nothing here runs.
 
+part proofs/due
+
 import time { Date }
 import unicode { name_key }
 import ./allowances { Allowance }
 import ./itinerary { Stop }
 import ./policy { Policy }
 import ./receipts { AssessedReceipt, Expense, Receipt }
-import ./rules { hotel_cap_in, is_business_day, is_spent_on }
+import ./rules { Span, hotel_cap_in, is_business_day, is_spent_on }
 
 spec fn looks_like(a: Receipt, b: Receipt) -> Bool {
   name_key(a.merchant) == name_key(b.merchant)

@@ -112,6 +112,70 @@ pub spec fn is_outside_trip(date: Date, stops: [Stop]) -> Bool {
     or every stop in stops { date.day_number() > stop.leaves.day_number() }
 }
 
+// The nights from `from` up to `to`, which may reach beyond the trip.
+pub spec data Span { from: Int, to: Int }
+
+pub spec fn Span.has(self, night: Int) -> Bool { @from <= night < @to }
+
+pub spec fn Span.has_stay(self, bill: Receipt) -> Bool {
+  bill.expense is :hotel(nights, _)
+    and @from <= bill.date.day_number()
+    and bill.date.day_number() + nights <= @to
+}
+
+// What is paid for the hotel bills that lie wholly in the span.
+pub spec fn Span.paid(self, items: [AssessedReceipt]) -> Int {
+  items.sum(item => if @has_stay(item.receipt) { item.verdict.approved } else { 0 })
+}
+
+pub spec fn Span.has_business_night(self, day: Allowance, stops: [Stop]) -> Bool {
+  @has(day.date.day_number()) and is_spent_on(:business, day.date.day_number(), stops)
+}
+
+pub spec fn Span.caps(self, allowances: [Allowance], stops: [Stop], policy: Policy) -> Int {
+  allowances.sum(day => if @has_business_night(day, stops) {
+    hotel_cap_in(day.place, policy)
+  } else {
+    0
+  })
+}
+
+// An answer doesn't say which night each unit is for. But what the bills are paid can be dealt out
+// to their business nights, with none over its cap, just when this holds.
+pub spec fn keeps_hotel_caps(
+  allowances: [Allowance],
+  items: [AssessedReceipt],
+  stops: [Stop],
+  policy: Policy,
+) -> Bool {
+  every span: Span { span.paid(items) <= span.caps(allowances, stops, policy) }
+}
+
+// A hotel bill's price for one night, rounded up, times the number of its business nights.
+pub spec fn price_of_business_nights(
+  item: AssessedReceipt,
+  allowances: [Allowance],
+  stops: [Stop],
+) -> Int {
+  :hotel(nights, _) = item.receipt.expense else return 0
+  check_in = item.receipt.date.day_number()
+  stay = Span { from: check_in, to: check_in + nights }
+  allowances.count(day => stay.has_business_night(day, stops))
+    * ((item.verdict.claimed + nights - 1) / nights)
+}
+
+pub spec fn pays_only_business_nights(
+  allowances: [Allowance],
+  items: [AssessedReceipt],
+  stops: [Stop],
+) -> Bool {
+  every item in items {
+    if item.receipt.expense is :hotel(_, _) {
+      item.verdict.approved <= price_of_business_nights(item, allowances, stops)
+    }
+  }
+}
+
 pub spec fn is_same_purchase(a: Receipt, b: Receipt) -> Bool {
   a.merchant == b.merchant
     and a.number == b.number
