@@ -116,6 +116,7 @@ export fn assess(trip: Trip, policy: Policy, exchange_rates: [ExchangeRate]) -> 
   }
 
   // All that's due is paid, and no more.
+  claim if succeeds { due.pays_incidentals(result.allowances, trip.stops, policy) }
   claim if succeeds {
     charges = due.charges(result.receipts, trip.receipts, trip.stops)
     nights = due.nights(result.allowances, trip.stops, policy)

@@ -29,6 +29,25 @@ pub spec fn Allowance.approved(self) -> Int {
   @breakfast.approved + @lunch.approved + @dinner.approved + @incidentals.approved
 }
 
+pub spec fn Allowance.part(self, meal: Meal) -> Verdict {
+  match meal {
+    :breakfast => @breakfast
+    :lunch => @lunch
+    :dinner => @dinner
+  }
+}
+
+// What `earned` approves.
+pub spec fn share_of(rate: Int, day: TravelDay, percent: Int) -> Int {
+  if day.purpose == :personal {
+    0
+  } else if day.is_partial {
+    (rate * percent + 50) / 100
+  } else {
+    rate
+  }
+}
+
 pub fn allowance_for(day: TravelDay, policy: Policy, paid: PaidMeals) -> Allowance fails Problem {
   claim if succeeds { result.date == day.date and result.place == day.place }
   claim if succeeds { rules.claims_rates_of_place(result, policy) }
@@ -37,6 +56,21 @@ pub fn allowance_for(day: TravelDay, policy: Policy, paid: PaidMeals) -> Allowan
   }
 
   claim if succeeds and day.purpose == :personal { result.approved() == 0 }
+  claim if succeeds {
+    result.incidentals.approved
+      == share_of(result.incidentals.claimed, day, policy.partial_day_percent)
+  }
+
+  claim if succeeds {
+    every meal: Meal {
+      result.part(meal).approved
+        == if paid.has(DatedMeal { date: day.date, meal }) {
+          0
+        } else {
+          share_of(result.part(meal).claimed, day, policy.partial_day_percent)
+        }
+    }
+  }
 
   rates = policy.rates_in(day.place)
   percent = policy.partial_day_percent
@@ -64,6 +98,8 @@ fn meal_part(
 
 // Decides how much of a full day's rate this day earns.
 pub fn earned(rate: Amount, day: TravelDay, partial_day_percent: Percent) -> Verdict {
+  claim result.claimed == rate and result.approved == share_of(rate, day, partial_day_percent)
+
   var verdict = Verdict.in_full(rate)
   if day.purpose == :personal { verdict.refuse(:personal) }
   if day.is_partial {

@@ -9,7 +9,7 @@ import ./allowances { Allowance }
 import ./itinerary { Stop }
 import ./policy { Policy }
 import ./receipts { AssessedReceipt, Expense, Receipt }
-import ./rules { Span, hotel_cap_in, is_business_day, is_spent_on }
+import ./rules { Span, hotel_cap_in, is_business_day, is_day_home, is_first_day, is_spent_on }
 
 spec fn looks_like(a: Receipt, b: Receipt) -> Bool {
   name_key(a.merchant) == name_key(b.merchant)
@@ -96,5 +96,18 @@ pub spec fn pays_hotels(items: [AssessedReceipt], charges: [Charge], nights: [Ni
     if item.receipt.expense is :hotel(_, _) {
       item.verdict.approved == for_stay(charges[i], charges[..i], nights)
     }
+  }
+}
+
+// How much of a full day's rate a day earns. A part of it is rounded, and a half goes up.
+pub spec fn earned(rate: Int, date: Date, stops: [Stop], policy: Policy) -> Int {
+  if not is_business_day(date, stops) { return 0 }
+  is_partial = is_first_day(date, stops) or is_day_home(date, stops)
+  if is_partial { (rate * policy.partial_day_percent + 50) / 100 } else { rate }
+}
+
+pub spec fn pays_incidentals(allowances: [Allowance], stops: [Stop], policy: Policy) -> Bool {
+  every day in allowances {
+    day.incidentals.approved == earned(day.incidentals.claimed, day.date, stops, policy)
   }
 }
