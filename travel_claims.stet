@@ -3,14 +3,16 @@
 
 must only panic explicitly
 
-import ./src/allowances { Allowance, allowance_for }
+part src/proofs/assess
+
+import ./src/allowances { Allowance, allowance_for, is_allowance_for }
 import ./src/due
 import ./src/duplicates
 import ./src/exchange { Exchange, ExchangeRate }
 import ./src/hotels
-import ./src/itinerary { Stop, travel_days }
+import ./src/itinerary { Stop, TravelDay, travel_days }
 import ./src/meal_receipts
-import ./src/meals { DatedMeal }
+import ./src/meals { DatedMeal, Meal, PaidMeals }
 import ./src/policy { Policy }
 import ./src/problem { Problem }
 import ./src/receipts { AssessedReceipt, Receipt }
@@ -120,7 +122,11 @@ export fn assess(trip: Trip, policy: Policy, exchange_rates: [ExchangeRate]) -> 
   claim if succeeds {
     charges = due.charges(result.receipts, trip.receipts, trip.stops)
     nights = due.nights(result.allowances, trip.stops, policy)
-    due.pays_fares(result.receipts, charges) and due.pays_hotels(result.receipts, charges, nights)
+    due.pays_fares(result.receipts, charges)
+      and due.pays_hotels(result.receipts, charges, nights)
+      and due.pays_meals(
+        result.allowances, result.receipts, charges, trip.hosted_meals, trip.stops, policy,
+      )
   }
 
   days = travel_days(trip.stops)
@@ -136,8 +142,10 @@ export fn assess(trip: Trip, policy: Policy, exchange_rates: [ExchangeRate]) -> 
   hotels.apply_caps(edit items, days, policy)
 
   var paid_meals = meals.paid_by_host(trip.hosted_meals, days)
+  spec hosted = paid_meals
   hotels.add_breakfasts(edit paid_meals, items, days)
   spec before_receipts = paid_meals
+  spec asked = items
   meal_receipts.settle(edit items, edit paid_meals, days, policy)
   allowances = days.map(day => allowance_for(day, policy, paid_meals))
 
@@ -158,7 +166,14 @@ export fn assess(trip: Trip, policy: Policy, exchange_rates: [ExchangeRate]) -> 
   prove every day in allowances, meal in trip.hosted_meals { not rules.pays_for(day, meal) }
 
   prove due.charges(items, trip.receipts, trip.stops) == charges
-  prove due.nights(allowances, trip.stops, policy) == hotels.nights_of(days, policy)
+  proof nights_agree(allowances, days, trip.stops, policy)
+  proof provided_meals_agree(
+    before_receipts, hosted, trip.hosted_meals, items, asked, days, trip.stops,
+  )
+  proof meals_get_their_due(
+    allowances, items, asked, charges, paid_meals, before_receipts, trip.hosted_meals, days,
+    trip.stops, policy,
+  )
   proof due.hotels_keep_the_rules(allowances, items, trip.receipts, trip.stops, policy)
 
   Assessment { totals: add_up(allowances, items), allowances, receipts: items }

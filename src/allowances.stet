@@ -48,29 +48,31 @@ pub spec fn share_of(rate: Int, day: TravelDay, percent: Int) -> Int {
   }
 }
 
+pub spec fn is_allowance_for(
+  allowance: Allowance,
+  day: TravelDay,
+  policy: Policy,
+  paid: PaidMeals,
+) -> Bool {
+  percent = policy.partial_day_percent
+  allowance.date == day.date
+    and allowance.place == day.place
+    and rules.claims_rates_of_place(allowance, policy)
+    and allowance.incidentals.approved == share_of(allowance.incidentals.claimed, day, percent)
+    and every meal: Meal {
+      part = allowance.part(meal)
+      is_paid = paid.has(DatedMeal { date: day.date, meal })
+      part.approved == if is_paid { 0 } else { share_of(part.claimed, day, percent) }
+    }
+}
+
 pub fn allowance_for(day: TravelDay, policy: Policy, paid: PaidMeals) -> Allowance fails Problem {
-  claim if succeeds { result.date == day.date and result.place == day.place }
-  claim if succeeds { rules.claims_rates_of_place(result, policy) }
+  claim if succeeds { is_allowance_for(result, day, policy, paid) }
   claim if succeeds {
     every meal, _ in paid { not rules.pays_for(result, meal) }
   }
 
   claim if succeeds and day.purpose == :personal { result.approved() == 0 }
-  claim if succeeds {
-    result.incidentals.approved
-      == share_of(result.incidentals.claimed, day, policy.partial_day_percent)
-  }
-
-  claim if succeeds {
-    every meal: Meal {
-      result.part(meal).approved
-        == if paid.has(DatedMeal { date: day.date, meal }) {
-          0
-        } else {
-          share_of(result.part(meal).claimed, day, policy.partial_day_percent)
-        }
-    }
-  }
 
   rates = policy.rates_in(day.place)
   percent = policy.partial_day_percent

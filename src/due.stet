@@ -7,6 +7,7 @@ import time { Date }
 import unicode { name_key }
 import ./allowances { Allowance }
 import ./itinerary { Stop }
+import ./meals { DatedMeal, Meal }
 import ./policy { Policy }
 import ./receipts { AssessedReceipt, Expense, Receipt }
 import ./rules { Span, hotel_cap_in, is_business_day, is_day_home, is_first_day, is_spent_on }
@@ -109,5 +110,56 @@ pub spec fn earned(rate: Int, date: Date, stops: [Stop], policy: Policy) -> Int 
 pub spec fn pays_incidentals(allowances: [Allowance], stops: [Stop], policy: Policy) -> Bool {
   every day in allowances {
     day.incidentals.approved == earned(day.incidentals.claimed, day.date, stops, policy)
+  }
+}
+
+// Says that the host pays for a meal, or that the company does through a hotel bill.
+pub spec fn is_provided(
+  meal: DatedMeal,
+  hosted: [DatedMeal],
+  items: [AssessedReceipt],
+  stops: [Stop],
+) -> Bool {
+  opaque
+  hosted.has(meal)
+    or (meal.meal == :breakfast
+      and is_spent_on(:business, meal.date.day_number() - 1, stops)
+      and any item in items { rules.hotel_pays_for_breakfast(item, meal.date) })
+}
+
+pub spec fn spent_on(meal: DatedMeal, charges: [Charge]) -> Int {
+  charges.sum(charge => if charge.expense == :meal(meal.meal) and charge.date == meal.date {
+    charge.amount
+  } else {
+    0
+  })
+}
+
+pub spec fn paid_by_receipts(meal: DatedMeal, items: [AssessedReceipt]) -> Int {
+  items.sum(item => if item.receipt.expense == :meal(meal.meal) and item.receipt.date == meal.date {
+    item.verdict.approved
+  } else {
+    0
+  })
+}
+
+// A meal that isn't provided is paid by its receipts, up to the cap, if that gives more than its
+// allowance. Otherwise it's paid by the allowance.
+pub spec fn pays_meals(
+  allowances: [Allowance],
+  items: [AssessedReceipt],
+  charges: [Charge],
+  hosted: [DatedMeal],
+  stops: [Stop],
+  policy: Policy,
+) -> Bool {
+  every day in allowances, kind: Meal {
+    meal = DatedMeal { date: day.date, meal: kind }
+    allowance = earned(day.part(kind).claimed, day.date, stops, policy)
+    receipts = min(spent_on(meal, charges), rules.meal_cap_in(day.place, policy))
+    is_due = not is_provided(meal, hosted, items, stops)
+    day.part(kind).approved == (if is_due and receipts <= allowance { allowance } else { 0 })
+      and paid_by_receipts(meal, items)
+        == if is_due and receipts > allowance { receipts } else { 0 }
   }
 }

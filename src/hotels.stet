@@ -6,7 +6,7 @@ part proofs/hotels
 
 import time { Date }
 import ./due { Charge, Night, cap_left, for_stay, pays_hotels, share }
-import ./itinerary { TravelDay, ends_at_home, is_consecutive }
+import ./itinerary { TravelDay, ends_at_home }
 import ./meals { DatedMeal, PaidMeals }
 import ./policy { Policy }
 import ./problem { Problem }
@@ -102,11 +102,14 @@ fn cap_bill(
 // Adds the breakfasts that the company pays for through a hotel bill to `paid`. The traveler pays
 // for a personal night, so the breakfast after it doesn't count.
 pub fn add_breakfasts(edit paid: PaidMeals, items: [AssessedReceipt], days: [TravelDay]) {
-  proved require days.size > 0 and is_consecutive(days, days[0].date)
+  proved require ends_at_home(days)
   claim every meal, _ in old paid { paid.has(meal) }
   claim every item in items { has_breakfasts(paid, item, days, days.size) }
+  claim adds_only_breakfasts(paid, old paid, items, days)
 
   for at, item in items {
+    invariant adds_only_breakfasts(paid, old paid, items, days)
+
     :hotel(nights, true) = item.receipt.expense else continue
     if item.verdict.approved == 0 { continue }
 
@@ -114,6 +117,7 @@ pub fn add_breakfasts(edit paid: PaidMeals, items: [AssessedReceipt], days: [Tra
     for index in max(start, 0)..end {
       invariant every done in items[..at] { has_breakfasts(paid, done, days, days.size) }
       invariant has_breakfasts(paid, item, days, index + 1)
+      invariant adds_only_breakfasts(paid, old paid, items, days)
 
       if days[index].night == :personal { continue }
       breakfast = DatedMeal { date: days[index + 1].date, meal: :breakfast }
@@ -123,7 +127,7 @@ pub fn add_breakfasts(edit paid: PaidMeals, items: [AssessedReceipt], days: [Tra
 }
 
 // Says that `paid` has the bill's breakfasts on the first `count` days.
-spec fn has_breakfasts(
+pub spec fn has_breakfasts(
   paid: PaidMeals,
   bill: AssessedReceipt,
   days: [TravelDay],
@@ -132,6 +136,23 @@ spec fn has_breakfasts(
   every i in 1..min(count, days.size) {
     if days[i - 1].night == :business and hotel_pays_for_breakfast(bill, days[i].date) {
       paid.has(DatedMeal { date: days[i].date, meal: :breakfast })
+    }
+  }
+}
+
+pub spec fn adds_only_breakfasts(
+  paid: PaidMeals,
+  before: PaidMeals,
+  items: [AssessedReceipt],
+  days: [TravelDay],
+) -> Bool {
+  days.size > 0 and every meal: DatedMeal {
+    if paid.has(meal) and not before.has(meal) {
+      index = meal.date.day_number() - days[0].date.day_number()
+      meal.meal == :breakfast
+        and 1 <= index < days.size
+        and days[index - 1].night == :business
+        and any item in items { hotel_pays_for_breakfast(item, meal.date) }
     }
   }
 }

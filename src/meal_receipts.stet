@@ -2,7 +2,8 @@
 
 must only panic explicitly
 
-import ./allowances { earned }
+import ./allowances { earned, share_of }
+import ./due { paid_by_receipts }
 import ./itinerary { TravelDay, day_on }
 import ./meals { DatedMeal, PaidMeals }
 import ./policy { Policy }
@@ -27,17 +28,51 @@ pub fn settle(
     }
   }
 
+  claim if succeeds { settles(items, paid, old items, old paid, days, policy) }
+
   for at, edit item in items {
     invariant every done in items[..at] {
       if done.receipt.meal() is some(meal) and paid.has(meal) { done.verdict.approved == 0 }
+    }
+
+    invariant only_cut(items, old items) and every i, each in items {
+      (i < at and each.receipt.meal() is some(meal) and paid.has(meal)) or each == (old items)[i]
     }
 
     meal = item.receipt.meal() else continue
     if paid.get(meal) is some(reason) { item.verdict.refuse(reason) }
   }
 
+  spec asked = items
+  prove every meal: DatedMeal {
+    paid_by_receipts(meal, asked)
+      == if paid.has(meal) { 0 } else { paid_by_receipts(meal, old items) }
+  }
+
   var caps_left = caps_where_receipts_win(spent_on_each_meal(items), days, policy)
+  spec caps = caps_left
+  prove every meal: DatedMeal {
+    caps.get(meal) == winning_cap(meal, paid_by_receipts(meal, asked), days, policy)
+  }
+
   for at, edit item in items {
+    invariant items.size == asked.size and every i in at..items.size { items[i] == asked[i] }
+    invariant every meal: DatedMeal { caps_left.has(meal) == caps.has(meal) }
+    invariant every meal: DatedMeal {
+      paid_by_receipts(meal, items[..at])
+          == min(caps.get(meal) else 0, paid_by_receipts(meal, asked[..at]))
+        and (caps_left.get(meal) else 0)
+          == (caps.get(meal) else 0) - paid_by_receipts(meal, items[..at])
+    }
+
+    invariant every meal: DatedMeal {
+      if paid.has(meal) {
+        (old paid).has(meal) or caps.has(meal)
+      } else {
+        not (old paid).has(meal) and paid_by_receipts(meal, items[..at]) == 0
+      }
+    }
+
     invariant every done in items[..at] {
       if done.receipt.meal() is some(meal) and done.verdict.approved > 0 { paid.has(meal) }
     }
@@ -53,10 +88,42 @@ pub fn settle(
   }
 }
 
+// The cap on a meal's receipts, if they come to `spent` and that pays more than its allowance.
+pub spec fn winning_cap(meal: DatedMeal, spent: Int, days: [TravelDay], policy: Policy) -> Amount? {
+  day = try day_on(days, meal.date)
+  rates = try (policy.places.get(day.place) else policy.elsewhere)
+  allowance = share_of(rates.for_meal(meal.meal), day, policy.partial_day_percent)
+  if min(spent, rates.meal_cap) > allowance { rates.meal_cap } else { none }
+}
+
+pub spec fn settles(
+  items: [AssessedReceipt],
+  paid: PaidMeals,
+  asked: [AssessedReceipt],
+  provided: PaidMeals,
+  days: [TravelDay],
+  policy: Policy,
+) -> Bool {
+  every meal: DatedMeal {
+    spent = if provided.has(meal) { 0 } else { paid_by_receipts(meal, asked) }
+    cap = winning_cap(meal, spent, days, policy)
+    paid.has(meal) == (provided.has(meal) or cap is not none)
+      and paid_by_receipts(meal, items) == min(spent, cap else 0)
+  }
+}
+
 // Adds up the receipts that are still standing.
 fn spent_on_each_meal(items: [AssessedReceipt]) -> Map<DatedMeal, Amount> fails Problem {
+  claim if succeeds {
+    every meal: DatedMeal { (result.get(meal) else 0) == paid_by_receipts(meal, items) }
+  }
+
   var spent = Map<DatedMeal, Amount>()
-  for item in items {
+  for at, item in items {
+    invariant every meal: DatedMeal {
+      (spent.get(meal) else 0) == paid_by_receipts(meal, items[..at])
+    }
+
     meal = item.receipt.meal() else continue
     if item.verdict.approved == 0 { continue }
     edit total = spent.get_or_insert(meal, 0)
@@ -73,6 +140,12 @@ fn caps_where_receipts_win(
   days: [TravelDay],
   policy: Policy,
 ) -> Map<DatedMeal, Amount> fails Problem {
+  claim if succeeds {
+    every meal: DatedMeal {
+      result.get(meal) == winning_cap(meal, spent.get(meal) else 0, days, policy)
+    }
+  }
+
   var caps = Map<DatedMeal, Amount>()
   for meal, total in spent {
     day = day_on(days, meal.date) else panic("receipts from outside the trip were refused")

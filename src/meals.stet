@@ -17,7 +17,7 @@ pub type PaidMeals = Map<DatedMeal, Reason>
 
 pub fn paid_by_host(hosted: [DatedMeal], days: [TravelDay]) -> PaidMeals fails Problem {
   claim if succeeds {
-    every meal in hosted { result.has(meal) }
+    every meal: DatedMeal { result.has(meal) == hosted.has(meal) }
   }
 
   var paid = PaidMeals()

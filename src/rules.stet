@@ -58,6 +58,10 @@ pub spec fn hotel_cap_in(place: Str, policy: Policy) -> Int {
   (policy.places.get(place) else policy.elsewhere)?.hotel_cap else 0
 }
 
+pub spec fn meal_cap_in(place: Str, policy: Policy) -> Int {
+  (policy.places.get(place) else policy.elsewhere)?.meal_cap else 0
+}
+
 pub spec fn pays_for(day: Allowance, meal: DatedMeal) -> Bool {
   day.date == meal.date and match meal.meal {
     :breakfast => day.breakfast.approved > 0

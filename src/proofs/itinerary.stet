@@ -2,7 +2,7 @@
 
 part of itinerary
 
-proof fn never_overlap(stops: [Stop]) {
+pub proof fn never_overlap(stops: [Stop]) {
   require is_in_order(stops)
   claim every later in 0..stops.size, earlier in 0..later {
     stops[earlier].leaves.day_number() <= stops[later].arrives.day_number()
