@@ -54,6 +54,11 @@ export fn assess(trip: Trip, policy: Policy, exchange_rates: [ExchangeRate]) -> 
       and result.totals.approved == rules.total_approved(result.allowances, result.receipts)
   }
 
+  // A foreign receipt claims what it's worth at the rate for its date.
+  claim if succeeds {
+    rules.converts_each_receipt(result.receipts, policy.currency, exchange_rates)
+  }
+
   // Each day uses the rate for the place slept, or last slept on the day home.
   claim if succeeds { rules.lists_each_day_once(result.allowances, trip.stops) }
   claim if succeeds { rules.goes_by_place_slept(result.allowances, trip.stops) }

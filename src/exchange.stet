@@ -4,6 +4,7 @@ must only panic explicitly
 
 import time { Date }
 import ./problem { Problem }
+import ./rules { converts_to, has_begun }
 import ./verdict { Amount }
 
 pub type PositiveAmount = Int where it > 0
@@ -19,11 +20,39 @@ pub data ExchangeRate {
 }
 
 // Each currency's rates are kept oldest first.
-pub type Exchange { pub readonly home_currency: Text, rates: Map<Text, List<ExchangeRate>> }
+pub type Exchange {
+  pub readonly home_currency: Text,
+  rates: Map<Text, List<ExchangeRate>>,
+  // The rates as they were passed in, which the claims speak of.
+  pub readonly given: ProofOnly<List<ExchangeRate>>,
+}
+  claim are_histories_of(@rates, @given)
+
+spec fn are_histories_of(
+  by_currency: Map<Text, List<ExchangeRate>>,
+  rates: [ExchangeRate],
+) -> Bool {
+  (every rate in rates {
+    by_currency.get(rate.currency) is some(history) and history.has(rate)
+  })
+    and every currency, history in by_currency {
+      (every rate in history { rate.currency == currency and rates.has(rate) })
+        and every later in 0..history.size, earlier in 0..later {
+          history[earlier].since <= history[later].since
+        }
+    }
+}
 
 pub fn Exchange.new(home_currency: Str, rates: [ExchangeRate]) -> Exchange fails Problem {
+  claim if succeeds {
+    result.given == rates and result.home_currency == home_currency
+  }
+
   var by_currency = Map<Text, List<ExchangeRate>>()
-  for rate in rates.sorted_by(rate => rate.since) {
+  oldest_first = rates.sorted_by(rate => rate.since)
+  for at, rate in oldest_first {
+    invariant are_histories_of(by_currency, oldest_first[..at])
+
     edit history = by_currency.get_or_insert(rate.currency, [])
     if history.last() is some(previous) and previous.since == rate.since and previous != rate {
       fail :conflicting_exchange_rates(currency: rate.currency, date: rate.since)
@@ -32,17 +61,30 @@ pub fn Exchange.new(home_currency: Str, rates: [ExchangeRate]) -> Exchange fails
     history.push(rate)
   }
 
-  Exchange { home_currency, rates: by_currency }
+  Exchange { home_currency, rates: by_currency, given: proof_only(rates) }
 }
 
 // Converts at the latest rate on or before `date`, to the nearest unit. A half goes up.
 pub fn Exchange.convert(self, amount: Amount, currency: Str, date: Date) -> Amount fails Problem {
+  claim if succeeds {
+    if currency == @home_currency {
+      result == amount
+    } else {
+      converts_to(result, amount, currency, date, @given)
+    }
+  }
+
   if currency == @home_currency { return amount }
   rate = @rate_on(currency, date) else fail :no_exchange_rate(currency: currency, date: date)
   amount.mul_div(rate.home, rate.foreign, :half_up) else fail :too_large
 }
 
 fn Exchange.rate_on(self, currency: Str, date: Date) -> read ExchangeRate? {
+  claim if result is some(latest) { @given.has(latest) and has_begun(latest, currency, date) }
+  claim every rate in @given {
+    if has_begun(rate, currency, date) { result is some(latest) and rate.since <= latest.since }
+  }
+
   history = try @rates.get(currency)
   history.get(history.partition_point(rate => rate.since <= date) - 1)
 }

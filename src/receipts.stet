@@ -8,7 +8,7 @@ import ./exchange { Exchange }
 import ./itinerary { TravelDay, day_on }
 import ./meals { DatedMeal, Meal }
 import ./problem { Problem }
-import ./rules { lists_each_receipt }
+import ./rules { converts_each_receipt, lists_each_receipt }
 import ./verdict { Amount, Verdict }
 
 pub type Nights = Int where it >= 1
@@ -65,6 +65,10 @@ pub spec fn standing(items: [AssessedReceipt]) -> [Charge] {
 pub fn screen(receipts: [Receipt], days: [TravelDay], exchange: Exchange) -> List<AssessedReceipt>
     fails Problem {
   claim if succeeds { lists_each_receipt(result, receipts, exchange.home_currency) }
+  claim if succeeds {
+    converts_each_receipt(result, exchange.home_currency, exchange.given)
+  }
+
   claim if succeeds {
     every item in result {
       is_kept = item.receipt.expense is :hotel(_, _)

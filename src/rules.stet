@@ -2,6 +2,7 @@
 
 import time { Date }
 import ./allowances { Allowance }
+import ./exchange { ExchangeRate }
 import ./itinerary { Purpose, Stop, has_business_visit }
 import ./meals { DatedMeal }
 import ./policy { Policy }
@@ -212,5 +213,40 @@ pub spec fn lists_each_receipt(
   items.size == receipts.size and every i, item in items {
     item.receipt == receipts[i]
       and (item.receipt.currency != currency or item.verdict.claimed == item.receipt.amount)
+  }
+}
+
+pub spec fn has_begun(rate: ExchangeRate, currency: Str, date: Date) -> Bool {
+  rate.currency == currency and rate.since <= date
+}
+
+// Says that `amount` is worth `converted` at the latest rate on or before its date. That's rounded,
+// and a half goes up.
+pub spec fn converts_to(
+  converted: Int,
+  amount: Int,
+  currency: Str,
+  date: Date,
+  rates: [ExchangeRate],
+) -> Bool {
+  opaque
+  any rate in rates {
+    has_begun(rate, currency, date)
+      and (every other in rates {
+        if has_begun(other, currency, date) { other.since <= rate.since }
+      })
+      and converted == (2 * amount * rate.home + rate.foreign) / (2 * rate.foreign)
+  }
+}
+
+pub spec fn converts_each_receipt(
+  items: [AssessedReceipt],
+  currency: Str,
+  rates: [ExchangeRate],
+) -> Bool {
+  every item in items {
+    receipt = item.receipt
+    receipt.currency == currency
+      or converts_to(item.verdict.claimed, receipt.amount, receipt.currency, receipt.date, rates)
   }
 }
