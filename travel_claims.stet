@@ -5,7 +5,7 @@ must only panic explicitly
 
 part src/proofs/assess
 
-import ./src/allowances { Allowance, allowance_for, is_allowance_for }
+import ./src/allowances { Allowance, allowances_for, are_allowances_for }
 import ./src/due
 import ./src/duplicates
 import ./src/exchange { Exchange, ExchangeRate }
@@ -67,12 +67,7 @@ export fn assess(trip: Trip, policy: Policy, exchange_rates: [ExchangeRate]) -> 
   }
 
   // A meal is never paid through both an allowance and a receipt.
-  claim if succeeds {
-    every meal: DatedMeal {
-      not (rules.allowance_pays(result.allowances, meal)
-        and rules.receipt_pays(result.receipts, meal))
-    }
-  }
+  claim if succeeds { rules.pays_no_meal_twice(result.allowances, result.receipts) }
 
   // That holds for a breakfast on a hotel bill too.
   claim if succeeds {
@@ -81,28 +76,14 @@ export fn assess(trip: Trip, policy: Policy, exchange_rates: [ExchangeRate]) -> 
 
   // A meal that the host paid for is paid through neither.
   claim if succeeds {
-    every meal in trip.hosted_meals {
-      not rules.allowance_pays(result.allowances, meal)
-        and not rules.receipt_pays(result.receipts, meal)
-    }
+    rules.pays_for_none_of(trip.hosted_meals, result.allowances, result.receipts)
   }
 
   // A day that ends in a personal night earns no allowance, and nor does the day home from one.
-  claim if succeeds {
-    every day in result.allowances {
-      if rules.is_on_side_trip(day.date, trip.stops) { day.approved() == 0 }
-    }
-  }
+  claim if succeeds { rules.pays_no_side_trip(result.allowances, trip.stops) }
 
   // Meals and fares aren't paid on such a day, or on one outside the trip.
-  claim if succeeds {
-    every item in result.receipts {
-      if rules.is_on_side_trip(item.receipt.date, trip.stops)
-          or rules.is_outside_trip(item.receipt.date, trip.stops) {
-        item.receipt.expense is :hotel(_, _) or item.verdict.approved == 0
-      }
-    }
-  }
+  claim if succeeds { rules.pays_no_stray_receipt(result.receipts, trip.stops) }
 
   // A personal night isn't paid, and nor is one outside the trip.
   claim if succeeds {
@@ -116,11 +97,7 @@ export fn assess(trip: Trip, policy: Policy, exchange_rates: [ExchangeRate]) -> 
 
   // A receipt that's handed in twice is paid at most once.
   claim if succeeds { rules.pays_no_copy(result.receipts) }
-  claim if succeeds {
-    every i, item in result.receipts {
-      if due.is_copy(i, trip.receipts) { item.verdict.approved == 0 }
-    }
-  }
+  claim if succeeds { due.refuses_copies(result.receipts, trip.receipts) }
 
   // All that's due is paid, and no more.
   claim if succeeds { due.pays_incidentals(result.allowances, trip.stops, policy) }
@@ -137,47 +114,35 @@ export fn assess(trip: Trip, policy: Policy, exchange_rates: [ExchangeRate]) -> 
   days = travel_days(trip.stops)
   exchange = Exchange(policy.currency, exchange_rates)
   var items = receipts.screen(trip.receipts, days, exchange)
-
-  proof itinerary.finds_business_days(days, trip.stops)
-  proof itinerary.side_trips_are_not_business(trip.stops)
-
-  prove items.map(item => item.receipt) == trip.receipts
+  spec screened = items
   duplicates.refuse_copies(edit items)
-  spec charges = receipts.standing(items)
+  spec admitted = items
   hotels.apply_caps(edit items, days, policy)
+  spec capped = items
 
   var paid_meals = meals.paid_by_host(trip.hosted_meals, days)
-  spec hosted = paid_meals
+  spec by_host = paid_meals
   hotels.add_breakfasts(edit paid_meals, items, days)
-  spec before_receipts = paid_meals
-  spec asked = items
+  spec provided = paid_meals
   meal_receipts.settle(edit items, edit paid_meals, days, policy)
-  allowances = days.map(day => allowance_for(day, policy, paid_meals))
+  allowances = allowances_for(days, policy, paid_meals)
 
-  // Each hotel breakfast was marked as paid before the meal receipts and allowances were decided.
-  prove every i in 1..days.size, item in items {
-    if days[i - 1].night == :business and rules.hotel_pays_for_breakfast(item, days[i].date) {
-      before_receipts.has(DatedMeal { date: days[i].date, meal: :breakfast })
-    }
-  }
-
-  prove every i, day in allowances {
-    day.date == days[i].date
-      and not (before_receipts.has(DatedMeal { date: day.date, meal: :breakfast })
-        and day.breakfast.approved > 0)
-  }
-
-  prove every meal in trip.hosted_meals { paid_meals.has(meal) }
-  prove every day in allowances, meal in trip.hosted_meals { not rules.pays_for(day, meal) }
-
-  prove due.charges(items, trip.receipts, trip.stops) == charges
-  proof nights_agree(allowances, days, trip.stops, policy)
-  proof provided_meals_agree(
-    before_receipts, hosted, trip.hosted_meals, items, asked, days, trip.stops,
+  proof days_keep_the_rules(allowances, paid_meals, days, trip.stops, policy)
+  proof receipts_keep_the_rules(
+    items, capped, admitted, screened, days, trip, policy, exchange_rates,
   )
+  proof provided_meals_agree(provided, by_host, items, capped, days, trip)
+  proof meals_keep_the_rules(allowances, items, paid_meals, provided, days, trip, policy)
   proof meals_get_their_due(
-    allowances, items, asked, charges, paid_meals, before_receipts, trip.hosted_meals, days,
-    trip.stops, policy,
+    allowances,
+    items,
+    capped,
+    receipts.standing(admitted),
+    paid_meals,
+    provided,
+    days,
+    trip,
+    policy,
   )
   proof due.hotels_keep_the_rules(allowances, items, trip.receipts, trip.stops, policy)
 

@@ -48,7 +48,7 @@ pub spec fn share_of(rate: Int, day: TravelDay, percent: Int) -> Int {
   }
 }
 
-pub spec fn is_allowance_for(
+spec fn is_allowance_for(
   allowance: Allowance,
   day: TravelDay,
   policy: Policy,
@@ -66,13 +66,26 @@ pub spec fn is_allowance_for(
     }
 }
 
-pub fn allowance_for(day: TravelDay, policy: Policy, paid: PaidMeals) -> Allowance fails Problem {
-  claim if succeeds { is_allowance_for(result, day, policy, paid) }
-  claim if succeeds {
-    every meal, _ in paid { not rules.pays_for(result, meal) }
-  }
+pub spec fn are_allowances_for(
+  allowances: [Allowance],
+  days: [TravelDay],
+  policy: Policy,
+  paid: PaidMeals,
+) -> Bool {
+  opaque
+  allowances.size == days.size
+    and every i, day in days { is_allowance_for(allowances[i], day, policy, paid) }
+}
 
-  claim if succeeds and day.purpose == :personal { result.approved() == 0 }
+pub fn allowances_for(days: [TravelDay], policy: Policy, paid: PaidMeals) -> List<Allowance>
+    fails Problem {
+  claim if succeeds { are_allowances_for(result, days, policy, paid) }
+
+  days.map(day => allowance_for(day, policy, paid))
+}
+
+fn allowance_for(day: TravelDay, policy: Policy, paid: PaidMeals) -> Allowance fails Problem {
+  claim if succeeds { is_allowance_for(result, day, policy, paid) }
 
   rates = policy.rates_in(day.place)
   percent = policy.partial_day_percent

@@ -33,6 +33,12 @@ pub spec fn is_copy(at: Int, receipts: [Receipt]) -> Bool {
   }
 }
 
+pub spec fn refuses_copies(items: [AssessedReceipt], receipts: [Receipt]) -> Bool {
+  every i, item in items {
+    if is_copy(i, receipts) { item.verdict.approved == 0 }
+  }
+}
+
 // What a receipt asks for before any cap.
 pub spec data Charge { expense: Expense, date: Date, amount: Int }
 

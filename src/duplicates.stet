@@ -25,13 +25,10 @@ fn purchase_of(receipt: Receipt) -> Purchase {
 
 // Refuses every copy of a receipt but one.
 pub fn refuse_copies(edit items: [AssessedReceipt]) {
-  spec receipts = (old items).map(item => item.receipt)
-
   claim only_cut(items, old items) and pays_no_copy(items)
-  claim every i, item in items {
-    item.verdict.approved == if is_copy(i, receipts) { 0 } else { (old items)[i].verdict.approved }
-  }
+  claim refuses_just_copies(items, old items)
 
+  spec receipts = items.map(item => item.receipt)
   purchases = items.map(item => purchase_of(item.receipt))
 
   // A card slip has no number, and is a copy of the numbered bill even if it's handed in first.
@@ -69,6 +66,13 @@ pub fn refuse_copies(edit items: [AssessedReceipt]) {
     original = originals.get_or_insert(purchase, index)
     prove (original != index) == is_copy(index, receipts)
     if original != index { items[index].verdict.refuse(:duplicate(original: original)) }
+  }
+}
+
+pub spec fn refuses_just_copies(items: [AssessedReceipt], earlier: [AssessedReceipt]) -> Bool {
+  receipts = earlier.map(item => item.receipt)
+  items.size == earlier.size and every i, item in items {
+    item.verdict.approved == if is_copy(i, receipts) { 0 } else { earlier[i].verdict.approved }
   }
 }
 

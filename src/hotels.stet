@@ -23,10 +23,7 @@ pub fn apply_caps(edit items: [AssessedReceipt], days: [TravelDay], policy: Poli
   spec all_nights = nights_of(days, policy)
 
   claim if succeeds { pays_hotels(items, bills, all_nights) }
-  claim only_cut(items, old items)
-  claim every i, item in items {
-    item.receipt.expense is :hotel(_, _) or item == (old items)[i]
-  }
+  claim only_cut(items, old items) and changes_only_hotels(items, old items)
 
   var caps_left = days.map(day => policy.rates_in(day.place).hotel_cap)
   for at, edit item in items {
@@ -49,6 +46,11 @@ pub fn apply_caps(edit items: [AssessedReceipt], days: [TravelDay], policy: Poli
 
     proof takes_what_is_due(caps_left, before, days, policy, bills, at)
   }
+}
+
+pub spec fn changes_only_hotels(items: [AssessedReceipt], earlier: [AssessedReceipt]) -> Bool {
+  items.size == earlier.size
+    and every i, item in items { item.receipt.expense is :hotel(_, _) or item == earlier[i] }
 }
 
 pub spec fn nights_of(days: [TravelDay], policy: Policy) -> [Night] {

@@ -76,17 +76,15 @@ pub spec fn are_days_of(days: [TravelDay], stops: [Stop]) -> Bool {
     and is_consecutive(days, stops[0].arrives)
     and days[days.size - 1].date == stops[stops.size - 1].leaves
     and describes(days, stops)
+    and follows_nights(days, stops)
+    and days[days.size - 1].place
+      == if days.size > 1 { days[days.size - 2].place } else { stops[stops.size - 1].place }
 }
 
 // Lists every day from the first stop's arrival to the day home.
 pub fn travel_days(stops: [Stop]) -> List<TravelDay> fails Problem {
   claim succeeds == (stops.size > 0 and is_in_order(stops))
-  claim if succeeds { are_days_of(result, stops) and follows_nights(result, stops) }
-  claim if succeeds and result.size > 1 {
-    result[result.size - 1].place == result[result.size - 2].place
-  }
-
-  claim if succeeds and result.size == 1 { result[0].place == stops[stops.size - 1].place }
+  claim if succeeds { are_days_of(result, stops) }
 
   check_order(stops)
   proof never_overlap(stops)

@@ -19,15 +19,8 @@ pub fn settle(
   days: [TravelDay],
   policy: Policy,
 ) fails Problem {
-  claim only_cut(items, old items)
-  claim every i, item in items { item.receipt.expense is :meal(_) or item == (old items)[i] }
-  claim every meal, _ in old paid { paid.has(meal) }
-  claim if succeeds {
-    every meal: DatedMeal {
-      if receipt_pays(items, meal) { paid.has(meal) and not (old paid).has(meal) }
-    }
-  }
-
+  claim only_cut(items, old items) and changes_only_meals(items, old items)
+  claim if succeeds { marks_what_it_pays(items, paid, old paid) }
   claim if succeeds { settles(items, paid, old items, old paid, days, policy) }
 
   for at, edit item in items {
@@ -85,6 +78,22 @@ pub fn settle(
     } else {
       item.verdict.refuse(:covered_by_allowance)
     }
+  }
+}
+
+pub spec fn changes_only_meals(items: [AssessedReceipt], earlier: [AssessedReceipt]) -> Bool {
+  items.size == earlier.size
+    and every i, item in items { item.receipt.expense is :meal(_) or item == earlier[i] }
+}
+
+// Says that `paid` has what was `provided`, and each meal that a receipt pays for, which wasn't.
+pub spec fn marks_what_it_pays(
+  items: [AssessedReceipt],
+  paid: PaidMeals,
+  provided: PaidMeals,
+) -> Bool {
+  (every meal, _ in provided { paid.has(meal) }) and every meal: DatedMeal {
+    if receipt_pays(items, meal) { paid.has(meal) and not provided.has(meal) }
   }
 }
 

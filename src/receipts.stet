@@ -60,6 +60,14 @@ pub spec fn standing(items: [AssessedReceipt]) -> [Charge] {
   })
 }
 
+pub spec fn keeps_business_days(items: [AssessedReceipt], days: [TravelDay]) -> Bool {
+  every item in items {
+    is_kept =
+      item.receipt.expense is :hotel(_, _) or day_on(days, item.receipt.date)?.purpose == :business
+    item.verdict.approved == if is_kept { item.verdict.claimed } else { 0 }
+  }
+}
+
 // Converts each receipt, and refuses those that aren't for a business day of the trip. A hotel
 // bill is left to be checked night by night.
 pub fn screen(receipts: [Receipt], days: [TravelDay], exchange: Exchange) -> List<AssessedReceipt>
@@ -69,13 +77,7 @@ pub fn screen(receipts: [Receipt], days: [TravelDay], exchange: Exchange) -> Lis
     converts_each_receipt(result, exchange.home_currency, exchange.given)
   }
 
-  claim if succeeds {
-    every item in result {
-      is_kept = item.receipt.expense is :hotel(_, _)
-        or day_on(days, item.receipt.date)?.purpose == :business
-      item.verdict.approved == if is_kept { item.verdict.claimed } else { 0 }
-    }
-  }
+  claim if succeeds { keeps_business_days(result, days) }
 
   var items = List<AssessedReceipt>()
   for receipt in receipts {

@@ -83,6 +83,22 @@ pub spec fn receipt_pays(items: [AssessedReceipt], meal: DatedMeal) -> Bool {
   }
 }
 
+pub spec fn pays_no_meal_twice(allowances: [Allowance], items: [AssessedReceipt]) -> Bool {
+  every meal: DatedMeal {
+    not (allowance_pays(allowances, meal) and receipt_pays(items, meal))
+  }
+}
+
+pub spec fn pays_for_none_of(
+  meals: [DatedMeal],
+  allowances: [Allowance],
+  items: [AssessedReceipt],
+) -> Bool {
+  every meal in meals {
+    not allowance_pays(allowances, meal) and not receipt_pays(items, meal)
+  }
+}
+
 pub spec fn hotel_pays_for_breakfast(item: AssessedReceipt, morning: Date) -> Bool {
   item.receipt.expense is :hotel(nights, true)
     and item.verdict.approved > 0
@@ -115,6 +131,21 @@ pub spec fn is_on_side_trip(date: Date, stops: [Stop]) -> Bool {
 pub spec fn is_outside_trip(date: Date, stops: [Stop]) -> Bool {
   (every stop in stops { date.day_number() < stop.arrives.day_number() })
     or every stop in stops { date.day_number() > stop.leaves.day_number() }
+}
+
+pub spec fn pays_no_side_trip(allowances: [Allowance], stops: [Stop]) -> Bool {
+  every day in allowances {
+    if is_on_side_trip(day.date, stops) { day.approved() == 0 }
+  }
+}
+
+// A hotel bill is judged by its nights, and not by its date.
+pub spec fn pays_no_stray_receipt(items: [AssessedReceipt], stops: [Stop]) -> Bool {
+  every item in items {
+    if is_on_side_trip(item.receipt.date, stops) or is_outside_trip(item.receipt.date, stops) {
+      item.receipt.expense is :hotel(_, _) or item.verdict.approved == 0
+    }
+  }
 }
 
 // The nights from `from` up to `to`, which may reach beyond the trip.

@@ -1,73 +1,158 @@
-// Each stage of `assess` says what it does in terms of the days that `travel_days` made. These
-// lemmas restate that in terms of the itinerary.
+// Each stage of `assess` says what it does in terms of the days that `travel_days` made, and of
+// the stage before it. These lemmas put those together, in terms of the trip and the answer.
 
 part of travel_claims
 
-proof fn nights_agree(allowances: [Allowance], days: [TravelDay], stops: [Stop], policy: Policy) {
-  require itinerary.are_days_of(days, stops), allowances.size == days.size
-  require every i, day in days {
-    allowances[i].date == day.date and allowances[i].place == day.place
+proof fn days_keep_the_rules(
+  allowances: [Allowance],
+  paid: PaidMeals,
+  days: [TravelDay],
+  stops: [Stop],
+  policy: Policy,
+) {
+  require itinerary.are_days_of(days, stops), are_allowances_for(allowances, days, policy, paid)
+  claim rules.lists_each_day_once(allowances, stops)
+  claim rules.goes_by_place_slept(allowances, stops)
+  claim every day in allowances { rules.claims_rates_of_place(day, policy) }
+  claim rules.pays_no_side_trip(allowances, stops)
+  claim due.pays_incidentals(allowances, stops, policy)
+  claim due.nights(allowances, stops, policy) == hotels.nights_of(days, policy)
+
+  itinerary.side_trips_are_not_business(stops)
+  prove every day in allowances, kind: Meal {
+    rules.is_business_day(day.date, stops) or day.part(kind).approved == 0
   }
 
-  claim due.nights(allowances, stops, policy) == hotels.nights_of(days, policy)
+  prove every day in allowances {
+    day.approved()
+      == day.part(:breakfast).approved
+        + day.part(:lunch).approved
+        + day.part(:dinner).approved
+        + day.incidentals.approved
+  }
 }
 
-// `asked` is the receipts once the hotel bills are decided, and `items` is the same at the end.
+// The receipts are given as they are at the end, and then after each stage before that.
+proof fn receipts_keep_the_rules(
+  items: [AssessedReceipt],
+  capped: [AssessedReceipt],
+  admitted: [AssessedReceipt],
+  screened: [AssessedReceipt],
+  days: [TravelDay],
+  trip: Trip,
+  policy: Policy,
+  rates: [ExchangeRate],
+) {
+  require itinerary.are_days_of(days, trip.stops)
+  require rules.lists_each_receipt(screened, trip.receipts, policy.currency)
+  require rules.converts_each_receipt(screened, policy.currency, rates)
+  require receipts.keeps_business_days(screened, days)
+  require receipts.only_cut(admitted, screened), rules.pays_no_copy(admitted)
+  require duplicates.refuses_just_copies(admitted, screened)
+  require receipts.only_cut(capped, admitted), hotels.changes_only_hotels(capped, admitted)
+  require due.pays_hotels(capped, receipts.standing(admitted), hotels.nights_of(days, policy))
+  require receipts.only_cut(items, capped), meal_receipts.changes_only_meals(items, capped)
+
+  spec charges = receipts.standing(admitted)
+
+  claim rules.lists_each_receipt(items, trip.receipts, policy.currency)
+  claim rules.converts_each_receipt(items, policy.currency, rates)
+  claim rules.pays_no_copy(items) and due.refuses_copies(items, trip.receipts)
+  claim rules.pays_no_stray_receipt(items, trip.stops)
+  claim due.charges(items, trip.receipts, trip.stops) == charges
+  claim due.pays_fares(items, charges)
+  claim due.pays_hotels(items, charges, hotels.nights_of(days, policy))
+  claim meals_ask_for(charges, capped)
+
+  itinerary.finds_business_days(days, trip.stops)
+  itinerary.side_trips_are_not_business(trip.stops)
+  prove screened.map(item => item.receipt) == trip.receipts
+}
+
+spec fn meals_ask_for(charges: [due.Charge], items: [AssessedReceipt]) -> Bool {
+  opaque
+  every meal: DatedMeal {
+    due.spent_on(meal, charges) == due.paid_by_receipts(meal, items)
+  }
+}
+
+// Says that `provided` has the hosted meals and the hotel breakfasts, and no other meal of the
+// trip.
+spec fn are_provided(
+  provided: PaidMeals,
+  items: [AssessedReceipt],
+  days: [TravelDay],
+  trip: Trip,
+) -> Bool {
+  opaque
+  (every meal in trip.hosted_meals { provided.has(meal) }) and every day in days, kind: Meal {
+    meal = DatedMeal { date: day.date, meal: kind }
+    provided.has(meal) == due.is_provided(meal, trip.hosted_meals, items, trip.stops)
+  }
+}
+
 proof fn provided_meals_agree(
   provided: PaidMeals,
   by_host: PaidMeals,
-  hosted: [DatedMeal],
   items: [AssessedReceipt],
-  asked: [AssessedReceipt],
+  capped: [AssessedReceipt],
   days: [TravelDay],
-  stops: [Stop],
+  trip: Trip,
 ) {
-  require itinerary.are_days_of(days, stops), receipts.only_cut(items, asked)
-  require every i, item in items { item.receipt.expense is :meal(_) or item == asked[i] }
-  require every meal: DatedMeal { by_host.has(meal) == hosted.has(meal) }
+  require itinerary.are_days_of(days, trip.stops)
+  require receipts.only_cut(items, capped), meal_receipts.changes_only_meals(items, capped)
+  require every meal: DatedMeal { by_host.has(meal) == trip.hosted_meals.has(meal) }
   require every meal, _ in by_host { provided.has(meal) }
-  require every item in asked { hotels.has_breakfasts(provided, item, days, days.size) }
-  require hotels.adds_only_breakfasts(provided, by_host, asked, days)
-  claim every day in days, kind: Meal {
-    meal = DatedMeal { date: day.date, meal: kind }
-    provided.has(meal) == due.is_provided(meal, hosted, items, stops)
+  require every item in capped { hotels.has_breakfasts(provided, item, days, days.size) }
+  require hotels.adds_only_breakfasts(provided, by_host, capped, days)
+  claim are_provided(provided, items, days, trip)
+
+  itinerary.never_overlap(trip.stops)
+}
+
+proof fn meals_keep_the_rules(
+  allowances: [Allowance],
+  items: [AssessedReceipt],
+  paid: PaidMeals,
+  provided: PaidMeals,
+  days: [TravelDay],
+  trip: Trip,
+  policy: Policy,
+) {
+  require itinerary.are_days_of(days, trip.stops), are_provided(provided, items, days, trip)
+  require are_allowances_for(allowances, days, policy, paid)
+  require meal_receipts.marks_what_it_pays(items, paid, provided)
+  claim rules.pays_no_meal_twice(allowances, items)
+  claim rules.pays_hotel_breakfasts_once(allowances, items, trip.stops)
+  claim rules.pays_for_none_of(trip.hosted_meals, allowances, items)
+
+  prove every day in allowances, meal: DatedMeal {
+    if rules.pays_for(day, meal) { not paid.has(meal) and day.part(meal.meal).approved > 0 }
   }
 
-  itinerary.never_overlap(stops)
+  prove every i in 1..days.size, item in items {
+    if rules.is_spent_on(:business, days[i - 1].date.day_number(), trip.stops)
+        and rules.hotel_pays_for_breakfast(item, days[i].date) {
+      provided.has(DatedMeal { date: days[i].date, meal: :breakfast })
+    }
+  }
 }
 
 proof fn meals_get_their_due(
   allowances: [Allowance],
   items: [AssessedReceipt],
-  asked: [AssessedReceipt],
+  capped: [AssessedReceipt],
   charges: [due.Charge],
   paid: PaidMeals,
   provided: PaidMeals,
-  hosted: [DatedMeal],
   days: [TravelDay],
-  stops: [Stop],
+  trip: Trip,
   policy: Policy,
 ) {
-  require itinerary.are_days_of(days, stops), allowances.size == days.size
-  require every i, day in days { is_allowance_for(allowances[i], day, policy, paid) }
-  require meal_receipts.settles(items, paid, asked, provided, days, policy)
-  require every day in days, kind: Meal {
-    meal = DatedMeal { date: day.date, meal: kind }
-    provided.has(meal) == due.is_provided(meal, hosted, items, stops)
-  }
-
-  require asked.size == charges.size
-  require every i, item in asked {
-    charges[i].expense == item.receipt.expense
-      and charges[i].date == item.receipt.date
-      and (item.receipt.expense is :hotel(_, _) or charges[i].amount == item.verdict.approved)
-  }
-
-  claim due.pays_meals(allowances, items, charges, hosted, stops, policy)
-
-  prove every meal: DatedMeal {
-    due.spent_on(meal, charges) == due.paid_by_receipts(meal, asked)
-  }
+  require itinerary.are_days_of(days, trip.stops), are_provided(provided, items, days, trip)
+  require are_allowances_for(allowances, days, policy, paid), meals_ask_for(charges, capped)
+  require meal_receipts.settles(items, paid, capped, provided, days, policy)
+  claim due.pays_meals(allowances, items, charges, trip.hosted_meals, trip.stops, policy)
 
   prove every day in days { itinerary.day_on(days, day.date) == day }
 }
