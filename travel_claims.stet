@@ -17,6 +17,7 @@ import ./src/policy { Policy }
 import ./src/problem { Problem }
 import ./src/receipts { AssessedReceipt, Receipt }
 import ./src/rules
+import ./src/valid
 import ./src/verdict { Amount, Verdict }
 
 // What an employee comes home with.
@@ -44,6 +45,10 @@ pub data Assessment {
 // Decides how much of a trip the company pays for.
 export fn assess(trip: Trip, policy: Policy, exchange_rates: [ExchangeRate]) -> Assessment
     fails Problem {
+  // Faulty input is never assessed, and any other is, unless an amount is too large.
+  claim if succeeds { is_valid(trip, policy, exchange_rates) }
+  claim if is_valid(trip, policy, exchange_rates) { succeeds or fails :too_large }
+
   // Nothing that's claimed is lost. Verdict and Totals say that their own parts add up.
   claim if succeeds {
     rules.lists_each_receipt(result.receipts, trip.receipts, policy.currency)
@@ -112,6 +117,7 @@ export fn assess(trip: Trip, policy: Policy, exchange_rates: [ExchangeRate]) -> 
   }
 
   days = travel_days(trip.stops)
+  proof places_agree(days, trip.stops, policy)
   exchange = Exchange(policy.currency, exchange_rates)
   var items = receipts.screen(trip.receipts, days, exchange)
   spec screened = items
@@ -149,7 +155,15 @@ export fn assess(trip: Trip, policy: Policy, exchange_rates: [ExchangeRate]) -> 
   Assessment { totals: add_up(allowances, items), allowances, receipts: items }
 }
 
+spec fn is_valid(trip: Trip, policy: Policy, exchange_rates: [ExchangeRate]) -> Bool {
+  valid.is_itinerary(trip.stops, policy)
+    and valid.are_during_trip(trip.hosted_meals, trip.stops)
+    and valid.has_no_conflict(exchange_rates)
+    and valid.can_convert(trip.receipts, policy.currency, exchange_rates)
+}
+
 fn add_up(allowances: [Allowance], items: [AssessedReceipt]) -> Totals fails Problem {
+  claim succeeds or fails :too_large
   claim if succeeds { result.claimed == rules.total_claimed(allowances, items) }
   claim if succeeds { result.approved == rules.total_approved(allowances, items) }
 

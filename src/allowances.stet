@@ -8,6 +8,7 @@ import ./meals { DatedMeal, Meal, PaidMeals }
 import ./policy { Percent, Policy }
 import ./problem { Problem }
 import ./rules
+import ./valid { has_rates }
 import ./verdict { Amount, Verdict }
 
 // One day's allowance. Each part claims the full rate for `place`.
@@ -79,12 +80,14 @@ pub spec fn are_allowances_for(
 
 pub fn allowances_for(days: [TravelDay], policy: Policy, paid: PaidMeals) -> List<Allowance>
     fails Problem {
+  claim succeeds == every day in days { has_rates(day.place, policy) }
   claim if succeeds { are_allowances_for(result, days, policy, paid) }
 
   days.map(day => allowance_for(day, policy, paid))
 }
 
 fn allowance_for(day: TravelDay, policy: Policy, paid: PaidMeals) -> Allowance fails Problem {
+  claim succeeds == has_rates(day.place, policy)
   claim if succeeds { is_allowance_for(result, day, policy, paid) }
 
   rates = policy.rates_in(day.place)

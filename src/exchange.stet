@@ -5,6 +5,7 @@ must only panic explicitly
 import time { Date }
 import ./problem { Problem }
 import ./rules { converts_to, has_begun }
+import ./valid { has_exchange_rate, has_no_conflict }
 import ./verdict { Amount }
 
 pub type PositiveAmount = Int where it > 0
@@ -44,6 +45,7 @@ spec fn are_histories_of(
 }
 
 pub fn Exchange.new(home_currency: Str, rates: [ExchangeRate]) -> Exchange fails Problem {
+  claim succeeds == has_no_conflict(rates)
   claim if succeeds {
     result.given == rates and result.home_currency == home_currency
   }
@@ -52,6 +54,7 @@ pub fn Exchange.new(home_currency: Str, rates: [ExchangeRate]) -> Exchange fails
   oldest_first = rates.sorted_by(rate => rate.since)
   for at, rate in oldest_first {
     invariant are_histories_of(by_currency, oldest_first[..at])
+    invariant has_no_conflict(oldest_first[..at])
 
     edit history = by_currency.get_or_insert(rate.currency, [])
     if history.last() is some(previous) and previous.since == rate.since and previous != rate {
@@ -66,6 +69,7 @@ pub fn Exchange.new(home_currency: Str, rates: [ExchangeRate]) -> Exchange fails
 
 // Converts at the latest rate on or before `date`, to the nearest unit. A half goes up.
 pub fn Exchange.convert(self, amount: Amount, currency: Str, date: Date) -> Amount fails Problem {
+  claim has_exchange_rate(currency, date, @home_currency, @given) == (succeeds or fails :too_large)
   claim if succeeds {
     if currency == @home_currency {
       result == amount

@@ -12,6 +12,7 @@ import ./policy { Policy }
 import ./problem { Problem }
 import ./receipts { AssessedReceipt, Nights, only_cut, standing }
 import ./rules { hotel_cap_in, hotel_pays_for_breakfast }
+import ./valid { has_rates }
 import ./verdict { Amount, Verdict }
 
 // Limits the hotel bills to the business nights of the trip, and each night to its cap. Bills for
@@ -22,6 +23,7 @@ pub fn apply_caps(edit items: [AssessedReceipt], days: [TravelDay], policy: Poli
   spec bills = standing(old items)
   spec all_nights = nights_of(days, policy)
 
+  claim succeeds == every day in days { has_rates(day.place, policy) }
   claim if succeeds { pays_hotels(items, bills, all_nights) }
   claim only_cut(items, old items) and changes_only_hotels(items, old items)
 

@@ -10,6 +10,7 @@ import ./policy { Policy }
 import ./problem { Problem }
 import ./receipts { AssessedReceipt, only_cut }
 import ./rules { receipt_pays }
+import ./valid { has_rates }
 import ./verdict { Amount }
 
 // Decides each meal receipt, and adds the meals that receipts pay for to `paid`.
@@ -19,6 +20,7 @@ pub fn settle(
   days: [TravelDay],
   policy: Policy,
 ) fails Problem {
+  claim if days.all(day => has_rates(day.place, policy)) { succeeds or fails :too_large }
   claim only_cut(items, old items) and changes_only_meals(items, old items)
   claim if succeeds { marks_what_it_pays(items, paid, old paid) }
   claim if succeeds { settles(items, paid, old items, old paid, days, policy) }
@@ -123,6 +125,7 @@ pub spec fn settles(
 
 // Adds up the receipts that are still standing.
 fn spent_on_each_meal(items: [AssessedReceipt]) -> Map<DatedMeal, Amount> fails Problem {
+  claim succeeds or fails :too_large
   claim if succeeds {
     every meal: DatedMeal { (result.get(meal) else 0) == paid_by_receipts(meal, items) }
   }
@@ -149,6 +152,7 @@ fn caps_where_receipts_win(
   days: [TravelDay],
   policy: Policy,
 ) -> Map<DatedMeal, Amount> fails Problem {
+  claim if days.all(day => has_rates(day.place, policy)) { succeeds }
   claim if succeeds {
     every meal: DatedMeal {
       result.get(meal) == winning_cap(meal, spent.get(meal) else 0, days, policy)

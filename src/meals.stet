@@ -16,6 +16,7 @@ pub data DatedMeal { date: Date, meal: Meal }
 pub type PaidMeals = Map<DatedMeal, Reason>
 
 pub fn paid_by_host(hosted: [DatedMeal], days: [TravelDay]) -> PaidMeals fails Problem {
+  claim succeeds == every meal in hosted { day_on(days, meal.date) is not none }
   claim if succeeds {
     every meal: DatedMeal { result.has(meal) == hosted.has(meal) }
   }

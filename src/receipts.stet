@@ -9,6 +9,7 @@ import ./itinerary { TravelDay, day_on }
 import ./meals { DatedMeal, Meal }
 import ./problem { Problem }
 import ./rules { converts_each_receipt, lists_each_receipt }
+import ./valid { can_convert }
 import ./verdict { Amount, Verdict }
 
 pub type Nights = Int where it >= 1
@@ -72,6 +73,14 @@ pub spec fn keeps_business_days(items: [AssessedReceipt], days: [TravelDay]) -> 
 // bill is left to be checked night by night.
 pub fn screen(receipts: [Receipt], days: [TravelDay], exchange: Exchange) -> List<AssessedReceipt>
     fails Problem {
+  claim if succeeds {
+    can_convert(receipts, exchange.home_currency, exchange.given)
+  }
+
+  claim if can_convert(receipts, exchange.home_currency, exchange.given) {
+    succeeds or fails :too_large
+  }
+
   claim if succeeds { lists_each_receipt(result, receipts, exchange.home_currency) }
   claim if succeeds {
     converts_each_receipt(result, exchange.home_currency, exchange.given)

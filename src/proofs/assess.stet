@@ -156,3 +156,22 @@ proof fn meals_get_their_due(
 
   prove every day in days { itinerary.day_on(days, day.date) == day }
 }
+
+proof fn places_agree(days: [TravelDay], stops: [Stop], policy: Policy) {
+  require itinerary.are_days_of(days, stops)
+  claim valid.is_itinerary(stops, policy)
+    == every day in days { valid.has_rates(day.place, policy) }
+
+  itinerary.never_overlap(stops)
+  itinerary.dates_have_their_own_numbers()
+  prove every i in 0..days.size - 1 {
+    any stop in stops { stop.has_night(days[i].date) }
+  } by {
+    itinerary.each_night_has_a_stop(stops, days[i].date.day_number())
+  }
+
+  prove every stop in stops {
+    stop.arrives == stop.leaves
+      or days[stop.arrives.day_number() - days[0].date.day_number()].place == stop.place
+  }
+}

@@ -42,3 +42,14 @@ pub proof fn side_trips_are_not_business(stops: [Stop]) {
   never_overlap(stops)
   dates_have_their_own_numbers()
 }
+
+pub proof fn each_night_has_a_stop(stops: [Stop], night: Int) {
+  require stops.size > 0, is_in_order(stops)
+  claim if stops[0].arrives.day_number() <= night < stops[stops.size - 1].leaves.day_number() {
+    any stop in stops {
+      stop.arrives.day_number() <= night < stop.leaves.day_number()
+    }
+  }
+
+  if stops.size > 1 { each_night_has_a_stop(stops[..stops.size - 1], night) }
+}
