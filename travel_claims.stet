@@ -48,6 +48,9 @@ export fn assess(trip: Trip, policy: Policy, exchange_rates: [ExchangeRate]) -> 
   // Faulty input is never assessed, and any other is, unless an amount is too large.
   claim if succeeds { is_valid(trip, policy, exchange_rates) }
   claim if is_valid(trip, policy, exchange_rates) { succeeds or fails :too_large }
+  claim if is_valid(trip, policy, exchange_rates) and is_safe(trip, policy, exchange_rates) {
+    succeeds
+  }
 
   // Nothing that's claimed is lost. Verdict and Totals say that their own parts add up.
   claim if succeeds {
@@ -125,6 +128,7 @@ export fn assess(trip: Trip, policy: Policy, exchange_rates: [ExchangeRate]) -> 
   spec admitted = items
   hotels.apply_caps(edit items, days, policy)
   spec capped = items
+  proof receipts_fit(capped)
 
   var paid_meals = meals.paid_by_host(trip.hosted_meals, days)
   spec by_host = paid_meals
@@ -151,6 +155,8 @@ export fn assess(trip: Trip, policy: Policy, exchange_rates: [ExchangeRate]) -> 
     policy,
   )
   proof due.hotels_keep_the_rules(allowances, items, trip.receipts, trip.stops, policy)
+  proof receipts_fit(items)
+  proof allowances_fit(allowances, trip.stops, policy)
 
   Assessment { totals: add_up(allowances, items), allowances, receipts: items }
 }
@@ -162,8 +168,14 @@ spec fn is_valid(trip: Trip, policy: Policy, exchange_rates: [ExchangeRate]) -> 
     and valid.can_convert(trip.receipts, policy.currency, exchange_rates)
 }
 
+spec fn is_safe(trip: Trip, policy: Policy, exchange_rates: [ExchangeRate]) -> Bool {
+  valid.has_safe_rates(policy)
+    and valid.has_safe_amounts(trip.receipts, policy.currency, exchange_rates)
+}
+
 fn add_up(allowances: [Allowance], items: [AssessedReceipt]) -> Totals fails Problem {
   claim succeeds or fails :too_large
+  claim succeeds == (rules.total_claimed(allowances, items) <= Int.max_value())
   claim if succeeds { result.claimed == rules.total_claimed(allowances, items) }
   claim if succeeds { result.approved == rules.total_approved(allowances, items) }
 

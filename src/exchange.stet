@@ -5,7 +5,7 @@ must only panic explicitly
 import time { Date }
 import ./problem { Problem }
 import ./rules { converts_to, has_begun }
-import ./valid { has_exchange_rate, has_no_conflict }
+import ./valid { has_exchange_rate, has_no_conflict, is_safe, safe_amount }
 import ./verdict { Amount }
 
 pub type PositiveAmount = Int where it > 0
@@ -70,6 +70,10 @@ pub fn Exchange.new(home_currency: Str, rates: [ExchangeRate]) -> Exchange fails
 // Converts at the latest rate on or before `date`, to the nearest unit. A half goes up.
 pub fn Exchange.convert(self, amount: Amount, currency: Str, date: Date) -> Amount fails Problem {
   claim has_exchange_rate(currency, date, @home_currency, @given) == (succeeds or fails :too_large)
+  claim if is_safe(amount, currency, @home_currency, @given) {
+    if succeeds { result <= safe_amount } else { never fails :too_large }
+  }
+
   claim if succeeds {
     if currency == @home_currency {
       result == amount

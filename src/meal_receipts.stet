@@ -21,6 +21,10 @@ pub fn settle(
   policy: Policy,
 ) fails Problem {
   claim if days.all(day => has_rates(day.place, policy)) { succeeds or fails :too_large }
+  claim if fails :too_large {
+    (old items).sum(item => item.verdict.claimed) > Int.max_value()
+  }
+
   claim only_cut(items, old items) and changes_only_meals(items, old items)
   claim if succeeds { marks_what_it_pays(items, paid, old paid) }
   claim if succeeds { settles(items, paid, old items, old paid, days, policy) }
@@ -126,12 +130,17 @@ pub spec fn settles(
 // Adds up the receipts that are still standing.
 fn spent_on_each_meal(items: [AssessedReceipt]) -> Map<DatedMeal, Amount> fails Problem {
   claim succeeds or fails :too_large
+  claim if fails { items.sum(item => item.verdict.claimed) > Int.max_value() }
   claim if succeeds {
     every meal: DatedMeal { (result.get(meal) else 0) == paid_by_receipts(meal, items) }
   }
 
   var spent = Map<DatedMeal, Amount>()
   for at, item in items {
+    invariant every meal: DatedMeal {
+      (spent.get(meal) else 0) <= items[..at].sum(done => done.verdict.claimed)
+    }
+
     invariant every meal: DatedMeal {
       (spent.get(meal) else 0) == paid_by_receipts(meal, items[..at])
     }
@@ -152,6 +161,7 @@ fn caps_where_receipts_win(
   days: [TravelDay],
   policy: Policy,
 ) -> Map<DatedMeal, Amount> fails Problem {
+  claim never fails :too_large
   claim if days.all(day => has_rates(day.place, policy)) { succeeds }
   claim if succeeds {
     every meal: DatedMeal {

@@ -9,7 +9,7 @@ import ./itinerary { TravelDay, day_on }
 import ./meals { DatedMeal, Meal }
 import ./problem { Problem }
 import ./rules { converts_each_receipt, lists_each_receipt }
-import ./valid { can_convert }
+import ./valid { can_convert, has_safe_amounts, safe_amount }
 import ./verdict { Amount, Verdict }
 
 pub type Nights = Int where it >= 1
@@ -79,6 +79,14 @@ pub fn screen(receipts: [Receipt], days: [TravelDay], exchange: Exchange) -> Lis
 
   claim if can_convert(receipts, exchange.home_currency, exchange.given) {
     succeeds or fails :too_large
+  }
+
+  claim if has_safe_amounts(receipts, exchange.home_currency, exchange.given) {
+    if succeeds {
+      every item in result { item.verdict.claimed <= safe_amount }
+    } else {
+      never fails :too_large
+    }
   }
 
   claim if succeeds { lists_each_receipt(result, receipts, exchange.home_currency) }

@@ -4,7 +4,7 @@ import time { Date }
 import ./exchange { ExchangeRate }
 import ./itinerary { Stop, is_in_order }
 import ./meals { DatedMeal }
-import ./policy { Policy }
+import ./policy { Policy, Rates }
 import ./receipts { Receipt }
 import ./rules { has_begun }
 
@@ -43,4 +43,30 @@ pub spec fn can_convert(receipts: [Receipt], home: Str, rates: [ExchangeRate]) -
   every receipt in receipts {
     has_exchange_rate(receipt.currency, receipt.date, home, rates)
   }
+}
+
+// These aren't limits on the input. Within them the totals are sure to fit, on a trip of any
+// length.
+pub const safe_amount = 100_000_000_000
+pub const safe_receipt_count = 10_000_000
+
+pub spec fn are_safe(rates: Rates) -> Bool {
+  max(max(rates.breakfast, rates.lunch), max(rates.dinner, rates.incidentals)) <= safe_amount
+}
+
+pub spec fn has_safe_rates(policy: Policy) -> Bool {
+  (every _, rates in policy.places { are_safe(rates) })
+    and if policy.elsewhere is some(rates) { are_safe(rates) } else { true }
+}
+
+pub spec fn is_safe(amount: Int, currency: Str, home: Str, rates: [ExchangeRate]) -> Bool {
+  if currency == home { return amount <= safe_amount }
+  every rate in rates {
+    rate.currency != currency or amount * rate.home <= safe_amount * rate.foreign
+  }
+}
+
+pub spec fn has_safe_amounts(receipts: [Receipt], home: Str, rates: [ExchangeRate]) -> Bool {
+  receipts.size <= safe_receipt_count
+    and every receipt in receipts { is_safe(receipt.amount, receipt.currency, home, rates) }
 }

@@ -175,3 +175,22 @@ proof fn places_agree(days: [TravelDay], stops: [Stop], policy: Policy) {
       or days[stop.arrives.day_number() - days[0].date.day_number()].place == stop.place
   }
 }
+
+proof fn receipts_fit(items: [AssessedReceipt]) {
+  claim if items.all(item => item.verdict.claimed <= valid.safe_amount) {
+    items.sum(item => item.verdict.claimed) <= valid.safe_amount * items.size
+  }
+}
+
+proof fn allowances_fit(allowances: [Allowance], stops: [Stop], policy: Policy) {
+  require rules.lists_each_day_once(allowances, stops)
+  require every day in allowances { rules.claims_rates_of_place(day, policy) }
+  claim if valid.has_safe_rates(policy) {
+    allowances.sum(day => day.claimed()) <= 4 * valid.safe_amount * 4_000_000
+  }
+
+  if valid.has_safe_rates(policy) {
+    prove allowances.size <= 4_000_000
+    sum_bounds(allowances, day => day.claimed(), 0, 4 * valid.safe_amount)
+  }
+}
