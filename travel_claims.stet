@@ -45,6 +45,8 @@ pub data Assessment {
 // Decides how much of a trip the company pays for.
 export fn assess(trip: Trip, policy: Policy, exchange_rates: [ExchangeRate]) -> Assessment
     fails Problem {
+  claim never panics
+
   // Faulty input is never assessed, and any other is, unless an amount is too large.
   claim if succeeds { is_valid(trip, policy, exchange_rates) }
   claim if is_valid(trip, policy, exchange_rates) { succeeds or fails :too_large }

@@ -20,6 +20,7 @@ pub fn settle(
   days: [TravelDay],
   policy: Policy,
 ) fails Problem {
+  proved require are_from_trip(items, days)
   claim if days.all(day => has_rates(day.place, policy)) { succeeds or fails :too_large }
   claim if fails :too_large {
     (old items).sum(item => item.verdict.claimed) > Int.max_value()
@@ -87,6 +88,14 @@ pub fn settle(
   }
 }
 
+spec fn are_from_trip(items: [AssessedReceipt], days: [TravelDay]) -> Bool {
+  every item in items {
+    if item.receipt.expense is :meal(_) and item.verdict.approved > 0 {
+      day_on(days, item.receipt.date) is not none
+    }
+  }
+}
+
 pub spec fn changes_only_meals(items: [AssessedReceipt], earlier: [AssessedReceipt]) -> Bool {
   items.size == earlier.size
     and every i, item in items { item.receipt.expense is :meal(_) or item == earlier[i] }
@@ -130,6 +139,10 @@ pub spec fn settles(
 // Adds up the receipts that are still standing.
 fn spent_on_each_meal(items: [AssessedReceipt]) -> Map<DatedMeal, Amount> fails Problem {
   claim succeeds or fails :too_large
+  claim if succeeds {
+    every meal, _ in result { receipt_pays(items, meal) }
+  }
+
   claim if fails { items.sum(item => item.verdict.claimed) > Int.max_value() }
   claim if succeeds {
     every meal: DatedMeal { (result.get(meal) else 0) == paid_by_receipts(meal, items) }
@@ -161,6 +174,7 @@ fn caps_where_receipts_win(
   days: [TravelDay],
   policy: Policy,
 ) -> Map<DatedMeal, Amount> fails Problem {
+  proved require every meal, _ in spent { day_on(days, meal.date) is not none }
   claim never fails :too_large
   claim if days.all(day => has_rates(day.place, policy)) { succeeds }
   claim if succeeds {
