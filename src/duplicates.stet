@@ -35,10 +35,6 @@ pub fn refuse_copies(edit items: [AssessedReceipt]) {
   var originals = Map<Purchase, Size>()
   for index, purchase in purchases {
     invariant every key, at in originals { at < index and purchases[at] != key }
-    invariant every key, at in originals { at < index and is_slip_for(key, purchases[at]) }
-    invariant every earlier in purchases[..index] {
-      earlier.number == "" or originals.has(Purchase { ..earlier, number: "" })
-    }
 
     if purchase.number != "" {
       _ = originals.get_or_insert(Purchase { ..purchase, number: "" }, index)
@@ -46,7 +42,6 @@ pub fn refuse_copies(edit items: [AssessedReceipt]) {
   }
 
   for index, purchase in purchases {
-    invariant only_cut(items, old items) and pays_no_copy(items[..index])
     invariant every i in 0..index { originals.has(purchases[i]) }
     invariant every key, at in originals { at < index or purchases[at] != key }
     invariant every key, at in originals {

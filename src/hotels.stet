@@ -30,8 +30,10 @@ pub fn apply_caps(edit items: [AssessedReceipt], days: [TravelDay], policy: Poli
   var caps_left = days.map(day => policy.rates_in(day.place).hotel_cap)
   for at, edit item in items {
     invariant items.size == bills.size and every i in at..items.size { items[i] == (old items)[i] }
-    invariant are_left(caps_left, days, all_nights, bills[..at])
     invariant pays_hotels(items[..at], bills[..at], all_nights)
+
+    // Each cap is down by the shares of the bills so far.
+    invariant are_left(caps_left, days, all_nights, bills[..at])
 
     spec before = caps_left
     prove item == (old items)[at]
@@ -85,6 +87,8 @@ fn cap_bill(
       <= on_trip
       <= price_of_first(verdict.claimed, nights, index - start)
     invariant within_cap == (old caps_left).sum() - caps_left.sum()
+
+    // What's paid comes out of the caps of the business nights so far.
     invariant takes_shares(caps_left, old caps_left, bill, days, index)
 
     price = price_of_night(verdict.claimed, nights, index - start)
@@ -112,8 +116,6 @@ pub fn add_breakfasts(edit paid: PaidMeals, items: [AssessedReceipt], days: [Tra
   claim adds_only_breakfasts(paid, old paid, items, days)
 
   for at, item in items {
-    invariant adds_only_breakfasts(paid, old paid, items, days)
-
     :hotel(nights, true) = item.receipt.expense else continue
     if item.verdict.approved == 0 { continue }
 
@@ -121,7 +123,6 @@ pub fn add_breakfasts(edit paid: PaidMeals, items: [AssessedReceipt], days: [Tra
     for index in max(start, 0)..end {
       invariant every done in items[..at] { has_breakfasts(paid, done, days, days.size) }
       invariant has_breakfasts(paid, item, days, index + 1)
-      invariant adds_only_breakfasts(paid, old paid, items, days)
 
       if days[index].night == :personal { continue }
       breakfast = DatedMeal { date: days[index + 1].date, meal: :breakfast }

@@ -51,9 +51,6 @@ pub fn settle(
 
   var caps_left = caps_where_receipts_win(spent_on_each_meal(items), days, policy)
   spec caps = caps_left
-  prove every meal: DatedMeal {
-    caps.get(meal) == winning_cap(meal, paid_by_receipts(meal, asked), days, policy)
-  }
 
   for at, edit item in items {
     invariant items.size == asked.size and every i in at..items.size { items[i] == asked[i] }

@@ -163,7 +163,6 @@ proof fn places_agree(days: [TravelDay], stops: [Stop], policy: Policy) {
     == every day in days { valid.has_rates(day.place, policy) }
 
   itinerary.never_overlap(stops)
-  itinerary.dates_have_their_own_numbers()
   prove every i in 0..days.size - 1 {
     any stop in stops { stop.has_night(days[i].date) }
   } by {
@@ -189,8 +188,5 @@ proof fn allowances_fit(allowances: [Allowance], stops: [Stop], policy: Policy) 
     allowances.sum(day => day.claimed()) <= 4 * valid.safe_amount * 4_000_000
   }
 
-  if valid.has_safe_rates(policy) {
-    prove allowances.size <= 4_000_000
-    sum_bounds(allowances, day => day.claimed(), 0, 4 * valid.safe_amount)
-  }
+  if valid.has_safe_rates(policy) { prove allowances.size <= 4_000_000 }
 }

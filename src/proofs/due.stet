@@ -19,8 +19,6 @@ pub proof fn hotels_keep_the_rules(
 
   prove every span: Span { span.paid(items) <= span.caps(allowances, stops, policy) } by {
     paid_within(span, items, bills, all_nights, items.size)
-    prove all_nights.sum(night => used(span, night, bills))
-      <= all_nights.sum(night => if span.has(night.number) { night.cap } else { 0 })
   }
 
   prove every i, item in items {

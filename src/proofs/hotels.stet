@@ -45,8 +45,6 @@ proof fn only_stays_take_a_cap(
 
   claim if asks_nothing { are_left(caps, days, nights, bills[..at + 1]) }
   claim if asks_nothing { for_stay(bills[at], bills[..at], nights) == 0 }
-
-  prove every night in nights { not asks_nothing or share(bills[at], night.number) == 0 }
 }
 
 proof fn takes_what_is_due(
@@ -61,9 +59,4 @@ proof fn takes_what_is_due(
   require takes_shares(caps, before, bills[at], days, days.size)
   claim are_left(caps, days, nights_of(days, policy), bills[..at + 1])
   claim for_stay(bills[at], bills[..at], nights_of(days, policy)) == before.sum() - caps.sum()
-
-  nights = nights_of(days, policy)
-  prove every i, night in nights {
-    before[i] - caps[i] == min(share(bills[at], night.number), cap_left(night, bills[..at]))
-  }
 }

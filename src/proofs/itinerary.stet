@@ -19,16 +19,6 @@ pub proof fn finds_business_days(days: [TravelDay], stops: [Stop]) {
   }
 
   never_overlap(stops)
-  dates_have_their_own_numbers()
-}
-
-pub proof fn dates_have_their_own_numbers() {
-  claim every a: Date, b: Date {
-    if a.day_number() == b.day_number() { a == b }
-  } by {
-    time.epoch_day_round_trip(a)
-    time.epoch_day_round_trip(b)
-  }
 }
 
 pub proof fn side_trips_are_not_business(stops: [Stop]) {
@@ -40,7 +30,6 @@ pub proof fn side_trips_are_not_business(stops: [Stop]) {
   }
 
   never_overlap(stops)
-  dates_have_their_own_numbers()
 }
 
 pub proof fn each_night_has_a_stop(stops: [Stop], night: Int) {
