@@ -21,11 +21,12 @@
 - A receipt is dated by the day that it was used, so a flight that's dated by its purchase is refused as outside the trip. A hotel bill is dated, and converted, by its check-in.
 - Conversions and each part of a partial day round to the nearest unit, and a half goes up. The first nights of a hotel bill take its odd units.
 - Receipts for the same night or the same meal share its cap, in the order that they were handed in.
+- A hotel bill isn't reduced for a breakfast that the host paid for. If any of it is paid, it includes the breakfast after each of its business nights, even one whose cap an earlier bill used up.
 - When a meal's receipts and its allowance would pay the same, the allowance is paid.
 - An amount with several grounds for a cut gets the first reason of these: outside the trip, personal, a duplicate, a partial day, paid by the host, included in a hotel bill, and then a cap or the choice between receipts and allowance. But a copy of a hotel bill is always refused as a duplicate.
 - Merchants and receipt numbers are compared without regard to case or to spaces at either end. Places and currencies have to match exactly.
 - The kind of expense doesn't tell duplicates apart. The first copy is the one assessed, except that a copy with a number wins over one without. Other trips' receipts aren't looked at.
-- An exchange rate never expires, and two different rates for one currency and day are an error.
+- An exchange rate never expires, and two different rates for one currency and day are an error. So is one rate that's written in two ways, as 100 to 118 and 200 to 236.
 - Every place slept needs rates and every foreign receipt an exchange rate, even on a side trip, since what's refused is reported too.
 - A hosted meal outside the trip is an error. One that's listed twice counts once.
 - There are no negative amounts, so a refund has to be taken off its receipt first.

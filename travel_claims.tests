@@ -74,6 +74,13 @@ test "a place that isn't listed needs the rates for elsewhere" {
   expect paid_each_day(assess(trip, policy, [])) == [4500, 4500]
 }
 
+test "a listed place keeps its own rates when there are rates for elsewhere" {
+  var policy = sample_policy()
+  policy.elsewhere = policy.places.get("Nice")
+  trip = Trip { stops: [stop("Paris", 1, 3), stop("Oslo", 3, 4)] }
+  expect paid_each_day(assess(trip, policy, [])) == [6000, 8000, 6000, 4500]
+}
+
 test "totals that don't fit are a failure" {
   var policy = sample_policy()
   edit rates = policy.places.get("Paris") else panic("Paris has rates")
@@ -101,6 +108,12 @@ test "a foreign receipt claims its converted amount, which counts in the totals"
   expect assessment.receipts == [AssessedReceipt { receipt: fare, verdict: Verdict.in_full(2950) }]
   expect assessment.totals == Totals { claimed: 12_950, approved: 10_450, refused: 2500 }
   expect assessed(trip) fails :no_exchange_rate("GBP", march(1))
+}
+
+test "a foreign receipt needs an exchange rate even if nothing of it could be paid" {
+  fare = Receipt { ..each(receipt(1, 0), receipt(9, 900)), currency: "GBP" }
+  trip = Trip { stops: [stop("London", 1, 1)], receipts: [fare] }
+  expect assessed(trip) fails :no_exchange_rate("GBP", _)
 }
 
 test "each night is held to the cap of the place slept" {
@@ -170,6 +183,11 @@ test "receipts for one meal count together, and share its cap" {
     == [(3000, []), (2000, [(:over_meal_cap, 500)])]
 }
 
+test "one meal's receipts that don't fit are a failure" {
+  dinners = [receipt(2, Int.max_value(), :meal(:dinner)), receipt(2, 1, :meal(:dinner))]
+  expect in_paris(dinners) fails :too_large
+}
+
 test "one bill isn't paid as two meals, or counted twice toward one" {
   bills = [receipt(2, 2000, :meal(:dinner)), receipt(2, 2000, :meal(each(:breakfast, :dinner)))]
   expect outcomes(in_paris(bills))
@@ -224,4 +242,10 @@ test "the breakfast after a personal night keeps its allowance" {
 test "a hotel bill that's refused takes no breakfast away" {
   bills = [hotel(1, 2, 36_000), hotel(1, 2, 5000, includes_breakfast: true)]
   expect paid_each_day(in_paris(bills)) == [6000, 8000, 6000]
+}
+
+test "a bill that's paid in part includes the breakfast after each of its business nights" {
+  assessment = in_paris([hotel(1, 1, 18_000), hotel(1, 2, 20_000, includes_breakfast: true)])
+  expect outcomes(assessment) == [(18_000, []), (10_000, [(:over_hotel_cap, 10_000)])]
+  expect assessment.allowances.map(day => day.breakfast.approved) == [900, 0, 0]
 }

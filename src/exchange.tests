@@ -35,6 +35,11 @@ test "a rate may be repeated but not contradicted" {
   ]) fails :conflicting_exchange_rates("JPY", march(1))
 }
 
+test "a repeated rate has to be written the same way" {
+  doubled = ExchangeRate { ..yen(1, 12_200), foreign: 20_000 }
+  expect Exchange("EUR", [yen(1, 6100), doubled]) fails :conflicting_exchange_rates("JPY", march(1))
+}
+
 test "only a result that doesn't fit is too large" {
   largest = Int.max_value()
   expect Exchange("EUR", [yen(1, 10_000)]).convert(largest, "JPY", march(1)) == largest
