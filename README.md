@@ -61,12 +61,43 @@ NOTES.md has the finer rules, and the questions that the spec leaves open.
 
 ## What's proved
 
-For every assessment that `assess` returns:
+These are claims on `assess`, and hold for every input. A business day is one that ends in a business night, has a business stop without a night, or is the day home after a business night.
 
-- Approved and refused amounts add up to each claimed amount exactly, and each refused amount is the sum of cuts that have a reason. The totals cover every day and every receipt. A receipt in the policy's currency claims just its own amount.
-- Every day of the trip appears once, and claims the rates of the place slept. The day home claims those of the night before.
+**The books balance.**
+
+- Approved and refused amounts add up to each claimed amount exactly, and each refused amount is the sum of cuts that have a reason. The totals cover every day and every receipt.
+- Every day of the trip appears once, and claims the rates of the place slept. The day home claims those of the night before, and a trip without a night those of its last stop.
+- Every receipt appears once, and claims its own amount. A foreign one claims that at the latest rate on or before its date, to the nearest unit.
+
+**Some things are never paid.**
+
 - No meal is paid through both an allowance and a meal receipt. Neither one pays for a hosted meal, or for a breakfast after a business night on a paid hotel bill that includes it.
-- A day that ends in a personal night, and has no business stop without a night, earns no allowance, and its meals and fares aren't paid.
-- A receipt with exactly the merchant, number, date, currency and amount of an earlier one isn't paid.
+- A day that ends in a personal night earns no allowance, and its meals and fares aren't paid. The same goes for the day home from a personal night. A business stop without a night keeps either day.
+- Meals and fares from outside the trip aren't paid. Nor is a hotel bill's share for a personal night, or for a night outside the trip.
+- No night costs more than its hotel cap, however many bills cover it.
+- A duplicate isn't paid, whether it's an exact copy or a slip without a number.
 
-Apart from the sums and the rates, those say what's never paid. That all that's due is paid, and that a cut has the right reason, is only tested. So are partial days, the hotel and meal caps, personal hotel nights, the day home from a side trip, trips without a night, looser duplicates and currency conversion. The tests are worked examples, generated trips whose amounts are compared with a plain model, and the Rust caller's own. The ranges of the arguments are checked on every call.
+**All that's due is paid, and no more.**
+
+- A business day earns its rates in full, or the policy's percentage of them on the first and last days.
+- Unless it's hosted or on a hotel bill, each meal of such a day gets what it earns or its receipts up to the meal cap, whichever is more.
+- A fare on a business day is paid in full, unless it's a duplicate.
+- A hotel bill that isn't a duplicate gets its share for each business night, up to what earlier bills left of that night's cap.
+
+**A valid trip is assessed.**
+
+- Valid input has stops that join up, rates for each place that governs a day, hosted meals within the trip, an exchange rate for each foreign receipt, and no two exchange rates that conflict. Anything else fails.
+- Valid input can fail only as too large. It doesn't if there are at most 10 million receipts, and no allowance rate or receipt is over 100 billion units, at any of its currency's exchange rates.
+- `assess` never panics. It can still run out of memory.
+
+## What's only tested
+
+- Which reason each cut gets, how a refused amount is divided among reasons, and which receipt a duplicate points to.
+- Which of one meal's receipts is cut when together they exceed the cap. Their total is proved.
+- Which `Problem` faulty input gets, and the wording of reasons and problems.
+- That merchants and numbers match without regard to case or outer spaces. The claims and the code both leave that to `unicode.name_key`.
+- The Rust caller and its statement, and time and memory.
+
+The tests are worked examples, the Rust caller's own, and a plain model that's compared on every amount and reason. The model runs on generated trips, at any partial-day percentage, and on every pair from a set of bills on a two-night trip.
+
+The ranges of the arguments, such as amounts, dates and the percentage, are checked on every call.
