@@ -109,6 +109,9 @@ export fn assess(trip: Trip, policy: Policy, exchange_rates: [ExchangeRate]) -> 
   claim if succeeds { rules.pays_no_copy(result.receipts) }
   claim if succeeds { due.refuses_copies(result.receipts, trip.receipts) }
 
+  // A meal or a hotel bill isn't paid through a copy that hides what it's for.
+  claim if succeeds { rules.pays_no_disguise(result.receipts, trip.receipts) }
+
   // All that's due is paid, and no more.
   claim if succeeds { due.pays_incidentals(result.allowances, trip.stops, policy) }
   claim if succeeds {

@@ -12,7 +12,7 @@ import ./policy { Policy }
 import ./receipts { AssessedReceipt, Expense, Receipt }
 import ./rules { Span, hotel_cap_in, is_business_day, is_day_home, is_first_day, is_spent_on }
 
-spec fn looks_like(a: Receipt, b: Receipt) -> Bool {
+pub spec fn looks_like(a: Receipt, b: Receipt) -> Bool {
   name_key(a.merchant) == name_key(b.merchant)
     and a.date == b.date
     and a.currency == b.currency

@@ -1,7 +1,9 @@
 // The rules that `assess` is proved to keep, stated on its input and its answer. Nothing here runs.
 
 import time { Date }
+import unicode { name_key }
 import ./allowances { Allowance }
+import ./due { looks_like }
 import ./exchange { ExchangeRate }
 import ./itinerary { Purpose, Stop, has_business_visit }
 import ./meals { DatedMeal }
@@ -224,6 +226,32 @@ pub spec fn pays_no_copy(items: [AssessedReceipt]) -> Bool {
   every later in 0..items.size, earlier in 0..later {
     if is_same_purchase(items[earlier].receipt, items[later].receipt) {
       items[later].verdict.approved == 0
+    }
+  }
+}
+
+// Says that `twin` shows a meal, a stay or a hotel's breakfast that `paid` doesn't.
+spec fn shows_more(twin: Receipt, paid: Receipt) -> Bool {
+  (twin.expense != :other and paid.expense == :other)
+    or (twin.expense is :hotel(_, true) and paid.expense is not :hotel(_, true))
+}
+
+// Two receipts that look alike can be for different purchases only if two printed numbers say so.
+spec fn may_be_apart(paid: Receipt, twin: Receipt, receipts: [Receipt]) -> Bool {
+  number = name_key(paid.number)
+  number != "" and name_key(twin.number) != number and any bill in receipts {
+    looks_like(bill, paid) and name_key(bill.number) != "" and name_key(bill.number) != number
+  }
+}
+
+// The rules on meals and hotels go by a receipt's kind, so a copy that's filed as less would get
+// past them all.
+pub spec fn pays_no_disguise(items: [AssessedReceipt], receipts: [Receipt]) -> Bool {
+  every item in items, twin in receipts {
+    if item.verdict.approved > 0
+        and looks_like(twin, item.receipt)
+        and shows_more(twin, item.receipt) {
+      may_be_apart(item.receipt, twin, receipts)
     }
   }
 }
