@@ -25,7 +25,7 @@
 - When a meal's receipts and its allowance would pay the same, the allowance is paid.
 - An amount with several grounds for a cut gets the first reason of these: outside the trip, personal, a duplicate, a partial day, paid by the host, included in a hotel bill, and then a cap or the choice between receipts and allowance. But a copy of a hotel bill is always refused as a duplicate.
 - Merchants and receipt numbers are compared without regard to case or to spaces at either end. Places and currencies have to match exactly.
-- The kind of expense doesn't tell duplicates apart. The first copy is the one assessed, except that a copy with a number wins over one without. Other trips' receipts aren't looked at.
+- The kind of expense doesn't tell duplicates apart. The copy that says the most is the one assessed: a hotel bill that includes breakfast, then any other hotel bill or a meal, and then the rest. Among equals it's one with a number, and then the first. A slip without a number goes with the numbered bill that comes first in that order. Other trips' receipts aren't looked at.
 - An exchange rate never expires, and two different rates for one currency and day are an error. So is one rate that's written in two ways, as 100 to 118 and 200 to 236.
 - Every place slept needs rates and every foreign receipt an exchange rate, even on a side trip, since what's refused is reported too.
 - A hosted meal outside the trip is an error. One that's listed twice counts once.

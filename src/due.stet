@@ -10,7 +10,9 @@ import ./itinerary { Stop }
 import ./meals { DatedMeal, Meal }
 import ./policy { Policy }
 import ./receipts { AssessedReceipt, Expense, Receipt }
-import ./rules { Span, hotel_cap_in, is_business_day, is_day_home, is_first_day, is_spent_on }
+import ./rules {
+  Span, hotel_cap_in, is_business_day, is_day_home, is_first_day, is_spent_on, shows_more,
+}
 
 pub spec fn looks_like(a: Receipt, b: Receipt) -> Bool {
   name_key(a.merchant) == name_key(b.merchant)
@@ -19,17 +21,28 @@ pub spec fn looks_like(a: Receipt, b: Receipt) -> Bool {
     and a.amount == b.amount
 }
 
-// A receipt is a copy of an earlier one with its number. If it has no number, it's also a copy of
-// any that has one.
+pub spec fn has_number(receipt: Receipt) -> Bool { name_key(receipt.number) != "" }
+
+// Says which of two copies is assessed: the one that shows more of what it's for, or else the one
+// with a number, or else the first.
+pub spec fn outranks(a: Int, b: Int, receipts: [Receipt]) -> Bool {
+  if not (0 <= a < receipts.size and 0 <= b < receipts.size) { return false }
+  if not looks_like(receipts[a], receipts[b]) { return false }
+  if shows_more(receipts[a], receipts[b]) { return true }
+  if shows_more(receipts[b], receipts[a]) { return false }
+  if has_number(receipts[a]) == has_number(receipts[b]) { a < b } else { has_number(receipts[a]) }
+}
+
+// A receipt is a copy of one with its number that outranks it. A slip, which has no number, goes
+// with the numbered bill that no other outranks.
 pub spec fn is_copy(at: Int, receipts: [Receipt]) -> Bool {
   opaque
   0 <= at < receipts.size and any i, other in receipts {
-    looks_like(other, receipts[at])
-      and if name_key(other.number) == name_key(receipts[at].number) {
-        i < at
-      } else {
-        name_key(receipts[at].number) == ""
-      }
+    outranks(i, at, receipts)
+      and (name_key(other.number) == name_key(receipts[at].number)
+        or not has_number(receipts[at])
+        or (not has_number(other)
+          and every j, bill in receipts { not (has_number(bill) and outranks(j, at, receipts)) }))
   }
 }
 

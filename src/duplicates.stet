@@ -5,8 +5,7 @@ must only panic explicitly
 import time { Date }
 import unicode
 import ./due { is_copy }
-import ./receipts { AssessedReceipt, Receipt, only_cut }
-import ./rules { pays_no_copy }
+import ./receipts { AssessedReceipt, Expense, Receipt, only_cut }
 import ./verdict { Amount }
 
 // What two copies of a receipt have in common. The kind of expense is left out, so that one bill
@@ -23,44 +22,21 @@ fn purchase_of(receipt: Receipt) -> Purchase {
   }
 }
 
+// How much a receipt says about what it's for. Any detail can only bring a cap or a cut with it.
+table detail(expense: Expense) -> Int {
+  :hotel(_, true)              => 2
+  :hotel(_, false) or :meal(_) => 1
+  :other                       => 0
+}
+
 // Refuses every copy of a receipt but one.
 pub fn refuse_copies(edit items: [AssessedReceipt]) {
-  claim only_cut(items, old items) and pays_no_copy(items)
-  claim refuses_just_copies(items, old items)
+  claim only_cut(items, old items) and refuses_just_copies(items, old items)
 
-  spec receipts = items.map(item => item.receipt)
-  purchases = items.map(item => purchase_of(item.receipt))
-
-  // A card slip has no number, and is a copy of the numbered bill even if it's handed in first.
-  var originals = Map<Purchase, Size>()
-  for index, purchase in purchases {
-    invariant every key, at in originals { at < index and purchases[at] != key }
-
-    if purchase.number != "" {
-      _ = originals.get_or_insert(Purchase { ..purchase, number: "" }, index)
-    }
-  }
-
-  for index, purchase in purchases {
-    invariant every i in 0..index { originals.has(purchases[i]) }
-    invariant every key, at in originals { at < index or purchases[at] != key }
-    invariant every key, at in originals {
-      at < purchases.size
-        and ((at < index and purchases[at] == key) or is_slip_for(key, purchases[at]))
-    }
-
-    invariant every bill in purchases {
-      bill.number == "" or originals.has(Purchase { ..bill, number: "" })
-    }
-
-    invariant every i, item in items {
-      item.verdict.approved
-        == if i < index and is_copy(i, receipts) { 0 } else { (old items)[i].verdict.approved }
-    }
-
-    original = originals.get_or_insert(purchase, index)
-    prove (original != index) == is_copy(index, receipts)
-    if original != index { items[index].verdict.refuse(:duplicate(original: original)) }
+  originals = find_originals(items.map(item => item.receipt))
+  for index, edit item in items {
+    original = originals[index]
+    if original != index { item.verdict.refuse(:duplicate(original: original)) }
   }
 }
 
@@ -71,6 +47,79 @@ pub spec fn refuses_just_copies(items: [AssessedReceipt], earlier: [AssessedRece
   }
 }
 
-spec fn is_slip_for(slip: Purchase, bill: Purchase) -> Bool {
-  bill.number != "" and slip == Purchase { ..bill, number: "" }
+// For each receipt, gives the index of the copy that is assessed, which may be its own.
+fn find_originals(receipts: [Receipt]) -> List<Size> {
+  claim result.size == receipts.size
+  claim every i, original in result { (original != i) == is_copy(i, receipts) }
+
+  printed = receipts.map(receipt => purchase_of(receipt))
+  details = receipts.map(receipt => detail(receipt.expense))
+  has_number = printed.map(purchase => purchase.number != "")
+
+  // A card slip has no number, and is for the same purchase as the best bill that has one.
+  unnumbered = printed.map(purchase => Purchase { ..purchase, number: "" })
+  bill_ranks = List.filled_by(receipts.size, i => if has_number[i] { 1 + details[i] } else { 0 })
+  bills = best_of_each(unnumbered, bill_ranks)
+  purchases = List.filled_by(receipts.size, i => printed[if has_number[i] { i } else { bills[i] }])
+
+  // The most detailed copy is assessed, since a vaguer one would get past the rules on meals and
+  // hotels. A number only breaks a tie.
+  ranks = List.filled_by(receipts.size, i => 2 * details[i] + if has_number[i] { 1 } else { 0 })
+  originals = best_of_each(purchases, ranks)
+
+  prove every a in 0..receipts.size, b in 0..receipts.size {
+    due.outranks(a, b, receipts)
+      == (unnumbered[a] == unnumbered[b]
+        and (ranks[a] > ranks[b] or (ranks[a] == ranks[b] and a < b)))
+  }
+
+  prove every a in 0..receipts.size, b in 0..receipts.size {
+    if unnumbered[a] == unnumbered[b] { bills[a] == bills[b] }
+  }
+
+  prove every i, original in originals {
+    if original != i { due.outranks(original, i, receipts) }
+  }
+
+  prove every i, original in originals, j in 0..receipts.size {
+    if has_number[i]
+        and has_number[j]
+        and printed[original].number != printed[i].number
+        and due.outranks(j, i, receipts) {
+      due.outranks(bills[original], i, receipts) and printed[bills[original]] == printed[i]
+    }
+  }
+
+  originals
+}
+
+// For each of `purchases`, gives the index of the equal one that ranks highest. The first wins a
+// tie.
+fn best_of_each(purchases: [Purchase], ranks: [Int]) -> List<Size> {
+  require ranks.size == purchases.size
+  claim result.size == purchases.size
+  claim every i, best in result {
+    is_best(best, purchases[i], purchases, ranks, purchases.size)
+  }
+
+  var leaders = Map<Purchase, Size>()
+  for index, purchase in purchases {
+    invariant every i in 0..index { leaders.has(purchases[i]) }
+    invariant every key, best in leaders { is_best(best, key, purchases, ranks, index) }
+
+    edit best = leaders.get_or_insert(purchase, index)
+    if ranks[index] > ranks[best] { best = index }
+  }
+
+  purchases.map(purchase => leaders[purchase])
+}
+
+spec fn is_best(best: Int, key: Purchase, purchases: [Purchase], ranks: [Int], count: Int) -> Bool {
+  0 <= best < count <= min(purchases.size, ranks.size)
+    and purchases[best] == key
+    and every i in 0..count {
+      if purchases[i] == key {
+        ranks[i] < ranks[best] or (ranks[i] == ranks[best] and best <= i)
+      }
+    }
 }

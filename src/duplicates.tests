@@ -40,3 +40,14 @@ test "a slip without a number is a copy of a numbered bill, before or after it" 
   expect originals([numbered(""), numbered("A7"), numbered("A8"), numbered(" ")])
     == [1, none, none, 1]
 }
+
+fn dinner(number: Str) -> Receipt { Receipt { ..numbered(number), expense: :meal(:dinner) } }
+
+test "every copy points to the one that says what it's for, with or without a number" {
+  expect originals([numbered("A7"), dinner(""), numbered("A7"), numbered("")]) == [1, none, 1, 1]
+}
+
+test "a slip takes the place of one bill at most, and of none if a bill says as much" {
+  expect originals([numbered("A7"), numbered("A8"), dinner("")]) == [2, none, none]
+  expect originals([numbered("A7"), dinner("A8"), dinner("")]) == [none, none, 1]
+}

@@ -225,19 +225,19 @@ pub spec fn is_same_purchase(a: Receipt, b: Receipt) -> Bool {
 pub spec fn pays_no_copy(items: [AssessedReceipt]) -> Bool {
   every later in 0..items.size, earlier in 0..later {
     if is_same_purchase(items[earlier].receipt, items[later].receipt) {
-      items[later].verdict.approved == 0
+      items[earlier].verdict.approved == 0 or items[later].verdict.approved == 0
     }
   }
 }
 
 // Says that `twin` shows a meal, a stay or a hotel's breakfast that `paid` doesn't.
-spec fn shows_more(twin: Receipt, paid: Receipt) -> Bool {
+pub spec fn shows_more(twin: Receipt, paid: Receipt) -> Bool {
   (twin.expense != :other and paid.expense == :other)
     or (twin.expense is :hotel(_, true) and paid.expense is not :hotel(_, true))
 }
 
 // Two receipts that look alike can be for different purchases only if two printed numbers say so.
-spec fn may_be_apart(paid: Receipt, twin: Receipt, receipts: [Receipt]) -> Bool {
+pub spec fn may_be_apart(paid: Receipt, twin: Receipt, receipts: [Receipt]) -> Bool {
   number = name_key(paid.number)
   number != "" and name_key(twin.number) != number and any bill in receipts {
     looks_like(bill, paid) and name_key(bill.number) != "" and name_key(bill.number) != number

@@ -74,15 +74,29 @@ fn Bill.euros(self) -> Int {
   (@price.cents * (if @day < 2 { 118 } else { 125 }) + 50) / 100
 }
 
-// Finds the bill that this one is a copy of. A number of 0 stands for a receipt without one.
+// Finds the bill that's assessed in place of this one.
 fn Model.original(self, at: Int) -> Size? {
-  bill = @bills[at]
-  if bill.number == 0 {
-    numbered = @bills.find_where(other => other.looks_like(bill) and other.number != 0)
-    if numbered is not none { return numbered }
+  copies = @alike(at).filter(other => @true_number(other) == @true_number(at))
+  if copies[0] == at { none } else { copies[0] }
+}
+
+// A number of 0 stands for a slip without one, which takes that of the best bill that has one.
+fn Model.true_number(self, at: Int) -> Int {
+  if @bills[at].number != 0 { return @bills[at].number }
+  @alike(at).map(other => Int(@bills[other].number)).filter(number => number != 0).first() else 0
+}
+
+// Lists the bills that look like this one, with the best first.
+fn Model.alike(self, at: Int) -> List<Size> {
+  var alike = List<Size>()
+  for index, bill in @bills {
+    if bill.looks_like(@bills[at]) { alike.push(index) }
   }
 
-  @bills[..at].find_where(other => other.looks_like(bill) and other.number == bill.number)
+  alike.sorted_by(index => {
+    bill = @bills[index]
+    (bill.kind is not :hotel(_, true), bill.kind == :fare, bill.number == 0)
+  })
 }
 
 fn Bill.looks_like(self, other: Bill) -> Bool {
@@ -307,6 +321,27 @@ test "every pair of bills on a two-night trip agrees with the model" {
   for first in bills {
     for second in bills {
       expect_agreement(Model { legs, bills: [first, second], hosted, percent: 60 })
+    }
+  }
+}
+
+test "every three bills that look alike agree with the model" {
+  kinds: List<Kind> = [:fare, :meal(:breakfast), :hotel(0, false), :hotel(0, true)]
+  numbers: List<Few> = [0, 1, 2]
+  bills = kinds.flat_map(kind => numbers.map(number => Bill {
+    day: 0,
+    kind,
+    price: :feast,
+    number,
+    is_in_pounds: false,
+  }))
+
+  legs: List<Leg> = [Leg { city: :paris, nights: 1, purpose: :business }]
+  for first in bills {
+    for second in bills {
+      for third in bills {
+        expect_agreement(Model { legs, bills: [first, second, third], hosted: [], percent: 60 })
+      }
     }
   }
 }
