@@ -24,6 +24,20 @@ test "case, and spaces at either end, don't hide a copy" {
   expect originals([bill, Receipt { ..numbered(" a7"), merchant: "CAFÉ NOIR " }]) == [none, 0]
 }
 
+test "a name's capitals don't hide a copy, whatever its language does with dots and accents" {
+  (name, capitals) = each(
+    ("İstanbul Taksi", "İSTANBUL TAKSİ"),
+    ("Kadıköy", "KADIKÖY"),
+    ("Ταξί Αθήνας", "ΤΑΞΙ ΑΘΗΝΑΣ"),
+    ("Café de l'Étoile", "CAFE DE L'ETOILE"),
+    ("Gasthof Weiß", "GASTHOF WEISS"),
+  )
+  bill = numbered("A7")
+  expect originals([Receipt { ..bill, merchant: name }, Receipt { ..bill, merchant: capitals }])
+    == [none, 0]
+  expect originals([numbered(name), numbered(capitals)]) == [none, 0]
+}
+
 test "a receipt that differs in any detail is another purchase" {
   bill = numbered("A7")
   other = each(
