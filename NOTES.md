@@ -24,7 +24,7 @@
 - A hotel bill isn't reduced for a breakfast that the host paid for. If any of it is paid, it includes the breakfast after each of its business nights, even one whose cap an earlier bill used up.
 - When a meal's receipts and its allowance would pay the same, the allowance is paid.
 - An amount with several grounds for a cut gets the first reason of these: outside the trip, personal, a duplicate, a partial day, paid by the host, included in a hotel bill, and then a cap or the choice between receipts and allowance. But a copy of a hotel bill is always refused as a duplicate.
-- Merchants and receipt numbers are compared without regard to case or to spaces at either end. Places and currencies have to match exactly.
+- Merchants and receipt numbers are compared without regard to case, accents or spaces at either end. Places and currencies have to match exactly.
 - The kind of expense doesn't tell duplicates apart. The copy that says the most is the one assessed: a hotel bill that includes breakfast, then any other hotel bill or a meal, and then the rest. Among equals it's one with a number, and then the first. A slip without a number goes with the numbered bill that comes first in that order. Other trips' receipts aren't looked at.
 - An exchange rate never expires, and two different rates for one currency and day are an error. So is one rate that's written in two ways, as 100 to 118 and 200 to 236.
 - Every place slept needs rates and every foreign receipt an exchange rate, even on a side trip, since what's refused is reported too.

@@ -95,7 +95,7 @@ These are claims on `assess`, and hold for every input. A business day is one th
 - Which reason each cut gets, how a refused amount is divided among reasons, and which receipt a duplicate points to.
 - Which of one meal's receipts is cut when together they exceed the cap. Their total is proved.
 - Which `Problem` faulty input gets, and the wording of reasons and problems.
-- That merchants and numbers match without regard to case or outer spaces. The claims and the code both leave that to `unicode.name_key`.
+- That merchants and numbers match without regard to case, accents or outer spaces. The claims and the code both leave that to `unicode.name_key` and `text_search.fold`.
 - The Rust caller and its statement, and time and memory.
 
 The tests are worked examples, the Rust caller's own, and a plain model that's compared on every amount and reason. The model runs on generated trips, at any partial-day percentage, and on every pair from a set of bills on a two-night trip.

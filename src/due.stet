@@ -3,8 +3,9 @@
 
 part proofs/due
 
+import text_search
 import time { Date }
-import unicode { name_key }
+import unicode
 import ./allowances { Allowance }
 import ./itinerary { Stop }
 import ./meals { DatedMeal, Meal }
@@ -14,14 +15,17 @@ import ./rules {
   Span, hotel_cap_in, is_business_day, is_day_home, is_first_day, is_spent_on, shows_more,
 }
 
+// A merchant or a number, without its case, its accents or spaces at either end.
+pub spec fn spelling(name: Str) -> Text { text_search.fold(unicode.name_key(name)) }
+
 pub spec fn looks_like(a: Receipt, b: Receipt) -> Bool {
-  name_key(a.merchant) == name_key(b.merchant)
+  spelling(a.merchant) == spelling(b.merchant)
     and a.date == b.date
     and a.currency == b.currency
     and a.amount == b.amount
 }
 
-pub spec fn has_number(receipt: Receipt) -> Bool { name_key(receipt.number) != "" }
+pub spec fn has_number(receipt: Receipt) -> Bool { spelling(receipt.number) != "" }
 
 // Says which of two copies is assessed: the one that shows more of what it's for, or else the one
 // with a number, or else the first.
@@ -39,7 +43,7 @@ pub spec fn is_copy(at: Int, receipts: [Receipt]) -> Bool {
   opaque
   0 <= at < receipts.size and any i, other in receipts {
     outranks(i, at, receipts)
-      and (name_key(other.number) == name_key(receipts[at].number)
+      and (spelling(other.number) == spelling(receipts[at].number)
         or not has_number(receipts[at])
         or (not has_number(other)
           and every j, bill in receipts { not (has_number(bill) and outranks(j, at, receipts)) }))

@@ -2,6 +2,7 @@
 
 must only panic explicitly
 
+import text_search
 import time { Date }
 import unicode
 import ./due { is_copy }
@@ -14,13 +15,17 @@ data Purchase { merchant: Text, date: Date, currency: Text, amount: Amount, numb
 
 fn purchase_of(receipt: Receipt) -> Purchase {
   Purchase {
-    merchant: unicode.name_key(receipt.merchant),
+    merchant: plain_spelling(receipt.merchant),
     date: receipt.date,
     currency: receipt.currency,
     amount: receipt.amount,
-    number: unicode.name_key(receipt.number),
+    number: plain_spelling(receipt.number),
   }
 }
+
+// Accents have to go along with case, since Greek capitals drop them, and Turkish ones keep the dot
+// of an i.
+fn plain_spelling(name: Str) -> Text { text_search.fold(unicode.name_key(name)) }
 
 // How much a receipt says about what it's for. Any detail can only bring a cap or a cut with it.
 table detail(expense: Expense) -> Int {

@@ -38,6 +38,13 @@ test "a name's capitals don't hide a copy, whatever its language does with dots 
   expect originals([numbered(name), numbered(capitals)]) == [none, 0]
 }
 
+test "names in other scripts are still told apart" {
+  (one, other) = each(("ガスト", "カスト"), ("東横イン", "東急イン"), ("Такси", "Метро"))
+  bill = numbered("A7")
+  expect originals([Receipt { ..bill, merchant: one }, Receipt { ..bill, merchant: other }])
+    == [none, none]
+}
+
 test "a receipt that differs in any detail is another purchase" {
   bill = numbered("A7")
   other = each(

@@ -1,9 +1,8 @@
 // The rules that `assess` is proved to keep, stated on its input and its answer. Nothing here runs.
 
 import time { Date }
-import unicode { name_key }
 import ./allowances { Allowance }
-import ./due { looks_like }
+import ./due { looks_like, spelling }
 import ./exchange { ExchangeRate }
 import ./itinerary { Purpose, Stop, has_business_visit }
 import ./meals { DatedMeal }
@@ -238,9 +237,9 @@ pub spec fn shows_more(twin: Receipt, paid: Receipt) -> Bool {
 
 // Two receipts that look alike can be for different purchases only if two printed numbers say so.
 pub spec fn may_be_apart(paid: Receipt, twin: Receipt, receipts: [Receipt]) -> Bool {
-  number = name_key(paid.number)
-  number != "" and name_key(twin.number) != number and any bill in receipts {
-    looks_like(bill, paid) and name_key(bill.number) != "" and name_key(bill.number) != number
+  number = spelling(paid.number)
+  number != "" and spelling(twin.number) != number and any bill in receipts {
+    looks_like(bill, paid) and spelling(bill.number) != "" and spelling(bill.number) != number
   }
 }
 
