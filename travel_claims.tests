@@ -27,6 +27,11 @@ test "a trip of one day is reduced once" {
   expect paid_each_day(assessed(Trip { stops: [stop("Paris", 1, 1)] })) == [6000]
 }
 
+test "a personal stop doesn't change what a day trip earns, or need any rates" {
+  stops = [stop("Nice", 1, 1), stop(each("London", "Home"), 1, 1, :personal)]
+  expect paid_each_day(assessed(Trip { stops })) == [4500]
+}
+
 test "each part of a partial day is rounded to the nearest unit, and a half goes up" {
   var policy = sample_policy()
   edit rates = policy.places.get("Paris") else panic("Paris has rates")
