@@ -76,6 +76,9 @@ export fn assess(trip: Trip, policy: Policy, exchange_rates: [ExchangeRate]) -> 
     every day in result.allowances { rules.claims_rates_of_place(day, policy) }
   }
 
+  // A personal stop without a night never sets a business day's rate.
+  claim if succeeds { rules.ignores_personal_visits(result.allowances, trip.stops) }
+
   // A meal is never paid through both an allowance and a receipt.
   claim if succeeds { rules.pays_no_meal_twice(result.allowances, result.receipts) }
 

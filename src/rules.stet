@@ -27,6 +27,17 @@ pub spec fn goes_by_place_slept(allowances: [Allowance], stops: [Stop]) -> Bool 
     }
 }
 
+// The company's rates come from where the traveler worked or slept, and never from a private call.
+pub spec fn ignores_personal_visits(allowances: [Allowance], stops: [Stop]) -> Bool {
+  every day in allowances {
+    if is_business_day(day.date, stops) {
+      any stop in stops {
+        stop.place == day.place and (stop.purpose == :business or stop.arrives != stop.leaves)
+      }
+    }
+  }
+}
+
 pub spec fn is_first_day(date: Date, stops: [Stop]) -> Bool {
   stops.size > 0 and date.day_number() == stops[0].arrives.day_number()
 }
