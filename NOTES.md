@@ -3,7 +3,7 @@
 ## Open questions about the spec
 - **Which days belong to a personal side trip?** A day goes with the night that sets its rate. So the day of leaving for a side trip is personal, and so is the day home straight from one, fares included. A business stop without a night keeps such a day a business day, at the rate for the place slept.
 - **Does a side trip at either end move the partial days?** No. They are the first and last days away from home, so a business day that follows an opening side trip is a full day.
-- **What is the rate when the traveler slept in no city?** A night on a plane or a train has to be a stop of its own, such as "In transit", with rates in the policy. A trip with no night at all uses its last stop.
+- **What is the rate when the traveler slept in no city?** A night on a plane or a train has to be a stop of its own, such as "In transit", with rates in the policy. A trip with no night at all uses its last business stop.
 - **When a meal has both an allowance and receipts, which is paid?** Whichever gives the traveler more, within the policy's meal cap. A cap of 0 means the allowance only.
 - **In which currency do amounts add up?** In the policy's. A receipt is converted once, and that is its claimed amount.
 

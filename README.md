@@ -66,7 +66,7 @@ These are claims on `assess`, and hold for every input. A business day is one th
 **The books balance.**
 
 - Approved and refused amounts add up to each claimed amount exactly, and each refused amount is the sum of cuts that have a reason. The totals cover every day and every receipt.
-- Every day of the trip appears once, and claims the rates of the place slept. The day home claims those of the night before, and a trip without a night those of its last stop.
+- Every day of the trip appears once, and claims the rates of the place slept. The day home claims those of the night before, and a trip without a night those of its last business stop. A personal stop without a night never sets a business day's rates.
 - Every receipt appears once, and claims its own amount. A foreign one claims that at the latest rate on or before its date, to the nearest unit.
 
 **Some things are never paid.**

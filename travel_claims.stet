@@ -146,6 +146,7 @@ export fn assess(trip: Trip, policy: Policy, exchange_rates: [ExchangeRate]) -> 
   allowances = allowances_for(days, policy, paid_meals)
 
   proof days_keep_the_rules(allowances, paid_meals, days, trip.stops, policy)
+  proof visits_set_no_rate(allowances, trip.stops)
   proof receipts_keep_the_rules(
     items, capped, admitted, screened, days, trip, policy, exchange_rates,
   )

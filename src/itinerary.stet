@@ -6,7 +6,7 @@ part proofs/itinerary
 
 import time { Date }
 import ./problem { Problem }
-import ./rules { is_business_day, is_day_home, is_first_day, is_spent_on }
+import ./rules { day_trip_stop, is_business_day, is_day_home, is_first_day, is_spent_on }
 
 pub type Purpose = business | personal
 
@@ -78,7 +78,7 @@ pub spec fn are_days_of(days: [TravelDay], stops: [Stop]) -> Bool {
     and describes(days, stops)
     and follows_nights(days, stops)
     and days[days.size - 1].place
-      == if days.size > 1 { days[days.size - 2].place } else { stops[stops.size - 1].place }
+      == if days.size > 1 { days[days.size - 2].place } else { stops[day_trip_stop(stops)].place }
 }
 
 // Lists every day from the first stop's arrival to the day home.
@@ -93,14 +93,16 @@ pub fn travel_days(stops: [Stop]) -> List<TravelDay> fails Problem {
   visits = business_visits(stops)
   spec start = first.arrives.day_number()
 
-  var days = List<TravelDay>(), last_slept = stops.size - 1
+  // On a trip without a night, the last place of work stands in for the place slept.
+  var last_slept = stops.find_last_where(stop => stop.purpose == :business) else stops.size - 1
+  var days = List<TravelDay>()
   for at, stop in stops {
     invariant start + days.size == if at == 0 { start } else { stops[at - 1].leaves.day_number() }
     invariant every earlier in stops[..at] { earlier.leaves.day_number() <= start + days.size }
     invariant is_consecutive(days, first.arrives) and follows_nights(days, stops[..at])
     invariant describes(days, stops) and 0 <= last_slept < stops.size
     invariant if days.size == 0 {
-      last_slept == stops.size - 1
+      last_slept == day_trip_stop(stops)
     } else {
       stops[last_slept].has_night(days[days.size - 1].date)
     }
@@ -110,7 +112,7 @@ pub fn travel_days(stops: [Stop]) -> List<TravelDay> fails Problem {
       invariant is_consecutive(days, first.arrives) and follows_nights(days, stops[..at + 1])
       invariant describes(days, stops) and 0 <= last_slept < stops.size
       invariant if days.size == 0 {
-        last_slept == stops.size - 1
+        last_slept == day_trip_stop(stops)
       } else {
         stops[last_slept].has_night(days[days.size - 1].date)
       }

@@ -16,9 +16,15 @@ test "a visit without a night sets no day's place" {
   expect places(stops) == ["Paris", "Paris"]
 }
 
-test "a trip with no night is one partial day at its last stop" {
+test "a trip with no night is one partial day at its last business stop" {
   days = travel_days([stop("Lille", 1, 1), stop("Paris", 1, 1)])
   expect days.map(day => (day.place, day.is_partial)) == [("Paris", true)]
+}
+
+test "a trip with no night goes by a personal stop only if it has no other" {
+  outing = stop("Nice", 1, 1, :personal)
+  expect places([stop("Lille", 1, 1), outing, stop("Paris", 1, 1), outing]) == ["Paris"]
+  expect places([stop("Lille", 1, 1, :personal), outing]) == ["Nice"]
 }
 
 test "a day is personal if the night that governs it is" {

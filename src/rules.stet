@@ -16,12 +16,17 @@ pub spec fn lists_each_day_once(allowances: [Allowance], stops: [Stop]) -> Bool 
     and every i, day in allowances { day.date.day_number() == stops[0].arrives.day_number() + i }
 }
 
+// A trip without a night goes by its last business stop, or by its last stop if all are personal.
+pub spec fn day_trip_stop(stops: [Stop]) -> Int {
+  stops.find_last_where(stop => stop.purpose == :business) else stops.size - 1
+}
+
 pub spec fn goes_by_place_slept(allowances: [Allowance], stops: [Stop]) -> Bool {
   home = allowances.size - 1
   stops.size > 0
     and home >= 0
     and allowances[home].place
-      == (if home > 0 { allowances[home - 1].place } else { stops[stops.size - 1].place })
+      == (if home > 0 { allowances[home - 1].place } else { stops[day_trip_stop(stops)].place })
     and every day in allowances, stop in stops {
       if stop.has_night(day.date) { day.place == stop.place }
     }

@@ -6,18 +6,20 @@ import ./itinerary { Stop, is_in_order }
 import ./meals { DatedMeal }
 import ./policy { Policy, Rates }
 import ./receipts { Receipt }
-import ./rules { has_begun }
+import ./rules { day_trip_stop, has_begun }
 
 pub spec fn has_rates(place: Str, policy: Policy) -> Bool {
   policy.places.has(place) or policy.elsewhere is not none
 }
 
 // Each night is spent in exactly one place, and that place has rates. A trip without a night needs
-// those of its last stop.
+// those of the stop that it goes by.
 pub spec fn is_itinerary(stops: [Stop], policy: Policy) -> Bool {
   if stops.is_empty() or not is_in_order(stops) { return false }
-  last = stops[stops.size - 1]
-  if stops[0].arrives == last.leaves { return has_rates(last.place, policy) }
+  if stops[0].arrives == stops[stops.size - 1].leaves {
+    return has_rates(stops[day_trip_stop(stops)].place, policy)
+  }
+
   every stop in stops { stop.arrives == stop.leaves or has_rates(stop.place, policy) }
 }
 

@@ -44,7 +44,8 @@ fn Model.bed(self, night: Int) -> Leg? {
 }
 
 fn Model.governing(self, day: Int) -> Leg {
-  @bed(day) else @bed(day - 1) else @legs[@legs.size - 1]
+  at_work = @legs.filter(leg => leg.purpose == :business)
+  @bed(day) else @bed(day - 1) else at_work.last() else @legs[@legs.size - 1]
 }
 
 fn Model.rates(self, day: Int) -> Rates { sample_policy().places[@governing(day).city.title] }

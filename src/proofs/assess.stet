@@ -32,6 +32,21 @@ proof fn days_keep_the_rules(
   }
 }
 
+proof fn visits_set_no_rate(allowances: [Allowance], stops: [Stop]) {
+  require itinerary.is_in_order(stops), rules.lists_each_day_once(allowances, stops)
+  require rules.goes_by_place_slept(allowances, stops)
+  claim rules.ignores_personal_visits(allowances, stops)
+
+  itinerary.never_overlap(stops)
+  prove every i in 0..allowances.size - 1 {
+    any stop in stops {
+      stop.arrives != stop.leaves and stop.place == allowances[i].place
+    }
+  } by {
+    itinerary.each_night_has_a_stop(stops, allowances[i].date.day_number())
+  }
+}
+
 // The receipts are given as they are at the end, and then after each stage before that.
 proof fn receipts_keep_the_rules(
   items: [AssessedReceipt],
