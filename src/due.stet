@@ -25,7 +25,7 @@ pub spec fn looks_like(a: Receipt, b: Receipt) -> Bool {
     and a.amount == b.amount
 }
 
-pub spec fn has_number(receipt: Receipt) -> Bool { spelling(receipt.number) != "" }
+spec fn has_number(receipt: Receipt) -> Bool { spelling(receipt.number) != "" }
 
 // Says which of two copies is assessed: the one that shows more of what it's for, or else the one
 // with a number, or else the first.

@@ -27,7 +27,7 @@ fn purchase_of(receipt: Receipt) -> Purchase {
 // of an i.
 fn plain_spelling(name: Str) -> Text { text_search.fold(unicode.name_key(name)) }
 
-// How much a receipt says about what it's for. Any detail can only bring a cap or a cut with it.
+// How much a receipt says about what it's for.
 table detail(expense: Expense) -> Int {
   :hotel(_, true)              => 2
   :hotel(_, false) or :meal(_) => 1
@@ -72,6 +72,7 @@ fn find_originals(receipts: [Receipt]) -> List<Size> {
   ranks = List.filled_by(receipts.size, i => 2 * details[i] + if has_number[i] { 1 } else { 0 })
   originals = best_of_each(purchases, ranks)
 
+  // The ranks give the order that `is_copy` speaks of, and slips that look alike go with one bill.
   prove every a in 0..receipts.size, b in 0..receipts.size {
     due.outranks(a, b, receipts)
       == (unnumbered[a] == unnumbered[b]
@@ -82,6 +83,8 @@ fn find_originals(receipts: [Receipt]) -> List<Size> {
     if unnumbered[a] == unnumbered[b] { bills[a] == bills[b] }
   }
 
+  // A copy is outranked by its original. If that's a slip, no bill with another number comes
+  // between them.
   prove every i, original in originals {
     if original != i { due.outranks(original, i, receipts) }
   }

@@ -70,6 +70,7 @@ pub fn settle(
       }
     }
 
+    // Each meal that a receipt pays for is marked, so that its allowance isn't paid too.
     invariant every done in items[..at] {
       if done.receipt.meal() is some(meal) and done.verdict.approved > 0 { paid.has(meal) }
     }

@@ -252,7 +252,7 @@ pub spec fn shows_more(twin: Receipt, paid: Receipt) -> Bool {
 }
 
 // Two receipts that look alike can be for different purchases only if two printed numbers say so.
-pub spec fn may_be_apart(paid: Receipt, twin: Receipt, receipts: [Receipt]) -> Bool {
+spec fn may_be_apart(paid: Receipt, twin: Receipt, receipts: [Receipt]) -> Bool {
   number = spelling(paid.number)
   number != "" and spelling(twin.number) != number and any bill in receipts {
     looks_like(bill, paid) and spelling(bill.number) != "" and spelling(bill.number) != number

@@ -7,20 +7,6 @@ pub proof fn copies_keep_the_rules(items: [AssessedReceipt], receipts: [Receipt]
   require refuses_copies(items, receipts)
   claim rules.pays_no_copy(items)
   claim rules.pays_no_disguise(items, receipts)
-
-  prove every later in 0..items.size, earlier in 0..later {
-    if rules.is_same_purchase(receipts[earlier], receipts[later]) {
-      (outranks(earlier, later, receipts) and is_copy(later, receipts))
-        or (outranks(later, earlier, receipts) and is_copy(earlier, receipts))
-    }
-  }
-
-  prove every i, paid in receipts, j, twin in receipts {
-    if looks_like(twin, paid) and shows_more(twin, paid) {
-      outranks(j, i, receipts)
-        and (is_copy(i, receipts) or rules.may_be_apart(paid, twin, receipts))
-    }
-  }
 }
 
 pub proof fn hotels_keep_the_rules(
