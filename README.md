@@ -9,6 +9,8 @@ Build the crate, and run the demo in hosts/rust, which prints the statement for 
     stet release travel_claims.stet --lib rust -o dist/rust
     cargo run --manifest-path hosts/rust/Cargo.toml
 
+The demo's statement is for euros: it prints every amount with two decimals, and names just as they were given.
+
 In your own service, add `stet_travel_claims = { path = "dist/rust" }`, with the path to that folder. It has one function, `assess`, and `cargo doc` describes its types. Amounts are whole numbers of a currency's smallest unit, such as cents.
 
 ```rust
@@ -46,7 +48,7 @@ fn main() -> Result<(), Box<dyn std::error::Error>> {
 
 Input that someone has to correct, such as a gap in the itinerary or a missing exchange rate, fails the whole call with a `Problem`. A negative amount or a date that doesn't exist is rejected as `InvalidArgument`.
 
-Keep the memory limit, since the library sets no limit on a trip's length. A trip of 10,000 years, as from a mistyped date, takes about 10 seconds and 2 GB. A month with 150,000 receipts takes about a second.
+Keep the memory limit, since the library sets no limit on a trip's length. A trip of 10,000 years, as from a mistyped date, takes about 10 seconds and 2 GB. A month with 150,000 receipts takes about a second, and needs more than the example's 64 MB.
 
 ## How it decides
 
@@ -62,6 +64,8 @@ NOTES.md has the finer rules, and the questions that the spec leaves open.
 ## What's proved
 
 These are claims on `assess`, and hold for every input. A business day is one that ends in a business night, has a business stop without a night, or is the day home after a business night.
+
+They take each receipt as the caller describes it. A dinner that's only ever filed as `Expense::Other` counts as a fare, so it's paid in full beside the dinner allowance. Two receipts count as copies only if their merchant, date, currency and amount all match.
 
 **The books balance.**
 
@@ -98,6 +102,6 @@ These are claims on `assess`, and hold for every input. A business day is one th
 - That merchants and numbers match without regard to case, accents or outer spaces. The claims and the code both leave that to `unicode.name_key` and `text_search.fold`.
 - The Rust caller and its statement, and time and memory.
 
-The tests are worked examples, the Rust caller's own, and a plain model that's compared on every amount and reason. The model runs on generated trips, at any partial-day percentage, and on every pair from a set of bills on a two-night trip.
+The tests are worked examples, the Rust caller's own, and a plain model that's compared on every amount and reason. The model runs on generated trips, at any partial-day percentage, on every pair from a set of bills on a two-night trip, and on every three from a set of bills that look alike.
 
 The ranges of the arguments, such as amounts, dates and the percentage, are checked on every call.
