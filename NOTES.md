@@ -1,7 +1,7 @@
 # Notes
 
 ## Open questions about the spec
-- **Which days belong to a personal side trip?** A day goes with the night that sets its rate. So the day of leaving for a side trip is personal, and so is the day home straight from one, fares included. Someone who stays on for the weekend loses Friday's allowance and the flight home, while the flight back to work from a side trip is paid. The alternative is to pay what the trip would have cost without the side trip. A business stop without a night keeps such a day a business day, at the rate for the place slept.
+- **Which days belong to a personal side trip?** A day goes with the night that sets its rate. So the day of leaving for a side trip is personal, and so is the day home straight from one, fares included. A business stop without a night keeps such a day a business day, at the rate for the place slept. Someone who stays on for the weekend loses Friday's allowance and the flight home, while the flight back to work from a side trip is paid. The alternative is to pay what the trip would have cost without the side trip.
 - **Does a personal stop without a night remove anything?** Not from a business day. A day's outing between two business nights keeps its allowance, and its fares are paid. The alternative is to make that day personal, which would also catch an evening with friends.
 - **Does a side trip at either end move the partial days?** No. They are the first and last days away from home, so a business day that follows an opening side trip is a full day, and the trip pays more than it would without the side trip. The alternative is to reduce the first and last business days.
 - **What is the rate when the traveler slept in no city?** A night on a plane or a train has to be a stop of its own, such as "In transit", with rates in the policy. A trip with no night at all uses its last business stop.
