@@ -1,18 +1,7 @@
 # Notes
 
 ## Open questions about the spec
-- **Which days belong to a personal side trip?** A day goes with the night that sets its rate. So the day of leaving for a side trip is personal, and so is the day home straight from one, fares included. A business stop without a night keeps such a day a business day, at the rate for the place slept. Someone who stays on for the weekend loses Friday's allowance and the flight home, while the flight back to work from a side trip is paid. The alternative is to pay what the trip would have cost without the side trip.
-- **Does a personal stop without a night remove anything?** Not from a business day. A day's outing between two business nights keeps its allowance, and its fares are paid. The alternative is to make that day personal, which would also catch an evening with friends.
-- **Does a side trip at either end move the partial days?** No. They are the first and last days away from home, so a business day that follows an opening side trip is a full day, and the trip pays more than it would without the side trip. The alternative is to reduce the first and last business days.
-- **What is the rate when the traveler slept in no city?** A night on a plane or a train has to be a stop of its own, such as "In transit", with rates in the policy. A trip with no night at all uses its last business stop.
-- **When a meal has both an allowance and receipts, which is paid?** Whichever gives the traveler more, within the policy's meal cap. A cap of 0 means the allowance only.
-- **What makes two receipts one purchase?** The same merchant, date, currency and amount, unless their numbers differ. So a second metro ticket without a number is refused. But one numbered bill is paid twice if it's entered with two dates, or with and without its tip, or in two currencies. The alternative is to go by merchant and number alone, which is wrong where a till's numbers repeat.
-- **What if copies name different meals, or different stays?** The library goes by one of them, so a bill that's handed in as a lunch and then as a dinner is paid as the lunch, and the dinner keeps its allowance. The alternative is to fail, and have someone say which it was.
-- **Is a breakfast included after a night that its bill got nothing for?** Yes. If any of a bill is paid, it includes the breakfast after each of its business nights, even one whose cap an earlier bill used up. Nobody then pays for that breakfast. The alternative is to decide it night by night.
-- **Is a hotel bill reduced for a breakfast that the host paid for?** No, since the bill gives no price for it. The alternative is to take off the breakfast rate.
-- **Should a place that's spelled differently be an error?** If the policy has rates for elsewhere, "paris" gets those without warning, and not the rates of "Paris". The alternative is to match places as merchants are matched.
-- **How strict should exchange rates be?** A rate never expires. Two different rates for one currency and day fail the call, even if the trip doesn't use that currency. So does one rate that's written in two ways, as 100 to 118 and 200 to 236. The alternatives are a greatest age, and failing only where a receipt's worth is in doubt.
-- **In which currency do amounts add up?** In the policy's. A receipt is converted once, and that is its claimed amount.
+None.
 
 ## Rules that must always hold
 1. Approved and refused amounts add up to each claimed amount exactly.
@@ -22,16 +11,40 @@
 5. The company pays nothing for a personal day, a personal night or a meal that the host paid for.
 6. A receipt that is handed in twice is paid at most once.
 7. No night costs the company more than its hotel cap, however many bills cover it.
+8. A numbered bill is paid at most once, whatever dates its copies carry.
+9. Personal nights added at either end of a trip never change which days are business days, or which are partial.
+10. Exchange rates for a currency or a date that no receipt needs never change the answer.
 
 ## Other rules that a user would notice
-- Dates are local calendar days. Times of day play no part, and a trip of one day is reduced once.
-- A receipt is dated by the day that it was used, so a flight that's dated by its purchase is refused as outside the trip. A hotel bill is dated, and converted, by its check-in.
-- Conversions and each part of a partial day round to the nearest unit, and a half goes up. The first nights of a hotel bill take its odd units.
-- Receipts for the same night or the same meal share its cap, in the order that they were handed in.
-- When a meal's receipts and its allowance would pay the same, the allowance is paid.
-- An amount with several grounds for a cut gets the first reason of these: outside the trip, personal, a duplicate, a partial day, paid by the host, included in a hotel bill, and then a cap or the choice between receipts and allowance. But a copy of a hotel bill is always refused as a duplicate.
-- Merchants and receipt numbers are compared without regard to case, accents or spaces at either end. Places and currencies have to match exactly.
-- The kind of expense doesn't tell duplicates apart. The copy that says the most is the one assessed: a hotel bill that includes breakfast, then any other hotel bill or a meal, and then the rest. Among equals it's one with a number, and then the first. A slip without a number goes with the numbered bill that comes first in that order. Other trips' receipts aren't looked at.
+
+Days and places:
+- Dates are local calendar days. Times of day play no part.
+- A day is a business day if any business stop includes it, from its day of arrival to its day of leaving, both counted. Every other day of the trip is personal. So a personal stop without a night removes nothing from a business day.
+- The partial days are the trip's first and last business days. If they're the same day, it's reduced once.
+- A business day that ends in a personal night has the rates of the place slept, like any other.
+- A night on a plane or a train has to be a stop of its own, such as "In transit", with rates in the policy. A trip with no night at all uses its last business stop.
+- A place that the policy lists exactly gets those rates. Any other is matched as merchants are. With one match it gets that place's rates and caps, and with none the rates for elsewhere. With several it's an unknown place, even if there are rates for elsewhere. A day reports its place as the traveler wrote it.
 - Every place slept needs rates and every foreign receipt an exchange rate, even on a side trip, since what's refused is reported too.
+
+Meals and hotels:
+- A meal is paid by its receipts or its allowance, whichever gives the traveler more within the policy's meal cap. If they'd pay the same, or the cap is 0, the allowance is paid.
+- Receipts for the same night or the same meal share its cap, in the order that they were handed in.
+- If any of a hotel bill that includes breakfast is paid, it includes the breakfast after each of its business nights, even one whose cap an earlier bill used up.
+- A hotel bill isn't reduced for a breakfast that the host paid for.
 - A hosted meal outside the trip is an error. One that's listed twice counts once.
+
+Receipts and their copies:
+- A receipt is dated by the day that it was used, so a flight that's dated by its purchase is refused as outside the trip. A hotel bill is dated, and converted, by its check-in.
+- Receipts with the same merchant, printed number, currency and amount are one purchase, whatever their dates and their kinds of expense. Different amounts are different purchases. Other trips' receipts aren't looked at.
+- The copy that says the most is the one assessed: a hotel bill that includes breakfast, then any other hotel bill or a meal, and then the rest. Among equals it's one on a business day (for a hotel bill, one that covers a business night), then the earliest dated, then one with a number, and then the first handed in.
+- A slip without a number goes only with receipts of its own date, merchant, currency and amount, so a second metro ticket without a number is refused. If some of those have numbers, it goes with the one that comes first in the order above, and so with that bill's other copies.
+- If copies name different meals or stays, only the one that's assessed counts. A bill that's handed in as a lunch and then as a dinner is paid as the lunch, and the dinner keeps its allowance.
+- Merchants and receipt numbers are compared without regard to case, accents or spaces at either end. Currencies have to match exactly.
+
+Amounts:
+- Amounts add up in the policy's currency. A receipt is converted once, and that is its claimed amount.
+- An exchange rate never expires. It applies until its currency's next one.
+- Two exchange rates for one currency and date conflict if their values differ, so 100 to 118 and 1000 to 1180 don't. A conflict fails the call only if some receipt, paid or not, has to be converted at that currency's rate of that date.
+- Conversions and each part of a partial day round to the nearest unit, and a half goes up. The first nights of a hotel bill take its odd units.
+- An amount with several grounds for a cut gets the first reason of these: outside the trip, personal, a duplicate, a partial day, paid by the host, included in a hotel bill, and then a cap or the choice between receipts and allowance. But a copy of a hotel bill is always refused as a duplicate.
 - There are no negative amounts, so a refund has to be taken off its receipt first.
