@@ -1,3 +1,4 @@
+import time { Date }
 import ./src/samples { hotel, march, meal_on, outcome, receipt, sample_policy, stop }
 import ./src/verdict { Reason }
 
@@ -268,4 +269,31 @@ test "a copy that says less doesn't hide a hotel bill's cap or its breakfasts" {
   expect outcomes(assessment)
     == [(0, [(:duplicate(1), 90_000)]), (36_000, [(:over_hotel_cap, 54_000)])]
   expect assessment.allowances.map(day => day.breakfast.approved) == [900, 0, 0]
+}
+
+fn ticket(date: Date, number: Str = "T-1") -> Receipt {
+  Receipt { ..receipt(1, 40_000), date, merchant: "Air", number }
+}
+
+test "a numbered bill that's handed in with two dates is paid once, for the earlier" {
+  expect outcomes(in_paris([ticket(march(3)), ticket(march(1))]))
+    == [(0, [(:duplicate(1), 40_000)]), (40_000, [])]
+}
+
+test "a ticket is paid for its day of travel, though a copy is dated by its purchase" {
+  bought = Date.of(2027, 2, 8) else panic("that's a date")
+  expect outcomes(in_paris([ticket(bought), ticket(march(3))]))
+    == [(0, [(:outside_trip, 40_000)]), (40_000, [])]
+}
+
+test "tickets without numbers on two dates are both paid" {
+  expect outcomes(in_paris([ticket(march(3), ""), ticket(march(1), "")]))
+    == [(40_000, []), (40_000, [])]
+}
+
+test "a hotel bill is paid once for its two dates, and another amount under its number is paid too" {
+  bills = [hotel(4, 3, 45_000), hotel(1, 3, 45_000), receipt(4, 2200)]
+  receipts = bills.map(bill => Receipt { ..bill, number: "1042" })
+  expect outcomes(assessed(Trip { stops: [stop("Paris", 1, 6)], receipts }))
+    == [(0, [(:duplicate(1), 45_000)]), (45_000, []), (2200, [])]
 }
