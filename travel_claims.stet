@@ -112,6 +112,9 @@ export fn assess(trip: Trip, policy: Policy, exchange_rates: [ExchangeRate]) -> 
   claim if succeeds { rules.pays_no_copy(result.receipts) }
   claim if succeeds { due.refuses_copies(result.receipts, trip.receipts) }
 
+  // So is a numbered bill, whatever dates its copies carry.
+  claim if succeeds { rules.pays_each_bill_once(result.receipts) }
+
   // A meal or a hotel bill isn't paid through a copy that hides what it's for.
   claim if succeeds { rules.pays_no_disguise(result.receipts, trip.receipts) }
 

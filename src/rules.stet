@@ -245,6 +245,23 @@ pub spec fn pays_no_copy(items: [AssessedReceipt]) -> Bool {
   }
 }
 
+// A printed number names a bill, whichever day it's entered for and whatever it's filed as.
+pub spec fn is_same_bill(a: Receipt, b: Receipt) -> Bool {
+  spelling(a.number) != ""
+    and spelling(a.number) == spelling(b.number)
+    and spelling(a.merchant) == spelling(b.merchant)
+    and a.currency == b.currency
+    and a.amount == b.amount
+}
+
+pub spec fn pays_each_bill_once(items: [AssessedReceipt]) -> Bool {
+  every later in 0..items.size, earlier in 0..later {
+    if is_same_bill(items[earlier].receipt, items[later].receipt) {
+      items[earlier].verdict.approved == 0 or items[later].verdict.approved == 0
+    }
+  }
+}
+
 // Says that `twin` shows a meal, a stay or a hotel's breakfast that `paid` doesn't.
 pub spec fn shows_more(twin: Receipt, paid: Receipt) -> Bool {
   (twin.expense != :other and paid.expense == :other)
