@@ -56,16 +56,21 @@ Keep the memory limit, since the library sets no limit on a trip's length. A tri
 - **Side trips.** A day whose place is a personal stop earns nothing, and its meals and fares are refused, unless it also has a business stop without a night. A personal night is never paid.
 - **Meals.** A meal that the host paid for, or a breakfast on a paid hotel bill, isn't paid again. Any other is paid by its receipts, up to the meal cap, if that gives more than its allowance, and otherwise by the allowance.
 - **Hotels.** A bill is spread evenly over its nights, and each night is held to the cap of the place slept.
-- **Duplicates.** Receipts with the same merchant, date, currency and amount are paid once, unless they have different printed numbers. If one copy says that it's for a meal or a hotel and another doesn't, it's assessed as that meal or hotel.
+- **Duplicates.** Receipts with the same merchant, printed number, currency and amount are paid once, whatever their dates. A slip without a number goes only with receipts of its own date. If one copy says that it's for a meal or a hotel and another doesn't, it's assessed as that meal or hotel. Among equals, one on a business day comes first, and then the earliest.
 - **Currencies.** A receipt is converted at the latest rate on or before its date.
 
-NOTES.md has the finer rules, and the questions that the spec leaves open.
+These rules have limits:
+
+- Different amounts are different purchases, since a bill may be split. So a bill that's handed in with and without its tip is paid twice, as is one that's handed in in two currencies.
+- If a till repeats its numbers, equal amounts under one number are paid once.
+
+NOTES.md has the finer rules.
 
 ## What's proved
 
 These are claims on `assess`, and hold for every input. A business day is one that ends in a business night, has a business stop without a night, or is the day home after a business night.
 
-They take each receipt as the caller describes it. A dinner that's only ever filed as `Expense::Other` counts as a fare, so it's paid in full beside the dinner allowance. Two receipts count as copies only if their merchant, date, currency and amount all match.
+They take each receipt as the caller describes it. A dinner that's only ever filed as `Expense::Other` counts as a fare, so it's paid in full beside the dinner allowance. Two receipts count as copies only if their merchant, currency and amount all match, and a number or a date links them.
 
 **The books balance.**
 
@@ -79,7 +84,7 @@ They take each receipt as the caller describes it. A dinner that's only ever fil
 - A day that ends in a personal night earns no allowance, and its meals and fares aren't paid. The same goes for the day home from a personal night. A business stop without a night keeps either day.
 - Meals and fares from outside the trip aren't paid. Nor is a hotel bill's share for a personal night, or for a night outside the trip.
 - No night costs more than its hotel cap, however many bills cover it.
-- Only one copy of a receipt is paid, even if one is a slip without a number. A copy that's filed as another expense isn't paid in place of a meal or a hotel bill.
+- A numbered bill is paid at most once, whatever dates its copies carry. Only one copy of a receipt is paid, even if one is a slip without a number. A copy that's filed as another expense isn't paid in place of a meal or a hotel bill.
 
 **All that's due is paid, and no more.**
 

@@ -110,7 +110,9 @@ export fn assess(trip: Trip, policy: Policy, exchange_rates: [ExchangeRate]) -> 
 
   // A receipt that's handed in twice is paid at most once.
   claim if succeeds { rules.pays_no_copy(result.receipts) }
-  claim if succeeds { due.refuses_copies(result.receipts, trip.receipts) }
+  claim if succeeds {
+    due.refuses_copies(result.receipts, due.filings(trip.receipts, trip.stops))
+  }
 
   // So is a numbered bill, whatever dates its copies carry.
   claim if succeeds { rules.pays_each_bill_once(result.receipts) }
@@ -135,7 +137,7 @@ export fn assess(trip: Trip, policy: Policy, exchange_rates: [ExchangeRate]) -> 
   exchange = Exchange(policy.currency, exchange_rates)
   var items = receipts.screen(trip.receipts, days, exchange)
   spec screened = items
-  duplicates.refuse_copies(edit items)
+  duplicates.refuse_copies(edit items, days)
   spec admitted = items
   hotels.apply_caps(edit items, days, policy)
   spec capped = items

@@ -12,7 +12,8 @@ import ./meals { DatedMeal, Meal }
 import ./policy { Policy }
 import ./receipts { AssessedReceipt, Expense, Receipt }
 import ./rules {
-  Span, hotel_cap_in, is_business_day, is_day_home, is_first_day, is_spent_on, shows_more,
+  Span, hotel_cap_in, is_business_day, is_day_home, is_first_day, is_same_bill, is_spent_on,
+  shows_more,
 }
 
 // A merchant or a number, without its case, its accents or spaces at either end.
@@ -27,32 +28,69 @@ pub spec fn looks_like(a: Receipt, b: Receipt) -> Bool {
 
 spec fn has_number(receipt: Receipt) -> Bool { spelling(receipt.number) != "" }
 
-// Says which of two copies is assessed: the one that shows more of what it's for, or else the one
-// with a number, or else the first.
-pub spec fn outranks(a: Int, b: Int, receipts: [Receipt]) -> Bool {
-  if not (0 <= a < receipts.size and 0 <= b < receipts.size) { return false }
-  if not looks_like(receipts[a], receipts[b]) { return false }
-  if shows_more(receipts[a], receipts[b]) { return true }
-  if shows_more(receipts[b], receipts[a]) { return false }
-  if has_number(receipts[a]) == has_number(receipts[b]) { a < b } else { has_number(receipts[a]) }
+// A receipt, and whether it's from a business day, or is a hotel bill that covers a business night.
+pub spec data Filing { receipt: Receipt, is_for_business: Bool }
+
+pub spec fn filings(receipts: [Receipt], stops: [Stop]) -> [Filing] {
+  receipts.map(receipt => Filing { receipt, is_for_business: is_for_business(receipt, stops) })
 }
 
-// A receipt is a copy of one with its number that outranks it. A slip, which has no number, goes
-// with the numbered bill that no other outranks.
-pub spec fn is_copy(at: Int, receipts: [Receipt]) -> Bool {
+pub spec fn is_for_business(receipt: Receipt, stops: [Stop]) -> Bool {
+  :hotel(nights, _) = receipt.expense else return is_business_day(receipt.date, stops)
+  check_in = receipt.date.day_number()
+  any night in check_in..check_in + nights { is_spent_on(:business, night, stops) }
+}
+
+// Says which of two copies is assessed: the one that shows more of what it's for, or else the one
+// that's for business, the earlier dated, the one with a number, or the first.
+pub spec fn outranks(a: Int, b: Int, filings: [Filing]) -> Bool {
+  if not (0 <= a < filings.size and 0 <= b < filings.size) { return false }
+  (one, other) = (filings[a].receipt, filings[b].receipt)
+  if shows_more(one, other) { return true }
+  if shows_more(other, one) { return false }
+  if filings[a].is_for_business != filings[b].is_for_business { return filings[a].is_for_business }
+  if one.date != other.date { return one.date.day_number() < other.date.day_number() }
+  if has_number(one) == has_number(other) { a < b } else { has_number(one) }
+}
+
+// A numbered receipt goes with itself. A slip, which has no number, goes with the numbered one of
+// its own date that no other outranks.
+pub spec fn goes_with(at: Int, bill: Int, filings: [Filing]) -> Bool {
+  if not (0 <= at < filings.size and 0 <= bill < filings.size) { return false }
+  receipt = filings[at].receipt
+  if has_number(receipt) { return bill == at }
+  has_number(filings[bill].receipt)
+    and looks_like(filings[bill].receipt, receipt)
+    and every i, other in filings {
+      if has_number(other.receipt) and looks_like(other.receipt, receipt) {
+        not outranks(i, bill, filings)
+      }
+    }
+}
+
+// Two receipts are for one purchase if they go with copies of one bill, or are slips that look
+// alike.
+pub spec fn are_one_purchase(a: Int, b: Int, filings: [Filing]) -> Bool {
+  if not (0 <= a < filings.size and 0 <= b < filings.size) { return false }
+  (one, other) = (filings[a].receipt, filings[b].receipt)
+  (not has_number(one) and not has_number(other) and looks_like(one, other))
+    or any x in 0..filings.size, y in 0..filings.size {
+      goes_with(a, x, filings)
+        and goes_with(b, y, filings)
+        and is_same_bill(filings[x].receipt, filings[y].receipt)
+    }
+}
+
+pub spec fn is_copy(at: Int, filings: [Filing]) -> Bool {
   opaque
-  0 <= at < receipts.size and any i, other in receipts {
-    outranks(i, at, receipts)
-      and (spelling(other.number) == spelling(receipts[at].number)
-        or not has_number(receipts[at])
-        or (not has_number(other)
-          and every j, bill in receipts { not (has_number(bill) and outranks(j, at, receipts)) }))
+  any i in 0..filings.size {
+    are_one_purchase(i, at, filings) and outranks(i, at, filings)
   }
 }
 
-pub spec fn refuses_copies(items: [AssessedReceipt], receipts: [Receipt]) -> Bool {
+pub spec fn refuses_copies(items: [AssessedReceipt], filings: [Filing]) -> Bool {
   every i, item in items {
-    if is_copy(i, receipts) { item.verdict.approved == 0 }
+    if is_copy(i, filings) { item.verdict.approved == 0 }
   }
 }
 
@@ -67,7 +105,11 @@ pub spec fn charges(items: [AssessedReceipt], receipts: [Receipt], stops: [Stop]
     Charge {
       expense: item.receipt.expense,
       date: item.receipt.date,
-      amount: if is_for_trip and not is_copy(i, receipts) { item.verdict.claimed } else { 0 },
+      amount: if is_for_trip and not is_copy(i, filings(receipts, stops)) {
+        item.verdict.claimed
+      } else {
+        0
+      },
     }
   })
 }

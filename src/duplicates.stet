@@ -5,21 +5,25 @@ must only panic explicitly
 import text_search
 import time { Date }
 import unicode
-import ./due { is_copy }
+import ./due { Filing, is_copy }
+import ./itinerary { TravelDay, day_on, has_business_night }
 import ./receipts { AssessedReceipt, Expense, Receipt, only_cut }
 import ./verdict { Amount }
 
 // What two copies of a receipt have in common. The kind of expense is left out, so that one bill
 // can't be paid as both a lunch and a dinner.
-data Purchase { merchant: Text, date: Date, currency: Text, amount: Amount, number: Text }
+data Purchase { merchant: Text, currency: Text, amount: Amount, mark: Mark }
+
+// What tells a merchant's purchases of one amount apart. The date counts only if there's no number.
+type Mark = number(Text) | date(Date)
 
 fn purchase_of(receipt: Receipt) -> Purchase {
+  number = plain_spelling(receipt.number)
   Purchase {
     merchant: plain_spelling(receipt.merchant),
-    date: receipt.date,
     currency: receipt.currency,
     amount: receipt.amount,
-    number: plain_spelling(receipt.number),
+    mark: if number == "" { :date(receipt.date) } else { :number(number) },
   }
 }
 
@@ -34,76 +38,73 @@ table detail(expense: Expense) -> Int {
   :other                       => 0
 }
 
-// Refuses every copy of a receipt but one.
-pub fn refuse_copies(edit items: [AssessedReceipt]) {
-  claim only_cut(items, old items) and refuses_just_copies(items, old items)
+// Says that a receipt is from a business day, or is a hotel bill that covers a business night.
+fn is_for_business(receipt: Receipt, days: [TravelDay]) -> Bool {
+  if receipt.expense is :hotel(nights, _) { return has_business_night(days, receipt.date, nights) }
+  day_on(days, receipt.date)?.purpose == :business
+}
 
-  originals = find_originals(items.map(item => item.receipt))
+// The copy with the highest rank is assessed. Detail comes first, since a vaguer copy would get
+// past the rules on meals and hotels.
+data Rank { detail: Int, is_for_business: Bool, earliness: Int, has_number: Bool }
+Rank is Ordered
+
+// Refuses every copy of a receipt but one.
+pub fn refuse_copies(edit items: [AssessedReceipt], days: [TravelDay]) {
+  claim only_cut(items, old items) and refuses_just_copies(items, old items, days)
+
+  originals = find_originals(items.map(item => item.receipt), days)
   for index, edit item in items {
     original = originals[index]
     if original != index { item.verdict.refuse(:duplicate(original: original)) }
   }
 }
 
-pub spec fn refuses_just_copies(items: [AssessedReceipt], earlier: [AssessedReceipt]) -> Bool {
-  receipts = earlier.map(item => item.receipt)
+pub spec fn filings_of(receipts: [Receipt], days: [TravelDay]) -> [Filing] {
+  receipts.map(receipt => Filing { receipt, is_for_business: is_for_business(receipt, days) })
+}
+
+pub spec fn refuses_just_copies(
+  items: [AssessedReceipt],
+  earlier: [AssessedReceipt],
+  days: [TravelDay],
+) -> Bool {
+  filings = filings_of(earlier.map(item => item.receipt), days)
   items.size == earlier.size and every i, item in items {
-    item.verdict.approved == if is_copy(i, receipts) { 0 } else { earlier[i].verdict.approved }
+    item.verdict.approved == if is_copy(i, filings) { 0 } else { earlier[i].verdict.approved }
   }
 }
 
 // For each receipt, gives the index of the copy that is assessed, which may be its own.
-fn find_originals(receipts: [Receipt]) -> List<Size> {
+fn find_originals(receipts: [Receipt], days: [TravelDay]) -> List<Size> {
+  spec filings = filings_of(receipts, days)
+
   claim result.size == receipts.size
-  claim every i, original in result { (original != i) == is_copy(i, receipts) }
+  claim every i, original in result { (original != i) == is_copy(i, filings) }
 
   printed = receipts.map(receipt => purchase_of(receipt))
-  details = receipts.map(receipt => detail(receipt.expense))
-  has_number = printed.map(purchase => purchase.number != "")
+  ranks = List.filled_by(receipts.size, i => Rank {
+    detail: detail(receipts[i].expense),
+    is_for_business: is_for_business(receipts[i], days),
+    earliness: -receipts[i].date.day_number(),
+    has_number: printed[i].mark is :number(_),
+  })
 
-  // A card slip has no number, and is for the same purchase as the best bill that has one.
-  unnumbered = printed.map(purchase => Purchase { ..purchase, number: "" })
-  bill_ranks = List.filled_by(receipts.size, i => if has_number[i] { 1 + details[i] } else { 0 })
-  bills = best_of_each(unnumbered, bill_ranks)
-  purchases = List.filled_by(receipts.size, i => printed[if has_number[i] { i } else { bills[i] }])
+  // A card slip has no number, and is for the same purchase as the best bill of its date that has
+  // one.
+  by_date =
+    List.filled_by(receipts.size, i => Purchase { ..printed[i], mark: :date(receipts[i].date) })
+  slips_last = ranks.map(rank => if rank.has_number { rank } else { Rank { ..rank, detail: -1 } })
+  bills = best_of_each(by_date, slips_last)
+  purchases =
+    List.filled_by(receipts.size, i => printed[if ranks[i].has_number { i } else { bills[i] }])
 
-  // The most detailed copy is assessed, since a vaguer one would get past the rules on meals and
-  // hotels. A number only breaks a tie.
-  ranks = List.filled_by(receipts.size, i => 2 * details[i] + if has_number[i] { 1 } else { 0 })
-  originals = best_of_each(purchases, ranks)
-
-  // The ranks give the order that `is_copy` speaks of, and slips that look alike go with one bill.
-  prove every a in 0..receipts.size, b in 0..receipts.size {
-    due.outranks(a, b, receipts)
-      == (unnumbered[a] == unnumbered[b]
-        and (ranks[a] > ranks[b] or (ranks[a] == ranks[b] and a < b)))
-  }
-
-  prove every a in 0..receipts.size, b in 0..receipts.size {
-    if unnumbered[a] == unnumbered[b] { bills[a] == bills[b] }
-  }
-
-  // A copy is outranked by its original. If that's a slip, no bill with another number comes
-  // between them.
-  prove every i, original in originals {
-    if original != i { due.outranks(original, i, receipts) }
-  }
-
-  prove every i, original in originals, j in 0..receipts.size {
-    if has_number[i]
-        and has_number[j]
-        and printed[original].number != printed[i].number
-        and due.outranks(j, i, receipts) {
-      due.outranks(bills[original], i, receipts) and printed[bills[original]] == printed[i]
-    }
-  }
-
-  originals
+  best_of_each(purchases, ranks)
 }
 
 // For each of `purchases`, gives the index of the equal one that ranks highest. The first wins a
 // tie.
-fn best_of_each(purchases: [Purchase], ranks: [Int]) -> List<Size> {
+fn best_of_each(purchases: [Purchase], ranks: [Rank]) -> List<Size> {
   require ranks.size == purchases.size
   claim result.size == purchases.size
   claim every i, best in result {
@@ -122,7 +123,13 @@ fn best_of_each(purchases: [Purchase], ranks: [Int]) -> List<Size> {
   purchases.map(purchase => leaders[purchase])
 }
 
-spec fn is_best(best: Int, key: Purchase, purchases: [Purchase], ranks: [Int], count: Int) -> Bool {
+spec fn is_best(
+  best: Int,
+  key: Purchase,
+  purchases: [Purchase],
+  ranks: [Rank],
+  count: Int,
+) -> Bool {
   0 <= best < count <= min(purchases.size, ranks.size)
     and purchases[best] == key
     and every i in 0..count {

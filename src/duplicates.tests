@@ -1,10 +1,13 @@
-import ./samples { march, receipt }
+import ./itinerary { travel_days }
+import ./receipts { Nights }
+import ./samples { hotel, march, receipt, stop }
 import ./verdict { Verdict }
 
-// For each receipt, gives the index of the one that it's refused as a copy of.
+// For each receipt, gives the index of the one that it's refused as a copy of. The trip has
+// personal nights from 3 to 5 March, and business nights from 5 to 7.
 fn originals(receipts: [Receipt]) -> List<Size?> {
   var items = receipts.map(receipt => AssessedReceipt { receipt, verdict: Verdict.in_full(900) })
-  refuse_copies(edit items)
+  refuse_copies(edit items, travel_days([stop("Nice", 3, 5, :personal), stop("Paris", 5, 7)]))
   items.map(item => if item.verdict.cuts.first()?.reason is some(:duplicate(at)) {
     at
   } else {
@@ -49,7 +52,7 @@ test "a receipt that differs in any detail is another purchase" {
   bill = numbered("A7")
   other = each(
     Receipt { ..bill, merchant: "Chez Marie" },
-    Receipt { ..bill, date: march(2) },
+    Receipt { ..bill, date: march(2), number: "" },
     Receipt { ..bill, currency: "GBP" },
     Receipt { ..bill, amount: 901 },
     Receipt { ..bill, number: "A8" },
@@ -71,4 +74,39 @@ test "every copy points to the one that says what it's for, with or without a nu
 test "a slip takes the place of one bill at most, and of none if a bill says as much" {
   expect originals([numbered("A7"), numbered("A8"), dinner("")]) == [2, none, none]
   expect originals([numbered("A7"), dinner("A8"), dinner("")]) == [none, none, 1]
+}
+
+fn dated(day: Int, bill: Receipt) -> Receipt { Receipt { ..bill, date: march(day) } }
+
+fn stay(check_in: Int, nights: Nights) -> Receipt {
+  Receipt { ..hotel(check_in, nights, 900), number: "A7" }
+}
+
+test "a copy on a business day is assessed, and otherwise the earliest" {
+  bill = numbered("A7")
+  expect originals([2, 4, 7, 6, 8].map(day => dated(day, bill))) == [3, 3, 3, none, 3]
+  expect originals([8, 4, 2].map(day => dated(day, bill))) == [2, 2, none]
+}
+
+test "a hotel bill counts as business by its nights, and not by its date" {
+  expect originals([stay(3, 2), stay(4, 2), stay(5, 2)]) == [1, none, 1]
+  expect originals([stay(7, 1), stay(4, 1)]) == [1, none]
+  expect originals([stay(5, 1), stay(1, Int.max_value())]) == [1, none]
+}
+
+test "the copy that says the most is assessed, whatever its date" {
+  expect originals([dated(5, numbered("A7")), dated(9, dinner("A7"))]) == [1, none]
+}
+
+test "a slip goes with a bill of its own date, and so with that bill's other copies" {
+  (bill, slip) = (numbered("A7"), numbered(""))
+  expect originals([dated(5, bill), dated(7, bill), dated(7, slip), dated(6, slip)])
+    == [none, 0, 0, none]
+  expect originals([dated(5, bill), dated(7, bill), dated(7, dinner(""))]) == [2, 2, none]
+}
+
+test "a slip doesn't join two bills that have different numbers" {
+  (one, other) = (numbered("A7"), numbered("A8"))
+  expect originals([dated(6, one), dated(6, other), dated(6, numbered("")), dated(5, other)])
+    == [none, 3, 0, none]
 }

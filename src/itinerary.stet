@@ -151,6 +151,17 @@ pub fn day_on(days: [TravelDay], date: Date) -> read TravelDay? {
   days.get(time.days_between(first.date, date))
 }
 
+// Says whether a stay covers a business night of a list that `travel_days` made.
+pub fn has_business_night(days: [TravelDay], check_in: Date, nights: Int) -> Bool {
+  first = days.first() else return false
+  start = time.days_between(first.date, check_in)
+  for index in max(start, 0)..start + min(nights, days.size - start) {
+    if days[index].night == :business { return true }
+  }
+
+  false
+}
+
 // Fails unless each night of the trip is spent in exactly one place. To guess at a gap or an
 // overlap would be to guess at a day's rate.
 fn check_order(stops: [Stop]) fails Problem {

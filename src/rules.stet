@@ -281,7 +281,7 @@ spec fn may_be_apart(paid: Receipt, twin: Receipt, receipts: [Receipt]) -> Bool 
 pub spec fn pays_no_disguise(items: [AssessedReceipt], receipts: [Receipt]) -> Bool {
   every item in items, twin in receipts {
     if item.verdict.approved > 0
-        and looks_like(twin, item.receipt)
+        and (looks_like(twin, item.receipt) or is_same_bill(twin, item.receipt))
         and shows_more(twin, item.receipt) {
       may_be_apart(item.receipt, twin, receipts)
     }

@@ -77,31 +77,45 @@ fn Bill.euros(self) -> Int {
 
 // Finds the bill that's assessed in place of this one.
 fn Model.original(self, at: Int) -> Size? {
-  copies = @alike(at).filter(other => @true_number(other) == @true_number(at))
-  if copies[0] == at { none } else { copies[0] }
+  alike = @alike(at)
+  number = @true_number(at, alike)
+  best = alike.first_where(other => {
+    @true_number(other, alike) == number and (number != 0 or @bills[other].day == @bills[at].day)
+  })
+
+  if best == at { none } else { best }
 }
 
-// A number of 0 stands for a slip without one, which takes that of the best bill that has one.
-fn Model.true_number(self, at: Int) -> Int {
+// A slip has the number 0, and takes that of its own day's best bill that has one.
+fn Model.true_number(self, at: Int, alike: [Size]) -> Int {
   if @bills[at].number != 0 { return @bills[at].number }
-  @alike(at).map(other => Int(@bills[other].number)).filter(number => number != 0).first() else 0
+  for other in alike {
+    bill = @bills[other]
+    if bill.day == @bills[at].day and bill.number != 0 { return bill.number }
+  }
+
+  0
 }
 
-// Lists the bills that look like this one, with the best first.
+// Lists the bills for the same amount as this one, with the best first.
 fn Model.alike(self, at: Int) -> List<Size> {
   var alike = List<Size>()
   for index, bill in @bills {
-    if bill.looks_like(@bills[at]) { alike.push(index) }
+    if (bill.price, bill.is_in_pounds) == (@bills[at].price, @bills[at].is_in_pounds) {
+      alike.push(index)
+    }
   }
 
   alike.sorted_by(index => {
     bill = @bills[index]
-    (bill.kind is not :hotel(_, true), bill.kind == :fare, bill.number == 0)
+    vagueness = (bill.kind is not :hotel(_, true), bill.kind == :fare)
+    (vagueness, not @is_for_business(bill), bill.day, bill.number == 0)
   })
 }
 
-fn Bill.looks_like(self, other: Bill) -> Bool {
-  (@day, @price, @is_in_pounds) == (other.day, other.price, other.is_in_pounds)
+fn Model.is_for_business(self, bill: Bill) -> Bool {
+  :hotel(extra, _) = bill.kind else return @is_business_day(bill.day)
+  [0, 1, 2].any(night => night <= extra and @is_business_night(bill.day + night))
 }
 
 fn Model.is_duplicate(self, at: Int) -> Bool { @original(at) is not none }
@@ -291,14 +305,24 @@ fn expect_agreement(model: Model) {
   expect assessment.totals.approved == total
 }
 
-test "every amount and reason agrees with a plain model" (first: Leg, drawn: Model) {
+fn on_one_trip(first: Leg, drawn: Model) -> Model {
   var model = Model { ..drawn, legs: [first] + drawn.legs.first_items(4) }
   day_count = model.day_home() + 1
 
   // Bills fall on the trip's days, and one day beyond each end.
   for edit bill in model.bills { bill.day = bill.day.floor_mod(day_count + 2) - 1 }
   model.hosted = drawn.hosted.first_items(3).map(((day, meal)) => (day.floor_mod(day_count), meal))
-  expect_agreement(model)
+  model
+}
+
+test "every amount and reason agrees with a plain model" (first: Leg, drawn: Model) {
+  expect_agreement(on_one_trip(first, drawn))
+}
+
+test "bills for one amount agree with the model, whatever their dates" (first: Leg, drawn: Model) {
+  bills =
+    drawn.bills.first_items(8).map(bill => Bill { ..bill, price: :feast, is_in_pounds: false })
+  expect_agreement(on_one_trip(first, Model { ..drawn, bills }))
 }
 
 // Generated trips seldom have several grounds to cut one amount, so this tries every way for them

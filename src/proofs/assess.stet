@@ -54,7 +54,7 @@ proof fn receipts_keep_the_rules(
   require rules.converts_each_receipt(screened, policy.currency, rates)
   require receipts.keeps_business_days(screened, days)
   require receipts.only_cut(admitted, screened)
-  require duplicates.refuses_just_copies(admitted, screened)
+  require duplicates.refuses_just_copies(admitted, screened, days)
   require receipts.only_cut(capped, admitted), hotels.changes_only_hotels(capped, admitted)
   require due.pays_hotels(capped, receipts.standing(admitted), hotels.nights_of(days, policy))
   require receipts.only_cut(items, capped), meal_receipts.changes_only_meals(items, capped)
@@ -63,7 +63,8 @@ proof fn receipts_keep_the_rules(
 
   claim rules.lists_each_receipt(items, trip.receipts, policy.currency)
   claim rules.converts_each_receipt(items, policy.currency, rates)
-  claim rules.pays_no_copy(items) and due.refuses_copies(items, trip.receipts)
+  claim rules.pays_no_copy(items) and rules.pays_each_bill_once(items)
+  claim due.refuses_copies(items, due.filings(trip.receipts, trip.stops))
   claim rules.pays_no_disguise(items, trip.receipts)
   claim rules.pays_no_stray_receipt(items, trip.stops)
   claim due.charges(items, trip.receipts, trip.stops) == charges
@@ -74,7 +75,7 @@ proof fn receipts_keep_the_rules(
   itinerary.finds_business_days(days, trip.stops)
   itinerary.side_trips_are_not_business(trip.stops)
   prove screened.map(item => item.receipt) == trip.receipts
-  due.copies_keep_the_rules(items, trip.receipts)
+  due.copies_keep_the_rules(items, trip.receipts, trip.stops)
 }
 
 spec fn meals_ask_for(charges: [due.Charge], items: [AssessedReceipt]) -> Bool {

@@ -2,10 +2,10 @@
 
 part of due
 
-pub proof fn copies_keep_the_rules(items: [AssessedReceipt], receipts: [Receipt]) {
+pub proof fn copies_keep_the_rules(items: [AssessedReceipt], receipts: [Receipt], stops: [Stop]) {
   require items.size == receipts.size, every i, item in items { item.receipt == receipts[i] }
-  require refuses_copies(items, receipts)
-  claim rules.pays_no_copy(items)
+  require refuses_copies(items, filings(receipts, stops))
+  claim rules.pays_no_copy(items) and rules.pays_each_bill_once(items)
   claim rules.pays_no_disguise(items, receipts)
 }
 
