@@ -52,8 +52,8 @@ Keep the memory limit, since the library sets no limit on a trip's length. A tri
 
 ## How it decides
 
-- **Allowances.** Each day claims the breakfast, lunch, dinner and incidentals rates of the place slept, or last slept on the day home. The first and last days get the policy's percentage of each.
-- **Side trips.** A day whose place is a personal stop earns nothing, and its meals and fares are refused, unless it also has a business stop without a night. A personal night is never paid.
+- **Allowances.** Each day claims the breakfast, lunch, dinner and incidentals rates of the place slept, or last slept on the day home. The first and last business days get the policy's percentage of each.
+- **Side trips.** A day is a business day if any business stop includes it, from its day of arrival to its day of leaving. Any other day earns nothing, and its meals and fares are refused. A personal night is never paid.
 - **Meals.** A meal that the host paid for, or a breakfast on a paid hotel bill, isn't paid again. Any other is paid by its receipts, up to the meal cap, if that gives more than its allowance, and otherwise by the allowance.
 - **Hotels.** A bill is spread evenly over its nights, and each night is held to the cap of the place slept.
 - **Duplicates.** Receipts with the same merchant, printed number, currency and amount are paid once, whatever their dates. A slip without a number goes only with receipts of its own date. If one copy says that it's for a meal or a hotel and another doesn't, it's assessed as that meal or hotel. Among equals, one on a business day comes first, and then the earliest.
@@ -63,12 +63,13 @@ These rules have limits:
 
 - Different amounts are different purchases, since a bill may be split. So a bill that's handed in with and without its tip is paid twice, as is one that's handed in in two currencies.
 - If a till repeats its numbers, equal amounts under one number are paid once.
+- Meals and fares go by their day. So a private fare on a business day is paid, and the flight home on a personal day isn't.
 
 NOTES.md has the finer rules.
 
 ## What's proved
 
-These are claims on `assess`, and hold for every input. A business day is one that ends in a business night, has a business stop without a night, or is the day home after a business night.
+These are claims on `assess`, and hold for every input. A business day is one that a business stop includes, counting its days of arrival and of leaving.
 
 They take each receipt as the caller describes it. A dinner that's only ever filed as `Expense::Other` counts as a fare, so it's paid in full beside the dinner allowance. Two receipts count as copies only if their merchant, currency and amount all match, and a number or a date links them.
 
@@ -81,14 +82,14 @@ They take each receipt as the caller describes it. A dinner that's only ever fil
 **Some things are never paid.**
 
 - No meal is paid through both an allowance and a meal receipt. Neither one pays for a hosted meal, or for a breakfast after a business night on a paid hotel bill that includes it.
-- A day that ends in a personal night earns no allowance, and its meals and fares aren't paid. The same goes for the day home from a personal night. A business stop without a night keeps either day.
+- A day that's spent only at personal stops earns no allowance, and its meals and fares aren't paid.
 - Meals and fares from outside the trip aren't paid. Nor is a hotel bill's share for a personal night, or for a night outside the trip.
 - No night costs more than its hotel cap, however many bills cover it.
 - A numbered bill is paid at most once, whatever dates its copies carry. Only one copy of a receipt is paid, even if one is a slip without a number. A copy that's filed as another expense isn't paid in place of a meal or a hotel bill.
 
 **All that's due is paid, and no more.**
 
-- A business day earns its rates in full, or the policy's percentage of them on the first and last days.
+- A business day earns its rates in full, or the policy's percentage of them if it's the first or last business day. Personal stops at either end of a trip never change which days are business days, or which are partial.
 - Unless it's hosted or on a hotel bill, each meal of such a day gets what it earns or its receipts up to the meal cap, whichever is more.
 - A fare on a business day is paid in full, unless it's a duplicate.
 - A hotel bill that isn't a duplicate gets its share for each business night, up to what earlier bills left of that night's cap.

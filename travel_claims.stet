@@ -92,7 +92,7 @@ export fn assess(trip: Trip, policy: Policy, exchange_rates: [ExchangeRate]) -> 
     rules.pays_for_none_of(trip.hosted_meals, result.allowances, result.receipts)
   }
 
-  // A day that ends in a personal night earns no allowance, and nor does the day home from one.
+  // A day that's spent only at personal stops earns no allowance.
   claim if succeeds { rules.pays_no_side_trip(result.allowances, trip.stops) }
 
   // Meals and fares aren't paid on such a day, or on one outside the trip.

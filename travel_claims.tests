@@ -1,4 +1,5 @@
 import time { Date }
+import ./src/policy { Rates }
 import ./src/samples { hotel, march, meal_on, outcome, receipt, sample_policy, stop }
 import ./src/verdict { Reason }
 
@@ -51,8 +52,42 @@ test "the policy says how much of a partial day is paid" {
 test "a personal side trip earns nothing" {
   stops = [stop("Paris", 1, 2), stop("Nice", 2, 4, :personal), stop("London", 4, 5)]
   assessment = assessed(Trip { stops })
-  expect paid_each_day(assessment) == [6000, 0, 0, 10_000, 7500]
-  expect outcome(assessment.allowances[1].incidentals) == (0, [(:personal, 400)])
+  expect paid_each_day(assessment) == [6000, 6000, 0, 10_000, 7500]
+  expect outcome(assessment.allowances[2].incidentals) == (0, [(:personal, 400)])
+}
+
+test "staying on keeps the last day of work, as a partial day" {
+  assessment = assessed(Trip {
+    stops: [stop("Paris", 1, 5), stop("Paris", 5, 7, :personal)],
+    receipts: [receipt(5, 2500), receipt(7, 19_000), hotel(1, 6, 102_000)],
+  })
+
+  expect paid_each_day(assessment) == [6000, 8000, 8000, 8000, 6000, 0, 0]
+  expect outcomes(assessment)
+    == [(2500, []), (0, [(:personal, 19_000)]), (68_000, [(:personal, 34_000)])]
+}
+
+test "arriving early doesn't make the first day of work a full one" {
+  assessment = assessed(Trip { stops: [stop("Paris", 6, 8, :personal), stop("Paris", 8, 10)] })
+  expect paid_each_day(assessment) == [0, 0, 6000, 8000, 6000]
+  day = assessment.allowances[2]
+  expect [day.breakfast, day.lunch, day.dinner, day.incidentals].flat_map(part => outcome(part).1)
+    == [(:partial_day, 300), (:partial_day, 600), (:partial_day, 900), (:partial_day, 200)]
+}
+
+// A full day comes to 50.00 in Nice, and in any place that isn't listed.
+fn with_elsewhere() -> Policy {
+  var policy = sample_policy()
+  modest = Rates { ..policy.places["Nice"], lunch: 1600, dinner: 2000 }
+  policy.places["Nice"] = modest
+  policy.elsewhere = modest
+  policy
+}
+
+test "the day of leaving for a side trip is paid in full, at the rates of the place slept" {
+  stops = [stop("Paris", 1, 3), stop("Nice", 3, 5, :personal), stop("Paris", 5, 7)]
+  expect paid_each_day(assess(Trip { stops }, with_elsewhere(), []))
+    == [6000, 8000, 5000, 0, 8000, 8000, 6000]
 }
 
 test "a hosted meal is taken off once, however often it's listed" {
@@ -95,10 +130,11 @@ test "totals that don't fit are a failure" {
 }
 
 test "a receipt is paid only on a business day of the trip" {
-  stops = [stop("Paris", 2, 3), stop("Nice", 3, 4, :personal), stop("Paris", 4, 5)]
-  assessment = assessed(Trip { stops, receipts: [1, 2, 3, 5, 6].map(day => receipt(day, 900)) })
+  stops = [stop("Paris", 2, 3), stop("Nice", 3, 5, :personal), stop("Paris", 5, 6)]
+  assessment = assessed(Trip { stops, receipts: [1, 2, 3, 4, 6, 7].map(day => receipt(day, 900)) })
   expect outcomes(assessment) == [
     (0, [(:outside_trip, 900)]),
+    (900, []),
     (900, []),
     (0, [(:personal, 900)]),
     (900, []),
@@ -242,7 +278,7 @@ test "a breakfast that's both hosted and on a hotel bill is cut once, as hosted"
 test "the breakfast after a personal night keeps its allowance" {
   stops = [stop("Paris", 1, 2, :personal), stop("Paris", 2, 4)]
   assessment = assessed(Trip { stops, receipts: [hotel(1, 2, 30_000, includes_breakfast: true)] })
-  expect assessment.allowances.map(day => day.breakfast.approved) == [0, 1200, 0, 900]
+  expect assessment.allowances.map(day => day.breakfast.approved) == [0, 900, 0, 900]
 }
 
 test "a hotel bill that's refused takes no breakfast away" {

@@ -12,8 +12,7 @@ import ./meals { DatedMeal, Meal }
 import ./policy { Policy }
 import ./receipts { AssessedReceipt, Expense, Receipt }
 import ./rules {
-  Span, hotel_cap_in, is_business_day, is_day_home, is_first_day, is_same_bill, is_spent_on,
-  shows_more,
+  Span, hotel_cap_in, is_business_day, is_partial_day, is_same_bill, is_spent_on, shows_more,
 }
 
 // A merchant or a number, without its case, its accents or spaces at either end.
@@ -168,8 +167,7 @@ pub spec fn pays_hotels(items: [AssessedReceipt], charges: [Charge], nights: [Ni
 // How much of a full day's rate a day earns. A part of it is rounded, and a half goes up.
 pub spec fn earned(rate: Int, date: Date, stops: [Stop], policy: Policy) -> Int {
   if not is_business_day(date, stops) { return 0 }
-  is_partial = is_first_day(date, stops) or is_day_home(date, stops)
-  if is_partial { (rate * policy.partial_day_percent + 50) / 100 } else { rate }
+  if is_partial_day(date, stops) { (rate * policy.partial_day_percent + 50) / 100 } else { rate }
 }
 
 pub spec fn pays_incidentals(allowances: [Allowance], stops: [Stop], policy: Policy) -> Bool {

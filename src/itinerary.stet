@@ -6,7 +6,7 @@ part proofs/itinerary
 
 import time { Date }
 import ./problem { Problem }
-import ./rules { day_trip_stop, is_business_day, is_day_home, is_first_day, is_spent_on }
+import ./rules { day_trip_stop, is_business_day, is_day_home, is_partial_day, is_spent_on }
 
 pub type Purpose = business | personal
 
@@ -21,6 +21,7 @@ pub data TravelDay {
   purpose: Purpose,
   // The purpose of the night that follows. The day home has none.
   night: Purpose?,
+  // This is the trip's first business day, or its last.
   is_partial: Bool,
 }
 
@@ -30,10 +31,8 @@ pub spec fn Stop.has_night(self, date: Date) -> Bool {
   @arrives.day_number() <= date.day_number() < @leaves.day_number()
 }
 
-pub spec fn has_business_visit(stops: [Stop], date: Date) -> Bool {
-  any stop in stops {
-    stop.purpose == :business and stop.arrives == date and stop.leaves == date
-  }
+pub spec fn Stop.has_day(self, date: Date) -> Bool {
+  @arrives.day_number() <= date.day_number() <= @leaves.day_number()
 }
 
 pub spec fn is_in_order(stops: [Stop]) -> Bool {
@@ -64,7 +63,7 @@ spec fn describes(days: [TravelDay], stops: [Stop]) -> Bool {
     (day.purpose == :business) == is_business_day(day.date, stops)
       and (day.night == :business) == is_spent_on(:business, day.date.day_number(), stops)
       and (day.night is none) == is_day_home(day.date, stops)
-      and day.is_partial == (is_first_day(day.date, stops) or is_day_home(day.date, stops))
+      and day.is_partial == is_partial_day(day.date, stops)
   }
 }
 
@@ -90,7 +89,9 @@ pub fn travel_days(stops: [Stop]) -> List<TravelDay> fails Problem {
   proof never_overlap(stops)
   first = stops[0]
   last = stops[stops.size - 1]
-  visits = business_visits(stops)
+  departures = business_departures(stops)
+  work_begins = stops.first_where(stop => stop.purpose == :business)?.arrives
+  work_ends = stops.last_where(stop => stop.purpose == :business)?.leaves
   spec start = first.arrives.day_number()
 
   // On a trip without a night, the last place of work stands in for the place slept.
@@ -125,9 +126,9 @@ pub fn travel_days(stops: [Stop]) -> List<TravelDay> fails Problem {
       days.push(TravelDay {
         date,
         place: stop.place,
-        purpose: if visits.has(date) { :business } else { stop.purpose },
+        purpose: if departures.has(date) { :business } else { stop.purpose },
         night: stop.purpose,
-        is_partial: date == first.arrives,
+        is_partial: date == work_begins or date == work_ends,
       })
 
       last_slept = at
@@ -137,9 +138,9 @@ pub fn travel_days(stops: [Stop]) -> List<TravelDay> fails Problem {
   days.push(TravelDay {
     date: last.leaves,
     place: stops[last_slept].place,
-    purpose: if visits.has(last.leaves) { :business } else { stops[last_slept].purpose },
+    purpose: if departures.has(last.leaves) { :business } else { :personal },
     night: none,
-    is_partial: true,
+    is_partial: last.leaves == work_ends,
   })
 
   days
@@ -174,14 +175,16 @@ fn check_order(stops: [Stop]) fails Problem {
   }
 }
 
-// Returns the dates of the business stops that have no night. Such a day is a business day wherever
-// the traveler then sleeps.
-fn business_visits(stops: [Stop]) -> Set<Date> {
-  claim every date: Date { result.has(date) == has_business_visit(stops, date) }
+// Returns the dates on which a business stop is left. Such a day is a business day wherever the
+// traveler then sleeps.
+fn business_departures(stops: [Stop]) -> Set<Date> {
+  claim every date: Date {
+    result.has(date) == any stop in stops { stop.purpose == :business and stop.leaves == date }
+  }
 
   var dates = Set<Date>()
   for stop in stops {
-    if stop.purpose == :business and stop.arrives == stop.leaves { dates.add(stop.arrives) }
+    if stop.purpose == :business { dates.add(stop.leaves) }
   }
 
   dates

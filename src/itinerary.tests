@@ -27,11 +27,22 @@ test "a trip with no night goes by a personal stop only if it has no other" {
   expect places([stop("Lille", 1, 1, :personal), outing]) == ["Nice"]
 }
 
-test "a day is personal if the night that governs it is" {
-  expect purposes([stop("Paris", 1, 2), stop("Nice", 2, 3, :personal), stop("Paris", 3, 4)])
-    == [:business, :personal, :business, :business]
+test "a day is personal unless a business stop includes it" {
+  expect purposes([stop("Paris", 1, 2), stop("Nice", 2, 4, :personal), stop("Paris", 4, 5)])
+    == [:business, :business, :personal, :business, :business]
   expect purposes([stop("Paris", 1, 2), stop("Nice", 2, 3, :personal)])
-    == [:business, :personal, :personal]
+    == [:business, :business, :personal]
+}
+
+test "the partial days are the first and last business days, if there are any" {
+  (purpose, partial) =
+    each((Purpose.business, List.filled(1, march(2))), (Purpose.personal, List<Date>()))
+  stops = [
+    stop("Nice", 1, 2, :personal),
+    stop("Lille", 2, 2, purpose),
+    stop("Nice", 2, 3, :personal),
+  ]
+  expect travel_days(stops).filter(day => day.is_partial).map(day => day.date) == partial
 }
 
 test "a business visit keeps the day, but not the night after it" {

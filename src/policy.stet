@@ -36,7 +36,7 @@ pub data Policy {
   places: Map<Text, Rates>,
   // The rates for any other place. Without them, sleeping in such a place is an error.
   elsewhere: Rates? = none,
-  // How much of the allowance is paid on the first day and the last.
+  // How much of the allowance is paid on the first business day and the last.
   partial_day_percent: Percent,
 }
 

@@ -4,7 +4,7 @@ import time { Date }
 import ./allowances { Allowance }
 import ./due { looks_like, spelling }
 import ./exchange { ExchangeRate }
-import ./itinerary { Purpose, Stop, has_business_visit }
+import ./itinerary { Purpose, Stop }
 import ./meals { DatedMeal }
 import ./policy { Policy }
 import ./receipts { AssessedReceipt, Receipt }
@@ -43,10 +43,6 @@ pub spec fn ignores_personal_visits(allowances: [Allowance], stops: [Stop]) -> B
   }
 }
 
-pub spec fn is_first_day(date: Date, stops: [Stop]) -> Bool {
-  stops.size > 0 and date.day_number() == stops[0].arrives.day_number()
-}
-
 pub spec fn is_day_home(date: Date, stops: [Stop]) -> Bool {
   stops.size > 0 and date.day_number() == stops[stops.size - 1].leaves.day_number()
 }
@@ -59,9 +55,26 @@ pub spec fn is_spent_on(purpose: Purpose, night: Int, stops: [Stop]) -> Bool {
 }
 
 pub spec fn is_business_day(date: Date, stops: [Stop]) -> Bool {
-  has_business_visit(stops, date)
-    or is_spent_on(:business, date.day_number(), stops)
-    or (is_day_home(date, stops) and is_spent_on(:business, date.day_number() - 1, stops))
+  any stop in stops { stop.purpose == :business and stop.has_day(date) }
+}
+
+// A business day that has no business before it, or none after it.
+pub spec fn is_partial_day(date: Date, stops: [Stop]) -> Bool {
+  day = date.day_number()
+  has_earlier = any stop in stops {
+    stop.purpose == :business and stop.arrives.day_number() < day
+  }
+
+  has_later = any stop in stops { stop.purpose == :business and stop.leaves.day_number() > day }
+  is_business_day(date, stops) and not (has_earlier and has_later)
+}
+
+// Personal stops before or after a trip never change which days are business days, or which are
+// partial.
+pub proof fn side_trips_move_no_day(before: [Stop], stops: [Stop], after: [Stop], date: Date) {
+  require every stop in before + after { stop.purpose == :personal }
+  claim is_business_day(date, before + stops + after) == is_business_day(date, stops)
+  claim is_partial_day(date, before + stops + after) == is_partial_day(date, stops)
 }
 
 pub spec fn claims_rates_of_place(day: Allowance, policy: Policy) -> Bool {
@@ -138,11 +151,8 @@ pub spec fn pays_hotel_breakfasts_once(
 }
 
 pub spec fn is_on_side_trip(date: Date, stops: [Stop]) -> Bool {
-  not has_business_visit(stops, date) and any stop in stops {
-    stop.purpose == :personal
-      and (stop.has_night(date)
-        or (is_day_home(date, stops) and stop.arrives != date and stop.leaves == date))
-  }
+  (any stop in stops { stop.has_day(date) })
+    and every stop in stops { stop.purpose == :personal or not stop.has_day(date) }
 }
 
 pub spec fn is_outside_trip(date: Date, stops: [Stop]) -> Bool {

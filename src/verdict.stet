@@ -13,7 +13,7 @@ pub type Reason =
   | outside_trip
   // The day or the night was part of a personal side trip.
   | personal
-  // The first and last days earn only part of the allowance.
+  // The first and last business days earn only part of the allowance.
   | partial_day
   // The host paid for this meal.
   | paid_by_host

@@ -53,15 +53,17 @@ fn Model.is_business_night(self, night: Int) -> Bool { @bed(night)?.purpose == :
 
 fn Model.is_business_day(self, day: Int) -> Bool {
   for at, leg in @legs {
-    if leg.nights == 0 and leg.purpose == :business and @arrival(at) == day { return true }
+    if leg.purpose == :business and @arrival(at) <= day <= @arrival(at + 1) { return true }
   }
 
-  0 <= day <= @day_home() and @governing(day).purpose == :business
+  false
 }
 
 fn Model.earned(self, day: Int, rate: Int) -> Int {
   if not @is_business_day(day) { return 0 }
-  if day == 0 or day == @day_home() { (rate * @percent + 50) / 100 } else { rate }
+  at_work =
+    List.filled_by(@day_home() + 1, other => Int(other)).filter(other => @is_business_day(other))
+  if day == at_work.first() or day == at_work.last() { (rate * @percent + 50) / 100 } else { rate }
 }
 
 fn Model.meal_allowance(self, day: Int, meal: Meal) -> Int {

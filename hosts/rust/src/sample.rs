@@ -49,13 +49,13 @@ pub fn trip() -> Trip {
     Trip {
         stops: vec![
             stop("Paris", 4, 6, Purpose::Business),
-            stop("Nice", 6, 7, Purpose::Personal),
-            stop("London", 7, 9, Purpose::Business),
+            stop("Nice", 6, 8, Purpose::Personal),
+            stop("London", 8, 10, Purpose::Business),
         ],
         receipts: vec![
-            receipt(6, "Taxi Riviera", "EUR", 32_00, Expense::Other),
-            receipt(7, "Heathrow Express", "GBP", 25_00, Expense::Other),
-            receipt(7, "HEATHROW EXPRESS", "GBP", 25_00, Expense::Other),
+            receipt(7, "Taxi Riviera", "EUR", 32_00, Expense::Other),
+            receipt(8, "Heathrow Express", "GBP", 25_00, Expense::Other),
+            receipt(8, "HEATHROW EXPRESS", "GBP", 25_00, Expense::Other),
             receipt(
                 4,
                 "Hotel du Nord",
@@ -64,7 +64,7 @@ pub fn trip() -> Trip {
                 Expense::Hotel { nights: 2, includes_breakfast: true },
             ),
             receipt(5, "Chez Paul", "EUR", 58_00, Expense::Meal(Meal::Dinner)),
-            receipt(8, "Corner Cafe", "GBP", 6_50, Expense::Meal(Meal::Lunch)),
+            receipt(9, "Corner Cafe", "GBP", 6_50, Expense::Meal(Meal::Lunch)),
         ],
         hosted_meals: vec![DatedMeal { date: march(5), meal: Meal::Lunch }],
     }

@@ -13,7 +13,7 @@ fn is_rejected(result: Result<Assessment, stet::Error<Problem>>) -> bool {
 #[test]
 fn the_sample_trip_adds_up() {
     let totals = assessed(&sample::trip()).unwrap().totals;
-    assert_eq!(totals, Totals { claimed: 1066_90, approved: 782_60, refused: 284_30 });
+    assert_eq!(totals, Totals { claimed: 1126_90, approved: 832_60, refused: 294_30 });
 }
 
 #[test]
@@ -32,7 +32,7 @@ fn the_whole_statement_is_as_expected() {
 #[test]
 fn a_gap_in_the_itinerary_names_its_stop() {
     let mut trip = sample::trip();
-    trip.stops[2].arrives = march(8);
+    trip.stops[2].arrives = march(9);
     let Err(stet::Error::Failed(problem)) = assessed(&trip) else { panic!("the gap was accepted") };
     assert_eq!(problem, Problem::StopsDoNotJoin { index: 2 });
     assert_eq!(problem.to_string(), "stop 3 doesn't begin on the day that stop 2 ends");
