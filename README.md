@@ -53,6 +53,7 @@ Keep the memory limit, since the library sets no limit on a trip's length. A tri
 ## How it decides
 
 - **Allowances.** Each day claims the breakfast, lunch, dinner and incidentals rates of the place slept, or last slept on the day home. The first and last business days get the policy's percentage of each.
+- **Places.** A place that isn't listed exactly is matched without regard to case, accents or outer spaces. With no match it gets the rates for elsewhere, and with several the call fails.
 - **Side trips.** A day is a business day if any business stop includes it, from its day of arrival to its day of leaving. Any other day earns nothing, and its meals and fares are refused. A personal night is never paid.
 - **Meals.** A meal that the host paid for, or a breakfast on a paid hotel bill, isn't paid again. Any other is paid by its receipts, up to the meal cap, if that gives more than its allowance, and otherwise by the allowance.
 - **Hotels.** A bill is spread evenly over its nights, and each night is held to the cap of the place slept.
@@ -77,6 +78,7 @@ They take each receipt as the caller describes it. A dinner that's only ever fil
 
 - Approved and refused amounts add up to each claimed amount exactly, and each refused amount is the sum of cuts that have a reason. The totals cover every day and every receipt.
 - Every day of the trip appears once, and claims the rates of the place slept. The day home claims those of the night before, and a trip without a night those of its last business stop. A personal stop without a night never sets a business day's rates.
+- A place's rates and caps are those listed under its exact name, or else under the one name that matches it. Only a place that matches none gets those for elsewhere.
 - Every receipt appears once, and claims its own amount. A foreign one claims that at the latest rate on or before its date, to the nearest unit.
 
 **Some things are never paid.**
@@ -105,7 +107,7 @@ They take each receipt as the caller describes it. A dinner that's only ever fil
 - Which reason each cut gets, how a refused amount is divided among reasons, and which receipt a duplicate points to.
 - Which of one meal's receipts is cut when together they exceed the cap. Their total is proved.
 - Which `Problem` faulty input gets, and the wording of reasons and problems.
-- That merchants and numbers match without regard to case, accents or outer spaces. The claims and the code both leave that to `unicode.name_key` and `text_search.fold`.
+- That merchants, numbers and places match without regard to case, accents or outer spaces. The claims and the code both leave that to `unicode.name_key` and `text_search.fold`.
 - The Rust caller and its statement, and time and memory.
 
 The tests are worked examples, the Rust caller's own, and a plain model that's compared on every amount and reason. The model runs on generated trips, at any partial-day percentage, on every pair from a set of bills on a two-night trip, and on every three from a set of bills that look alike.

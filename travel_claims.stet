@@ -17,6 +17,7 @@ import ./src/policy { Policy }
 import ./src/problem { Problem }
 import ./src/receipts { AssessedReceipt, Receipt }
 import ./src/rules
+import ./src/trip_policy { TripPolicy }
 import ./src/valid
 import ./src/verdict { Amount, Verdict }
 
@@ -139,7 +140,8 @@ export fn assess(trip: Trip, policy: Policy, exchange_rates: [ExchangeRate]) -> 
   spec screened = items
   duplicates.refuse_copies(edit items, days)
   spec admitted = items
-  hotels.apply_caps(edit items, days, policy)
+  trip_policy = TripPolicy(policy, days)
+  hotels.apply_caps(edit items, days, trip_policy)
   spec capped = items
   proof receipts_fit(capped)
 
@@ -147,8 +149,8 @@ export fn assess(trip: Trip, policy: Policy, exchange_rates: [ExchangeRate]) -> 
   spec by_host = paid_meals
   hotels.add_breakfasts(edit paid_meals, items, days)
   spec provided = paid_meals
-  meal_receipts.settle(edit items, edit paid_meals, days, policy)
-  allowances = allowances_for(days, policy, paid_meals)
+  meal_receipts.settle(edit items, edit paid_meals, days, trip_policy)
+  allowances = allowances_for(days, trip_policy, paid_meals)
 
   proof days_keep_the_rules(allowances, paid_meals, days, trip.stops, policy)
   proof visits_set_no_rate(allowances, trip.stops)

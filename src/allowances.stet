@@ -6,9 +6,8 @@ import time { Date }
 import ./itinerary { TravelDay }
 import ./meals { DatedMeal, Meal, PaidMeals }
 import ./policy { Percent, Policy }
-import ./problem { Problem }
 import ./rules
-import ./valid { has_rates }
+import ./trip_policy { TripPolicy }
 import ./verdict { Amount, Verdict }
 
 // One day's allowance. Each part claims the full rate for `place`.
@@ -78,17 +77,16 @@ pub spec fn are_allowances_for(
     and every i, day in days { is_allowance_for(allowances[i], day, policy, paid) }
 }
 
-pub fn allowances_for(days: [TravelDay], policy: Policy, paid: PaidMeals) -> List<Allowance>
-    fails Problem {
-  claim succeeds == every day in days { has_rates(day.place, policy) }
-  claim if succeeds { are_allowances_for(result, days, policy, paid) }
+pub fn allowances_for(days: [TravelDay], policy: TripPolicy, paid: PaidMeals) -> List<Allowance> {
+  proved require policy.covers(days)
+  claim are_allowances_for(result, days, policy.given, paid)
 
   days.map(day => allowance_for(day, policy, paid))
 }
 
-fn allowance_for(day: TravelDay, policy: Policy, paid: PaidMeals) -> Allowance fails Problem {
-  claim succeeds == has_rates(day.place, policy)
-  claim if succeeds { is_allowance_for(result, day, policy, paid) }
+fn allowance_for(day: TravelDay, policy: TripPolicy, paid: PaidMeals) -> Allowance {
+  proved require policy.has(day.place)
+  claim is_allowance_for(result, day, policy.given, paid)
 
   rates = policy.rates_in(day.place)
   percent = policy.partial_day_percent

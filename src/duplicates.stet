@@ -2,11 +2,10 @@
 
 must only panic explicitly
 
-import text_search
 import time { Date }
-import unicode
 import ./due { Filing, is_copy }
 import ./itinerary { TravelDay, day_on, has_business_night }
+import ./names { plain_spelling }
 import ./receipts { AssessedReceipt, Expense, Receipt, only_cut }
 import ./verdict { Amount }
 
@@ -26,10 +25,6 @@ fn purchase_of(receipt: Receipt) -> Purchase {
     mark: if number == "" { :date(receipt.date) } else { :number(number) },
   }
 }
-
-// Accents have to go along with case, since Greek capitals drop them, and Turkish ones keep the dot
-// of an i.
-fn plain_spelling(name: Str) -> Text { text_search.fold(unicode.name_key(name)) }
 
 // How much a receipt says about what it's for.
 table detail(expense: Expense) -> Int {

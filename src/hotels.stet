@@ -9,22 +9,20 @@ import ./due { Charge, Night, cap_left, for_stay, pays_hotels, share }
 import ./itinerary { TravelDay, ends_at_home }
 import ./meals { DatedMeal, PaidMeals }
 import ./policy { Policy }
-import ./problem { Problem }
 import ./receipts { AssessedReceipt, Nights, only_cut, standing }
 import ./rules { hotel_cap_in, hotel_pays_for_breakfast }
-import ./valid { has_rates }
+import ./trip_policy { TripPolicy }
 import ./verdict { Amount, Verdict }
 
 // Limits the hotel bills to the business nights of the trip, and each night to its cap. Bills for
 // the same night share its cap, in the order that they were handed in.
-pub fn apply_caps(edit items: [AssessedReceipt], days: [TravelDay], policy: Policy) fails Problem {
-  proved require ends_at_home(days)
+pub fn apply_caps(edit items: [AssessedReceipt], days: [TravelDay], policy: TripPolicy) {
+  proved require ends_at_home(days) and policy.covers(days)
   proved require every item in items { item.verdict.approved == 0 or item.verdict.refused == 0 }
   spec bills = standing(old items)
-  spec all_nights = nights_of(days, policy)
+  spec all_nights = nights_of(days, policy.given)
 
-  claim succeeds == every day in days { has_rates(day.place, policy) }
-  claim if succeeds { pays_hotels(items, bills, all_nights) }
+  claim pays_hotels(items, bills, all_nights)
   claim only_cut(items, old items) and changes_only_hotels(items, old items)
 
   var caps_left = days.map(day => policy.rates_in(day.place).hotel_cap)
@@ -48,7 +46,7 @@ pub fn apply_caps(edit items: [AssessedReceipt], days: [TravelDay], policy: Poli
         == share(Charge { ..bills[at], expense: :hotel(nights, false) }, day.date.day_number())
     }
 
-    proof takes_what_is_due(caps_left, before, days, policy, bills, at)
+    proof takes_what_is_due(caps_left, before, days, policy.given, bills, at)
   }
 }
 

@@ -9,8 +9,8 @@ import ./meals { DatedMeal, PaidMeals }
 import ./policy { Policy }
 import ./problem { Problem }
 import ./receipts { AssessedReceipt, only_cut }
-import ./rules { receipt_pays }
-import ./valid { has_rates }
+import ./rules { rates_of, receipt_pays }
+import ./trip_policy { TripPolicy }
 import ./verdict { Amount }
 
 // Decides each meal receipt, and adds the meals that receipts pay for to `paid`.
@@ -18,17 +18,19 @@ pub fn settle(
   edit items: [AssessedReceipt],
   edit paid: PaidMeals,
   days: [TravelDay],
-  policy: Policy,
+  policy: TripPolicy,
 ) fails Problem {
-  proved require are_from_trip(items, days)
-  claim if days.all(day => has_rates(day.place, policy)) { succeeds or fails :too_large }
+  proved require are_from_trip(items, days) and policy.covers(days)
+  claim succeeds or fails :too_large
   claim if fails :too_large {
     (old items).sum(item => item.verdict.claimed) > Int.max_value()
   }
 
   claim only_cut(items, old items) and changes_only_meals(items, old items)
   claim if succeeds { marks_what_it_pays(items, paid, old paid) }
-  claim if succeeds { settles(items, paid, old items, old paid, days, policy) }
+  claim if succeeds {
+    settles(items, paid, old items, old paid, days, policy.given)
+  }
 
   for at, edit item in items {
     invariant every done in items[..at] {
@@ -113,7 +115,7 @@ pub spec fn marks_what_it_pays(
 // The cap on a meal's receipts, if they come to `spent` and that pays more than its allowance.
 pub spec fn winning_cap(meal: DatedMeal, spent: Int, days: [TravelDay], policy: Policy) -> Amount? {
   day = try day_on(days, meal.date)
-  rates = try (policy.places.get(day.place) else policy.elsewhere)
+  rates = try rates_of(day.place, policy)
   allowance = share_of(rates.for_meal(meal.meal), day, policy.partial_day_percent)
   if min(spent, rates.meal_cap) > allowance { rates.meal_cap } else { none }
 }
@@ -170,15 +172,12 @@ fn spent_on_each_meal(items: [AssessedReceipt]) -> Map<DatedMeal, Amount> fails 
 fn caps_where_receipts_win(
   spent: Map<DatedMeal, Amount>,
   days: [TravelDay],
-  policy: Policy,
-) -> Map<DatedMeal, Amount> fails Problem {
+  policy: TripPolicy,
+) -> Map<DatedMeal, Amount> {
+  proved require policy.covers(days)
   proved require every meal, _ in spent { day_on(days, meal.date) is not none }
-  claim never fails :too_large
-  claim if days.all(day => has_rates(day.place, policy)) { succeeds }
-  claim if succeeds {
-    every meal: DatedMeal {
-      result.get(meal) == winning_cap(meal, spent.get(meal) else 0, days, policy)
-    }
+  claim every meal: DatedMeal {
+    result.get(meal) == winning_cap(meal, spent.get(meal) else 0, days, policy.given)
   }
 
   var caps = Map<DatedMeal, Amount>()

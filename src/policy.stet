@@ -3,7 +3,6 @@
 must only panic explicitly
 
 import ./meals { Meal }
-import ./problem { Problem }
 import ./verdict { Amount }
 
 pub type Percent = Int where 0 <= it <= 100
@@ -32,14 +31,11 @@ pub fn Rates.for_meal(self, meal: Meal) -> Amount {
 pub data Policy {
   // The currency of the rates, and of every amount in an assessment.
   currency: Text,
-  // The rates for each place, whose name has to match a stop's exactly.
+  // The rates for each place. A stop that isn't listed exactly is matched without regard to case,
+  // accents or outer spaces, and it's an error if several places then match.
   places: Map<Text, Rates>,
   // The rates for any other place. Without them, sleeping in such a place is an error.
   elsewhere: Rates? = none,
   // How much of the allowance is paid on the first business day and the last.
   partial_day_percent: Percent,
-}
-
-pub fn Policy.rates_in(self, place: Str) -> Rates fails Problem {
-  @places.get(place) else @elsewhere else fail :unknown_place(place)
 }

@@ -11,7 +11,8 @@ pub type Problem =
   | stop_runs_backward(index: Size)
   // This stop doesn't begin on the day that the one before it ends.
   | stops_do_not_join(index: Size)
-  // The policy has no rates for this place, and none for `elsewhere`.
+  // This place isn't listed exactly. Either it matches several, or it matches none and the policy
+  // has no rates for `elsewhere`.
   | unknown_place(place: Text)
   // This hosted meal isn't on a day of the trip.
   | hosted_meal_outside_trip(index: Size)

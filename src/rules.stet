@@ -6,7 +6,7 @@ import ./due { looks_like, spelling }
 import ./exchange { ExchangeRate }
 import ./itinerary { Purpose, Stop }
 import ./meals { DatedMeal }
-import ./policy { Policy }
+import ./policy { Policy, Rates }
 import ./receipts { AssessedReceipt, Receipt }
 
 pub spec fn lists_each_day_once(allowances: [Allowance], stops: [Stop]) -> Bool {
@@ -77,8 +77,23 @@ pub proof fn side_trips_move_no_day(before: [Stop], stops: [Stop], after: [Stop]
   claim is_partial_day(date, before + stops + after) == is_partial_day(date, stops)
 }
 
+// The listed places that differ from this one at most in case, accents or outer spaces.
+pub spec fn namesakes(place: Str, policy: Policy) -> [Text] {
+  policy.places.keys().filter(name => spelling(name) == spelling(place))
+}
+
+// A place has its own rates, or else those of its one namesake. Only a place without any gets the
+// rates for elsewhere.
+pub spec fn rates_of(place: Str, policy: Policy) -> Rates? {
+  opaque
+  if policy.places.has(place) { return policy.places.get(place) }
+  names = namesakes(place, policy)
+  if names.size == 0 { return policy.elsewhere }
+  if names.size == 1 { policy.places.get(names[0]) } else { none }
+}
+
 pub spec fn claims_rates_of_place(day: Allowance, policy: Policy) -> Bool {
-  (policy.places.get(day.place) else policy.elsewhere) is some(rates)
+  rates_of(day.place, policy) is some(rates)
     and day.breakfast.claimed == rates.breakfast
     and day.lunch.claimed == rates.lunch
     and day.dinner.claimed == rates.dinner
@@ -86,11 +101,11 @@ pub spec fn claims_rates_of_place(day: Allowance, policy: Policy) -> Bool {
 }
 
 pub spec fn hotel_cap_in(place: Str, policy: Policy) -> Int {
-  (policy.places.get(place) else policy.elsewhere)?.hotel_cap else 0
+  rates_of(place, policy)?.hotel_cap else 0
 }
 
 pub spec fn meal_cap_in(place: Str, policy: Policy) -> Int {
-  (policy.places.get(place) else policy.elsewhere)?.meal_cap else 0
+  rates_of(place, policy)?.meal_cap else 0
 }
 
 pub spec fn pays_for(day: Allowance, meal: DatedMeal) -> Bool {

@@ -6,11 +6,9 @@ import ./itinerary { Stop, is_in_order }
 import ./meals { DatedMeal }
 import ./policy { Policy, Rates }
 import ./receipts { Receipt }
-import ./rules { day_trip_stop, has_begun }
+import ./rules { day_trip_stop, has_begun, rates_of }
 
-pub spec fn has_rates(place: Str, policy: Policy) -> Bool {
-  policy.places.has(place) or policy.elsewhere is not none
-}
+pub spec fn has_rates(place: Str, policy: Policy) -> Bool { rates_of(place, policy) is not none }
 
 // Each night is spent in exactly one place, and that place has rates. A trip without a night needs
 // those of the stop that it goes by.

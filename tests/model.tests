@@ -22,10 +22,12 @@ table Price | cents: Int {
   room      | 40_001
 }
 
-table City | title: Str {
-  paris    | "Paris"
-  london   | "London"
-  nice     | "Nice"
+// A place as the traveler writes it, and the listed one whose rates it gets.
+table City | title: Str | listed: Str {
+  paris    | "Paris"    | "Paris"
+  london   | "London"   | "London"
+  nice     | "Nice"     | "Nice"
+  shouted  | " LONDON"  | "London"
 }
 
 data Leg { city: City, nights: Few, purpose: Purpose }
@@ -48,7 +50,7 @@ fn Model.governing(self, day: Int) -> Leg {
   @bed(day) else @bed(day - 1) else at_work.last() else @legs[@legs.size - 1]
 }
 
-fn Model.rates(self, day: Int) -> Rates { sample_policy().places[@governing(day).city.title] }
+fn Model.rates(self, day: Int) -> Rates { sample_policy().places[@governing(day).city.listed] }
 fn Model.is_business_night(self, night: Int) -> Bool { @bed(night)?.purpose == :business }
 
 fn Model.is_business_day(self, day: Int) -> Bool {
