@@ -58,7 +58,7 @@ Keep the memory limit, since the library sets no limit on a trip's length. A tri
 - **Meals.** A meal that the host paid for, or a breakfast on a paid hotel bill, isn't paid again. Any other is paid by its receipts, up to the meal cap, if that gives more than its allowance, and otherwise by the allowance.
 - **Hotels.** A bill is spread evenly over its nights, and each night is held to the cap of the place slept.
 - **Duplicates.** Receipts with the same merchant, printed number, currency and amount are paid once, whatever their dates. A slip without a number goes only with receipts of its own date. If one copy says that it's for a meal or a hotel and another doesn't, it's assessed as that meal or hotel. Among equals, one on a business day comes first, and then the earliest.
-- **Currencies.** A receipt is converted at the latest rate on or before its date.
+- **Currencies.** A receipt is converted at the latest rate on or before its date. If that currency has two rates of different value from that day, the call fails. A conflict that no receipt needs is ignored.
 
 These rules have limits:
 
@@ -98,7 +98,7 @@ They take each receipt as the caller describes it. A dinner that's only ever fil
 
 **A valid trip is assessed.**
 
-- Valid input has stops that join up, rates for each place that governs a day, hosted meals within the trip, an exchange rate for each foreign receipt, and no two exchange rates that conflict. Anything else fails.
+- Valid input has stops that join up, rates for each place that governs a day, hosted meals within the trip, and for each foreign receipt an exchange rate that no other of its currency and date contradicts. Anything else fails.
 - Valid input can fail only as too large. It doesn't if there are at most 10 million receipts, and no allowance rate or receipt is over 100 billion units, at any of its currency's exchange rates.
 - `assess` never panics. It can still run out of memory.
 

@@ -180,7 +180,6 @@ export fn assess(trip: Trip, policy: Policy, exchange_rates: [ExchangeRate]) -> 
 spec fn is_valid(trip: Trip, policy: Policy, exchange_rates: [ExchangeRate]) -> Bool {
   valid.is_itinerary(trip.stops, policy)
     and valid.are_during_trip(trip.hosted_meals, trip.stops)
-    and valid.has_no_conflict(exchange_rates)
     and valid.can_convert(trip.receipts, policy.currency, exchange_rates)
 }
 

@@ -5,7 +5,7 @@ must only panic explicitly
 import time { Date }
 import ./problem { Problem }
 import ./rules { converts_to, has_begun }
-import ./valid { has_exchange_rate, has_no_conflict, is_safe, safe_amount }
+import ./valid { has_conflict, has_exchange_rate, is_safe, safe_amount }
 import ./verdict { Amount }
 
 pub type PositiveAmount = Int where it > 0
@@ -20,14 +20,26 @@ pub data ExchangeRate {
   home: PositiveAmount,
 }
 
+fn ExchangeRate.has_same_value(self, other: ExchangeRate) -> Bool {
+  i128(@home) * other.foreign == i128(other.home) * @foreign
+}
+
 // Each currency's rates are kept oldest first.
 pub type Exchange {
   pub readonly home_currency: Text,
   rates: Map<Text, List<ExchangeRate>>,
+  // Each currency and date that has rates of different value.
+  conflicts: Set<(Text, Date)>,
   // The rates as they were passed in, which the claims speak of.
   pub readonly given: ProofOnly<List<ExchangeRate>>,
 }
-  claim are_histories_of(@rates, @given)
+  claim are_histories_of(@rates, @given) and are_conflicts_of(@conflicts, @given)
+
+spec fn are_conflicts_of(conflicts: Set<(Text, Date)>, rates: [ExchangeRate]) -> Bool {
+  every currency: Text, since: Date {
+    conflicts.has((currency, since)) == has_conflict(currency, since, rates)
+  }
+}
 
 spec fn are_histories_of(
   by_currency: Map<Text, List<ExchangeRate>>,
@@ -44,27 +56,26 @@ spec fn are_histories_of(
     }
 }
 
-pub fn Exchange.new(home_currency: Str, rates: [ExchangeRate]) -> Exchange fails Problem {
-  claim succeeds == has_no_conflict(rates)
-  claim if succeeds {
-    result.given == rates and result.home_currency == home_currency
-  }
+pub fn Exchange.new(home_currency: Str, rates: [ExchangeRate]) -> Exchange {
+  claim result.given == rates and result.home_currency == home_currency
 
-  var by_currency = Map<Text, List<ExchangeRate>>()
+  var by_currency = Map<Text, List<ExchangeRate>>(), conflicts = Set<(Text, Date)>()
   oldest_first = rates.sorted_by(rate => rate.since)
   for at, rate in oldest_first {
     invariant are_histories_of(by_currency, oldest_first[..at])
-    invariant has_no_conflict(oldest_first[..at])
+    invariant are_conflicts_of(conflicts, oldest_first[..at])
 
     edit history = by_currency.get_or_insert(rate.currency, [])
-    if history.last() is some(previous) and previous.since == rate.since and previous != rate {
-      fail :conflicting_exchange_rates(currency: rate.currency, date: rate.since)
+    if history.last() is some(previous)
+        and previous.since == rate.since
+        and not previous.has_same_value(rate) {
+      conflicts.add((rate.currency, rate.since))
     }
 
     history.push(rate)
   }
 
-  Exchange { home_currency, rates: by_currency, given: proof_only(rates) }
+  Exchange { home_currency, rates: by_currency, conflicts, given: proof_only(rates) }
 }
 
 // Converts at the latest rate on or before `date`, to the nearest unit. A half goes up.
@@ -84,6 +95,10 @@ pub fn Exchange.convert(self, amount: Amount, currency: Str, date: Date) -> Amou
 
   if currency == @home_currency { return amount }
   rate = @rate_on(currency, date) else fail :no_exchange_rate(currency: currency, date: date)
+  if @conflicts.has((rate.currency, rate.since)) {
+    fail :conflicting_exchange_rates(currency: currency, date: rate.since)
+  }
+
   amount.mul_div(rate.home, rate.foreign, :half_up) else fail :too_large
 }
 

@@ -26,18 +26,29 @@ test "an amount is rounded to the nearest unit, and a half goes up" {
     == [0, 0, 1, 1, 3]
 }
 
-test "a rate may be repeated but not contradicted" {
-  expect Exchange("EUR", [yen(1, 6100), yen(1, 6100)]).convert(100, "JPY", march(1)) == 61
-  expect Exchange("EUR", [
-    yen(1, 6100),
-    yen(2, 6100),
-    yen(1, 6200),
-  ]) fails :conflicting_exchange_rates("JPY", march(1))
+test "a rate may be repeated, however it's written" {
+  repeated = each(yen(1, 6100), ExchangeRate { ..yen(1, 12_200), foreign: 20_000 })
+  expect Exchange("EUR", [yen(1, 6100), repeated]).convert(100, "JPY", march(1)) == 61
 }
 
-test "a repeated rate has to be written the same way" {
-  doubled = ExchangeRate { ..yen(1, 12_200), foreign: 20_000 }
-  expect Exchange("EUR", [yen(1, 6100), doubled]) fails :conflicting_exchange_rates("JPY", march(1))
+test "a rate that's contradicted fails only the days that it applies to" {
+  rates = [yen(4, 6100), yen(6, 6300), yen(4, 6100), yen(2, 6000)]
+  at = each(0..=4)
+  exchange = Exchange("EUR", rates[..at] + [yen(4, 6200)] + rates[at..])
+  expect [3, 6].map(day => exchange.convert(100, "JPY", march(day))) == [60, 63]
+  expect exchange.convert(0, "JPY", march(each(4, 5))) fails :conflicting_exchange_rates(
+    "JPY",
+    march(4),
+  )
+}
+
+test "rates are compared exactly, however large their terms" {
+  largest = Int.max_value()
+  one = ExchangeRate { ..yen(1, largest), foreign: largest }
+  expect Exchange("EUR", [one, yen(1, 10_000)]).convert(7, "JPY", march(1)) == 7
+  almost = ExchangeRate { ..one, home: largest - 1 }
+  expect Exchange("EUR", [one, almost])
+    .convert(7, "JPY", march(1)) fails :conflicting_exchange_rates(_, _)
 }
 
 test "only a result that doesn't fit is too large" {

@@ -18,7 +18,7 @@ pub type Problem =
   | hosted_meal_outside_trip(index: Size)
   // This currency has no rate from this date or before.
   | no_exchange_rate(currency: Text, date: Date)
-  // This currency has two different rates from this date.
+  // A receipt needs this currency's rate from this date, and there are two of different value.
   | conflicting_exchange_rates(currency: Text, date: Date)
   // An amount or a total doesn't fit in 64 bits.
   | too_large

@@ -336,6 +336,18 @@ pub spec fn has_begun(rate: ExchangeRate, currency: Str, date: Date) -> Bool {
   rate.currency == currency and rate.since <= date
 }
 
+// Says that `rate` is the currency's latest on or before `date`, or is tied for that.
+pub spec fn is_in_force(
+  rate: ExchangeRate,
+  currency: Str,
+  date: Date,
+  rates: [ExchangeRate],
+) -> Bool {
+  has_begun(rate, currency, date) and every other in rates {
+    if has_begun(other, currency, date) { other.since <= rate.since }
+  }
+}
+
 // Says that `amount` is worth `converted` at the latest rate on or before its date. That's rounded,
 // and a half goes up.
 pub spec fn converts_to(
@@ -347,10 +359,7 @@ pub spec fn converts_to(
 ) -> Bool {
   opaque
   any rate in rates {
-    has_begun(rate, currency, date)
-      and (every other in rates {
-        if has_begun(other, currency, date) { other.since <= rate.since }
-      })
+    is_in_force(rate, currency, date, rates)
       and converted == (2 * amount * rate.home + rate.foreign) / (2 * rate.foreign)
   }
 }

@@ -6,7 +6,7 @@ import ./itinerary { Stop, is_in_order }
 import ./meals { DatedMeal }
 import ./policy { Policy, Rates }
 import ./receipts { Receipt }
-import ./rules { day_trip_stop, has_begun, rates_of }
+import ./rules { day_trip_stop, is_in_force, rates_of }
 
 pub spec fn has_rates(place: Str, policy: Policy) -> Bool { rates_of(place, policy) is not none }
 
@@ -29,14 +29,21 @@ pub spec fn are_during_trip(hosted: [DatedMeal], stops: [Stop]) -> Bool {
   }
 }
 
-pub spec fn has_no_conflict(rates: [ExchangeRate]) -> Bool {
-  every a in rates, b in rates {
-    if a.currency == b.currency and a.since == b.since { a == b }
+pub spec fn has_conflict(currency: Str, since: Date, rates: [ExchangeRate]) -> Bool {
+  any a in rates, b in rates {
+    a.currency == currency
+      and a.since == since
+      and b.currency == currency
+      and b.since == since
+      and a.home * b.foreign != b.home * a.foreign
   }
 }
 
+// Only the rates that are in force on the date matter.
 pub spec fn has_exchange_rate(currency: Str, date: Date, home: Str, rates: [ExchangeRate]) -> Bool {
-  currency == home or any rate in rates { has_begun(rate, currency, date) }
+  currency == home or any rate in rates {
+    is_in_force(rate, currency, date, rates) and not has_conflict(currency, rate.since, rates)
+  }
 }
 
 pub spec fn can_convert(receipts: [Receipt], home: Str, rates: [ExchangeRate]) -> Bool {
