@@ -16,7 +16,10 @@ import ./rules {
 }
 
 // A merchant or a number, without its case, its accents or spaces at either end.
-pub spec fn spelling(name: Str) -> Text { text_search.fold(unicode.name_key(name)) }
+pub spec fn spelling(name: Str) -> Text {
+  opaque
+  text_search.fold(unicode.name_key(name))
+}
 
 pub spec fn looks_like(a: Receipt, b: Receipt) -> Bool {
   spelling(a.merchant) == spelling(b.merchant)
@@ -25,7 +28,7 @@ pub spec fn looks_like(a: Receipt, b: Receipt) -> Bool {
     and a.amount == b.amount
 }
 
-spec fn has_number(receipt: Receipt) -> Bool { spelling(receipt.number) != "" }
+pub spec fn has_number(receipt: Receipt) -> Bool { spelling(receipt.number) != "" }
 
 // A receipt, and whether it's from a business day, or is a hotel bill that covers a business night.
 pub spec data Filing { receipt: Receipt, is_for_business: Bool }
@@ -55,21 +58,23 @@ pub spec fn outranks(a: Int, b: Int, filings: [Filing]) -> Bool {
 // A numbered receipt goes with itself. A slip, which has no number, goes with the numbered one of
 // its own date that no other outranks.
 pub spec fn goes_with(at: Int, bill: Int, filings: [Filing]) -> Bool {
+  opaque
   if not (0 <= at < filings.size and 0 <= bill < filings.size) { return false }
   receipt = filings[at].receipt
   if has_number(receipt) { return bill == at }
-  has_number(filings[bill].receipt)
-    and looks_like(filings[bill].receipt, receipt)
-    and every i, other in filings {
-      if has_number(other.receipt) and looks_like(other.receipt, receipt) {
-        not outranks(i, bill, filings)
-      }
-    }
+  is_bill_for(filings[bill].receipt, receipt) and every i, other in filings {
+    if is_bill_for(other.receipt, receipt) { not outranks(i, bill, filings) }
+  }
+}
+
+pub spec fn is_bill_for(bill: Receipt, slip: Receipt) -> Bool {
+  has_number(bill) and looks_like(bill, slip)
 }
 
 // Two receipts are for one purchase if they go with copies of one bill, or are slips that look
 // alike.
 pub spec fn are_one_purchase(a: Int, b: Int, filings: [Filing]) -> Bool {
+  opaque
   if not (0 <= a < filings.size and 0 <= b < filings.size) { return false }
   (one, other) = (filings[a].receipt, filings[b].receipt)
   (not has_number(one) and not has_number(other) and looks_like(one, other))

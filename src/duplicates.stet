@@ -2,11 +2,14 @@
 
 must only panic explicitly
 
+part proofs/duplicates
+
 import time { Date }
 import ./due { Filing, is_copy }
 import ./itinerary { TravelDay, day_on, has_business_night }
 import ./names { plain_spelling }
 import ./receipts { AssessedReceipt, Expense, Receipt, only_cut }
+import ./rules
 import ./verdict { Amount }
 
 // What two copies of a receipt have in common. The kind of expense is left out, so that one bill
@@ -94,7 +97,13 @@ fn find_originals(receipts: [Receipt], days: [TravelDay]) -> List<Size> {
   purchases =
     List.filled_by(receipts.size, i => printed[if ranks[i].has_number { i } else { bills[i] }])
 
-  best_of_each(purchases, ranks)
+  originals = best_of_each(purchases, ranks)
+
+  proof ranks_agree(ranks, filings)
+  proof slips_find_their_bills(bills, by_date, slips_last, ranks, filings)
+  proof purchases_agree(purchases, printed, bills, filings)
+  proof best_are_not_copies(originals, purchases, ranks, filings)
+  originals
 }
 
 // For each of `purchases`, gives the index of the equal one that ranks highest. The first wins a

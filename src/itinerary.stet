@@ -6,6 +6,7 @@ part proofs/itinerary
 
 import time { Date }
 import ./problem { Problem }
+import ./receipts { Nights }
 import ./rules { day_trip_stop, is_business_day, is_day_home, is_partial_day, is_spent_on }
 
 pub type Purpose = business | personal
@@ -92,6 +93,7 @@ pub fn travel_days(stops: [Stop]) -> List<TravelDay> fails Problem {
   departures = business_departures(stops)
   work_begins = stops.first_where(stop => stop.purpose == :business)?.arrives
   work_ends = stops.last_where(stop => stop.purpose == :business)?.leaves
+  proof finds_partial_days(stops, work_begins, work_ends)
   spec start = first.arrives.day_number()
 
   // On a trip without a night, the last place of work stands in for the place slept.
@@ -123,6 +125,10 @@ pub fn travel_days(stops: [Stop]) -> List<TravelDay> fails Problem {
       date = Date.from_day_number(number)
       proof time.epoch_day_round_trip(date)
       proof time.epoch_day_round_trip(first.arrives)
+      proof finds_day_at_work(stops, date)
+      prove (stop.purpose == :business) == is_spent_on(:business, number, stops)
+      prove is_business_day(date, stops) == (departures.has(date) or stop.purpose == :business)
+      prove is_partial_day(date, stops) == (date == work_begins or date == work_ends)
       days.push(TravelDay {
         date,
         place: stop.place,
@@ -135,6 +141,10 @@ pub fn travel_days(stops: [Stop]) -> List<TravelDay> fails Problem {
     }
   }
 
+  proof finds_day_at_work(stops, last.leaves)
+  prove not is_spent_on(:business, last.leaves.day_number(), stops)
+  prove is_business_day(last.leaves, stops) == departures.has(last.leaves)
+  prove is_partial_day(last.leaves, stops) == (last.leaves == work_ends)
   days.push(TravelDay {
     date: last.leaves,
     place: stops[last_slept].place,
@@ -152,8 +162,16 @@ pub fn day_on(days: [TravelDay], date: Date) -> read TravelDay? {
   days.get(time.days_between(first.date, date))
 }
 
+pub spec fn covers_business_night(days: [TravelDay], check_in: Date, nights: Int) -> Bool {
+  any i, day in days {
+    day.night == :business and 0 <= days[0].date.day_number() + i - check_in.day_number() < nights
+  }
+}
+
 // Says whether a stay covers a business night of a list that `travel_days` made.
-pub fn has_business_night(days: [TravelDay], check_in: Date, nights: Int) -> Bool {
+pub fn has_business_night(days: [TravelDay], check_in: Date, nights: Nights) -> Bool {
+  claim result == covers_business_night(days, check_in, nights)
+
   first = days.first() else return false
   start = time.days_between(first.date, check_in)
   for index in max(start, 0)..start + min(nights, days.size - start) {

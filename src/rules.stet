@@ -60,6 +60,7 @@ pub spec fn is_business_day(date: Date, stops: [Stop]) -> Bool {
 
 // A business day that has no business before it, or none after it.
 pub spec fn is_partial_day(date: Date, stops: [Stop]) -> Bool {
+  opaque
   day = date.day_number()
   has_earlier = any stop in stops {
     stop.purpose == :business and stop.arrives.day_number() < day
@@ -294,7 +295,8 @@ pub spec fn shows_more(twin: Receipt, paid: Receipt) -> Bool {
 }
 
 // Two receipts that look alike can be for different purchases only if two printed numbers say so.
-spec fn may_be_apart(paid: Receipt, twin: Receipt, receipts: [Receipt]) -> Bool {
+pub spec fn may_be_apart(paid: Receipt, twin: Receipt, receipts: [Receipt]) -> Bool {
+  opaque
   number = spelling(paid.number)
   number != "" and spelling(twin.number) != number and any bill in receipts {
     looks_like(bill, paid) and spelling(bill.number) != "" and spelling(bill.number) != number
@@ -348,8 +350,12 @@ pub spec fn is_in_force(
   }
 }
 
-// Says that `amount` is worth `converted` at the latest rate on or before its date. That's rounded,
-// and a half goes up.
+// This is rounded, and a half goes up.
+pub spec fn worth(amount: Int, rate: ExchangeRate) -> Int {
+  (2 * amount * rate.home + rate.foreign) / (2 * rate.foreign)
+}
+
+// Says that `amount` is worth `converted` at the latest rate on or before its date.
 pub spec fn converts_to(
   converted: Int,
   amount: Int,
@@ -359,8 +365,7 @@ pub spec fn converts_to(
 ) -> Bool {
   opaque
   any rate in rates {
-    is_in_force(rate, currency, date, rates)
-      and converted == (2 * amount * rate.home + rate.foreign) / (2 * rate.foreign)
+    is_in_force(rate, currency, date, rates) and converted == worth(amount, rate)
   }
 }
 

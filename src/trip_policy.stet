@@ -2,6 +2,7 @@
 
 must only panic explicitly
 
+import ./due { spelling }
 import ./itinerary { TravelDay }
 import ./names { plain_spelling }
 import ./policy { Percent, Policy, Rates }
@@ -24,19 +25,21 @@ pub fn TripPolicy.new(policy: Policy, days: [TravelDay]) -> TripPolicy fails Pro
   claim succeeds == every day in days { has_rates(day.place, policy) }
   claim if succeeds { identical(result.given, policy) and result.covers(days) }
 
-  var by_place = Map<Text, Rates>(), by_spelling = Map<Text, List<Rates>>()
-  for day in days {
+  var by_place = Map<Text, Rates>(), by_spelling = Map<Text, List<Text>>()
+  for at, day in days {
+    invariant by_spelling.is_empty() or is_index_of(by_spelling, policy)
+    invariant every place, rates in by_place { rates_of(place, policy) == rates }
+    invariant every done in days[..at] { by_place.has(done.place) }
+
     if by_place.has(day.place) { continue }
-    if policy.places.get(day.place) is some(rates) {
-      by_place[day.place] = rates
-      continue
+
+    // Most trips name their places exactly, and never need the index.
+    if by_spelling.is_empty() and not policy.places.has(day.place) {
+      by_spelling = index_by_spelling(policy)
     }
 
-    // Most trips name their places exactly, and never need this index.
-    if by_spelling.is_empty() { by_spelling = index_by_spelling(policy) }
-    matches = by_spelling.get(plain_spelling(day.place)) else []
-    if matches.size > 1 { fail :unknown_place(day.place) }
-    by_place[day.place] = matches.first() else policy.elsewhere else fail :unknown_place(day.place)
+    by_place[day.place] =
+      look_up(day.place, policy, by_spelling) else fail :unknown_place(day.place)
   }
 
   TripPolicy {
@@ -59,10 +62,35 @@ pub fn TripPolicy.rates_in(self, place: Str) -> Rates {
   @by_place[place]
 }
 
-fn index_by_spelling(policy: Policy) -> Map<Text, List<Rates>> {
-  var by_spelling = Map<Text, List<Rates>>()
-  for name, rates in policy.places {
-    by_spelling.get_or_insert(plain_spelling(name), []).push(rates)
+fn look_up(place: Str, policy: Policy, by_spelling: Map<Text, List<Text>>) -> Rates? {
+  proved require policy.places.has(place) or is_index_of(by_spelling, policy)
+  claim result == rates_of(place, policy)
+
+  if policy.places.get(place) is some(rates) { return rates }
+  match by_spelling.get(plain_spelling(place)) else [] {
+    [] => policy.elsewhere
+    [name] => policy.places.get(name)
+    else => none
+  }
+}
+
+spec fn is_index_of(by_spelling: Map<Text, List<Text>>, policy: Policy) -> Bool {
+  every place: Text {
+    (by_spelling.get(spelling(place)) else []) == namesakes(place, policy)
+  }
+}
+
+fn index_by_spelling(policy: Policy) -> Map<Text, List<Text>> {
+  claim is_index_of(result, policy)
+
+  var by_spelling = Map<Text, List<Text>>()
+  listed = policy.places.keys()
+  for at, name in listed {
+    invariant every key: Text {
+      (by_spelling.get(key) else []) == listed[..at].filter(each => spelling(each) == key)
+    }
+
+    by_spelling.get_or_insert(plain_spelling(name), []).push(name)
   }
 
   by_spelling

@@ -1,12 +1,14 @@
 // The input that `assess` is proved to accept. Nothing here runs.
 
+part proofs/valid
+
 import time { Date }
 import ./exchange { ExchangeRate }
 import ./itinerary { Stop, is_in_order }
 import ./meals { DatedMeal }
 import ./policy { Policy, Rates }
 import ./receipts { Receipt }
-import ./rules { day_trip_stop, is_in_force, rates_of }
+import ./rules { converts_to, day_trip_stop, is_in_force, rates_of, worth }
 
 pub spec fn has_rates(place: Str, policy: Policy) -> Bool { rates_of(place, policy) is not none }
 
@@ -49,6 +51,47 @@ pub spec fn has_exchange_rate(currency: Str, date: Date, home: Str, rates: [Exch
 pub spec fn can_convert(receipts: [Receipt], home: Str, rates: [ExchangeRate]) -> Bool {
   every receipt in receipts {
     has_exchange_rate(receipt.currency, receipt.date, home, rates)
+  }
+}
+
+spec fn agree_on(currency: Str, date: Date, rates: [ExchangeRate], others: [ExchangeRate]) -> Bool {
+  every rate: ExchangeRate {
+    (rates.has(rate) and is_in_force(rate, currency, date, rates))
+      == (others.has(rate) and is_in_force(rate, currency, date, others))
+  }
+}
+
+// Two lists of rates that differ only where a receipt doesn't need them treat it alike: both
+// convert it or neither does, and to the same amount.
+pub proof fn unneeded_rates_change_nothing(
+  receipt: Receipt,
+  home: Str,
+  rates: [ExchangeRate],
+  others: [ExchangeRate],
+) {
+  spec (currency, date) = (receipt.currency, receipt.date)
+
+  require agree_on(currency, date, rates, others)
+
+  claim has_exchange_rate(currency, date, home, rates)
+    == has_exchange_rate(currency, date, home, others)
+  claim if currency != home and has_exchange_rate(currency, date, home, rates) {
+    every a: Int, b: Int {
+      if converts_to(a, receipt.amount, currency, date, rates)
+          and converts_to(b, receipt.amount, currency, date, others) {
+        a == b
+      }
+    }
+  }
+
+  keeps_exchange_rate(currency, date, home, rates, others)
+  keeps_exchange_rate(currency, date, home, others, rates)
+  prove every a in rates, b in rates {
+    if a.home * b.foreign == b.home * a.foreign {
+      worth(receipt.amount, a) == worth(receipt.amount, b)
+    }
+  } by {
+    equal_rates_agree(receipt.amount, a, b)
   }
 }
 

@@ -75,7 +75,22 @@ proof fn receipts_keep_the_rules(
   itinerary.finds_business_days(days, trip.stops)
   itinerary.side_trips_are_not_business(trip.stops)
   prove screened.map(item => item.receipt) == trip.receipts
+  filings_agree(trip.receipts, days, trip.stops)
   due.copies_keep_the_rules(items, trip.receipts, trip.stops)
+}
+
+proof fn filings_agree(handed_in: [Receipt], days: [TravelDay], stops: [Stop]) {
+  require itinerary.are_days_of(days, stops)
+  claim duplicates.filings_of(handed_in, days) == due.filings(handed_in, stops)
+
+  itinerary.finds_business_days(days, stops)
+  prove every i, receipt in handed_in {
+    duplicates.filings_of(handed_in, days)[i].is_for_business == due.is_for_business(receipt, stops)
+  } by {
+    if receipt.expense is :hotel(nights, _) {
+      itinerary.finds_business_nights(days, stops, receipt.date, nights)
+    }
+  }
 }
 
 spec fn meals_ask_for(charges: [due.Charge], items: [AssessedReceipt]) -> Bool {

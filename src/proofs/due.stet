@@ -7,6 +7,95 @@ pub proof fn copies_keep_the_rules(items: [AssessedReceipt], receipts: [Receipt]
   require refuses_copies(items, filings(receipts, stops))
   claim rules.pays_no_copy(items) and rules.pays_each_bill_once(items)
   claim rules.pays_no_disguise(items, receipts)
+
+  spec all = filings(receipts, stops)
+  prove every later in 0..items.size, earlier in 0..later {
+    if is_same_bill(items[earlier].receipt, items[later].receipt)
+        or rules.is_same_purchase(items[earlier].receipt, items[later].receipt) {
+      items[earlier].verdict.approved == 0 or items[later].verdict.approved == 0
+    }
+  } by {
+    one_is_a_copy(earlier, later, all)
+  }
+
+  no_disguise_is_paid(items, receipts, all)
+}
+
+proof fn no_disguise_is_paid(items: [AssessedReceipt], receipts: [Receipt], all: [Filing]) {
+  require items.size == receipts.size, all.size == receipts.size, refuses_copies(items, all)
+  require every i, receipt in receipts { items[i].receipt == receipt and all[i].receipt == receipt }
+  claim rules.pays_no_disguise(items, receipts)
+
+  prove every paid, item in items, i, twin in receipts {
+    if item.verdict.approved > 0
+        and (looks_like(twin, item.receipt) or is_same_bill(twin, item.receipt))
+        and shows_more(twin, item.receipt) {
+      rules.may_be_apart(item.receipt, twin, receipts)
+    }
+  } by {
+    disguise_is_a_copy(paid, i, receipts, all)
+  }
+}
+
+proof fn one_is_a_copy(a: Int, b: Int, all: [Filing]) {
+  require 0 <= a < all.size, 0 <= b < all.size, a != b
+
+  spec (one, other) = (all[a].receipt, all[b].receipt)
+  claim if is_same_bill(one, other) or rules.is_same_purchase(one, other) {
+    is_copy(a, all) or is_copy(b, all)
+  }
+
+  if is_same_bill(one, other) or rules.is_same_purchase(one, other) {
+    prove if has_number(one) { goes_with(a, a, all) and goes_with(b, b, all) }
+    prove are_one_purchase(a, b, all) and are_one_purchase(b, a, all)
+    proof time.epoch_day_round_trip(one.date)
+    proof time.epoch_day_round_trip(other.date)
+    prove outranks(a, b, all) or outranks(b, a, all)
+  }
+}
+
+proof fn disguise_is_a_copy(paid: Int, twin: Int, receipts: [Receipt], all: [Filing]) {
+  require 0 <= paid < all.size, 0 <= twin < all.size, all.size == receipts.size
+  require every i, receipt in receipts { all[i].receipt == receipt }
+
+  spec (plain, full) = (receipts[paid], receipts[twin])
+
+  require looks_like(full, plain) or is_same_bill(full, plain), shows_more(full, plain)
+
+  claim is_copy(paid, all) or rules.may_be_apart(plain, full, receipts)
+
+  prove outranks(twin, paid, all)
+  if has_number(plain) == has_number(full) {
+    if spelling(plain.number) != spelling(full.number) { return }
+    prove if has_number(plain) { goes_with(paid, paid, all) and goes_with(twin, twin, all) }
+    prove are_one_purchase(twin, paid, all)
+    return
+  }
+
+  // Just one of the two is a slip, and there's a best bill for it to go with.
+  slip = if has_number(plain) { twin } else { paid }
+  bill = if has_number(plain) { paid } else { twin }
+  best = best_bill(receipts[slip], bill, all, all.size)
+  prove goes_with(slip, best, all) and goes_with(best, best, all) and goes_with(bill, bill, all)
+  if slip == paid {
+    prove are_one_purchase(best, paid, all) and outranks(best, paid, all)
+  } else if spelling(receipts[best].number) == spelling(plain.number) {
+    prove are_one_purchase(twin, paid, all)
+  }
+}
+
+// Finds the best bill for a slip, among `known` and the first `count` receipts.
+spec fn best_bill(slip: Receipt, known: Int, all: [Filing], count: Int) -> Int {
+  require 0 <= count <= all.size, 0 <= known < all.size, is_bill_for(all[known].receipt, slip)
+  claim 0 <= result < all.size and is_bill_for(all[result].receipt, slip)
+  claim every i in 0..count {
+    if is_bill_for(all[i].receipt, slip) { not outranks(i, result, all) }
+  }
+
+  if count == 0 { return known }
+  best = best_bill(slip, known, all, count - 1)
+  at = count - 1
+  if is_bill_for(all[at].receipt, slip) and outranks(at, best, all) { at } else { best }
 }
 
 pub proof fn hotels_keep_the_rules(

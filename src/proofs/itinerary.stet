@@ -42,3 +42,50 @@ pub proof fn each_night_has_a_stop(stops: [Stop], night: Int) {
 
   if stops.size > 1 { each_night_has_a_stop(stops[..stops.size - 1], night) }
 }
+
+proof fn finds_partial_days(stops: [Stop], begins: Date?, ends: Date?) {
+  require is_in_order(stops)
+  require begins == stops.first_where(stop => stop.purpose == :business)?.arrives
+  require ends == stops.last_where(stop => stop.purpose == :business)?.leaves
+  claim every date: Date {
+    is_partial_day(date, stops) == (date == begins or date == ends)
+  }
+
+  never_overlap(stops)
+  prove every date: Date { Date.from_day_number(date.day_number()) == date } by {
+    time.epoch_day_round_trip(date)
+  }
+}
+
+proof fn finds_day_at_work(stops: [Stop], date: Date) {
+  require is_in_order(stops)
+  claim is_business_day(date, stops)
+    == (is_spent_on(:business, date.day_number(), stops)
+      or any stop in stops { stop.purpose == :business and stop.leaves == date })
+
+  prove every day: Date { Date.from_day_number(day.day_number()) == day } by {
+    time.epoch_day_round_trip(day)
+  }
+}
+
+// Looking a stay up in `days` tells whether the itinerary gives it a business night.
+pub proof fn finds_business_nights(
+  days: [TravelDay],
+  stops: [Stop],
+  check_in: Date,
+  nights: Nights,
+) {
+  require are_days_of(days, stops)
+
+  spec from = check_in.day_number()
+  claim covers_business_night(days, check_in, nights)
+    == any night in from..from + nights { is_spent_on(:business, night, stops) }
+
+  never_overlap(stops)
+  prove every night: Int {
+    if is_spent_on(:business, night, stops) {
+      index = night - days[0].date.day_number()
+      0 <= index < days.size and days[index].night == :business
+    }
+  }
+}

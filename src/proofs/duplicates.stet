@@ -1,0 +1,133 @@
+// Shows that the receipts which `find_originals` passes over are those that `is_copy` speaks of.
+
+part of duplicates
+
+spec fn give_the_order(ranks: [Rank], filings: [Filing]) -> Bool {
+  ranks.size == filings.size and every a in 0..ranks.size, b in 0..ranks.size {
+    due.outranks(a, b, filings) == (ranks[a] > ranks[b] or (ranks[a] == ranks[b] and a < b))
+  }
+}
+
+proof fn ranks_agree(ranks: [Rank], filings: [Filing]) {
+  require ranks.size == filings.size
+  require every i, filing in filings {
+    ranks[i].detail == detail(filing.receipt.expense)
+      and ranks[i].is_for_business == filing.is_for_business
+      and ranks[i].earliness == -filing.receipt.date.day_number()
+      and ranks[i].has_number == due.has_number(filing.receipt)
+  }
+
+  claim give_the_order(ranks, filings)
+}
+
+// The receipt whose merchant, amount and mark say which purchase this one is for.
+spec fn stand_in(at: Int, bills: [Size], filings: [Filing]) -> Int {
+  require 0 <= at < filings.size, bills.size == filings.size
+
+  if due.has_number(filings[at].receipt) { at } else { bills[at] }
+}
+
+// Says that receipts which look alike have one entry in `bills`, and that a slip goes with it.
+spec fn are_bills_for(bills: [Size], filings: [Filing]) -> Bool {
+  count = filings.size
+  bills.size == count
+    and (every i, bill in bills {
+      bill < count and due.looks_like(filings[bill].receipt, filings[i].receipt)
+    })
+    and (every a in 0..count, b in 0..count {
+      if due.looks_like(filings[a].receipt, filings[b].receipt) { bills[a] == bills[b] }
+    })
+    and every a in 0..count, b in 0..count {
+      due.goes_with(a, b, filings)
+        == (due.has_number(filings[b].receipt) and b == stand_in(a, bills, filings))
+    }
+}
+
+proof fn slips_find_their_bills(
+  bills: [Size],
+  by_date: [Purchase],
+  slips_last: [Rank],
+  ranks: [Rank],
+  filings: [Filing],
+) {
+  spec count = filings.size
+
+  require bills.size == count, by_date.size == count, slips_last.size == count
+  require give_the_order(ranks, filings)
+  require every i, best in bills { is_best(best, by_date[i], by_date, slips_last, count) }
+  require every i, rank in ranks {
+    rank.detail >= 0
+      and if due.has_number(filings[i].receipt) {
+        slips_last[i] == rank
+      } else {
+        slips_last[i].detail < 0
+      }
+  }
+
+  require every a in 0..count, b in 0..count {
+    (by_date[a] == by_date[b]) == due.looks_like(filings[a].receipt, filings[b].receipt)
+  }
+
+  claim are_bills_for(bills, filings)
+
+  prove every a in 0..count, b in 0..count {
+    if due.is_bill_for(filings[b].receipt, filings[a].receipt) {
+      due.has_number(filings[bills[a]].receipt)
+        and (b == bills[a] or due.outranks(bills[a], b, filings))
+    }
+  }
+}
+
+proof fn purchases_agree(
+  purchases: [Purchase],
+  printed: [Purchase],
+  bills: [Size],
+  filings: [Filing],
+) {
+  spec count = filings.size
+
+  require purchases.size == count, printed.size == count, are_bills_for(bills, filings)
+  require every i in 0..count { purchases[i] == printed[stand_in(i, bills, filings)] }
+  require every a in 0..count, b in 0..count {
+    (one, other) = (filings[a].receipt, filings[b].receipt)
+    (printed[a] == printed[b])
+      == (rules.is_same_bill(one, other)
+        or (not due.has_number(one) and not due.has_number(other) and due.looks_like(one, other)))
+  }
+
+  claim every a in 0..count, b in 0..count {
+    due.are_one_purchase(a, b, filings) == (purchases[a] == purchases[b])
+  } by {
+    spec (x, y) = (stand_in(a, bills, filings), stand_in(b, bills, filings))
+    prove if due.are_one_purchase(a, b, filings) {
+      x == y or rules.is_same_bill(filings[x].receipt, filings[y].receipt)
+    }
+  }
+}
+
+proof fn best_are_not_copies(
+  originals: [Size],
+  purchases: [Purchase],
+  ranks: [Rank],
+  filings: [Filing],
+) {
+  spec count = filings.size
+
+  require originals.size == count, purchases.size == count, give_the_order(ranks, filings)
+  require every i, best in originals { is_best(best, purchases[i], purchases, ranks, count) }
+  require every a in 0..count, b in 0..count {
+    due.are_one_purchase(a, b, filings) == (purchases[a] == purchases[b])
+  }
+
+  claim every i, original in originals { (original != i) == is_copy(i, filings) }
+
+  prove every i, original in originals {
+    if original != i {
+      due.are_one_purchase(original, i, filings) and due.outranks(original, i, filings)
+    }
+  }
+
+  prove every i, original in originals, j in 0..count {
+    if original == i and due.are_one_purchase(j, i, filings) { not due.outranks(j, i, filings) }
+  }
+}
