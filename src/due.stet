@@ -67,7 +67,7 @@ pub spec fn goes_with(at: Int, bill: Int, filings: [Filing]) -> Bool {
   }
 }
 
-pub spec fn is_bill_for(bill: Receipt, slip: Receipt) -> Bool {
+spec fn is_bill_for(bill: Receipt, slip: Receipt) -> Bool {
   has_number(bill) and looks_like(bill, slip)
 }
 

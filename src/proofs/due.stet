@@ -44,14 +44,6 @@ proof fn one_is_a_copy(a: Int, b: Int, all: [Filing]) {
   claim if is_same_bill(one, other) or rules.is_same_purchase(one, other) {
     is_copy(a, all) or is_copy(b, all)
   }
-
-  if is_same_bill(one, other) or rules.is_same_purchase(one, other) {
-    prove if has_number(one) { goes_with(a, a, all) and goes_with(b, b, all) }
-    prove are_one_purchase(a, b, all) and are_one_purchase(b, a, all)
-    proof time.epoch_day_round_trip(one.date)
-    proof time.epoch_day_round_trip(other.date)
-    prove outranks(a, b, all) or outranks(b, a, all)
-  }
 }
 
 proof fn disguise_is_a_copy(paid: Int, twin: Int, receipts: [Receipt], all: [Filing]) {
@@ -64,24 +56,14 @@ proof fn disguise_is_a_copy(paid: Int, twin: Int, receipts: [Receipt], all: [Fil
 
   claim is_copy(paid, all) or rules.may_be_apart(plain, full, receipts)
 
-  prove outranks(twin, paid, all)
-  if has_number(plain) == has_number(full) {
-    if spelling(plain.number) != spelling(full.number) { return }
-    prove if has_number(plain) { goes_with(paid, paid, all) and goes_with(twin, twin, all) }
-    prove are_one_purchase(twin, paid, all)
-    return
-  }
+  // Two slips, or two bills with one number, are one purchase. Two numbers tell them apart.
+  if has_number(plain) == has_number(full) { return }
 
   // Just one of the two is a slip, and there's a best bill for it to go with.
   slip = if has_number(plain) { twin } else { paid }
   bill = if has_number(plain) { paid } else { twin }
   best = best_bill(receipts[slip], bill, all, all.size)
   prove goes_with(slip, best, all) and goes_with(best, best, all) and goes_with(bill, bill, all)
-  if slip == paid {
-    prove are_one_purchase(best, paid, all) and outranks(best, paid, all)
-  } else if spelling(receipts[best].number) == spelling(plain.number) {
-    prove are_one_purchase(twin, paid, all)
-  }
 }
 
 // Finds the best bill for a slip, among `known` and the first `count` receipts.

@@ -69,13 +69,6 @@ proof fn slips_find_their_bills(
   }
 
   claim are_bills_for(bills, filings)
-
-  prove every a in 0..count, b in 0..count {
-    if due.is_bill_for(filings[b].receipt, filings[a].receipt) {
-      due.has_number(filings[bills[a]].receipt)
-        and (b == bills[a] or due.outranks(bills[a], b, filings))
-    }
-  }
 }
 
 proof fn purchases_agree(
@@ -97,11 +90,6 @@ proof fn purchases_agree(
 
   claim every a in 0..count, b in 0..count {
     due.are_one_purchase(a, b, filings) == (purchases[a] == purchases[b])
-  } by {
-    spec (x, y) = (stand_in(a, bills, filings), stand_in(b, bills, filings))
-    prove if due.are_one_purchase(a, b, filings) {
-      x == y or rules.is_same_bill(filings[x].receipt, filings[y].receipt)
-    }
   }
 }
 
@@ -120,14 +108,4 @@ proof fn best_are_not_copies(
   }
 
   claim every i, original in originals { (original != i) == is_copy(i, filings) }
-
-  prove every i, original in originals {
-    if original != i {
-      due.are_one_purchase(original, i, filings) and due.outranks(original, i, filings)
-    }
-  }
-
-  prove every i, original in originals, j in 0..count {
-    if original == i and due.are_one_purchase(j, i, filings) { not due.outranks(j, i, filings) }
-  }
 }

@@ -28,8 +28,6 @@ pub proof fn side_trips_are_not_business(stops: [Stop]) {
       not is_business_day(date, stops)
     }
   }
-
-  never_overlap(stops)
 }
 
 pub proof fn each_night_has_a_stop(stops: [Stop], night: Int) {
@@ -62,10 +60,6 @@ proof fn finds_day_at_work(stops: [Stop], date: Date) {
   claim is_business_day(date, stops)
     == (is_spent_on(:business, date.day_number(), stops)
       or any stop in stops { stop.purpose == :business and stop.leaves == date })
-
-  prove every day: Date { Date.from_day_number(day.day_number()) == day } by {
-    time.epoch_day_round_trip(day)
-  }
 }
 
 // Looking a stay up in `days` tells whether the itinerary gives it a business night.

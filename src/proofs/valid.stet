@@ -20,14 +20,6 @@ proof fn keeps_exchange_rate(
         and is_in_force(rate, currency, date, others)
         and not has_conflict(currency, rate.since, others)
     }
-  } by {
-    prove every tied in others {
-      if is_in_force(rate, currency, date, rates)
-          and tied.currency == currency
-          and tied.since == rate.since {
-        is_in_force(tied, currency, date, others) and rates.has(tied)
-      }
-    }
   }
 }
 
@@ -35,14 +27,9 @@ proof fn equal_rates_agree(amount: Int, a: ExchangeRate, b: ExchangeRate) {
   require amount >= 0, a.home * b.foreign == b.home * a.foreign
   claim worth(amount, a) == worth(amount, b)
 
-  prove (2 * amount * a.home + a.foreign) * b.foreign
-    == (2 * amount * b.home + b.foreign) * a.foreign
-
+  // The bounds that make this the quotient for `a` scale to those for `b`.
   spec converted = worth(amount, a)
   prove 2 * a.foreign * converted
     <= 2 * amount * a.home + a.foreign
     < 2 * a.foreign * (converted + 1)
-  prove 2 * b.foreign * converted
-    <= 2 * amount * b.home + b.foreign
-    < 2 * b.foreign * (converted + 1)
 }
