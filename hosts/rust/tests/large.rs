@@ -36,3 +36,25 @@ fn the_longest_trip_that_dates_allow() {
     assert_eq!(assessment.allowances.len(), 3_652_425);
     assert_eq!(assessment.totals.approved, 3_652_425 * 80_00 - 2 * 20_00);
 }
+
+#[test]
+fn many_places_spelled_differently_and_many_copies_of_one_bill() {
+    let month = |n: i64| TimeDate { year: 2027 + n / 12, month: 1 + n % 12, day: 1 };
+    let mut policy = sample::policy();
+    let paris = policy.places["Paris"].clone();
+    policy.places = (0..20_000).map(|n| (format!("Town {n}"), paris.clone())).collect();
+
+    let mut trip = Trip::with_defaults(vec![]);
+    for n in 0..10_000 {
+        let (arrives, leaves) = (month(n), month(n + 1));
+        let place = format!("TOWN {n}");
+        trip.stops.push(Stop { place, arrives, leaves, purpose: Purpose::Business });
+        let mut ticket = receipt(1, "Air", "EUR", 400_00, Expense::Other);
+        (ticket.date, ticket.number) = (arrives, "T-1".into());
+        trip.receipts.push(ticket);
+    }
+
+    let assessment = assess(&trip, &policy, &[]).unwrap();
+    let days = assessment.allowances.len() as i64;
+    assert_eq!(assessment.totals.approved, days * 80_00 - 2 * 20_00 + 400_00);
+}
