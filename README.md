@@ -62,7 +62,7 @@ Keep the memory limit, since the library sets no limit on a trip's length. A tri
 
 These rules have limits:
 
-- Different amounts are different purchases, since a bill may be split. So a bill that's handed in with and without its tip is paid twice, as is one that's handed in in two currencies.
+- Different amounts are different purchases, since a bill may be split. So a bill that's handed in with and without its tip is paid twice, as is one that's entered in two currencies.
 - If a till repeats its numbers, equal amounts under one number are paid once.
 - Meals and fares go by their day. So a private fare on a business day is paid, and the flight home on a personal day isn't.
 
@@ -70,9 +70,9 @@ NOTES.md has the finer rules.
 
 ## What's proved
 
-These are claims on `assess`, and hold for every input. A business day is one that a business stop includes, counting its days of arrival and of leaving.
+These are claims on `assess` and on the terms that it's judged by, and hold for every input. A business day is one that a business stop includes, counting its days of arrival and of leaving.
 
-They take each receipt as the caller describes it. A dinner that's only ever filed as `Expense::Other` counts as a fare, so it's paid in full beside the dinner allowance. Two receipts count as copies only if their merchant, currency and amount all match, and a number or a date links them.
+They take each receipt as the caller describes it. A dinner that's only ever filed as `Expense::Other` counts as a fare, so it's paid in full beside the dinner allowance. Two receipts count as copies only if their merchant, currency and amount all match, and a number or a date links them. The proofs also assume that the two library functions which fold a name return.
 
 **The books balance.**
 
@@ -100,16 +100,18 @@ They take each receipt as the caller describes it. A dinner that's only ever fil
 
 - Valid input has stops that join up, rates for each place that governs a day, hosted meals within the trip, and for each foreign receipt an exchange rate that no other of its currency and date contradicts. Anything else fails.
 - Valid input can fail only as too large. It doesn't if there are at most 10 million receipts, and no allowance rate or receipt is over 100 billion units, at any of its currency's exchange rates.
+- Exchange rates that a receipt doesn't need never change whether it can be converted, or what it's worth.
 - `assess` never panics. It can still run out of memory.
 
 ## What's only tested
 
 - Which reason each cut gets, how a refused amount is divided among reasons, and which receipt a duplicate points to.
 - Which of one meal's receipts is cut when together they exceed the cap. Their total is proved.
+- That exchange rates which no receipt needs leave the rest of the answer the same too.
 - Which `Problem` faulty input gets, and the wording of reasons and problems.
 - That merchants, numbers and places match without regard to case, accents or outer spaces. The claims and the code both leave that to `unicode.name_key` and `text_search.fold`.
 - The Rust caller and its statement, and time and memory.
 
-The tests are worked examples, the Rust caller's own, and a plain model that's compared on every amount and reason. The model runs on generated trips, at any partial-day percentage, on every pair from a set of bills on a two-night trip, and on every three from a set of bills that look alike.
+The tests are worked examples, the Rust caller's own, and a plain model that's compared on every amount and reason. The model runs on generated trips, at any partial-day percentage, on generated bills for one amount with any dates, on every pair from a set of bills on a two-night trip, and on every three from a set of bills that look alike.
 
 The ranges of the arguments, such as amounts, dates and the percentage, are checked on every call.
