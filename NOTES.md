@@ -8,12 +8,15 @@ None.
 2. Every amount that is cut has a reason.
 3. A meal is never paid through both an allowance and a receipt, even a breakfast on a hotel bill.
 4. Each day uses the rate for the place where the traveler slept, or last slept on the day home.
-5. The company pays nothing for a personal day, a personal night or a meal that the host paid for.
+5. The company pays nothing for a personal day, a personal night or a meal that the host paid for. The one exception is a ticket, which may be paid for travel on a personal day.
 6. A receipt that is handed in twice is paid at most once.
 7. No night costs the company more than its hotel cap, however many bills cover it.
 8. A numbered bill is paid at most once, whatever dates its copies carry.
 9. Personal nights added at either end of a trip never change which days are business days, or which are partial.
 10. Exchange rates for a currency or a date that no receipt needs never change the answer.
+11. A detour's tickets never cost the company more than its direct fare, if given, however many there are.
+12. No ticket is paid for a detour that ends where it began.
+13. The rules on journeys change no amount and no cut of a trip without tickets or direct fares.
 
 ## Other rules that a user would notice
 
@@ -33,12 +36,25 @@ Meals and hotels:
 - A hotel bill isn't reduced for a breakfast that the host paid for.
 - A hosted meal outside the trip is an error. One that's listed twice counts once.
 
+Tickets and detours:
+- Journeys count from 0. Journey 0 goes from home to the first stop, and the last goes home, so three stops make four journeys, even if some share a place.
+- A ticket's claimed amount is spread evenly over the journeys that it names. The earliest journeys take the odd units, in whatever order they're named.
+- A detour is a whole run of personal stops, with or without nights, and the journeys into, between and out of them. Its ends are the business stop, or home, on either side. Places are compared as merchants are, and home matches only home, so not a stop that's called "Home".
+- A share outside any detour is paid in full. Within one, the first of these that applies decides:
+  1. If both ends are the same place, every share is refused as personal. A direct fare for it is accepted, and changes nothing.
+  2. If it has a direct fare, that caps all its shares together, used up in the order handed in.
+  3. If some of its journeys go straight from the first end's place to the second's, shares for the earliest are paid in full, and all others are refused as personal.
+  4. Otherwise every share is refused because no direct fare was given.
+- A direct fare is in the policy's currency, and names its detour by that detour's first journey. It may be 0, and isn't itself claimed.
+- A ticket has at most one cut for each reason, in this order: personal, no direct fare, over the direct fare. One that's a copy is refused whole as a duplicate, and uses up no direct fare.
+- The call fails for a ticket, even a copy, that names no journey, one that doesn't exist (such as a negative one) or one twice. It fails for a direct fare that names no detour's first journey, or is the second for its detour. The problem names the receipt or the direct fare.
+
 Receipts and their copies:
-- A receipt is dated by the day that it was used, so a flight that's dated by its purchase is refused as outside the trip. A hotel bill is dated, and converted, by its check-in.
+- A ticket is dated, and converted, by its purchase, and is never cut for its date. A hotel bill goes by its check-in. Any other receipt is dated by the day that it was used, so a flight that's filed as "other" and dated by an earlier purchase is refused as outside the trip.
 - Receipts with the same merchant, printed number, currency and amount are one purchase, whatever their dates and their kinds of expense. Different amounts are different purchases. Other trips' receipts aren't looked at.
-- The copy that says the most is the one assessed: a hotel bill that includes breakfast, then any other hotel bill or a meal, and then the rest. Among equals it's one on a business day (for a hotel bill, one that covers a business night), then the earliest dated, then one with a number, and then the first handed in.
-- A slip without a number goes only with receipts of its own date, merchant, currency and amount, so a second metro ticket without a number is refused. If some of those have numbers, it goes with the one that comes first in the order above, and so with that bill's other copies.
-- If copies name different meals or stays, only the one that's assessed counts. A bill that's handed in as a lunch and then as a dinner is paid as the lunch, and the dinner keeps its allowance.
+- The copy that says the most is the one assessed: a hotel bill that includes breakfast, then any other hotel bill or a meal, then a ticket, and then the rest. Among equals it's one on a business day (for a hotel bill, one that covers a business night, and for tickets this plays no part), then the earliest dated, then one with a number, and then the first handed in.
+- A slip without a number goes only with receipts of its own date, merchant, currency and amount, so a second metro fare without a number is refused. If some of those have numbers, it goes with the one that comes first in the order above, and so with that bill's other copies.
+- If copies name different meals, stays or journeys, only the one that's assessed counts. A bill that's handed in as a lunch and then as a dinner is paid as the lunch, and the dinner keeps its allowance.
 - Merchants and receipt numbers are compared without regard to case, accents or spaces at either end. Currencies have to match exactly.
 
 Amounts:
