@@ -30,7 +30,7 @@ Problem is Shown {
       :stop_runs_backward(index) => "stop {index + 1} ends before it begins"
       :stops_do_not_join(index) =>
         "stop {index + 1} doesn't begin on the day that stop {index} ends"
-      :unknown_place(place) => "the policy has no rates for {place}"
+      :unknown_place(place) => "{place} matches no place in the policy, or several"
       :hosted_meal_outside_trip(index) => "hosted meal {index + 1} isn't on a day of the trip"
       :no_exchange_rate(currency, date) => "there's no exchange rate for {currency} on {date}"
       :conflicting_exchange_rates(currency, date) => "{currency} has two exchange rates on {date}"

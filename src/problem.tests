@@ -7,7 +7,7 @@ test wording {
   :no_stops                                    => "the itinerary has no stops"
   :stop_runs_backward(0)                       => "stop 1 ends before it begins"
   :stops_do_not_join(2)                        => "stop 3 doesn't begin on the day that stop 2 ends"
-  :unknown_place("Oslo")                       => "the policy has no rates for Oslo"
+  :unknown_place("cordoba")                    => "cordoba matches no place in the policy, or several"
   :hosted_meal_outside_trip(1)                 => "hosted meal 2 isn't on a day of the trip"
   :no_exchange_rate("GBP", march(4))           => "there's no exchange rate for GBP on 2027-03-04"
   :conflicting_exchange_rates("GBP", march(4)) => "GBP has two exchange rates on 2027-03-04"

@@ -34,7 +34,7 @@ Reason is Shown {
       :duplicate(original) => "a duplicate of receipt {original + 1}"
       :outside_trip => "outside the dates of the trip"
       :personal => "part of a personal side trip"
-      :partial_day => "the first and last days are partial days"
+      :partial_day => "the first and last business days are partial days"
       :paid_by_host => "the host paid for this meal"
       :included_in_hotel => "the hotel bill includes this breakfast"
       :over_hotel_cap => "over the nightly hotel cap"

@@ -1,9 +1,9 @@
                                                                            claimed  approved
 2027-03-04 Paris                                                             80.00     60.00
-  less   3.00: the first and last days are partial days (breakfast)
-  less   6.00: the first and last days are partial days (lunch)
-  less   9.00: the first and last days are partial days (dinner)
-  less   2.00: the first and last days are partial days (incidentals)
+  less   3.00: the first and last business days are partial days (breakfast)
+  less   6.00: the first and last business days are partial days (lunch)
+  less   9.00: the first and last business days are partial days (dinner)
+  less   2.00: the first and last business days are partial days (incidentals)
 2027-03-05 Paris                                                             80.00      8.00
   less  12.00: the hotel bill includes this breakfast (breakfast)
   less  24.00: the host paid for this meal (lunch)
@@ -18,10 +18,10 @@
 2027-03-08 London                                                           100.00    100.00
 2027-03-09 London                                                           100.00    100.00
 2027-03-10 London                                                           100.00     75.00
-  less   4.00: the first and last days are partial days (breakfast)
-  less   7.00: the first and last days are partial days (lunch)
-  less  11.00: the first and last days are partial days (dinner)
-  less   3.00: the first and last days are partial days (incidentals)
+  less   4.00: the first and last business days are partial days (breakfast)
+  less   7.00: the first and last business days are partial days (lunch)
+  less  11.00: the first and last business days are partial days (dinner)
+  less   3.00: the first and last business days are partial days (incidentals)
 2027-03-07 Receipt 1, Taxi Riviera                                           32.00      0.00
   less  32.00: part of a personal side trip
 2027-03-08 Receipt 2, Heathrow Express                                       29.60     29.60
