@@ -17,6 +17,7 @@ import ./src/policy { Policy }
 import ./src/problem { Problem }
 import ./src/receipts { AssessedReceipt, Receipt }
 import ./src/rules
+import ./src/tickets
 import ./src/trip_policy { TripPolicy }
 import ./src/valid
 import ./src/verdict { Amount, Verdict }
@@ -135,6 +136,7 @@ export fn assess(trip: Trip, policy: Policy, exchange_rates: [ExchangeRate]) -> 
 
   days = travel_days(trip.stops)
   proof places_agree(days, trip.stops, policy)
+  tickets.check_journeys(trip.receipts, trip.stops.size + 1)
   exchange = Exchange(policy.currency, exchange_rates)
   var items = receipts.screen(trip.receipts, days, exchange)
   spec screened = items

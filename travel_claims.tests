@@ -391,23 +391,24 @@ test "a copy that says less doesn't hide a hotel bill's cap or its breakfasts" {
   expect assessment.allowances.map(day => day.breakfast.approved) == [900, 0, 0]
 }
 
-fn ticket(date: Date, number: Str = "T-1") -> Receipt {
+// A flight that's filed as another expense, and not as a ticket.
+fn air_fare(date: Date, number: Str = "T-1") -> Receipt {
   Receipt { ..receipt(1, 40_000), date, merchant: "Air", number }
 }
 
 test "a numbered bill that's handed in with two dates is paid once, for the earlier" {
-  expect outcomes(in_paris([ticket(march(3)), ticket(march(1))]))
+  expect outcomes(in_paris([air_fare(march(3)), air_fare(march(1))]))
     == [(0, [(:duplicate(1), 40_000)]), (40_000, [])]
 }
 
-test "a ticket is paid for its day of travel, though a copy is dated by its purchase" {
+test "a fare is paid for its day of travel, though a copy is dated by its purchase" {
   bought = Date.of(2027, 2, 8) else panic("that's a date")
-  expect outcomes(in_paris([ticket(bought), ticket(march(3))]))
+  expect outcomes(in_paris([air_fare(bought), air_fare(march(3))]))
     == [(0, [(:outside_trip, 40_000)]), (40_000, [])]
 }
 
-test "tickets without numbers on two dates are both paid" {
-  expect outcomes(in_paris([ticket(march(3), ""), ticket(march(1), "")]))
+test "fares without numbers on two dates are both paid" {
+  expect outcomes(in_paris([air_fare(march(3), ""), air_fare(march(1), "")]))
     == [(40_000, []), (40_000, [])]
 }
 

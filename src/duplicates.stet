@@ -31,15 +31,20 @@ fn purchase_of(receipt: Receipt) -> Purchase {
 
 // How much a receipt says about what it's for.
 table detail(expense: Expense) -> Int {
-  :hotel(_, true)              => 2
-  :hotel(_, false) or :meal(_) => 1
+  :hotel(_, true)              => 3
+  :hotel(_, false) or :meal(_) => 2
+  :ticket(_)                   => 1
   :other                       => 0
 }
 
 // Says that a receipt is from a business day, or is a hotel bill that covers a business night.
+// The day on which a ticket was bought says nothing of what it's for.
 fn is_for_business(receipt: Receipt, days: [TravelDay]) -> Bool {
-  if receipt.expense is :hotel(nights, _) { return has_business_night(days, receipt.date, nights) }
-  day_on(days, receipt.date)?.purpose == :business
+  match receipt.expense {
+    :hotel(nights, _) => has_business_night(days, receipt.date, nights)
+    :ticket(_) => false
+    :meal(_) | :other => day_on(days, receipt.date)?.purpose == :business
+  }
 }
 
 // The copy with the highest rank is assessed. Detail comes first, since a vaguer copy would get

@@ -1,6 +1,6 @@
 import ./itinerary { travel_days }
 import ./receipts { Nights }
-import ./samples { hotel, march, receipt, stop }
+import ./samples { hotel, march, receipt, stop, ticket }
 import ./verdict { Verdict }
 
 // For each receipt, gives the index of the one that it's refused as a copy of. The trip has
@@ -18,8 +18,8 @@ fn originals(receipts: [Receipt]) -> List<Size?> {
 fn numbered(number: Str) -> Receipt { Receipt { ..receipt(1, 900), number } }
 
 test "every later copy points to the first" {
-  ticket = numbered(each("", "A7"))
-  expect originals([receipt(2, 900), ticket, ticket, ticket]) == [none, none, 1, 1]
+  fare = numbered(each("", "A7"))
+  expect originals([receipt(2, 900), fare, fare, fare]) == [none, none, 1, 1]
 }
 
 test "case, and spaces at either end, don't hide a copy" {
@@ -109,4 +109,21 @@ test "a slip doesn't join two bills that have different numbers" {
   (one, other) = (numbered("A7"), numbered("A8"))
   expect originals([dated(6, one), dated(6, other), dated(6, numbered("")), dated(5, other)])
     == [none, 3, 0, none]
+}
+
+test "a ticket says more than another expense, and less than a meal or a hotel bill" {
+  bill = ticket(900, [0])
+  expect originals([dated(5, Receipt { ..bill, expense: :other }), bill]) == [1, none]
+  fuller = Receipt { ..bill, expense: each(:meal(:lunch), :hotel(1, false), :hotel(1, true)) }
+  expect originals([bill, dated(9, fuller)]) == [1, none]
+}
+
+test "of two tickets the earlier is assessed, even if the other is from a business day" {
+  bill = ticket(900, [0])
+  expect originals([dated(6, bill), dated(each(1, 4), bill)]) == [1, none]
+}
+
+test "of two tickets from one day, one with a number is assessed, and otherwise the first" {
+  bill = ticket(900, [1])
+  expect originals([Receipt { ..bill, number: "" }, bill, ticket(900, [0])]) == [1, none, 1]
 }

@@ -20,6 +20,12 @@ pub type Problem =
   | no_exchange_rate(currency: Text, date: Date)
   // A receipt needs this currency's rate from this date, and there are two of different value.
   | conflicting_exchange_rates(currency: Text, date: Date)
+  // This receipt is a ticket that names no journey.
+  | ticket_without_journey(index: Size)
+  // This receipt is a ticket for a journey that the trip doesn't have.
+  | unknown_journey(index: Size)
+  // This receipt is a ticket that names one journey twice.
+  | repeated_journey(index: Size)
   // An amount or a total doesn't fit in 64 bits.
   | too_large
 
@@ -34,6 +40,9 @@ Problem is Shown {
       :hosted_meal_outside_trip(index) => "hosted meal {index + 1} isn't on a day of the trip"
       :no_exchange_rate(currency, date) => "there's no exchange rate for {currency} on {date}"
       :conflicting_exchange_rates(currency, date) => "{currency} has two exchange rates on {date}"
+      :ticket_without_journey(index) => "receipt {index + 1} is a ticket that names no journey"
+      :unknown_journey(index) => "receipt {index + 1} names a journey that doesn't exist"
+      :repeated_journey(index) => "receipt {index + 1} names a journey twice"
       :too_large => "an amount is too large to work with"
     }
   }

@@ -2,7 +2,7 @@ import ./samples { march }
 
 fn wording(problem: Problem) -> Text { "{problem}" }
 
-// People count stops and meals from 1.
+// People count stops, meals and receipts from 1.
 test wording {
   :no_stops                                    => "the itinerary has no stops"
   :stop_runs_backward(0)                       => "stop 1 ends before it begins"
@@ -11,5 +11,8 @@ test wording {
   :hosted_meal_outside_trip(1)                 => "hosted meal 2 isn't on a day of the trip"
   :no_exchange_rate("GBP", march(4))           => "there's no exchange rate for GBP on 2027-03-04"
   :conflicting_exchange_rates("GBP", march(4)) => "GBP has two exchange rates on 2027-03-04"
+  :ticket_without_journey(0)                   => "receipt 1 is a ticket that names no journey"
+  :unknown_journey(1)                          => "receipt 2 names a journey that doesn't exist"
+  :repeated_journey(2)                         => "receipt 3 names a journey twice"
   :too_large                                   => "an amount is too large to work with"
 }

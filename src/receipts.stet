@@ -20,12 +20,16 @@ pub type Expense =
   // night.
   | hotel(nights: Nights, includes_breakfast: Bool)
   | meal(Meal)
-  // Fares, fees and anything else that has no cap.
+  // Travel on these journeys, in any order. Journey 0 goes from home to the first stop, the next
+  // goes on to the second, and the last goes home.
+  | ticket(journeys: List<Int>)
+  // Local fares, fees and anything else that goes by its day and has no cap.
   | other
 
 pub data Receipt {
   expense: Expense,
-  // The day on which the expense was used, even if it was paid for earlier.
+  // The day on which the expense was used, even if it was paid for earlier. But a ticket is dated
+  // by its purchase.
   date: Date,
   merchant: Text,
   // The number that's printed on it, or empty if it has none.
@@ -63,14 +67,14 @@ pub spec fn standing(items: [AssessedReceipt]) -> [Charge] {
 
 pub spec fn keeps_business_days(items: [AssessedReceipt], days: [TravelDay]) -> Bool {
   every item in items {
-    is_kept =
-      item.receipt.expense is :hotel(_, _) or day_on(days, item.receipt.date)?.purpose == :business
+    is_kept = item.receipt.expense is :hotel(_, _) | :ticket(_)
+      or day_on(days, item.receipt.date)?.purpose == :business
     item.verdict.approved == if is_kept { item.verdict.claimed } else { 0 }
   }
 }
 
 // Converts each receipt, and refuses those that aren't for a business day of the trip. A hotel
-// bill is left to be checked night by night.
+// bill is left to be checked night by night, and a ticket journey by journey.
 pub fn screen(receipts: [Receipt], days: [TravelDay], exchange: Exchange) -> List<AssessedReceipt>
     fails Problem {
   claim if succeeds {
@@ -99,7 +103,7 @@ pub fn screen(receipts: [Receipt], days: [TravelDay], exchange: Exchange) -> Lis
   var items = List<AssessedReceipt>()
   for receipt in receipts {
     var verdict = Verdict.in_full(exchange.convert(receipt.amount, receipt.currency, receipt.date))
-    if receipt.expense is not :hotel(_, _) { check_day(edit verdict, receipt.date, days) }
+    if receipt.expense is :meal(_) | :other { check_day(edit verdict, receipt.date, days) }
     items.push(AssessedReceipt { receipt, verdict })
   }
 

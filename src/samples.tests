@@ -7,6 +7,10 @@ import ./policy { Policy, Rates }
 import ./receipts { Expense, Nights, Receipt }
 import ./verdict { Amount, Reason, Verdict }
 
+pub fn february(day: Int) -> Date {
+  Date.of(2027, 2, day) else panic("February has no day {day}")
+}
+
 pub fn march(day: Int) -> Date { Date.of(2027, 3, day) else panic("March has no day {day}") }
 
 pub fn stop(place: Str, arrives: Int, leaves: Int, purpose: Purpose = :business) -> Stop {
@@ -26,6 +30,18 @@ pub fn hotel(
   includes_breakfast: Bool = false,
 ) -> Receipt {
   receipt(check_in, cents, :hotel(nights: nights, includes_breakfast: includes_breakfast))
+}
+
+// It's bought weeks before any sample trip.
+pub fn ticket(cents: Amount, take journeys: List<Int>) -> Receipt {
+  Receipt {
+    expense: :ticket(journeys),
+    date: february(8),
+    merchant: "Rail",
+    number: "T-1",
+    currency: "EUR",
+    amount: cents,
+  }
 }
 
 // A full day comes to 80.00 in Paris, 100.00 in London and 60.00 in Nice.
