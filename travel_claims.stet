@@ -11,6 +11,7 @@ import ./src/duplicates
 import ./src/exchange { Exchange, ExchangeRate }
 import ./src/hotels
 import ./src/itinerary { Stop, TravelDay, travel_days }
+import ./src/journeys
 import ./src/meal_receipts
 import ./src/meals { DatedMeal, Meal, PaidMeals }
 import ./src/policy { Policy }
@@ -136,7 +137,8 @@ export fn assess(trip: Trip, policy: Policy, exchange_rates: [ExchangeRate]) -> 
 
   days = travel_days(trip.stops)
   proof places_agree(days, trip.stops, policy)
-  tickets.check_journeys(trip.receipts, trip.stops.size + 1)
+  coverage = journeys.coverage_of(trip.stops)
+  tickets.check_journeys(trip.receipts, coverage.size)
   exchange = Exchange(policy.currency, exchange_rates)
   var items = receipts.screen(trip.receipts, days, exchange)
   spec screened = items
@@ -144,6 +146,7 @@ export fn assess(trip: Trip, policy: Policy, exchange_rates: [ExchangeRate]) -> 
   spec admitted = items
   trip_policy = TripPolicy(policy, days)
   hotels.apply_caps(edit items, days, trip_policy)
+  tickets.cut_detours(edit items, coverage)
   spec capped = items
   proof receipts_fit(capped)
 

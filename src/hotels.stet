@@ -12,7 +12,7 @@ import ./policy { Policy }
 import ./receipts { AssessedReceipt, Nights, only_cut, standing }
 import ./rules { hotel_cap_in, hotel_pays_for_breakfast }
 import ./trip_policy { TripPolicy }
-import ./verdict { Amount, Verdict }
+import ./verdict { Amount, Verdict, even_share, first_shares }
 
 // Limits the hotel bills to the business nights of the trip, and each night to its cap. Bills for
 // the same night share its cap, in the order that they were handed in.
@@ -83,13 +83,13 @@ fn cap_bill(
     invariant within_cap
       <= on_business
       <= on_trip
-      <= price_of_first(verdict.claimed, nights, index - start)
+      <= first_shares(verdict.claimed, nights, index - start)
     invariant within_cap == (old caps_left).sum() - caps_left.sum()
 
     // What's paid comes out of the caps of the business nights so far.
     invariant takes_shares(caps_left, old caps_left, bill, days, index)
 
-    price = price_of_night(verdict.claimed, nights, index - start)
+    price = even_share(verdict.claimed, nights, index - start)
     prove price == share(bill, days[index].date.day_number())
     on_trip = on_trip.checked_add(price) else panic("a bill's nights add up to the bill")
     if days[index].night == :personal { continue }
@@ -166,11 +166,4 @@ fn billed_days(check_in: Date, nights: Nights, days: [TravelDay]) -> (Int, Int) 
   first = days.first() else panic("a trip has at least one day")
   start = time.days_between(first.date, check_in)
   (start, start + min(nights, days.size - 1 - start))
-}
-
-// Spreads a bill evenly over its nights, counted from 0. The first nights take any odd units.
-fn price_of_night(bill: Amount, nights: Nights, night: Int) -> Amount {
-  require 0 <= night < nights
-
-  bill / nights + if night < bill % nights { 1 } else { 0 }
 }

@@ -33,12 +33,12 @@ pub fn hotel(
 }
 
 // It's bought weeks before any sample trip.
-pub fn ticket(cents: Amount, take journeys: List<Int>) -> Receipt {
+pub fn ticket(cents: Amount, take journeys: List<Int>, number: Str = "T-1") -> Receipt {
   Receipt {
     expense: :ticket(journeys),
     date: february(8),
     merchant: "Rail",
-    number: "T-1",
+    number,
     currency: "EUR",
     amount: cents,
   }

@@ -2,8 +2,10 @@
 
 must only panic explicitly
 
+import ./journeys { Coverage }
 import ./problem { Problem }
-import ./receipts { Receipt }
+import ./receipts { AssessedReceipt, Receipt }
+import ./verdict { Amount, Verdict, even_share }
 
 // Fails unless each ticket names some of the trip's journeys, once each.
 pub fn check_journeys(receipts: [Receipt], journey_count: Int) fails Problem {
@@ -18,4 +20,30 @@ pub fn check_journeys(receipts: [Receipt], journey_count: Int) fails Problem {
       seen.add(journey)
     }
   }
+}
+
+// Cuts each ticket by its shares for the journeys that the company doesn't cover.
+pub fn cut_detours(edit items: [AssessedReceipt], coverage: [Coverage]) {
+  for edit item in items {
+    :ticket(journeys) = item.receipt.expense else continue
+
+    // A duplicate has been refused whole.
+    if item.verdict.approved == 0 { continue }
+    cut_ticket(edit item.verdict, journeys.sorted(), coverage)
+  }
+}
+
+fn cut_ticket(edit verdict: Verdict, journeys: [Int], coverage: [Coverage]) {
+  var personal: Amount = 0, paid: Amount = 0
+  for at, journey in journeys {
+    share = even_share(verdict.claimed, journeys.size, at)
+    match coverage[journey] {
+      :in_full => paid += share
+      :personal => personal += share
+      :no_direct_fare => {}
+    }
+  }
+
+  verdict.limit_to(verdict.claimed - personal, :personal)
+  verdict.limit_to(paid, :no_direct_fare)
 }

@@ -5,13 +5,28 @@ must only panic explicitly
 // An amount of money in its currency's smallest unit, such as cents or yen.
 pub type Amount = Int where it >= 0
 
+// Spreads a bill evenly over its nights or its journeys, and returns the share at `index`. The
+// first shares take any odd units.
+pub fn even_share(bill: Amount, parts: Int, index: Int) -> Amount {
+  require 0 <= index < parts
+
+  bill / parts + if index < bill % parts { 1 } else { 0 }
+}
+
+// What the first `count` shares of a bill come to.
+pub spec fn first_shares(bill: Int, parts: Int, count: Int) -> Int {
+  require parts > 0
+
+  bill / parts * count + min(count, bill % parts)
+}
+
 // Why an amount was refused.
 pub type Reason =
   // It's a copy of the receipt at this index, which counts from 0.
   | duplicate(original: Size)
   // The day or the night wasn't part of the trip.
   | outside_trip
-  // The day or the night was part of a personal side trip.
+  // The day, the night or the journey was part of a personal side trip.
   | personal
   // The first and last business days earn only part of the allowance.
   | partial_day
@@ -27,6 +42,8 @@ pub type Reason =
   | paid_by_receipt
   // This meal's allowance is paid in place of its receipts.
   | covered_by_allowance
+  // The journey is part of a detour, and the trip doesn't say what going straight would have cost.
+  | no_direct_fare
 
 Reason is Shown {
   fn text(self) -> Text {
@@ -41,6 +58,7 @@ Reason is Shown {
       :over_meal_cap => "over the cap for one meal"
       :paid_by_receipt => "this meal is paid by its receipt"
       :covered_by_allowance => "the daily allowance covers this meal"
+      :no_direct_fare => "no direct fare was given for this detour"
     }
   }
 }

@@ -26,6 +26,7 @@ test wording {
   :over_meal_cap        => "over the cap for one meal"
   :paid_by_receipt      => "this meal is paid by its receipt"
   :covered_by_allowance => "the daily allowance covers this meal"
+  :no_direct_fare       => "no direct fare was given for this detour"
 }
 
 // This also covers a reason that's added later, and isn't in the table above.

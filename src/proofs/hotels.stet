@@ -27,11 +27,6 @@ spec fn takes_shares(
   }
 }
 
-// What the first `count` nights of a bill come to.
-spec fn price_of_first(bill: Int, nights: Nights, count: Int) -> Int {
-  bill / nights * count + min(count, bill % nights)
-}
-
 proof fn only_stays_take_a_cap(
   caps: [Amount],
   days: [TravelDay],
