@@ -36,6 +36,7 @@ fn main() -> Result<(), Box<dyn std::error::Error>> {
             currency: "EUR".into(), amount: 390_00,
         }],
         hosted_meals: vec![DatedMeal { date: march(2), meal: Meal::Lunch }],
+        direct_fares: vec![],
     };
 
     let assessment = stet::Limits::new().memory(64 << 20).run(|| assess(&trip, &policy, &[]))?;

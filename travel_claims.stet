@@ -11,7 +11,7 @@ import ./src/duplicates
 import ./src/exchange { Exchange, ExchangeRate }
 import ./src/hotels
 import ./src/itinerary { Stop, TravelDay, travel_days }
-import ./src/journeys
+import ./src/journeys { DirectFare }
 import ./src/meal_receipts
 import ./src/meals { DatedMeal, Meal, PaidMeals }
 import ./src/policy { Policy }
@@ -30,6 +30,8 @@ pub data Trip {
   receipts: List<Receipt> = [],
   // The meals that the host paid for.
   hosted_meals: List<DatedMeal> = [],
+  // At most one for each detour.
+  direct_fares: List<DirectFare> = [],
 }
 
 // The sums of all of an assessment's verdicts.
@@ -137,7 +139,8 @@ export fn assess(trip: Trip, policy: Policy, exchange_rates: [ExchangeRate]) -> 
 
   days = travel_days(trip.stops)
   proof places_agree(days, trip.stops, policy)
-  coverage = journeys.coverage_of(trip.stops)
+  direct_fares = journeys.fares_by_detour(trip.direct_fares, trip.stops)
+  coverage = journeys.coverage_of(trip.stops, direct_fares)
   tickets.check_journeys(trip.receipts, coverage.size)
   exchange = Exchange(policy.currency, exchange_rates)
   var items = receipts.screen(trip.receipts, days, exchange)
@@ -146,7 +149,7 @@ export fn assess(trip: Trip, policy: Policy, exchange_rates: [ExchangeRate]) -> 
   spec admitted = items
   trip_policy = TripPolicy(policy, days)
   hotels.apply_caps(edit items, days, trip_policy)
-  tickets.cut_detours(edit items, coverage)
+  tickets.cut_detours(edit items, coverage, direct_fares)
   spec capped = items
   proof receipts_fit(capped)
 

@@ -5,15 +5,46 @@ must only panic explicitly
 
 import ./itinerary { Stop }
 import ./names { plain_spelling }
+import ./problem { Problem }
+import ./verdict { Amount }
+
+// What going straight between a detour's two ends would have cost. A detour is a whole run of
+// personal stops, and the journeys into, between and out of them.
+pub data DirectFare {
+  // The detour's first journey, which has the index of its first personal stop.
+  journey: Int,
+  // In the policy's currency. It caps the detour's tickets, and isn't itself claimed.
+  amount: Amount,
+}
+
+// An amount for each detour that has a direct fare, by that detour's first journey.
+pub type FaresByDetour = Map<Int, Amount>
 
 // How a ticket's share for one journey is paid.
-pub type Coverage = in_full | personal | no_direct_fare
+pub type Coverage =
+  | in_full
+  | personal
+  | no_direct_fare
+  // It's paid out of the direct fare of the detour that begins with this journey.
+  | up_to_direct_fare(first: Int)
 
 // Where a journey begins or ends. No stop is at home, whatever it's called.
 type Place = home | away(spelling: Text)
 
+pub fn fares_by_detour(fares: [DirectFare], stops: [Stop]) -> FaresByDetour fails Problem {
+  var by_detour = FaresByDetour()
+  for index, fare in fares {
+    begins_detour = is_personal(stops, fare.journey) and not is_personal(stops, fare.journey - 1)
+    if not begins_detour { fail :direct_fare_without_detour(index) }
+    if by_detour.has(fare.journey) { fail :second_direct_fare(index) }
+    by_detour[fare.journey] = fare.amount
+  }
+
+  by_detour
+}
+
 // Lists the coverage of every journey, in order.
-pub fn coverage_of(stops: [Stop]) -> List<Coverage> {
+pub fn coverage_of(stops: [Stop], fares: FaresByDetour) -> List<Coverage> {
   var coverage = List<Coverage>()
   for last in 0..stops.size + 1 {
     if is_personal(stops, last) { continue }
@@ -23,7 +54,7 @@ pub fn coverage_of(stops: [Stop]) -> List<Coverage> {
     if first == last {
       coverage.push(:in_full)
     } else {
-      coverage.append(cover_detour(first, last, stops))
+      coverage.append(cover_detour(first, last, stops, fares))
     }
   }
 
@@ -31,12 +62,13 @@ pub fn coverage_of(stops: [Stop]) -> List<Coverage> {
 }
 
 // Decides the journeys from `first` to `last`, which make up one detour.
-fn cover_detour(first: Size, last: Size, stops: [Stop]) -> List<Coverage> {
+fn cover_detour(first: Size, last: Size, stops: [Stop], fares: FaresByDetour) -> List<Coverage> {
   require first < last <= stops.size
 
   count = last - first + 1
   (from, to) = (place_at(stops, first - 1), place_at(stops, last))
   if from == to { return List.filled(count, Coverage.personal) }
+  if fares.has(first) { return List.filled(count, Coverage.up_to_direct_fare(first)) }
 
   for journey in first..last + 1 {
     if place_at(stops, journey - 1) == from and place_at(stops, journey) == to {

@@ -26,6 +26,10 @@ pub type Problem =
   | unknown_journey(index: Size)
   // This receipt is a ticket that names one journey twice.
   | repeated_journey(index: Size)
+  // This direct fare doesn't name the first journey of a detour.
+  | direct_fare_without_detour(index: Size)
+  // This direct fare is for the same detour as an earlier one.
+  | second_direct_fare(index: Size)
   // An amount or a total doesn't fit in 64 bits.
   | too_large
 
@@ -43,6 +47,9 @@ Problem is Shown {
       :ticket_without_journey(index) => "receipt {index + 1} is a ticket that names no journey"
       :unknown_journey(index) => "receipt {index + 1} names a journey that doesn't exist"
       :repeated_journey(index) => "receipt {index + 1} names a journey twice"
+      :direct_fare_without_detour(index) =>
+        "direct fare {index + 1} names no detour's first journey"
+      :second_direct_fare(index) => "direct fare {index + 1} is the second for its detour"
       :too_large => "an amount is too large to work with"
     }
   }

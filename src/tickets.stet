@@ -2,7 +2,7 @@
 
 must only panic explicitly
 
-import ./journeys { Coverage }
+import ./journeys { Coverage, FaresByDetour }
 import ./problem { Problem }
 import ./receipts { AssessedReceipt, Receipt }
 import ./verdict { Amount, Verdict, even_share }
@@ -22,28 +22,41 @@ pub fn check_journeys(receipts: [Receipt], journey_count: Int) fails Problem {
   }
 }
 
-// Cuts each ticket by its shares for the journeys that the company doesn't cover.
-pub fn cut_detours(edit items: [AssessedReceipt], coverage: [Coverage]) {
+// Cuts each ticket by its shares for the journeys that the company doesn't cover. Tickets for the
+// same detour share its direct fare, in the order that they were handed in.
+pub fn cut_detours(edit items: [AssessedReceipt], coverage: [Coverage], fares: FaresByDetour) {
+  var fares_left = copy fares
   for edit item in items {
     :ticket(journeys) = item.receipt.expense else continue
 
-    // A duplicate has been refused whole.
+    // A duplicate mustn't use up a direct fare.
     if item.verdict.approved == 0 { continue }
-    cut_ticket(edit item.verdict, journeys.sorted(), coverage)
+    cut_ticket(edit item.verdict, journeys.sorted(), coverage, edit fares_left)
   }
 }
 
-fn cut_ticket(edit verdict: Verdict, journeys: [Int], coverage: [Coverage]) {
-  var personal: Amount = 0, paid: Amount = 0
+fn cut_ticket(
+  edit verdict: Verdict,
+  journeys: [Int],
+  coverage: [Coverage],
+  edit fares_left: FaresByDetour,
+) {
+  var personal: Amount = 0, without_fare: Amount = 0, paid: Amount = 0
   for at, journey in journeys {
     share = even_share(verdict.claimed, journeys.size, at)
     match coverage[journey] {
       :in_full => paid += share
       :personal => personal += share
-      :no_direct_fare => {}
+      :no_direct_fare => without_fare += share
+      :up_to_direct_fare(first) => {
+        within_fare = min(share, fares_left[first])
+        fares_left[first] -= within_fare
+        paid += within_fare
+      }
     }
   }
 
   verdict.limit_to(verdict.claimed - personal, :personal)
-  verdict.limit_to(paid, :no_direct_fare)
+  verdict.limit_to(verdict.claimed - personal - without_fare, :no_direct_fare)
+  verdict.limit_to(paid, :over_direct_fare)
 }

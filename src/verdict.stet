@@ -44,6 +44,8 @@ pub type Reason =
   | covered_by_allowance
   // The journey is part of a detour, and the trip doesn't say what going straight would have cost.
   | no_direct_fare
+  // The tickets for a detour came to more than its direct fare.
+  | over_direct_fare
 
 Reason is Shown {
   fn text(self) -> Text {
@@ -59,6 +61,7 @@ Reason is Shown {
       :paid_by_receipt => "this meal is paid by its receipt"
       :covered_by_allowance => "the daily allowance covers this meal"
       :no_direct_fare => "no direct fare was given for this detour"
+      :over_direct_fare => "over the direct fare"
     }
   }
 }

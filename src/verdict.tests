@@ -27,6 +27,7 @@ test wording {
   :paid_by_receipt      => "this meal is paid by its receipt"
   :covered_by_allowance => "the daily allowance covers this meal"
   :no_direct_fare       => "no direct fare was given for this detour"
+  :over_direct_fare     => "over the direct fare"
 }
 
 // This also covers a reason that's added later, and isn't in the table above.

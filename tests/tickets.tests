@@ -2,7 +2,8 @@
 
 import /travel_claims { Assessment, Trip, assess }
 import /src/exchange { ExchangeRate }
-import /src/itinerary { Purpose, Stop }
+import /src/itinerary { Stop }
+import /src/journeys { DirectFare }
 import /src/policy { Policy }
 import /src/receipts { Receipt }
 import /src/samples { february, march, outcome, receipt, sample_policy, stop, ticket }
@@ -20,6 +21,8 @@ fn paid_each_day(trip: Trip) -> List<Int> {
   assessed(trip).allowances
     .map(day => [day.breakfast, day.lunch, day.dinner, day.incidentals].sum(part => part.approved))
 }
+
+fn direct(journey: Int, amount: Amount) -> DirectFare { DirectFare { journey, amount } }
 
 fn home_by_nice() -> List<Stop> { [stop("Paris", 1, 3), stop("Nice", 3, 5, :personal)] }
 
@@ -51,25 +54,29 @@ test "a ticket has to name journeys of the trip once each, even if it's free or 
   expect with_third_receipt(ticket(cents, [1, 2, 1])) fails :repeated_journey(2)
 }
 
-test "whoever stays the weekend keeps the flight home, and nothing else of those days" {
+test "whoever stays the weekend keeps the flight home, up to any direct fare" {
   trip = Trip {
     stops: [stop("Paris", 1, 5), stop("paris", 5, 7, :personal)],
     receipts: [ticket(40_001, [2, 0]), receipt(7, 3000)],
   }
 
+  capped = Trip { ..trip, direct_fares: [direct(1, 15_000)] }
   expect outcomes(trip) == [(40_001, []), (0, [(:personal, 3000)])]
-  expect paid_each_day(trip) == [6000, 8000, 8000, 8000, 6000, 0, 0]
+  expect outcomes(capped) == [(35_001, [(:over_direct_fare, 5000)]), (0, [(:personal, 3000)])]
+  expect paid_each_day(each(trip, capped)) == [6000, 8000, 8000, 8000, 6000, 0, 0]
 }
 
-test "no ticket is paid for a detour that ends where it began" {
-  (purpose, paid) = each((Purpose.business, 30_000), (Purpose.personal, 0))
-  stops = [
-    stop("Paris", 1, 3, purpose),
-    stop("Nice", 3, 5, :personal),
-    stop("Paris", 5, 7, purpose),
-  ]
-  expect outcomes(Trip { stops, receipts: [ticket(60_000, [0, 1, 2, 3])] })
-    == [(paid, [(:personal, 60_000 - paid)])]
+test "no ticket is paid for a detour that ends where it began, even with a direct fare" {
+  var trip = Trip {
+    stops: [stop("Paris", 1, 3), stop("Nice", 3, 5, :personal), stop("Paris", 5, 7)],
+    receipts: [ticket(60_000, [0, 1, 2, 3])],
+  }
+
+  expect outcomes(each(trip, Trip { ..trip, direct_fares: [direct(1, 10_000)] }))
+    == [(30_000, [(:personal, 30_000)])]
+
+  for edit visit in trip.stops { visit.purpose = :personal }
+  expect outcomes(trip) == [(0, [(:personal, 60_000)])]
 }
 
 fn by_nice_and_rome() -> Trip {
@@ -107,4 +114,75 @@ test "only the earliest straight journey of a detour is paid" {
 test "the earliest journeys take the odd units, in whatever order they're named" {
   expect outcomes(Trip { stops: home_by_nice(), receipts: [ticket(301, [2, 1, 0])] })
     == [(101, [(:no_direct_fare, 200)])]
+}
+
+test "a detour's tickets use up its direct fare in the order that they were handed in" {
+  expect outcomes(Trip { ..by_nice_and_rome(), direct_fares: [direct(1, 15_000)] })
+    == [(9000, []), (16_000, [(:over_direct_fare, 4000)]), (0, [(:over_direct_fare, 4000)])]
+}
+
+test "a ticket for two detours has one cut for each reason" {
+  var trip = Trip {
+    stops: [stop("Paris", 1, 3, :personal), stop("Paris", 3, 5), stop("Nice", 5, 7, :personal)],
+    receipts: [ticket(40_003, [0, 1, 2, 3])],
+    direct_fares: [direct(2, 12_000)],
+  }
+
+  expect outcomes(trip) == [(22_001, [(:personal, 10_001), (:over_direct_fare, 8001)])]
+  trip.direct_fares.push(direct(0, 0))
+  expect outcomes(trip) == [(12_000, [(:over_direct_fare, 28_003)])]
+}
+
+test "a ticket's cuts are in the order of their reasons, and not of their journeys" {
+  stops = [
+    stop("Nice", 1, 2, :personal),
+    stop("Paris", 2, 3),
+    stop("Rome", 3, 4, :personal),
+    stop("London", 4, 5),
+    stop("Bath", 5, 6, :personal),
+    stop("London", 6, 7),
+  ]
+  expect outcomes(Trip {
+    stops,
+    receipts: [ticket(3002, [0, 2, 4])],
+    direct_fares: [direct(0, 300)],
+  }) == [(300, [(:personal, 1000), (:no_direct_fare, 1001), (:over_direct_fare, 701)])]
+}
+
+test "a ticket's copies are refused whole, and use up no direct fare" {
+  rail = ticket(10_000, [1])
+  receipts = [
+    Receipt { ..rail, expense: :other, date: march(3) },
+    Receipt { ..rail, date: march(2) },
+    rail,
+    ticket(8000, [2], "T-2"),
+  ]
+  expect outcomes(Trip { stops: home_by_nice(), receipts, direct_fares: [direct(1, 15_000)] }) == [
+    (0, [(:duplicate(2), 10_000)]),
+    (0, [(:duplicate(2), 10_000)]),
+    (10_000, []),
+    (5000, [(:over_direct_fare, 3000)]),
+  ]
+}
+
+fn with_fares(take direct_fares: List<DirectFare>) -> Assessment {
+  assessed(Trip { stops: home_by_nice(), direct_fares })
+}
+
+test "a direct fare isn't itself claimed" (amount: Amount) {
+  expect with_fares([direct(1, amount)]) == with_fares([])
+}
+
+test "a direct fare has to name the first journey of a detour" {
+  journey = each(0, 2, 3, -1, Int.min_value(), Int.max_value())
+  expect with_fares([direct(journey, 900)]) fails :direct_fare_without_detour(0)
+  expect with_fares([direct(1, 900), direct(journey, 900)]) fails :direct_fare_without_detour(1)
+  expect assessed(Trip {
+    ..by_nice_and_rome(),
+    direct_fares: [direct(2, 900)],
+  }) fails :direct_fare_without_detour(0)
+}
+
+test "a second direct fare for a detour is named, even if it's equal" {
+  expect with_fares([direct(1, 900), direct(1, each(900, 800))]) fails :second_direct_fare(1)
 }

@@ -67,6 +67,7 @@ pub fn trip() -> Trip {
             receipt(9, "Corner Cafe", "GBP", 6_50, Expense::Meal(Meal::Lunch)),
         ],
         hosted_meals: vec![DatedMeal { date: march(5), meal: Meal::Lunch }],
+        direct_fares: vec![],
     }
 }
 
