@@ -5,6 +5,7 @@ import time { Date }
 import /travel_claims { Trip, assess }
 import /src/exchange { ExchangeRate }
 import /src/itinerary { Purpose, Stop }
+import /src/journeys { DirectFare }
 import /src/meals { DatedMeal, Meal }
 import /src/policy { Percent, Policy, Rates }
 import /src/receipts { Receipt }
@@ -13,7 +14,7 @@ import /src/verdict { Reason }
 
 // There are few choices of each thing, so that receipts often meet on one meal or one night.
 type Few = Int where 0 <= it <= 2
-type Kind = fare | meal(Meal) | hotel(extra_nights: Few, has_breakfast: Bool)
+type Kind = fare | meal(Meal) | hotel(extra_nights: Few, has_breakfast: Bool) | ticket(List<Int>)
 
 table Price | cents: Int {
   snack     | 301
@@ -32,7 +33,15 @@ table City | title: Str | listed: Str {
 
 data Leg { city: City, nights: Few, purpose: Purpose }
 data Bill { day: Int, kind: Kind, price: Price, number: Few, is_in_pounds: Bool }
-data Model { legs: List<Leg>, bills: List<Bill>, hosted: List<(Int, Meal)>, percent: Percent }
+
+data Model {
+  legs: List<Leg>,
+  bills: List<Bill>,
+  hosted: List<(Int, Meal)>,
+  percent: Percent,
+  // Each has a detour's first journey, and an amount.
+  direct_fares: List<(Int, u16)> = [],
+}
 
 fn Model.day_home(self) -> Int { @legs.sum(leg => leg.nights) }
 fn Model.arrival(self, at: Int) -> Int { @legs[..at].sum(leg => leg.nights) }
@@ -112,12 +121,13 @@ fn Model.alike(self, at: Int) -> List<Size> {
 
   alike.sorted_by(index => {
     bill = @bills[index]
-    vagueness = (bill.kind is not :hotel(_, true), bill.kind == :fare)
+    vagueness = (bill.kind is not :hotel(_, true), bill.kind == :fare, bill.kind is :ticket(_))
     (vagueness, not @is_for_business(bill), bill.day, bill.number == 0)
   })
 }
 
 fn Model.is_for_business(self, bill: Bill) -> Bool {
+  if bill.kind is :ticket(_) { return true }
   :hotel(extra, _) = bill.kind else return @is_business_day(bill.day)
   [0, 1, 2].any(night => night <= extra and @is_business_night(bill.day + night))
 }
@@ -210,10 +220,69 @@ fn Model.hotel_outcome(self, at: Int) -> Outcome {
   ])
 }
 
+// Home is none, and lies on both sides of the trip.
+fn Model.place(self, at: Int) -> Str? { @legs.get(at)?.city.listed }
+
+// Widens a journey to the first and last of its detour, if it's in one.
+fn Model.detour(self, journey: Int) -> (Int, Int)? {
+  var first = journey, last = journey
+  while @legs.get(first - 1)?.purpose == :personal { first -= 1 }
+  while @legs.get(last)?.purpose == :personal { last += 1 }
+  if first == last { none } else { (first, last) }
+}
+
+// Deals a ticket out to its journeys, a cent at a time.
+fn Bill.share_for(self, journey: Int) -> Int {
+  :ticket(journeys) = @kind else return 0
+  later = journeys.count(other => other > journey)
+  if journeys.has(journey) { (@euros() + later) / journeys.size } else { 0 }
+}
+
+// What is cut from a ticket's share for one journey, if anything can be.
+fn Model.journey_cut(self, at: Int, journey: Int) -> (Reason, Int)? {
+  (first, last) = try @detour(journey)
+  share = @bills[at].share_for(journey)
+  ends = (@place(first - 1), @place(last))
+  if ends.0 == ends.1 { return (:personal, share) }
+
+  if @direct_fares.first_where(fare => fare.0 == first) is some(fare) {
+    var asked = 0
+    for index, bill in @bills[..at + 1] {
+      if @is_duplicate(index) { continue }
+      for other in first..=last {
+        if index < at or other <= journey { asked += bill.share_for(other) }
+      }
+    }
+
+    return (:over_direct_fare, min(share, max(asked - fare.1, 0)))
+  }
+
+  for other in first..=last {
+    if (@place(other - 1), @place(other)) == ends {
+      return if other == journey { none } else { (:personal, share) }
+    }
+  }
+
+  (:no_direct_fare, share)
+}
+
+fn Model.ticket_outcome(self, at: Int, journeys: [Int]) -> Outcome {
+  claimed = @bills[at].euros()
+  if @original(at) is some(original) { return refused(claimed, :duplicate(original)) }
+
+  cuts = journeys.filter_map(journey => @journey_cut(at, journey))
+  reasons: List<Reason> = [:personal, :no_direct_fare, :over_direct_fare]
+  paid_after(
+    claimed,
+    reasons.map(reason => (reason, cuts.filter(cut => cut.0 == reason).sum(cut => cut.1))),
+  )
+}
+
 fn Model.bill_outcome(self, at: Int) -> Outcome {
   bill = @bills[at]
   claimed = bill.euros()
   if bill.kind is :hotel(_, _) { return @hotel_outcome(at) }
+  if bill.kind is :ticket(journeys) { return @ticket_outcome(at, journeys) }
   if bill.day < 0 or bill.day > @day_home() { return refused(claimed, :outside_trip) }
   if not @is_business_day(bill.day) { return refused(claimed, :personal) }
   if @original(at) is some(original) { return refused(claimed, :duplicate(original)) }
@@ -261,6 +330,7 @@ fn Bill.receipt(self) -> Receipt {
       :fare => :other
       :meal(meal) => :meal(meal)
       :hotel(extra, has_breakfast) => :hotel(nights: extra + 1, includes_breakfast: has_breakfast)
+      :ticket(journeys) => :ticket(journeys)
     },
     date: date(@day),
     merchant: "Chez Paul",
@@ -280,6 +350,7 @@ fn Model.trip(self) -> Trip {
     }),
     receipts: @bills.map(bill => bill.receipt()),
     hosted_meals: @hosted.map(((day, meal)) => DatedMeal { date: date(day), meal }),
+    direct_fares: @direct_fares.map(((journey, amount)) => DirectFare { journey, amount }),
   }
 }
 
@@ -316,6 +387,22 @@ fn on_one_trip(first: Leg, drawn: Model) -> Model {
   // Bills fall on the trip's days, and one day beyond each end.
   for edit bill in model.bills { bill.day = bill.day.floor_mod(day_count + 2) - 1 }
   model.hosted = drawn.hosted.first_items(3).map(((day, meal)) => (day.floor_mod(day_count), meal))
+
+  // A ticket names some of the trip's journeys, once each.
+  journey_count = model.legs.size + 1
+  for edit bill in model.bills {
+    :ticket(numbers) = bill.kind else continue
+    journeys = Set.of((numbers + [bill.day]).map(number => Int(number.floor_mod(journey_count))))
+    bill.kind = :ticket(journeys.keys())
+  }
+
+  // A detour has at most one direct fare.
+  var fares = Map<Int, u16>()
+  for (number, amount) in drawn.direct_fares.first_items(2) {
+    if model.detour(number.floor_mod(journey_count)) is some(detour) { fares[detour.0] = amount }
+  }
+
+  model.direct_fares = fares.map((journey, amount) => (journey, amount))
   model
 }
 
@@ -355,7 +442,7 @@ test "every pair of bills on a two-night trip agrees with the model" {
 }
 
 test "every three bills that look alike agree with the model" {
-  kinds: List<Kind> = [:fare, :meal(:breakfast), :hotel(0, false), :hotel(0, true)]
+  kinds: List<Kind> = [:fare, :meal(:breakfast), :hotel(0, false), :hotel(0, true), :ticket([0])]
   numbers: List<Few> = [0, 1, 2]
   bills = kinds.flat_map(kind => numbers.map(number => Bill {
     day: 0,
@@ -371,6 +458,41 @@ test "every three bills that look alike agree with the model" {
       for third in bills {
         expect_agreement(Model { legs, bills: [first, second, third], hosted: [], percent: 60 })
       }
+    }
+  }
+}
+
+// Generated trips seldom have a straight journey, or several tickets that meet on one direct fare.
+test "tickets on every trip of four stops agree with the model" {
+  choices = City.all.flat_map(city => Purpose.all.map(purpose => Leg { city, nights: 0, purpose }))
+  tickets: List<(Price, List<Int>)> = [
+    (:snack, [3, 1]),
+    (:snack, [2]),
+    (:feast, [4, 0, 2, 1, 3]),
+    (:dinner, [0, 4]),
+    (:room, [2, 3]),
+  ]
+  bills = tickets.map(((price, journeys)) => Bill {
+    day: -1,
+    kind: :ticket(journeys),
+    price,
+    number: 1,
+    is_in_pounds: false,
+  })
+
+  var trips: List<List<Leg>> = [[]]
+  for _ in 0..4 {
+    trips = trips.flat_map(legs => choices.map(leg => legs + [leg]))
+  }
+
+  amount: u16 = each(0, 1000, 5000)
+  for legs in trips {
+    var model = Model { legs, bills, hosted: [], percent: 60 }
+    expect_agreement(model)
+    for journey in reverse 0..legs.size {
+      if model.detour(journey)?.0 != journey { continue }
+      model.direct_fares.push((journey, amount))
+      expect_agreement(model)
     }
   }
 }
