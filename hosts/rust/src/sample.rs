@@ -1,6 +1,7 @@
 //! A policy in euros, and a trip to Paris and London with a personal day in Nice.
 use stet_travel_claims::{
-    DatedMeal, ExchangeRate, Expense, Meal, Policy, Purpose, Rates, Receipt, Stop, TimeDate, Trip,
+    DatedMeal, DirectFare, ExchangeRate, Expense, Meal, Policy, Purpose, Rates, Receipt, Stop,
+    TimeDate, Trip,
 };
 
 pub fn march(day: i64) -> TimeDate {
@@ -65,9 +66,14 @@ pub fn trip() -> Trip {
             ),
             receipt(5, "Chez Paul", "EUR", 58_00, Expense::Meal(Meal::Dinner)),
             receipt(9, "Corner Cafe", "GBP", 6_50, Expense::Meal(Meal::Lunch)),
+            Receipt {
+                date: TimeDate { year: 2027, month: 2, day: 8 },
+                ..ticket("Air Azur", 520_00, vec![0, 1, 2, 3])
+            },
         ],
         hosted_meals: vec![DatedMeal { date: march(5), meal: Meal::Lunch }],
-        direct_fares: vec![],
+        // Journeys 1 and 2 go from Paris to London by way of Nice.
+        direct_fares: vec![DirectFare { journey: 1, amount: 170_00 }],
     }
 }
 
@@ -84,4 +90,8 @@ pub fn receipt(day: i64, merchant: &str, currency: &str, amount: i64, expense: E
         currency: currency.into(),
         amount,
     }
+}
+
+pub fn ticket(merchant: &str, amount: i64, journeys: Vec<i64>) -> Receipt {
+    receipt(1, merchant, "EUR", amount, Expense::Ticket { journeys })
 }

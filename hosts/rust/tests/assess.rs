@@ -13,7 +13,7 @@ fn is_rejected(result: Result<Assessment, stet::Error<Problem>>) -> bool {
 #[test]
 fn the_sample_trip_adds_up() {
     let totals = assessed(&sample::trip()).unwrap().totals;
-    assert_eq!(totals, Totals { claimed: 1126_90, approved: 832_60, refused: 294_30 });
+    assert_eq!(totals, Totals { claimed: 1646_90, approved: 1262_60, refused: 384_30 });
 }
 
 #[test]
@@ -36,6 +36,16 @@ fn a_gap_in_the_itinerary_names_its_stop() {
     let Err(stet::Error::Failed(problem)) = assessed(&trip) else { panic!("the gap was accepted") };
     assert_eq!(problem, Problem::StopsDoNotJoin { index: 2 });
     assert_eq!(problem.to_string(), "stop 3 doesn't begin on the day that stop 2 ends");
+}
+
+#[test]
+fn a_journey_that_does_not_exist_names_its_receipt() {
+    for journey in [-1, 4] {
+        let mut trip = sample::trip();
+        trip.receipts[6].expense = Expense::Ticket { journeys: vec![0, journey] };
+        let Err(stet::Error::Failed(problem)) = assessed(&trip) else { panic!("it wasn't named") };
+        assert_eq!(problem, Problem::UnknownJourney { index: 6 });
+    }
 }
 
 #[test]

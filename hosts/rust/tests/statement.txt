@@ -33,4 +33,6 @@
   less   8.00: over the cap for one meal
 2027-03-09 Receipt 6, Corner Cafe                                             7.70      0.00
   less   7.70: the daily allowance covers this meal
-Total                                                                      1126.90    832.60
+2027-02-08 Receipt 7, Air Azur                                              520.00    430.00
+  less  90.00: over the direct fare
+Total                                                                      1646.90   1262.60
