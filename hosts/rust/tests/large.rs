@@ -1,5 +1,7 @@
-use expenses::sample::{self, march, receipt};
-use stet_travel_claims::{assess, ExchangeRate, Expense, Meal, Purpose, Stop, TimeDate, Trip};
+use expenses::sample::{self, march, receipt, ticket};
+use stet_travel_claims::{
+    assess, DirectFare, ExchangeRate, Expense, Meal, Purpose, Stop, TimeDate, Trip,
+};
 
 fn in_paris(arrives: TimeDate, leaves: TimeDate) -> Trip {
     let stop = Stop { place: "Paris".into(), arrives, leaves, purpose: Purpose::Business };
@@ -57,4 +59,36 @@ fn many_places_spelled_differently_and_many_copies_of_one_bill() {
     let assessment = assess(&trip, &policy, &[]).unwrap();
     let days = assessment.allowances.len() as i64;
     assert_eq!(assessment.totals.approved, days * 80_00 - 2 * 20_00 + 400_00);
+}
+
+fn visit(town: i64, purpose: Purpose) -> Stop {
+    Stop { place: format!("Town {town}"), arrives: march(1), leaves: march(1), purpose }
+}
+
+fn paid_for_receipts(trip: &Trip) -> i64 {
+    let assessment = assess(trip, &sample::policy(), &[]).unwrap();
+    assessment.receipts.iter().map(|item| item.verdict.approved).sum()
+}
+
+#[test]
+fn many_detours_and_many_tickets() {
+    let mut trip = Trip::with_defaults(vec![]);
+    for journey in (0..100_000).step_by(2) {
+        trip.stops.push(visit(journey, Purpose::Personal));
+        trip.stops.push(visit(journey + 1, Purpose::Business));
+        trip.direct_fares.push(DirectFare { journey, amount: 50_00 });
+        trip.receipts.push(ticket(&format!("Rail {journey}"), 40_00, vec![journey, journey + 1]));
+    }
+    trip.receipts.push(ticket("Air", 100_000 * 30_00, (0..100_000).rev().collect()));
+
+    assert_eq!(paid_for_receipts(&trip), 50_000 * 50_00);
+}
+
+#[test]
+fn one_long_detour_whose_last_journey_goes_straight() {
+    let mut trip = Trip::with_defaults(vec![visit(0, Purpose::Business)]);
+    trip.stops.extend((0..100_000).rev().map(|town| visit(town, Purpose::Personal)));
+    trip.receipts.push(ticket("Air", 100_002 * 30_00, (0..100_002).collect()));
+
+    assert_eq!(paid_for_receipts(&trip), 2 * 30_00);
 }
