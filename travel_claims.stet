@@ -140,8 +140,7 @@ export fn assess(trip: Trip, policy: Policy, exchange_rates: [ExchangeRate]) -> 
   days = travel_days(trip.stops)
   proof places_agree(days, trip.stops, policy)
   direct_fares = journeys.fares_by_detour(trip.direct_fares, trip.stops)
-  coverage = journeys.coverage_of(trip.stops, direct_fares)
-  tickets.check_journeys(trip.receipts, coverage.size)
+  tickets.check_journeys(trip.receipts, trip.stops.size + 1)
   exchange = Exchange(policy.currency, exchange_rates)
   var items = receipts.screen(trip.receipts, days, exchange)
   spec screened = items
@@ -149,7 +148,7 @@ export fn assess(trip: Trip, policy: Policy, exchange_rates: [ExchangeRate]) -> 
   spec admitted = items
   trip_policy = TripPolicy(policy, days)
   hotels.apply_caps(edit items, days, trip_policy)
-  tickets.cut_detours(edit items, coverage, direct_fares)
+  tickets.cut_detours(edit items, trip.stops, direct_fares)
   spec capped = items
   proof receipts_fit(capped)
 

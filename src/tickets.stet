@@ -2,7 +2,8 @@
 
 must only panic explicitly
 
-import ./journeys { Coverage, FaresByDetour }
+import ./itinerary { Stop }
+import ./journeys { Coverage, FaresByDetour, coverage_of }
 import ./problem { Problem }
 import ./receipts { AssessedReceipt, Receipt }
 import ./verdict { Amount, Verdict, even_share }
@@ -24,7 +25,11 @@ pub fn check_journeys(receipts: [Receipt], journey_count: Int) fails Problem {
 
 // Cuts each ticket by its shares for the journeys that the company doesn't cover. Tickets for the
 // same detour share its direct fare, in the order that they were handed in.
-pub fn cut_detours(edit items: [AssessedReceipt], coverage: [Coverage], fares: FaresByDetour) {
+pub fn cut_detours(edit items: [AssessedReceipt], stops: [Stop], fares: FaresByDetour) {
+  // Comparing places is slow, and a trip without tickets doesn't need it.
+  if not items.any(item => item.receipt.expense is :ticket(_)) { return }
+
+  coverage = coverage_of(stops, fares)
   var fares_left = copy fares
   for edit item in items {
     :ticket(journeys) = item.receipt.expense else continue
