@@ -113,6 +113,14 @@ export fn assess(trip: Trip, policy: Policy, exchange_rates: [ExchangeRate]) -> 
     rules.keeps_hotel_caps(result.allowances, result.receipts, trip.stops, policy)
   }
 
+  // A detour's tickets never cost more than its direct fare, however many there are.
+  claim if succeeds {
+    rules.keeps_direct_fares(result.receipts, trip.stops, trip.direct_fares)
+  }
+
+  // No ticket is paid for a detour that ends where it began.
+  claim if succeeds { rules.pays_no_excursion(result.receipts, trip.stops) }
+
   // A receipt that's handed in twice is paid at most once.
   claim if succeeds { rules.pays_no_copy(result.receipts) }
   claim if succeeds {
@@ -132,6 +140,7 @@ export fn assess(trip: Trip, policy: Policy, exchange_rates: [ExchangeRate]) -> 
     nights = due.nights(result.allowances, trip.stops, policy)
     due.pays_fares(result.receipts, charges)
       and due.pays_hotels(result.receipts, charges, nights)
+      and due.pays_tickets(result.receipts, charges, route_of(trip))
       and due.pays_meals(
         result.allowances, result.receipts, charges, trip.hosted_meals, trip.stops, policy,
       )
@@ -184,9 +193,15 @@ export fn assess(trip: Trip, policy: Policy, exchange_rates: [ExchangeRate]) -> 
   Assessment { totals: add_up(allowances, items), allowances, receipts: items }
 }
 
+spec fn route_of(trip: Trip) -> due.Route {
+  due.Route { stops: trip.stops, fares: trip.direct_fares }
+}
+
 spec fn is_valid(trip: Trip, policy: Policy, exchange_rates: [ExchangeRate]) -> Bool {
   valid.is_itinerary(trip.stops, policy)
     and valid.are_during_trip(trip.hosted_meals, trip.stops)
+    and valid.are_direct_fares(trip.direct_fares, trip.stops)
+    and valid.name_journeys(trip.receipts, trip.stops.size + 1)
     and valid.can_convert(trip.receipts, policy.currency, exchange_rates)
 }
 

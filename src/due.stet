@@ -1,19 +1,22 @@
 // What the company owes for a trip, as README.md and NOTES.md define it. `assess` is proved to pay
 // exactly this. Nothing here runs.
 
-part proofs/due
+part proofs/due, proofs/detours
 
 import text_search
 import time { Date }
 import unicode
 import ./allowances { Allowance }
 import ./itinerary { Stop }
+import ./journeys { DirectFare }
 import ./meals { DatedMeal, Meal }
 import ./policy { Policy }
 import ./receipts { AssessedReceipt, Expense, Receipt }
 import ./rules {
-  Span, hotel_cap_in, is_business_day, is_partial_day, is_same_bill, is_spent_on, shows_more,
+  Span, Stretch, hotel_cap_in, is_business_day, is_partial_day, is_personal_stop, is_same_bill,
+  is_same_place, is_spent_on, shows_more,
 }
+import ./valid
 
 // A merchant or a number, without its case, its accents or spaces at either end.
 pub spec fn spelling(name: Str) -> Text {
@@ -31,6 +34,7 @@ pub spec fn looks_like(a: Receipt, b: Receipt) -> Bool {
 pub spec fn has_number(receipt: Receipt) -> Bool { spelling(receipt.number) != "" }
 
 // A receipt, and whether it's from a business day, or is a hotel bill that covers a business night.
+// Business days play no part for a ticket.
 pub spec data Filing { receipt: Receipt, is_for_business: Bool }
 
 pub spec fn filings(receipts: [Receipt], stops: [Stop]) -> [Filing] {
@@ -38,6 +42,7 @@ pub spec fn filings(receipts: [Receipt], stops: [Stop]) -> [Filing] {
 }
 
 pub spec fn is_for_business(receipt: Receipt, stops: [Stop]) -> Bool {
+  if receipt.expense is :ticket(_) { return false }
   :hotel(nights, _) = receipt.expense else return is_business_day(receipt.date, stops)
   check_in = receipt.date.day_number()
   any night in check_in..check_in + nights { is_spent_on(:business, night, stops) }
@@ -105,7 +110,8 @@ pub spec data Charge { expense: Expense, date: Date, amount: Int }
 pub spec fn charges(items: [AssessedReceipt], receipts: [Receipt], stops: [Stop]) -> [Charge] {
   range_list(0, items.size).map(i => {
     item = items[i]
-    is_for_trip = item.receipt.expense is :hotel(_, _) or is_business_day(item.receipt.date, stops)
+    is_for_trip =
+      item.receipt.expense is :hotel(_, _) | :ticket(_) or is_business_day(item.receipt.date, stops)
     Charge {
       expense: item.receipt.expense,
       date: item.receipt.date,
@@ -165,6 +171,98 @@ pub spec fn pays_hotels(items: [AssessedReceipt], charges: [Charge], nights: [Ni
   items.size == charges.size and every i, item in items {
     if item.receipt.expense is :hotel(_, _) {
       item.verdict.approved == for_stay(charges[i], charges[..i], nights)
+    }
+  }
+}
+
+// A ticket's price for one of its journeys.
+pub spec data Share { journey: Int, amount: Int }
+
+// Deals a ticket out to its journeys, a unit at a time, beginning with the earliest.
+pub spec fn spread(expense: Expense, amount: Int) -> [Share] {
+  opaque
+  :ticket(named) = expense else return []
+  in_order = named.sorted()
+  range_list(0, in_order.size).map(i => Share {
+    journey: in_order[i],
+    amount: (amount + in_order.size - 1 - i) / in_order.size,
+  })
+}
+
+// The journeys from the business stop, or home, before this journey to the one after it.
+pub spec fn stretch_around(journey: Int, stops: [Stop]) -> Stretch {
+  Stretch { first: first_of_stretch(journey, stops), last: last_of_stretch(journey, stops) }
+}
+
+spec fn first_of_stretch(journey: Int, stops: [Stop]) -> Int {
+  decreases journey
+  claim result <= journey and not is_personal_stop(result - 1, stops)
+  claim every i in result..journey { is_personal_stop(i, stops) }
+
+  if is_personal_stop(journey - 1, stops) { first_of_stretch(journey - 1, stops) } else { journey }
+}
+
+spec fn last_of_stretch(journey: Int, stops: [Stop]) -> Int {
+  decreases stops.size - journey
+  claim result >= journey and not is_personal_stop(result, stops)
+  claim every i in journey..result { is_personal_stop(i, stops) }
+
+  if is_personal_stop(journey, stops) { last_of_stretch(journey + 1, stops) } else { journey }
+}
+
+// What tickets are judged by.
+pub spec data Route { stops: [Stop], fares: [DirectFare] }
+
+pub spec fn Route.direct_fare(self, first: Int) -> Int? {
+  @fares.first_where(fare => fare.journey == first)?.amount
+}
+
+pub spec fn goes_straight(journey: Int, detour: Stretch, stops: [Stop]) -> Bool {
+  is_same_place(journey - 1, detour.first - 1, stops) and is_same_place(journey, detour.last, stops)
+}
+
+// How much of a share is owed. A capped one names its detour's first journey.
+pub spec type Owed = whole | nothing | capped(Int)
+
+pub spec fn Route.owed(self, journey: Int) -> Owed {
+  opaque
+  around = stretch_around(journey, @stops)
+  if around.is_detour(@stops) { @owed_within(around, journey) } else { :whole }
+}
+
+pub spec fn Route.owed_within(self, detour: Stretch, journey: Int) -> Owed {
+  if detour.ends_where_it_began(@stops) { return :nothing }
+  if @direct_fare(detour.first) is not none { return :capped(detour.first) }
+  is_earliest = every other in detour.first..journey { not goes_straight(other, detour, @stops) }
+  if goes_straight(journey, detour, @stops) and is_earliest { :whole } else { :nothing }
+}
+
+// What these shares ask of one detour's direct fare.
+pub spec fn Route.asked(self, first: Int, shares: [Share]) -> Int {
+  shares.sum(each => if @owed(each.journey) == :capped(first) { each.amount } else { 0 })
+}
+
+// What's left of a direct fare after the earlier receipts, and then these shares of the next.
+pub spec fn Route.fare_left(self, first: Int, earlier: [Charge], shares: [Share]) -> Int {
+  by_earlier = earlier.sum(bill => @asked(first, spread(bill.expense, bill.amount)))
+  max((@direct_fare(first) else 0) - by_earlier - @asked(first, shares), 0)
+}
+
+pub spec fn Route.for_shares(self, shares: [Share], earlier: [Charge]) -> Int {
+  last = shares.last() else return 0
+  before = shares[..shares.size - 1]
+  @for_shares(before, earlier) + match @owed(last.journey) {
+    :whole => last.amount
+    :nothing => 0
+    :capped(first) => min(last.amount, @fare_left(first, earlier, before))
+  }
+}
+
+pub spec fn pays_tickets(items: [AssessedReceipt], charges: [Charge], route: Route) -> Bool {
+  items.size == charges.size and every i, item in items {
+    if item.receipt.expense is :ticket(_) {
+      item.verdict.approved
+        == route.for_shares(spread(charges[i].expense, charges[i].amount), charges[..i])
     }
   }
 }

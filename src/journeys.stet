@@ -3,9 +3,12 @@
 
 must only panic explicitly
 
+import ./due { Owed, Route }
 import ./itinerary { Stop }
 import ./names { plain_spelling }
 import ./problem { Problem }
+import ./rules { Stretch, is_personal_stop }
+import ./valid { are_direct_fares }
 import ./verdict { Amount }
 
 // What going straight between a detour's two ends would have cost. A detour is a whole run of
@@ -28,10 +31,25 @@ pub type Coverage =
   // It's paid out of the direct fare of the detour that begins with this journey.
   | up_to_direct_fare(first: Int)
 
+pub spec fn Coverage.owed(self) -> Owed {
+  match self {
+    :in_full => :whole
+    :personal | :no_direct_fare => :nothing
+    :up_to_direct_fare(first) => :capped(first)
+  }
+}
+
+pub spec fn are_fares_of(fares: FaresByDetour, route: Route) -> Bool {
+  every first in 0..route.stops.size { fares.get(first) == route.direct_fare(first) }
+}
+
 // Where a journey begins or ends. No stop is at home, whatever it's called.
 type Place = home | away(spelling: Text)
 
 pub fn fares_by_detour(fares: [DirectFare], stops: [Stop]) -> FaresByDetour fails Problem {
+  claim succeeds == are_direct_fares(fares, stops)
+  claim if succeeds { are_fares_of(result, Route { stops, fares }) }
+
   var by_detour = FaresByDetour()
   for index, fare in fares {
     begins_detour = is_personal(stops, fare.journey) and not is_personal(stops, fare.journey - 1)

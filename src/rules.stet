@@ -2,9 +2,10 @@
 
 import time { Date }
 import ./allowances { Allowance }
-import ./due { looks_like, spelling }
+import ./due { Share, looks_like, spelling, spread }
 import ./exchange { ExchangeRate }
 import ./itinerary { Purpose, Stop }
+import ./journeys { DirectFare }
 import ./meals { DatedMeal }
 import ./policy { Policy, Rates }
 import ./receipts { AssessedReceipt, Receipt }
@@ -182,11 +183,11 @@ pub spec fn pays_no_side_trip(allowances: [Allowance], stops: [Stop]) -> Bool {
   }
 }
 
-// A hotel bill is judged by its nights, and not by its date.
+// A hotel bill is judged by its nights and a ticket by its journeys, and neither by its date.
 pub spec fn pays_no_stray_receipt(items: [AssessedReceipt], stops: [Stop]) -> Bool {
   every item in items {
     if is_on_side_trip(item.receipt.date, stops) or is_outside_trip(item.receipt.date, stops) {
-      item.receipt.expense is :hotel(_, _) or item.verdict.approved == 0
+      item.receipt.expense is :hotel(_, _) | :ticket(_) or item.verdict.approved == 0
     }
   }
 }
@@ -255,6 +256,82 @@ pub spec fn pays_only_business_nights(
   }
 }
 
+// Journey n leads from stop n - 1 to stop n. An index that isn't a stop's stands for home.
+pub spec fn is_personal_stop(index: Int, stops: [Stop]) -> Bool {
+  0 <= index < stops.size and stops[index].purpose == :personal
+}
+
+pub spec fn is_same_place(a: Int, b: Int, stops: [Stop]) -> Bool {
+  if 0 <= a < stops.size and 0 <= b < stops.size {
+    spelling(stops[a].place) == spelling(stops[b].place)
+  } else {
+    not (0 <= a < stops.size or 0 <= b < stops.size)
+  }
+}
+
+// The journeys from `first` to `last`, both counted.
+pub spec data Stretch { first: Int, last: Int }
+
+pub spec fn Stretch.has(self, journey: Int) -> Bool { @first <= journey <= @last }
+
+pub spec fn Stretch.is_detour(self, stops: [Stop]) -> Bool {
+  @first < @last
+    and not is_personal_stop(@first - 1, stops)
+    and not is_personal_stop(@last, stops)
+    and every i in @first..@last { is_personal_stop(i, stops) }
+}
+
+pub spec fn Stretch.ends_where_it_began(self, stops: [Stop]) -> Bool {
+  is_same_place(@first - 1, @last, stops)
+}
+
+// An answer doesn't say which journey each unit is for. But whatever a ticket is paid beyond the
+// price of its other journeys has to be for these.
+pub spec fn Stretch.paid(self, item: AssessedReceipt) -> Int {
+  if item.receipt.expense is not :ticket(_) { return 0 }
+  max(
+    item.verdict.approved - @price_of_others(spread(item.receipt.expense, item.verdict.claimed)),
+    0,
+  )
+}
+
+pub spec fn Stretch.price_of_others(self, shares: [Share]) -> Int {
+  shares.sum(each => if @has(each.journey) { 0 } else { each.amount })
+}
+
+pub spec fn keeps_direct_fares(
+  items: [AssessedReceipt],
+  stops: [Stop],
+  fares: [DirectFare],
+) -> Bool {
+  every fare in fares, detour: Stretch {
+    if detour.is_detour(stops) and detour.first == fare.journey {
+      items.sum(item => detour.paid(item)) <= fare.amount
+    }
+  }
+}
+
+// An excursion is a detour that ends where it began.
+pub spec fn is_on_excursion(journey: Int, stops: [Stop]) -> Bool {
+  opaque
+  any detour: Stretch {
+    detour.is_detour(stops) and detour.ends_where_it_began(stops) and detour.has(journey)
+  }
+}
+
+pub spec fn price_without_excursions(shares: [Share], stops: [Stop]) -> Int {
+  shares.sum(each => if is_on_excursion(each.journey, stops) { 0 } else { each.amount })
+}
+
+pub spec fn pays_no_excursion(items: [AssessedReceipt], stops: [Stop]) -> Bool {
+  every item in items {
+    if item.receipt.expense is :ticket(_) {
+      item.verdict.approved
+        <= price_without_excursions(spread(item.receipt.expense, item.verdict.claimed), stops)
+    }
+  }
+}
+
 pub spec fn is_same_purchase(a: Receipt, b: Receipt) -> Bool {
   a.merchant == b.merchant
     and a.number == b.number
@@ -288,9 +365,10 @@ pub spec fn pays_each_bill_once(items: [AssessedReceipt]) -> Bool {
   }
 }
 
-// Says that `twin` shows a meal, a stay or a hotel's breakfast that `paid` doesn't.
+// Says that `twin` shows a journey, a meal, a stay or a hotel's breakfast that `paid` doesn't.
 pub spec fn shows_more(twin: Receipt, paid: Receipt) -> Bool {
   (twin.expense != :other and paid.expense == :other)
+    or (twin.expense is :meal(_) | :hotel(_, _) and paid.expense is :ticket(_))
     or (twin.expense is :hotel(_, true) and paid.expense is not :hotel(_, true))
 }
 

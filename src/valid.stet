@@ -5,10 +5,11 @@ part proofs/valid
 import time { Date }
 import ./exchange { ExchangeRate }
 import ./itinerary { Stop, is_in_order }
+import ./journeys { DirectFare }
 import ./meals { DatedMeal }
 import ./policy { Policy, Rates }
 import ./receipts { Receipt }
-import ./rules { converts_to, day_trip_stop, is_in_force, rates_of, worth }
+import ./rules { converts_to, day_trip_stop, is_in_force, is_personal_stop, rates_of, worth }
 
 pub spec fn has_rates(place: Str, policy: Policy) -> Bool { rates_of(place, policy) is not none }
 
@@ -29,6 +30,29 @@ pub spec fn are_during_trip(hosted: [DatedMeal], stops: [Stop]) -> Bool {
       <= meal.date.day_number()
       <= stops[stops.size - 1].leaves.day_number()
   }
+}
+
+// Each ticket names some of the trip's journeys, once each.
+pub spec fn name_journeys(receipts: [Receipt], journey_count: Int) -> Bool {
+  every receipt in receipts {
+    if receipt.expense is :ticket(named) { are_journeys(named, journey_count) }
+  }
+}
+
+pub spec fn are_journeys(named: [Int], journey_count: Int) -> Bool {
+  named.size > 0
+    and (every journey in named { 0 <= journey < journey_count })
+    and every later in 0..named.size, earlier in 0..later { named[earlier] != named[later] }
+}
+
+// Each names the journey into a run of personal stops, and no two name the same one.
+pub spec fn are_direct_fares(fares: [DirectFare], stops: [Stop]) -> Bool {
+  (every fare in fares {
+    is_personal_stop(fare.journey, stops) and not is_personal_stop(fare.journey - 1, stops)
+  })
+    and every later in 0..fares.size, earlier in 0..later {
+      fares[earlier].journey != fares[later].journey
+    }
 }
 
 pub spec fn has_conflict(currency: Str, since: Date, rates: [ExchangeRate]) -> Bool {

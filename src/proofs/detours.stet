@@ -1,0 +1,158 @@
+// Shows that paying what is due keeps the rules on detours.
+
+part of due
+
+pub proof fn finds_its_detour(detour: Stretch, route: Route) {
+  require detour.is_detour(route.stops)
+  claim every journey: Int {
+    if detour.has(journey) { route.owed(journey) == route.owed_within(detour, journey) }
+  }
+
+  prove every journey: Int {
+    if detour.has(journey) { stretch_around(journey, route.stops) == detour }
+  }
+}
+
+// Says that each ticket asks for what it claims, or for nothing.
+spec fn are_charges_for(bills: [Charge], items: [AssessedReceipt]) -> Bool {
+  bills.size == items.size and every i, item in items {
+    bills[i].expense == item.receipt.expense
+      and (bills[i].amount == 0 or bills[i].amount == item.verdict.claimed)
+  }
+}
+
+spec fn are_within(shares: [Share], prices: [Share]) -> Bool {
+  shares.size == prices.size and every i, each in shares {
+    each.journey == prices[i].journey and 0 <= each.amount <= prices[i].amount
+  }
+}
+
+proof fn asks_within_its_price(expense: Expense, asked: Int, claimed: Int) {
+  require claimed >= 0, asked == 0 or asked == claimed
+  claim are_within(spread(expense, asked), spread(expense, claimed))
+}
+
+pub proof fn tickets_keep_the_rules(items: [AssessedReceipt], receipts: [Receipt], route: Route) {
+  require pays_tickets(items, charges(items, receipts, route.stops), route)
+  require valid.are_direct_fares(route.fares, route.stops)
+  claim rules.keeps_direct_fares(items, route.stops, route.fares)
+  claim rules.pays_no_excursion(items, route.stops)
+
+  spec bills = charges(items, receipts, route.stops)
+  no_excursion_is_paid(items, bills, route)
+  prove every fare in route.fares, detour: Stretch {
+    if detour.is_detour(route.stops) and detour.first == fare.journey {
+      items.sum(item => detour.paid(item)) <= fare.amount
+    }
+  } by {
+    prove route.direct_fare(fare.journey) == fare.amount
+    tickets_use_up_the_fare(detour, items, bills, route, items.size)
+  }
+}
+
+proof fn no_excursion_is_paid(items: [AssessedReceipt], bills: [Charge], route: Route) {
+  require pays_tickets(items, bills, route), are_charges_for(bills, items)
+  claim rules.pays_no_excursion(items, route.stops)
+
+  prove every i, item in items {
+    route.for_shares(spread(bills[i].expense, bills[i].amount), bills[..i])
+      <= rules.price_without_excursions(
+        spread(item.receipt.expense, item.verdict.claimed),
+        route.stops,
+      )
+  } by {
+    asks_within_its_price(bills[i].expense, bills[i].amount, item.verdict.claimed)
+    shares_skip_excursions(
+      spread(bills[i].expense, bills[i].amount),
+      spread(bills[i].expense, item.verdict.claimed),
+      bills[..i],
+      route,
+    )
+  }
+}
+
+proof fn excursion_is_owed_nothing(journey: Int, route: Route) {
+  claim if rules.is_on_excursion(journey, route.stops) { route.owed(journey) == :nothing }
+
+  prove every detour: Stretch {
+    if detour.is_detour(route.stops)
+        and detour.ends_where_it_began(route.stops)
+        and detour.has(journey) {
+      route.owed(journey) == :nothing
+    }
+  } by {
+    finds_its_detour(detour, route)
+  }
+}
+
+proof fn shares_skip_excursions(shares: [Share], prices: [Share], earlier: [Charge], route: Route) {
+  require are_within(shares, prices)
+  claim route.for_shares(shares, earlier) <= rules.price_without_excursions(prices, route.stops)
+
+  last = shares.last() else return
+  shares_skip_excursions(shares[..shares.size - 1], prices[..prices.size - 1], earlier, route)
+  excursion_is_owed_nothing(last.journey, route)
+}
+
+// What the first `count` receipts are paid for a detour has come out of its direct fare.
+proof fn tickets_use_up_the_fare(
+  detour: Stretch,
+  items: [AssessedReceipt],
+  bills: [Charge],
+  route: Route,
+  count: Int,
+) {
+  require 0 <= count <= items.size, pays_tickets(items, bills, route), are_charges_for(bills, items)
+  require detour.is_detour(route.stops), route.direct_fare(detour.first) is some(fare) and fare >= 0
+  claim items[..count].sum(item => detour.paid(item))
+    <= (route.direct_fare(detour.first) else 0) - route.fare_left(detour.first, bills[..count], [])
+
+  if count == 0 { return }
+  at = count - 1
+  tickets_use_up_the_fare(detour, items, bills, route, at)
+  (bill, claimed) = (bills[at], items[at].verdict.claimed)
+  asks_within_its_price(bill.expense, bill.amount, claimed)
+  shares_use_up_the_fare(
+    detour,
+    spread(bill.expense, bill.amount),
+    spread(bill.expense, claimed),
+    bills[..at],
+    route,
+  )
+  leaves_the_rest(bills, at, route)
+}
+
+// The next receipt begins with what this one's shares leave.
+pub proof fn leaves_the_rest(bills: [Charge], at: Int, route: Route) {
+  require 0 <= at < bills.size
+  claim every first: Int {
+    route.fare_left(first, bills[..at + 1], [])
+      == route.fare_left(first, bills[..at], spread(bills[at].expense, bills[at].amount))
+  }
+}
+
+proof fn shares_use_up_the_fare(
+  detour: Stretch,
+  shares: [Share],
+  prices: [Share],
+  earlier: [Charge],
+  route: Route,
+) {
+  require are_within(shares, prices)
+  require detour.is_detour(route.stops), route.direct_fare(detour.first) is not none
+
+  spec used_up =
+    route.fare_left(detour.first, earlier, []) - route.fare_left(detour.first, earlier, shares)
+  claim used_up >= 0
+    and route.for_shares(shares, earlier) <= detour.price_of_others(prices) + used_up
+
+  if shares.is_empty() { return }
+  shares_use_up_the_fare(
+    detour,
+    shares[..shares.size - 1],
+    prices[..prices.size - 1],
+    earlier,
+    route,
+  )
+  finds_its_detour(detour, route)
+}
