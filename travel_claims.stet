@@ -11,7 +11,7 @@ import ./src/duplicates
 import ./src/exchange { Exchange, ExchangeRate }
 import ./src/hotels
 import ./src/itinerary { Stop, TravelDay, travel_days }
-import ./src/journeys { DirectFare }
+import ./src/journeys { DirectFare, DirectFares }
 import ./src/meal_receipts
 import ./src/meals { DatedMeal, Meal, PaidMeals }
 import ./src/policy { Policy }
@@ -148,7 +148,7 @@ export fn assess(trip: Trip, policy: Policy, exchange_rates: [ExchangeRate]) -> 
 
   days = travel_days(trip.stops)
   proof places_agree(days, trip.stops, policy)
-  direct_fares = journeys.fares_by_detour(trip.direct_fares, trip.stops)
+  direct_fares = DirectFares(trip.direct_fares, trip.stops)
   tickets.check_journeys(trip.receipts, trip.stops.size + 1)
   exchange = Exchange(policy.currency, exchange_rates)
   var items = receipts.screen(trip.receipts, days, exchange)
@@ -157,8 +157,10 @@ export fn assess(trip: Trip, policy: Policy, exchange_rates: [ExchangeRate]) -> 
   spec admitted = items
   trip_policy = TripPolicy(policy, days)
   hotels.apply_caps(edit items, days, trip_policy)
+  spec lodged = items
   tickets.cut_detours(edit items, trip.stops, direct_fares)
   spec capped = items
+  proof caps_combine(capped, lodged, admitted, hotels.nights_of(days, policy), route_of(trip))
   proof receipts_fit(capped)
 
   var paid_meals = meals.paid_by_host(trip.hosted_meals, days)
@@ -187,6 +189,7 @@ export fn assess(trip: Trip, policy: Policy, exchange_rates: [ExchangeRate]) -> 
     policy,
   )
   proof due.hotels_keep_the_rules(allowances, items, trip.receipts, trip.stops, policy)
+  proof due.tickets_keep_the_rules(items, trip.receipts, route_of(trip))
   proof receipts_fit(items)
   proof allowances_fit(allowances, trip.stops, policy)
 

@@ -213,8 +213,8 @@ spec fn last_of_stretch(journey: Int, stops: [Stop]) -> Int {
 // What tickets are judged by.
 pub spec data Route { stops: [Stop], fares: [DirectFare] }
 
-pub spec fn Route.direct_fare(self, first: Int) -> Int? {
-  @fares.first_where(fare => fare.journey == first)?.amount
+pub spec fn direct_fare(first: Int, fares: [DirectFare]) -> Int? {
+  fares.first_where(fare => fare.journey == first)?.amount
 }
 
 pub spec fn goes_straight(journey: Int, detour: Stretch, stops: [Stop]) -> Bool {
@@ -232,7 +232,7 @@ pub spec fn Route.owed(self, journey: Int) -> Owed {
 
 pub spec fn Route.owed_within(self, detour: Stretch, journey: Int) -> Owed {
   if detour.ends_where_it_began(@stops) { return :nothing }
-  if @direct_fare(detour.first) is not none { return :capped(detour.first) }
+  if direct_fare(detour.first, @fares) is not none { return :capped(detour.first) }
   is_earliest = every other in detour.first..journey { not goes_straight(other, detour, @stops) }
   if goes_straight(journey, detour, @stops) and is_earliest { :whole } else { :nothing }
 }
@@ -245,7 +245,7 @@ pub spec fn Route.asked(self, first: Int, shares: [Share]) -> Int {
 // What's left of a direct fare after the earlier receipts, and then these shares of the next.
 pub spec fn Route.fare_left(self, first: Int, earlier: [Charge], shares: [Share]) -> Int {
   by_earlier = earlier.sum(bill => @asked(first, spread(bill.expense, bill.amount)))
-  max((@direct_fare(first) else 0) - by_earlier - @asked(first, shares), 0)
+  max((direct_fare(first, @fares) else 0) - by_earlier - @asked(first, shares), 0)
 }
 
 pub spec fn Route.for_shares(self, shares: [Share], earlier: [Charge]) -> Int {

@@ -3,7 +3,7 @@
 
 must only panic explicitly
 
-import ./due { Owed, Route }
+import ./due { Owed, Route, direct_fare, goes_straight }
 import ./itinerary { Stop }
 import ./names { plain_spelling }
 import ./problem { Problem }
@@ -20,8 +20,14 @@ pub data DirectFare {
   amount: Amount,
 }
 
-// An amount for each detour that has a direct fare, by that detour's first journey.
-pub type FaresByDetour = Map<Int, Amount>
+// A trip's direct fares, once they've been checked.
+pub type DirectFares {
+  // Each is under its detour's first journey.
+  pub readonly by_detour: Map<Int, Amount>,
+  // The fares as they were passed in, which the claims speak of.
+  pub readonly given: ProofOnly<List<DirectFare>>,
+}
+  claim every first: Int { @by_detour.get(first) == direct_fare(first, @given) }
 
 // How a ticket's share for one journey is paid.
 pub type Coverage =
@@ -39,37 +45,53 @@ pub spec fn Coverage.owed(self) -> Owed {
   }
 }
 
-pub spec fn are_fares_of(fares: FaresByDetour, route: Route) -> Bool {
-  every first in 0..route.stops.size { fares.get(first) == route.direct_fare(first) }
+// Says that `coverage` has what is owed for each journey from `first` on.
+pub spec fn covers(coverage: [Coverage], first: Int, route: Route) -> Bool {
+  every i, each in coverage { each.owed() == route.owed(first + i) }
 }
 
 // Where a journey begins or ends. No stop is at home, whatever it's called.
 type Place = home | away(spelling: Text)
 
-pub fn fares_by_detour(fares: [DirectFare], stops: [Stop]) -> FaresByDetour fails Problem {
+pub fn DirectFares.new(fares: [DirectFare], stops: [Stop]) -> DirectFares fails Problem {
   claim succeeds == are_direct_fares(fares, stops)
-  claim if succeeds { are_fares_of(result, Route { stops, fares }) }
+  claim if succeeds { result.given == fares }
 
-  var by_detour = FaresByDetour()
+  var by_detour = Map<Int, Amount>()
   for index, fare in fares {
+    invariant are_direct_fares(fares[..index], stops)
+    invariant every done in fares[..index] { by_detour.get(done.journey) == done.amount }
+    invariant every first, _ in by_detour {
+      any done in fares[..index] { done.journey == first }
+    }
+
     begins_detour = is_personal(stops, fare.journey) and not is_personal(stops, fare.journey - 1)
     if not begins_detour { fail :direct_fare_without_detour(index) }
     if by_detour.has(fare.journey) { fail :second_direct_fare(index) }
     by_detour[fare.journey] = fare.amount
   }
 
-  by_detour
+  DirectFares { by_detour, given: proof_only(copy fares) }
 }
 
 // Lists the coverage of every journey, in order.
-pub fn coverage_of(stops: [Stop], fares: FaresByDetour) -> List<Coverage> {
+pub fn coverage_of(stops: [Stop], fares: DirectFares) -> List<Coverage> {
+  spec route = Route { stops, fares: fares.given }
+
+  claim result.size == stops.size + 1 and covers(result, 0, route)
+
   var coverage = List<Coverage>()
   for last in 0..stops.size + 1 {
+    invariant coverage.size <= last and covers(coverage, 0, route)
+    invariant not is_personal_stop(coverage.size - 1, stops)
+    invariant every i in coverage.size..last { is_personal_stop(i, stops) }
+
     if is_personal(stops, last) { continue }
 
     // These journeys lead from one business stop, or home, to the next.
     first = coverage.size
     if first == last {
+      proof due.is_owed_whole(last, route)
       coverage.push(:in_full)
     } else {
       coverage.append(cover_detour(first, last, stops, fares))
@@ -80,15 +102,23 @@ pub fn coverage_of(stops: [Stop], fares: FaresByDetour) -> List<Coverage> {
 }
 
 // Decides the journeys from `first` to `last`, which make up one detour.
-fn cover_detour(first: Size, last: Size, stops: [Stop], fares: FaresByDetour) -> List<Coverage> {
-  require first < last <= stops.size
+fn cover_detour(first: Size, last: Size, stops: [Stop], fares: DirectFares) -> List<Coverage> {
+  spec detour = Stretch { first, last }
+  spec route = Route { stops, fares: fares.given }
 
+  require first < last <= stops.size
+  proved require detour.is_detour(stops)
+  claim result.size == last - first + 1 and covers(result, first, route)
+
+  proof due.finds_its_detour(detour, route)
   count = last - first + 1
   (from, to) = (place_at(stops, first - 1), place_at(stops, last))
   if from == to { return List.filled(count, Coverage.personal) }
-  if fares.has(first) { return List.filled(count, Coverage.up_to_direct_fare(first)) }
+  if fares.by_detour.has(first) { return List.filled(count, Coverage.up_to_direct_fare(first)) }
 
   for journey in first..last + 1 {
+    invariant every other in first..journey { not goes_straight(other, detour, stops) }
+
     if place_at(stops, journey - 1) == from and place_at(stops, journey) == to {
       return List.filled_by(count, i => if first + i == journey {
         Coverage.in_full

@@ -4,7 +4,7 @@ import ./samples { stop }
 fn work(place: Str) -> Stop { stop(place, 1, 1) }
 fn visit(place: Str) -> Stop { stop(place, 1, 1, :personal) }
 
-fn without_fares(stops: [Stop]) -> List<Coverage> { coverage_of(stops, FaresByDetour()) }
+fn without_fares(stops: [Stop]) -> List<Coverage> { coverage_of(stops, DirectFares([], stops)) }
 
 test "journeys between business stops are paid in full, even within one place" {
   expect without_fares([work("Paris"), work("Paris")]) == [:in_full, :in_full, :in_full]

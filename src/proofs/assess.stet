@@ -38,6 +38,31 @@ proof fn visits_set_no_rate(allowances: [Allowance], stops: [Stop]) {
   }
 }
 
+spec fn changes_only_travel(items: [AssessedReceipt], earlier: [AssessedReceipt]) -> Bool {
+  items.size == earlier.size and every i, item in items {
+    item.receipt.expense is :hotel(_, _) | :ticket(_) or item == earlier[i]
+  }
+}
+
+// Hotel bills and tickets are cut one after the other, and neither stage affects the other.
+proof fn caps_combine(
+  capped: [AssessedReceipt],
+  lodged: [AssessedReceipt],
+  admitted: [AssessedReceipt],
+  nights: [due.Night],
+  route: due.Route,
+) {
+  require receipts.only_cut(lodged, admitted), hotels.changes_only_hotels(lodged, admitted)
+  require due.pays_hotels(lodged, receipts.standing(admitted), nights)
+  require receipts.only_cut(capped, lodged), tickets.changes_only_tickets(capped, lodged)
+  require due.pays_tickets(capped, receipts.standing(lodged), route)
+  claim receipts.only_cut(capped, admitted) and changes_only_travel(capped, admitted)
+  claim due.pays_hotels(capped, receipts.standing(admitted), nights)
+  claim due.pays_tickets(capped, receipts.standing(admitted), route)
+
+  due.only_tickets_count(capped, receipts.standing(lodged), receipts.standing(admitted), route)
+}
+
 // The receipts are given as they are at the end, and then after each stage before that.
 proof fn receipts_keep_the_rules(
   items: [AssessedReceipt],
@@ -55,8 +80,9 @@ proof fn receipts_keep_the_rules(
   require receipts.keeps_business_days(screened, days)
   require receipts.only_cut(admitted, screened)
   require duplicates.refuses_just_copies(admitted, screened, days)
-  require receipts.only_cut(capped, admitted), hotels.changes_only_hotels(capped, admitted)
+  require receipts.only_cut(capped, admitted), changes_only_travel(capped, admitted)
   require due.pays_hotels(capped, receipts.standing(admitted), hotels.nights_of(days, policy))
+  require due.pays_tickets(capped, receipts.standing(admitted), route_of(trip))
   require receipts.only_cut(items, capped), meal_receipts.changes_only_meals(items, capped)
 
   spec charges = receipts.standing(admitted)
@@ -70,6 +96,7 @@ proof fn receipts_keep_the_rules(
   claim due.charges(items, trip.receipts, trip.stops) == charges
   claim due.pays_fares(items, charges)
   claim due.pays_hotels(items, charges, hotels.nights_of(days, policy))
+  claim due.pays_tickets(items, charges, route_of(trip))
   claim meals_ask_for(charges, capped)
 
   itinerary.finds_business_days(days, trip.stops)

@@ -13,6 +13,11 @@ pub proof fn finds_its_detour(detour: Stretch, route: Route) {
   }
 }
 
+pub proof fn is_owed_whole(journey: Int, route: Route) {
+  require not is_personal_stop(journey - 1, route.stops), not is_personal_stop(journey, route.stops)
+  claim route.owed(journey) == :whole
+}
+
 // Says that each ticket asks for what it claims, or for nothing.
 spec fn are_charges_for(bills: [Charge], items: [AssessedReceipt]) -> Bool {
   bills.size == items.size and every i, item in items {
@@ -45,7 +50,7 @@ pub proof fn tickets_keep_the_rules(items: [AssessedReceipt], receipts: [Receipt
       items.sum(item => detour.paid(item)) <= fare.amount
     }
   } by {
-    prove route.direct_fare(fare.journey) == fare.amount
+    prove direct_fare(fare.journey, route.fares) == fare.amount
     tickets_use_up_the_fare(detour, items, bills, route, items.size)
   }
 }
@@ -103,9 +108,11 @@ proof fn tickets_use_up_the_fare(
   count: Int,
 ) {
   require 0 <= count <= items.size, pays_tickets(items, bills, route), are_charges_for(bills, items)
-  require detour.is_detour(route.stops), route.direct_fare(detour.first) is some(fare) and fare >= 0
+  require detour.is_detour(route.stops),
+    direct_fare(detour.first, route.fares) is some(fare) and fare >= 0
   claim items[..count].sum(item => detour.paid(item))
-    <= (route.direct_fare(detour.first) else 0) - route.fare_left(detour.first, bills[..count], [])
+    <= (direct_fare(detour.first, route.fares) else 0)
+      - route.fare_left(detour.first, bills[..count], [])
 
   if count == 0 { return }
   at = count - 1
@@ -139,7 +146,7 @@ proof fn shares_use_up_the_fare(
   route: Route,
 ) {
   require are_within(shares, prices)
-  require detour.is_detour(route.stops), route.direct_fare(detour.first) is not none
+  require detour.is_detour(route.stops), direct_fare(detour.first, route.fares) is not none
 
   spec used_up =
     route.fare_left(detour.first, earlier, []) - route.fare_left(detour.first, earlier, shares)
@@ -155,4 +162,59 @@ proof fn shares_use_up_the_fare(
     route,
   )
   finds_its_detour(detour, route)
+}
+
+spec fn have_same_tickets(bills: [Charge], others: [Charge]) -> Bool {
+  bills.size == others.size and every i, bill in bills {
+    bill.expense == others[i].expense and (bill.expense is not :ticket(_) or bill == others[i])
+  }
+}
+
+// What a ticket is owed doesn't depend on receipts of any other kind.
+pub proof fn only_tickets_count(
+  items: [AssessedReceipt],
+  bills: [Charge],
+  others: [Charge],
+  route: Route,
+) {
+  require pays_tickets(items, bills, route), have_same_tickets(bills, others)
+  claim pays_tickets(items, others, route)
+
+  prove every i, bill in bills {
+    spread(bill.expense, bill.amount) == spread(others[i].expense, others[i].amount)
+  }
+
+  prove every i, bill in bills {
+    route.for_shares(spread(bill.expense, bill.amount), bills[..i])
+      == route.for_shares(spread(bill.expense, bill.amount), others[..i])
+  } by {
+    same_tickets_ask_the_same(bills[..i], others[..i], route)
+    same_fares_pay_the_same(spread(bill.expense, bill.amount), bills[..i], others[..i], route)
+  }
+}
+
+spec fn ask_the_same(bills: [Charge], others: [Charge], route: Route) -> Bool {
+  every first: Int {
+    bills.sum(bill => route.asked(first, spread(bill.expense, bill.amount)))
+      == others.sum(bill => route.asked(first, spread(bill.expense, bill.amount)))
+  }
+}
+
+proof fn same_tickets_ask_the_same(bills: [Charge], others: [Charge], route: Route) {
+  require have_same_tickets(bills, others)
+  claim ask_the_same(bills, others, route)
+
+  if bills.is_empty() { return }
+  at = bills.size - 1
+  same_tickets_ask_the_same(bills[..at], others[..at], route)
+  prove spread(bills[at].expense, bills[at].amount) == spread(others[at].expense, others[at].amount)
+}
+
+proof fn same_fares_pay_the_same(shares: [Share], bills: [Charge], others: [Charge], route: Route) {
+  require ask_the_same(bills, others, route)
+  claim route.for_shares(shares, bills) == route.for_shares(shares, others)
+
+  if shares.size > 0 {
+    same_fares_pay_the_same(shares[..shares.size - 1], bills, others, route)
+  }
 }
