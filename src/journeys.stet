@@ -59,7 +59,6 @@ pub fn DirectFares.new(fares: [DirectFare], stops: [Stop]) -> DirectFares fails 
 
   var by_detour = Map<Int, Amount>()
   for index, fare in fares {
-    invariant are_direct_fares(fares[..index], stops)
     invariant every done in fares[..index] { by_detour.get(done.journey) == done.amount }
     invariant every first, _ in by_detour {
       any done in fares[..index] { done.journey == first }
@@ -84,6 +83,8 @@ pub fn coverage_of(stops: [Stop], fares: DirectFares) -> List<Coverage> {
   for last in 0..stops.size + 1 {
     invariant coverage.size <= last and covers(coverage, 0, route)
     invariant not is_personal_stop(coverage.size - 1, stops)
+
+    // The journeys that are still undecided all lead to personal stops.
     invariant every i in coverage.size..last { is_personal_stop(i, stops) }
 
     if is_personal(stops, last) { continue }
@@ -91,7 +92,6 @@ pub fn coverage_of(stops: [Stop], fares: DirectFares) -> List<Coverage> {
     // These journeys lead from one business stop, or home, to the next.
     first = coverage.size
     if first == last {
-      proof due.is_owed_whole(last, route)
       coverage.push(:in_full)
     } else {
       coverage.append(cover_detour(first, last, stops, fares))

@@ -17,8 +17,6 @@ pub fn check_journeys(receipts: [Receipt], journey_count: Int) fails Problem {
   claim succeeds == name_journeys(receipts, journey_count)
 
   for index, receipt in receipts {
-    invariant name_journeys(receipts[..index], journey_count)
-
     :ticket(journeys) = receipt.expense else continue
     if journeys.is_empty() { fail :ticket_without_journey(index) }
 
@@ -52,14 +50,12 @@ pub fn cut_detours(edit items: [AssessedReceipt], stops: [Stop], fares: DirectFa
   var fares_left = copy fares.by_detour
   for at, edit item in items {
     invariant items.size == bills.size and every i in at..items.size { items[i] == (old items)[i] }
-    invariant only_cut(items, old items) and changes_only_tickets(items, old items)
     invariant pays_tickets(items[..at], bills[..at], route)
 
     // Each direct fare is down by the shares of the tickets so far.
     invariant are_left(fares_left, route, bills[..at], [])
 
     prove item == (old items)[at]
-    proof due.leaves_the_rest(bills, at, route)
     proof asks_for_nothing(bills[at], bills[..at], route)
     :ticket(journeys) = item.receipt.expense else continue
 

@@ -8,14 +8,10 @@ pub proof fn finds_its_detour(detour: Stretch, route: Route) {
     if detour.has(journey) { route.owed(journey) == route.owed_within(detour, journey) }
   }
 
+  // Detours never overlap.
   prove every journey: Int {
     if detour.has(journey) { stretch_around(journey, route.stops) == detour }
   }
-}
-
-pub proof fn is_owed_whole(journey: Int, route: Route) {
-  require not is_personal_stop(journey - 1, route.stops), not is_personal_stop(journey, route.stops)
-  claim route.owed(journey) == :whole
 }
 
 // Says that each ticket asks for what it claims, or for nothing.
@@ -50,7 +46,6 @@ pub proof fn tickets_keep_the_rules(items: [AssessedReceipt], receipts: [Receipt
       items.sum(item => detour.paid(item)) <= fare.amount
     }
   } by {
-    prove direct_fare(fare.journey, route.fares) == fare.amount
     tickets_use_up_the_fare(detour, items, bills, route, items.size)
   }
 }
@@ -78,16 +73,6 @@ proof fn no_excursion_is_paid(items: [AssessedReceipt], bills: [Charge], route: 
 
 proof fn excursion_is_owed_nothing(journey: Int, route: Route) {
   claim if rules.is_on_excursion(journey, route.stops) { route.owed(journey) == :nothing }
-
-  prove every detour: Stretch {
-    if detour.is_detour(route.stops)
-        and detour.ends_where_it_began(route.stops)
-        and detour.has(journey) {
-      route.owed(journey) == :nothing
-    }
-  } by {
-    finds_its_detour(detour, route)
-  }
 }
 
 proof fn shares_skip_excursions(shares: [Share], prices: [Share], earlier: [Charge], route: Route) {
@@ -118,7 +103,6 @@ proof fn tickets_use_up_the_fare(
   at = count - 1
   tickets_use_up_the_fare(detour, items, bills, route, at)
   (bill, claimed) = (bills[at], items[at].verdict.claimed)
-  asks_within_its_price(bill.expense, bill.amount, claimed)
   shares_use_up_the_fare(
     detour,
     spread(bill.expense, bill.amount),
@@ -126,16 +110,6 @@ proof fn tickets_use_up_the_fare(
     bills[..at],
     route,
   )
-  leaves_the_rest(bills, at, route)
-}
-
-// The next receipt begins with what this one's shares leave.
-pub proof fn leaves_the_rest(bills: [Charge], at: Int, route: Route) {
-  require 0 <= at < bills.size
-  claim every first: Int {
-    route.fare_left(first, bills[..at + 1], [])
-      == route.fare_left(first, bills[..at], spread(bills[at].expense, bills[at].amount))
-  }
 }
 
 proof fn shares_use_up_the_fare(
@@ -161,7 +135,6 @@ proof fn shares_use_up_the_fare(
     earlier,
     route,
   )
-  finds_its_detour(detour, route)
 }
 
 spec fn have_same_tickets(bills: [Charge], others: [Charge]) -> Bool {
@@ -188,7 +161,6 @@ pub proof fn only_tickets_count(
     route.for_shares(spread(bill.expense, bill.amount), bills[..i])
       == route.for_shares(spread(bill.expense, bill.amount), others[..i])
   } by {
-    same_tickets_ask_the_same(bills[..i], others[..i], route)
     same_fares_pay_the_same(spread(bill.expense, bill.amount), bills[..i], others[..i], route)
   }
 }
@@ -198,16 +170,6 @@ spec fn ask_the_same(bills: [Charge], others: [Charge], route: Route) -> Bool {
     bills.sum(bill => route.asked(first, spread(bill.expense, bill.amount)))
       == others.sum(bill => route.asked(first, spread(bill.expense, bill.amount)))
   }
-}
-
-proof fn same_tickets_ask_the_same(bills: [Charge], others: [Charge], route: Route) {
-  require have_same_tickets(bills, others)
-  claim ask_the_same(bills, others, route)
-
-  if bills.is_empty() { return }
-  at = bills.size - 1
-  same_tickets_ask_the_same(bills[..at], others[..at], route)
-  prove spread(bills[at].expense, bills[at].amount) == spread(others[at].expense, others[at].amount)
 }
 
 proof fn same_fares_pay_the_same(shares: [Share], bills: [Charge], others: [Charge], route: Route) {

@@ -64,16 +64,5 @@ proof fn asks_for_nothing(bill: Charge, earlier: [Charge], route: Route) {
 
   if asks_nothing {
     prove every each in shares { each.amount == 0 }
-    free_shares_cost_nothing(shares, earlier, route)
-  }
-}
-
-proof fn free_shares_cost_nothing(shares: [Share], earlier: [Charge], route: Route) {
-  require every each in shares { each.amount == 0 }
-  claim route.for_shares(shares, earlier) == 0
-  claim every first: Int { route.asked(first, shares) == 0 }
-
-  if shares.size > 0 {
-    free_shares_cost_nothing(shares[..shares.size - 1], earlier, route)
   }
 }
