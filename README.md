@@ -115,6 +115,7 @@ They take each receipt as the caller describes it. A dinner that's only ever fil
 - Which reason each cut gets, how a refused amount is divided among reasons, the order of the cuts, and which receipt a duplicate points to.
 - Which of one meal's receipts is cut when together they exceed the cap. Their total is proved.
 - That exchange rates which no receipt needs leave the rest of the answer the same too.
+- That the rules on journeys change no cut of a trip without tickets or direct fares. Its amounts are proved, by claims in which journeys play no part.
 - Which `Problem` faulty input gets, and the wording of reasons and problems.
 - That merchants, numbers and places match without regard to case, accents or outer spaces. The claims and the code both leave that to `unicode.name_key` and `text_search.fold`.
 - The Rust caller and its statement, and time and memory.
