@@ -1,7 +1,8 @@
 # Notes
 
 ## Open questions about the spec
-None.
+1. Should a tip be paid beside a meal's allowance? The ticket on tips pays them on any business day, and assesses the rest of the receipt by itself. For a dinner of 30.00 with a tip of 4.00, that would pay the tip and the allowance of 36.00 too, which breaks rule 3. For a hosted meal or a hotel's breakfast, it would break rule 5 or 3. Those rules are kept, so a tip is paid only when its meal is paid by receipts.
+2. Should a tip on a receipt that isn't for a meal fail the call? The ticket says that other expenses have no tip, but names no problem for one. It's ignored, unless it's negative or larger than the amount.
 
 ## Rules that must always hold
 1. Approved and refused amounts add up to each claimed amount exactly.
@@ -17,6 +18,9 @@ None.
 11. A detour's tickets never cost the company more than its direct fare, if given, however many there are.
 12. No ticket is paid for a detour that ends where it began.
 13. The rules on journeys change no amount and no cut of a trip without tickets or direct fares.
+14. A meal's receipts never cost the company more than its meal cap and its tip cap together.
+15. Saying how much of a receipt was a tip never lowers the trip's approved total.
+16. A trip without tips gets the same amounts and cuts, whatever the tip caps are.
 
 ## Other rules that a user would notice
 
@@ -30,11 +34,20 @@ Days and places:
 - Every place slept needs rates and every foreign receipt an exchange rate, even on a side trip, since what's refused is reported too.
 
 Meals and hotels:
-- A meal is paid by its receipts or its allowance, whichever gives the traveler more within the policy's meal cap. If they'd pay the same, or the cap is 0, the allowance is paid.
+- A meal is paid by its receipts or its allowance, whichever gives the traveler more within the policy's meal cap and tip cap. If they'd pay the same, the allowance is paid.
 - Receipts for the same night or the same meal share its cap, in the order that they were handed in.
 - If any of a hotel bill that includes breakfast is paid, it includes the breakfast after each of its business nights, even one whose cap an earlier bill used up.
 - A hotel bill isn't reduced for a breakfast that the host paid for.
 - A hosted meal outside the trip is an error. One that's listed twice counts once.
+
+Tips:
+- A tip is part of its receipt's amount. A foreign one is converted by itself, at its receipt's rate, and the rest is what that leaves of the claimed amount.
+- The tip cap goes by the day's place, and isn't reduced on a partial day. Receipts for the same meal share it, in the order that they were handed in.
+- What the tip cap covers doesn't count toward the meal cap. The rest of the receipt does, with any tip beyond the tip cap, and what's over is one cut for being over the meal cap.
+- Covered tips count when receipts are compared with the allowance. So a dinner of 40.00 with a tip of 6.00 is paid in place of an allowance of 36.00. If the allowance is paid, or the meal is hosted or on a hotel bill, the receipts are refused whole, tips and all.
+- Where the meal cap is 0, receipts are paid only if their covered tips alone beat the allowance. The rest is then over the meal cap.
+- Tips play no part in finding or ranking copies. Only the tip on the one that's assessed counts, and the others use up no tip cap.
+- The call fails for a tip that's larger than its receipt's amount, even on a copy or a receipt that wouldn't be paid. They're compared before they're converted, and the problem names the receipt.
 
 Tickets and detours:
 - Journeys count from 0. Journey 0 goes from home to the first stop, and the last goes home, so three stops make four journeys, even if some share a place.
