@@ -19,6 +19,7 @@ import ./src/problem { Problem }
 import ./src/receipts { AssessedReceipt, Receipt }
 import ./src/rules
 import ./src/tickets
+import ./src/tips
 import ./src/trip_policy { TripPolicy }
 import ./src/valid
 import ./src/verdict { Amount, Verdict }
@@ -150,6 +151,7 @@ export fn assess(trip: Trip, policy: Policy, exchange_rates: [ExchangeRate]) -> 
   proof places_agree(days, trip.stops, policy)
   direct_fares = DirectFares(trip.direct_fares, trip.stops)
   tickets.check_journeys(trip.receipts, trip.stops.size + 1)
+  tips.check_amounts(trip.receipts)
   exchange = Exchange(policy.currency, exchange_rates)
   var items = receipts.screen(trip.receipts, days, exchange)
   spec screened = items
@@ -205,6 +207,7 @@ spec fn is_valid(trip: Trip, policy: Policy, exchange_rates: [ExchangeRate]) -> 
     and valid.are_during_trip(trip.hosted_meals, trip.stops)
     and valid.are_direct_fares(trip.direct_fares, trip.stops)
     and valid.name_journeys(trip.receipts, trip.stops.size + 1)
+    and valid.include_their_tips(trip.receipts)
     and valid.can_convert(trip.receipts, policy.currency, exchange_rates)
 }
 

@@ -26,6 +26,8 @@ pub type Problem =
   | unknown_journey(index: Size)
   // This receipt is a ticket that names one journey twice.
   | repeated_journey(index: Size)
+  // This receipt's tip is larger than its amount.
+  | tip_over_amount(index: Size)
   // This direct fare doesn't name the first journey of a detour.
   | direct_fare_without_detour(index: Size)
   // This direct fare is for the same detour as an earlier one.
@@ -47,6 +49,7 @@ Problem is Shown {
       :ticket_without_journey(index) => "receipt {index + 1} is a ticket that names no journey"
       :unknown_journey(index) => "receipt {index + 1} names a journey that doesn't exist"
       :repeated_journey(index) => "receipt {index + 1} names a journey twice"
+      :tip_over_amount(index) => "receipt {index + 1} has a tip that's larger than its amount"
       :direct_fare_without_detour(index) =>
         "direct fare {index + 1} names no detour's first journey"
       :second_direct_fare(index) => "direct fare {index + 1} is the second for its detour"

@@ -14,6 +14,7 @@ test wording {
   :ticket_without_journey(0)                   => "receipt 1 is a ticket that names no journey"
   :unknown_journey(1)                          => "receipt 2 names a journey that doesn't exist"
   :repeated_journey(2)                         => "receipt 3 names a journey twice"
+  :tip_over_amount(1)                          => "receipt 2 has a tip that's larger than its amount"
   :direct_fare_without_detour(0)               => "direct fare 1 names no detour's first journey"
   :second_direct_fare(2)                       => "direct fare 3 is the second for its detour"
   :too_large                                   => "an amount is too large to work with"

@@ -35,8 +35,10 @@ pub data Receipt {
   // The number that's printed on it, or empty if it has none.
   number: Text = "",
   currency: Text,
-  // In the smallest unit of `currency`.
+  // All that was paid, in the smallest unit of `currency`.
   amount: Amount,
+  // How much of `amount` was a tip. Only a meal's tip counts.
+  tip: Amount = 0,
 }
 
 // Returns the meal that this is a receipt for, if it's for one.

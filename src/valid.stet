@@ -45,6 +45,10 @@ pub spec fn are_journeys(named: [Int], journey_count: Int) -> Bool {
     and every later in 0..named.size, earlier in 0..later { named[earlier] != named[later] }
 }
 
+pub spec fn include_their_tips(receipts: [Receipt]) -> Bool {
+  every receipt in receipts { receipt.tip <= receipt.amount }
+}
+
 // Each names the journey into a run of personal stops, and no two name the same one.
 pub spec fn are_direct_fares(fares: [DirectFare], stops: [Stop]) -> Bool {
   (every fare in fares {

@@ -89,6 +89,7 @@ pub fn receipt(day: i64, merchant: &str, currency: &str, amount: i64, expense: E
         number: String::new(),
         currency: currency.into(),
         amount,
+        tip: 0,
     }
 }
 

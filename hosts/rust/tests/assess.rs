@@ -49,6 +49,14 @@ fn a_journey_that_does_not_exist_names_its_receipt() {
 }
 
 #[test]
+fn a_tip_over_its_amount_names_its_receipt() {
+    let mut trip = sample::trip();
+    trip.receipts[4].tip = trip.receipts[4].amount + 1;
+    let Err(stet::Error::Failed(problem)) = assessed(&trip) else { panic!("it wasn't named") };
+    assert_eq!(problem, Problem::TipOverAmount { index: 4 });
+}
+
+#[test]
 fn a_date_that_does_not_exist_is_rejected() {
     let mut trip = sample::trip();
     trip.stops[0].arrives.month = 2;
@@ -60,6 +68,13 @@ fn a_date_that_does_not_exist_is_rejected() {
 fn a_negative_amount_is_rejected() {
     let mut trip = sample::trip();
     trip.receipts[0].amount = -1;
+    assert!(is_rejected(assessed(&trip)));
+}
+
+#[test]
+fn a_negative_tip_is_rejected() {
+    let mut trip = sample::trip();
+    trip.receipts[4].tip = -1;
     assert!(is_rejected(assessed(&trip)));
 }
 
