@@ -169,7 +169,8 @@ export fn assess(trip: Trip, policy: Policy, exchange_rates: [ExchangeRate]) -> 
   spec by_host = paid_meals
   hotels.add_breakfasts(edit paid_meals, items, days)
   spec provided = paid_meals
-  meal_receipts.settle(edit items, edit paid_meals, days, trip_policy)
+  tipped = tips.convert(trip.receipts, exchange)
+  meal_receipts.settle(edit items, edit paid_meals, tipped, days, trip_policy)
   allowances = allowances_for(days, trip_policy, paid_meals)
 
   proof days_keep_the_rules(allowances, paid_meals, days, trip.stops, policy)

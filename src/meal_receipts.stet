@@ -11,12 +11,20 @@ import ./problem { Problem }
 import ./receipts { AssessedReceipt, only_cut }
 import ./rules { rates_of, receipt_pays }
 import ./trip_policy { TripPolicy }
-import ./verdict { Amount }
+import ./verdict { Amount, Verdict }
 
-// Decides each meal receipt, and adds the meals that receipts pay for to `paid`.
+// What a meal's receipts come to, and how much of that was tips.
+data Spending { total: Amount, tips: Amount }
+
+// How much more can be paid of a meal's tips, and of the rest of its receipts.
+data Caps { tips: Amount, rest: Amount }
+
+// Decides each meal receipt, and adds the meals that receipts pay for to `paid`. `tips` says how
+// much of each receipt's claim was a tip.
 pub fn settle(
   edit items: [AssessedReceipt],
   edit paid: PaidMeals,
+  tips: [Amount],
   days: [TravelDay],
   policy: TripPolicy,
 ) fails Problem {
@@ -51,7 +59,7 @@ pub fn settle(
       == if paid.has(meal) { 0 } else { paid_by_receipts(meal, old items) }
   }
 
-  var caps_left = caps_where_receipts_win(spent_on_each_meal(items), days, policy)
+  var caps_left = caps_where_receipts_win(spent_on_each_meal(items, tips), days, policy)
   spec caps = caps_left
 
   for at, edit item in items {
@@ -59,9 +67,9 @@ pub fn settle(
     invariant every meal: DatedMeal { caps_left.has(meal) == caps.has(meal) }
     invariant every meal: DatedMeal {
       paid_by_receipts(meal, items[..at])
-          == min(caps.get(meal) else 0, paid_by_receipts(meal, asked[..at]))
-        and (caps_left.get(meal) else 0)
-          == (caps.get(meal) else 0) - paid_by_receipts(meal, items[..at])
+          == min(caps.get(meal)?.rest else 0, paid_by_receipts(meal, asked[..at]))
+        and (caps_left.get(meal)?.rest else 0)
+          == (caps.get(meal)?.rest else 0) - paid_by_receipts(meal, items[..at])
     }
 
     invariant every meal: DatedMeal {
@@ -78,14 +86,25 @@ pub fn settle(
     }
 
     meal = item.receipt.meal() else continue
+
+    // A duplicate mustn't use up the tip cap.
+    if item.verdict.approved == 0 { continue }
     if edit caps_left.get(meal) is some(left) {
-      item.verdict.limit_to(left, :over_meal_cap)
-      left -= item.verdict.approved
+      left.pay(edit item.verdict, tips[at])
       paid[meal] = :paid_by_receipt
     } else {
       item.verdict.refuse(:covered_by_allowance)
     }
   }
+}
+
+// Whatever of the tip is beyond the tip cap goes with the rest of the receipt.
+fn Caps.pay(edit self, edit verdict: Verdict, tip: Amount) {
+  for_tip = min(tip, @tips)
+  for_rest = min(verdict.approved - for_tip, @rest)
+  verdict.limit_to(for_tip + for_rest, :over_meal_cap)
+  @tips -= for_tip
+  @rest -= for_rest
 }
 
 spec fn are_from_trip(items: [AssessedReceipt], days: [TravelDay]) -> Bool {
@@ -137,7 +156,8 @@ pub spec fn settles(
 }
 
 // Adds up the receipts that are still standing.
-fn spent_on_each_meal(items: [AssessedReceipt]) -> Map<DatedMeal, Amount> fails Problem {
+fn spent_on_each_meal(items: [AssessedReceipt], tips: [Amount]) -> Map<DatedMeal, Spending>
+    fails Problem {
   claim succeeds or fails :too_large
   claim if succeeds {
     every meal, _ in result { receipt_pays(items, meal) }
@@ -145,47 +165,54 @@ fn spent_on_each_meal(items: [AssessedReceipt]) -> Map<DatedMeal, Amount> fails 
 
   claim if fails { items.sum(item => item.verdict.claimed) > Int.max_value() }
   claim if succeeds {
-    every meal: DatedMeal { (result.get(meal) else 0) == paid_by_receipts(meal, items) }
+    every meal: DatedMeal {
+      (result.get(meal)?.total else 0) == paid_by_receipts(meal, items)
+    }
   }
 
-  var spent = Map<DatedMeal, Amount>()
+  var spent = Map<DatedMeal, Spending>()
   for at, item in items {
     invariant every meal: DatedMeal {
-      (spent.get(meal) else 0) <= items[..at].sum(done => done.verdict.claimed)
+      (spent.get(meal)?.total else 0) <= items[..at].sum(done => done.verdict.claimed)
     }
 
     invariant every meal: DatedMeal {
-      (spent.get(meal) else 0) == paid_by_receipts(meal, items[..at])
+      (spent.get(meal)?.total else 0) == paid_by_receipts(meal, items[..at])
     }
 
     meal = item.receipt.meal() else continue
     if item.verdict.approved == 0 { continue }
-    edit total = spent.get_or_insert(meal, 0)
-    total = total.checked_add(item.verdict.approved) else fail :too_large
+    edit spending = spent.get_or_insert(meal, Spending { total: 0, tips: 0 })
+    spending.total = spending.total.checked_add(item.verdict.approved) else fail :too_large
+    spending.tips += tips[at]
   }
 
   spent
 }
 
-// Returns the cap of each meal whose receipts pay more than its allowance. The allowance stays for
-// the others, so that a receipt for a coffee doesn't cost the traveler a dinner.
+// Returns the caps of each meal whose receipts pay more than its allowance. The allowance stays for
+// the others, so that a receipt for a coffee doesn't cost the traveler a dinner. Tips count here,
+// since they can't be paid beside the allowance.
 fn caps_where_receipts_win(
-  spent: Map<DatedMeal, Amount>,
+  spent: Map<DatedMeal, Spending>,
   days: [TravelDay],
   policy: TripPolicy,
-) -> Map<DatedMeal, Amount> {
+) -> Map<DatedMeal, Caps> {
   proved require policy.covers(days)
   proved require every meal, _ in spent { day_on(days, meal.date) is not none }
   claim every meal: DatedMeal {
-    result.get(meal) == winning_cap(meal, spent.get(meal) else 0, days, policy.given)
+    result.get(meal)?.rest == winning_cap(meal, spent.get(meal)?.total else 0, days, policy.given)
   }
 
-  var caps = Map<DatedMeal, Amount>()
-  for meal, total in spent {
+  var caps = Map<DatedMeal, Caps>()
+  for meal, spending in spent {
     day = day_on(days, meal.date) else panic("receipts from outside the trip were refused")
     rates = policy.rates_in(day.place)
     allowance = earned(rates.for_meal(meal.meal), day, policy.partial_day_percent)
-    if min(total, rates.meal_cap) > allowance.approved { caps[meal] = rates.meal_cap }
+    for_tips = min(spending.tips, rates.tip_cap)
+    if for_tips + min(spending.total - for_tips, rates.meal_cap) > allowance.approved {
+      caps[meal] = Caps { tips: rates.tip_cap, rest: rates.meal_cap }
+    }
   }
 
   caps

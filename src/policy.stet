@@ -16,8 +16,11 @@ pub data Rates {
   incidentals: Amount,
   // The most that is paid for one night.
   hotel_cap: Amount,
-  // The most that is paid for one meal's receipts. With 0, meals are paid by the allowance only.
+  // The most that is paid for one meal's receipts, apart from the tips that `tip_cap` covers. If
+  // both are 0, meals are paid by the allowance only.
   meal_cap: Amount,
+  // The most that is paid for one meal's tips on top of `meal_cap`.
+  tip_cap: Amount = 0,
 }
 
 pub fn Rates.for_meal(self, meal: Meal) -> Amount {

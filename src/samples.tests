@@ -58,6 +58,7 @@ pub fn sample_policy() -> Policy {
           incidentals: 800,
           hotel_cap: 18_000,
           meal_cap: 5000,
+          tip_cap: 800,
         },
       ),
       (
@@ -69,6 +70,7 @@ pub fn sample_policy() -> Policy {
           incidentals: 1200,
           hotel_cap: 22_000,
           meal_cap: 6000,
+          tip_cap: 1200,
         },
       ),
       (
@@ -80,6 +82,7 @@ pub fn sample_policy() -> Policy {
           incidentals: 400,
           hotel_cap: 12_000,
           meal_cap: 0,
+          tip_cap: 2000,
         },
       ),
     ]),

@@ -16,6 +16,7 @@ pub fn policy() -> Policy {
         incidentals: 8_00,
         hotel_cap: 180_00,
         meal_cap: 50_00,
+        tip_cap: 8_00,
     };
     let london = Rates {
         breakfast: 16_00,
@@ -24,6 +25,7 @@ pub fn policy() -> Policy {
         incidentals: 12_00,
         hotel_cap: 220_00,
         meal_cap: 60_00,
+        tip_cap: 12_00,
     };
     let elsewhere = Rates {
         breakfast: 10_00,
@@ -32,6 +34,7 @@ pub fn policy() -> Policy {
         incidentals: 4_00,
         hotel_cap: 120_00,
         meal_cap: 40_00,
+        tip_cap: 6_00,
     };
     Policy {
         currency: "EUR".into(),

@@ -79,6 +79,17 @@ fn a_negative_tip_is_rejected() {
 }
 
 #[test]
+fn a_negative_tip_cap_is_rejected() {
+    let (mut listed, mut elsewhere) = (sample::policy(), sample::policy());
+    listed.places.get_mut("Paris").unwrap().tip_cap = -1;
+    elsewhere.elsewhere.as_mut().unwrap().tip_cap = -1;
+    for policy in [listed, elsewhere] {
+        let rates = sample::exchange_rates();
+        assert!(is_rejected(assess_within_limit(&sample::trip(), &policy, &rates)));
+    }
+}
+
+#[test]
 fn a_percentage_outside_0_to_100_is_rejected() {
     for (partial_day_percent, is_valid) in [(-1, false), (0, true), (100, true), (101, false)] {
         let policy = Policy { partial_day_percent, ..sample::policy() };
