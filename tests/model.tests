@@ -2,7 +2,7 @@
 // rules. The model counts days from 0, and shares no code with the library.
 
 import time { Date }
-import /travel_claims { Trip, assess }
+import /travel_claims { Assessment, Trip, assess }
 import /src/exchange { ExchangeRate }
 import /src/itinerary { Purpose, Stop }
 import /src/journeys { DirectFare }
@@ -10,7 +10,7 @@ import /src/meals { DatedMeal, Meal }
 import /src/policy { Percent, Policy, Rates }
 import /src/receipts { Receipt }
 import /src/samples { march, outcome, sample_policy }
-import /src/verdict { Reason }
+import /src/verdict { Amount, Reason }
 
 // There are few choices of each thing, so that receipts often meet on one meal or one night.
 type Few = Int where 0 <= it <= 2
@@ -23,6 +23,14 @@ table Price | cents: Int {
   room      | 40_001
 }
 
+// No tip is more than its bill's price.
+table Tip | cents: Int {
+  nothing | 0
+  small   | 525
+  large   | 1500
+  lavish  | 40_001
+}
+
 // A place as the traveler writes it, and the listed one whose rates it gets.
 table City | title: Str | listed: Str {
   paris    | "Paris"    | "Paris"
@@ -32,7 +40,15 @@ table City | title: Str | listed: Str {
 }
 
 data Leg { city: City, nights: Few, purpose: Purpose }
-data Bill { day: Int, kind: Kind, price: Price, number: Few, is_in_pounds: Bool }
+
+data Bill {
+  day: Int,
+  kind: Kind,
+  price: Price,
+  number: Few,
+  is_in_pounds: Bool,
+  tip: Tip = :nothing,
+}
 
 data Model {
   legs: List<Leg>,
@@ -83,10 +99,13 @@ fn Model.meal_allowance(self, day: Int, meal: Meal) -> Int {
 }
 
 // A pound is worth 1.18 euros at first, and 1.25 from day 2.
-fn Bill.euros(self) -> Int {
-  if not @is_in_pounds { return @price.cents }
-  (@price.cents * (if @day < 2 { 118 } else { 125 }) + 50) / 100
+fn Bill.in_euros(self, cents: Int) -> Int {
+  if not @is_in_pounds { return cents }
+  (cents * (if @day < 2 { 118 } else { 125 }) + 50) / 100
 }
+
+fn Bill.euros(self) -> Int { @in_euros(@price.cents) }
+fn Bill.tipped(self) -> Int { min(@tip.cents, @price.cents) }
 
 // Finds the bill that's assessed in place of this one.
 fn Model.original(self, at: Int) -> Size? {
@@ -177,14 +196,16 @@ fn Model.provider(self, day: Int, meal: Meal) -> Reason? {
 
 // What the first `count` bills could be paid for one meal.
 fn Model.allowable_for_meal(self, day: Int, meal: Meal, count: Int) -> Int {
-  var total = 0
+  var total = 0, tips = 0
   for at, bill in @bills[..count] {
     if bill.day == day and bill.kind == :meal(meal) and not @is_duplicate(at) {
       total += bill.euros()
+      tips += bill.in_euros(bill.tipped())
     }
   }
 
-  if @is_business_day(day) { min(total, @rates(day).meal_cap) } else { 0 }
+  if not @is_business_day(day) { return 0 }
+  min(total, @rates(day).meal_cap + min(tips, @rates(day).tip_cap))
 }
 
 fn Model.receipts_win(self, day: Int, meal: Meal) -> Bool {
@@ -337,6 +358,7 @@ fn Bill.receipt(self) -> Receipt {
     number: if @number == 0 { "" } else { "{@number}" },
     currency: if @is_in_pounds { "GBP" } else { "EUR" },
     amount: @price.cents,
+    tip: @tipped(),
   }
 }
 
@@ -354,13 +376,15 @@ fn Model.trip(self) -> Trip {
   }
 }
 
-fn expect_agreement(model: Model) {
-  policy = Policy { ..sample_policy(), partial_day_percent: model.percent }
-  assessment = assess(model.trip(), policy, [
+fn Model.assessed(self, policy: Policy = sample_policy()) -> Assessment {
+  assess(@trip(), Policy { ..policy, partial_day_percent: @percent }, [
     ExchangeRate { currency: "GBP", since: date(2), foreign: 100, home: 125 },
     ExchangeRate { currency: "GBP", since: date(-1), foreign: 100, home: 118 },
   ])
+}
 
+fn expect_agreement(model: Model) {
+  assessment = model.assessed()
   var total = 0
   expect assessment.allowances.size == model.day_home() + 1
   for day, allowance in assessment.allowances {
@@ -493,6 +517,62 @@ test "tickets on every trip of four stops agree with the model" {
       if model.detour(journey)?.0 != journey { continue }
       model.direct_fares.push((journey, amount))
       expect_agreement(model)
+    }
+  }
+}
+
+fn Model.without_tips(self) -> Model {
+  Model { ..self, bills: @bills.map(bill => Bill { ..bill, tip: :nothing }) }
+}
+
+fn expect_tips_cost_nothing(model: Model) {
+  total = model.assessed().totals.approved
+  expect model.without_tips().assessed().totals.approved <= total
+  for at, bill in model.bills {
+    var unsaid = copy model
+    unsaid.bills[at] = Bill { ..bill, tip: :nothing }
+    expect unsaid.assessed().totals.approved <= total
+  }
+}
+
+test "saying what was a tip never lowers the approved total" (first: Leg, drawn: Model) {
+  model = on_one_trip(first, Model { ..drawn, bills: drawn.bills.first_items(8) })
+  expect_tips_cost_nothing(model)
+}
+
+test "tip caps change nothing on a trip without tips" (first: Leg, drawn: Model, tip_cap: Amount) {
+  model = on_one_trip(first, drawn).without_tips()
+  expect model.assessed(with_tip_caps(tip_cap)) == model.assessed(with_tip_caps(0))
+}
+
+fn with_tip_caps(tip_cap: Amount) -> Policy {
+  var policy = sample_policy()
+  for _, edit rates in policy.places { rates.tip_cap = tip_cap }
+  policy
+}
+
+// Generated trips seldom have several tips on one meal. The second bill is a copy of the first if
+// their prices are the same.
+test "every three tipped bills for one meal agree with the model, and lose nothing by their tips" {
+  legs: List<Leg> = [Leg { city: each(:paris, :nice), nights: 2, purpose: :business }]
+  (day, meal) = each((0, Meal.breakfast), (1, Meal.dinner))
+  bills = [Price.snack, :dinner, :feast].flat_map(price => Tip.all.map(tip => Bill {
+    day,
+    kind: :meal(meal),
+    price,
+    number: 1,
+    is_in_pounds: price == :feast,
+    tip,
+  }))
+
+  for first in bills {
+    for second in bills {
+      for third in bills {
+        all = [first, second, Bill { ..third, number: 2 }]
+        model = Model { legs, bills: all, hosted: [], percent: 60 }
+        expect_agreement(model)
+        expect_tips_cost_nothing(model)
+      }
     }
   }
 }
