@@ -33,7 +33,10 @@ pub fn statement(assessment: &Assessment) -> String {
     }
 
     for (index, AssessedReceipt { receipt, verdict }) in assessment.receipts.iter().enumerate() {
-        let title = format!("{} Receipt {}, {}", receipt.date, index + 1, receipt.merchant);
+        let mut title = format!("{} Receipt {}, {}", receipt.date, index + 1, receipt.merchant);
+        if receipt.tip > 0 {
+            title += &format!(", with a tip of {} {}", euros(receipt.tip), receipt.currency);
+        }
         lines.push(row(&title, verdict.claimed, verdict.approved));
         lines.extend(cuts(verdict));
     }

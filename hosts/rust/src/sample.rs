@@ -67,7 +67,10 @@ pub fn trip() -> Trip {
                 390_00,
                 Expense::Hotel { nights: 2, includes_breakfast: true },
             ),
-            receipt(5, "Chez Paul", "EUR", 58_00, Expense::Meal(Meal::Dinner)),
+            Receipt {
+                tip: 6_00,
+                ..receipt(5, "Chez Paul", "EUR", 58_00, Expense::Meal(Meal::Dinner))
+            },
             receipt(9, "Corner Cafe", "GBP", 6_50, Expense::Meal(Meal::Lunch)),
             Receipt {
                 date: TimeDate { year: 2027, month: 2, day: 8 },

@@ -13,7 +13,7 @@ fn is_rejected(result: Result<Assessment, stet::Error<Problem>>) -> bool {
 #[test]
 fn the_sample_trip_adds_up() {
     let totals = assessed(&sample::trip()).unwrap().totals;
-    assert_eq!(totals, Totals { claimed: 1646_90, approved: 1262_60, refused: 384_30 });
+    assert_eq!(totals, Totals { claimed: 1646_90, approved: 1268_60, refused: 378_30 });
 }
 
 #[test]

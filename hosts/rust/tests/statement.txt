@@ -29,10 +29,10 @@
   less  29.60: a duplicate of receipt 2
 2027-03-04 Receipt 4, Hotel du Nord                                         390.00    360.00
   less  30.00: over the nightly hotel cap
-2027-03-05 Receipt 5, Chez Paul                                              58.00     50.00
-  less   8.00: over the cap for one meal
+2027-03-05 Receipt 5, Chez Paul, with a tip of 6.00 EUR                      58.00     56.00
+  less   2.00: over the cap for one meal
 2027-03-09 Receipt 6, Corner Cafe                                             7.70      0.00
   less   7.70: the daily allowance covers this meal
 2027-02-08 Receipt 7, Air Azur                                              520.00    430.00
   less  90.00: over the direct fare
-Total                                                                      1646.90   1262.60
+Total                                                                      1646.90   1268.60
