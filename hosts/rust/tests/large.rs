@@ -1,6 +1,6 @@
 use expenses::sample::{self, march, receipt, ticket};
 use stet_travel_claims::{
-    assess, DirectFare, ExchangeRate, Expense, Meal, Purpose, Stop, TimeDate, Trip,
+    assess, DirectFare, ExchangeRate, Expense, Meal, Purpose, Receipt, Stop, TimeDate, Trip,
 };
 
 fn in_paris(arrives: TimeDate, leaves: TimeDate) -> Trip {
@@ -68,6 +68,21 @@ fn visit(town: i64, purpose: Purpose) -> Stop {
 fn paid_for_receipts(trip: &Trip) -> i64 {
     let assessment = assess(trip, &sample::policy(), &[]).unwrap();
     assessment.receipts.iter().map(|item| item.verdict.approved).sum()
+}
+
+#[test]
+fn many_tipped_receipts() {
+    let mut trip = in_paris(march(1), march(31));
+    for n in 0..150_000 {
+        let dinner = Expense::Meal(Meal::Dinner);
+        let bill = receipt(1 + n % 30, &format!("Cafe {n}"), "GBP", 20_00, dinner);
+        trip.receipts.push(Receipt { tip: 1, ..bill });
+    }
+
+    let assessment = assess(&trip, &sample::policy(), &sample::exchange_rates()).unwrap();
+    let paid: i64 = assessment.receipts.iter().map(|item| item.verdict.approved).sum();
+    // Each of 30 days gets its meal cap, and its tip cap a cent at a time.
+    assert_eq!(paid, 30 * (50_00 + 8_00));
 }
 
 #[test]
