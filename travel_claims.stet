@@ -114,6 +114,26 @@ export fn assess(trip: Trip, policy: Policy, exchange_rates: [ExchangeRate]) -> 
     rules.keeps_hotel_caps(result.allowances, result.receipts, trip.stops, policy)
   }
 
+  // A meal's receipts never cost more than its meal cap and its tip cap together.
+  claim if succeeds {
+    rules.keeps_meal_caps(result.allowances, result.receipts, policy)
+  }
+
+  // No meal loses by a tip that's stated, or gains more than its tips.
+  spec stated_tips = due.tips_of(trip.receipts, policy.currency, exchange_rates)
+  claim if succeeds {
+    charges = due.charges(result.receipts, trip.receipts, trip.stops)
+    due.tips_only_add(
+      result.allowances,
+      result.receipts,
+      charges,
+      due.tips_within(charges, stated_tips),
+      trip.hosted_meals,
+      trip.stops,
+      policy,
+    )
+  }
+
   // A detour's tickets never cost more than its direct fare, however many there are.
   claim if succeeds {
     rules.keeps_direct_fares(result.receipts, trip.stops, trip.direct_fares)
@@ -143,7 +163,13 @@ export fn assess(trip: Trip, policy: Policy, exchange_rates: [ExchangeRate]) -> 
       and due.pays_hotels(result.receipts, charges, nights)
       and due.pays_tickets(result.receipts, charges, route_of(trip))
       and due.pays_meals(
-        result.allowances, result.receipts, charges, trip.hosted_meals, trip.stops, policy,
+        result.allowances,
+        result.receipts,
+        charges,
+        due.tips_within(charges, stated_tips),
+        trip.hosted_meals,
+        trip.stops,
+        policy,
       )
   }
 
@@ -170,6 +196,9 @@ export fn assess(trip: Trip, policy: Policy, exchange_rates: [ExchangeRate]) -> 
   hotels.add_breakfasts(edit paid_meals, items, days)
   spec provided = paid_meals
   tipped = tips.convert(trip.receipts, exchange)
+  proof tips.are_within_claims(
+    tipped, capped, screened, trip.receipts, policy.currency, exchange_rates,
+  )
   meal_receipts.settle(edit items, edit paid_meals, tipped, days, trip_policy)
   allowances = allowances_for(days, trip_policy, paid_meals)
 
@@ -185,10 +214,20 @@ export fn assess(trip: Trip, policy: Policy, exchange_rates: [ExchangeRate]) -> 
     items,
     capped,
     receipts.standing(admitted),
+    tipped,
     paid_meals,
     provided,
     days,
     trip,
+    policy,
+  )
+  proof due.meals_keep_their_caps(
+    allowances,
+    items,
+    receipts.standing(admitted),
+    tipped,
+    trip.hosted_meals,
+    trip.stops,
     policy,
   )
   proof due.hotels_keep_the_rules(allowances, items, trip.receipts, trip.stops, policy)

@@ -7,6 +7,7 @@ import text_search
 import time { Date }
 import unicode
 import ./allowances { Allowance }
+import ./exchange { ExchangeRate }
 import ./itinerary { Stop }
 import ./journeys { DirectFare }
 import ./meals { DatedMeal, Meal }
@@ -17,6 +18,7 @@ import ./rules {
   is_same_place, is_spent_on, shows_more,
 }
 import ./valid
+import ./verdict { Amount }
 
 // A merchant or a number, without its case, its accents or spaces at either end.
 pub spec fn spelling(name: Str) -> Text {
@@ -309,12 +311,40 @@ pub spec fn paid_by_receipts(meal: DatedMeal, items: [AssessedReceipt]) -> Int {
   })
 }
 
-// A meal that isn't provided is paid by its receipts, up to the cap, if that gives more than its
+// A receipt's tip, in the policy's currency.
+pub spec fn tip_of(receipt: Receipt, home: Str, rates: [ExchangeRate]) -> Int {
+  opaque
+  if receipt.currency == home { return receipt.tip }
+  in_force =
+    rates.first_where(rate => rules.is_in_force(rate, receipt.currency, receipt.date, rates))
+  if in_force is some(rate) { rules.worth(receipt.tip, rate) } else { 0 }
+}
+
+pub spec fn tips_of(receipts: [Receipt], home: Str, rates: [ExchangeRate]) -> [Int] {
+  receipts.map(receipt => tip_of(receipt, home, rates))
+}
+
+// How much of each charge is a tip. One that asks for nothing, such as a copy, has none.
+pub spec fn tips_within(charges: [Charge], tips: [Int]) -> [Charge] {
+  range_list(0, charges.size).map(i => Charge {
+    ..charges[i],
+    amount: if charges[i].amount > 0 { tips.get(i) else 0 } else { 0 },
+  })
+}
+
+// Tips are covered up to the tip cap, and all the rest up to the meal cap.
+pub spec fn within_caps(spent: Int, tips: Int, meal_cap: Int, tip_cap: Int) -> Int {
+  covered = min(tips, tip_cap)
+  covered + min(spent - covered, meal_cap)
+}
+
+// A meal that isn't provided is paid by its receipts, up to the caps, if that gives more than its
 // allowance. Otherwise it's paid by the allowance.
 pub spec fn pays_meals(
   allowances: [Allowance],
   items: [AssessedReceipt],
   charges: [Charge],
+  tips: [Charge],
   hosted: [DatedMeal],
   stops: [Stop],
   policy: Policy,
@@ -322,10 +352,37 @@ pub spec fn pays_meals(
   every day in allowances, kind: Meal {
     meal = DatedMeal { date: day.date, meal: kind }
     allowance = earned(day.part(kind).claimed, day.date, stops, policy)
-    receipts = min(spent_on(meal, charges), rules.meal_cap_in(day.place, policy))
+    receipts = within_caps(
+      spent_on(meal, charges),
+      spent_on(meal, tips),
+      rules.meal_cap_in(day.place, policy),
+      rules.tip_cap_in(day.place, policy),
+    )
     is_due = not is_provided(meal, hosted, items, stops)
     day.part(kind).approved == (if is_due and receipts <= allowance { allowance } else { 0 })
       and paid_by_receipts(meal, items)
         == if is_due and receipts > allowance { receipts } else { 0 }
+  }
+}
+
+// Each meal that isn't provided gets at least what it would if no tip were stated, and gains no
+// more than its tips. So one without tips owes nothing to the tip cap.
+pub spec fn tips_only_add(
+  allowances: [Allowance],
+  items: [AssessedReceipt],
+  charges: [Charge],
+  tips: [Charge],
+  hosted: [DatedMeal],
+  stops: [Stop],
+  policy: Policy,
+) -> Bool {
+  every day in allowances, kind: Meal {
+    meal = DatedMeal { date: day.date, meal: kind }
+    untipped = max(
+      earned(day.part(kind).claimed, day.date, stops, policy),
+      min(spent_on(meal, charges), rules.meal_cap_in(day.place, policy)),
+    )
+    gain = day.part(kind).approved + paid_by_receipts(meal, items) - untipped
+    is_provided(meal, hosted, items, stops) or 0 <= gain <= spent_on(meal, tips)
   }
 }

@@ -2,11 +2,11 @@
 
 import time { Date }
 import ./allowances { Allowance }
-import ./due { Share, looks_like, spelling, spread }
+import ./due { Share, looks_like, paid_by_receipts, spelling, spread }
 import ./exchange { ExchangeRate }
 import ./itinerary { Purpose, Stop }
 import ./journeys { DirectFare }
-import ./meals { DatedMeal }
+import ./meals { DatedMeal, Meal }
 import ./policy { Policy, Rates }
 import ./receipts { AssessedReceipt, Receipt }
 
@@ -108,6 +108,21 @@ pub spec fn hotel_cap_in(place: Str, policy: Policy) -> Int {
 
 pub spec fn meal_cap_in(place: Str, policy: Policy) -> Int {
   rates_of(place, policy)?.meal_cap else 0
+}
+
+pub spec fn tip_cap_in(place: Str, policy: Policy) -> Int {
+  rates_of(place, policy)?.tip_cap else 0
+}
+
+pub spec fn keeps_meal_caps(
+  allowances: [Allowance],
+  items: [AssessedReceipt],
+  policy: Policy,
+) -> Bool {
+  every day in allowances, kind: Meal {
+    paid_by_receipts(DatedMeal { date: day.date, meal: kind }, items)
+      <= meal_cap_in(day.place, policy) + tip_cap_in(day.place, policy)
+  }
 }
 
 pub spec fn pays_for(day: Allowance, meal: DatedMeal) -> Bool {

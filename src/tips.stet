@@ -2,10 +2,16 @@
 
 must only panic explicitly
 
-import ./exchange { Exchange }
+part proofs/tips
+
+import ./due { tip_of, tips_of }
+import ./exchange { Exchange, ExchangeRate }
 import ./problem { Problem }
-import ./receipts { Receipt }
-import ./valid { include_their_tips }
+import ./receipts { AssessedReceipt, Receipt, only_cut }
+import ./rules { converts_each_receipt, converts_to, is_in_force, lists_each_receipt, worth }
+import ./valid {
+  can_convert, equal_rates_agree, has_exchange_rate, has_safe_amounts, include_their_tips, is_safe,
+}
 import ./verdict { Amount }
 
 // Fails unless each tip is within its receipt's amount.
@@ -19,8 +25,21 @@ pub fn check_amounts(receipts: [Receipt]) fails Problem {
 
 // Gives each receipt's tip in the policy's currency.
 pub fn convert(receipts: [Receipt], exchange: Exchange) -> List<Amount> fails Problem {
+  spec home = exchange.home_currency
+  spec rates = exchange.given
+
+  proved require include_their_tips(receipts) and can_convert(receipts, home, rates)
+
+  claim succeeds or fails :too_large
+  claim if has_safe_amounts(receipts, home, rates) { succeeds }
+  claim if succeeds { result == tips_of(receipts, home, rates) }
+
   var tips = List<Amount>()
-  for receipt in receipts {
+  for at, receipt in receipts {
+    invariant tips.size == at and every i, tip in tips { tip == tip_of(receipts[i], home, rates) }
+
+    proof converts_like_its_receipt(receipt, home, rates)
+
     // Most receipts have no tip, and needn't have their rate looked up again.
     tips.push(
       if receipt.tip == 0 {

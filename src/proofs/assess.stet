@@ -97,7 +97,7 @@ proof fn receipts_keep_the_rules(
   claim due.pays_fares(items, charges)
   claim due.pays_hotels(items, charges, hotels.nights_of(days, policy))
   claim due.pays_tickets(items, charges, route_of(trip))
-  claim meals_ask_for(charges, capped)
+  claim meals_ask_for(charges, capped) and have_same_meals(charges, receipts.standing(capped))
 
   itinerary.finds_business_days(days, trip.stops)
   itinerary.side_trips_are_not_business(trip.stops)
@@ -124,6 +124,12 @@ spec fn meals_ask_for(charges: [due.Charge], items: [AssessedReceipt]) -> Bool {
   opaque
   every meal: DatedMeal {
     due.spent_on(meal, charges) == due.paid_by_receipts(meal, items)
+  }
+}
+
+spec fn have_same_meals(charges: [due.Charge], others: [due.Charge]) -> Bool {
+  charges.size == others.size and every i, charge in charges {
+    charge.expense == others[i].expense and (charge.expense is not :meal(_) or charge == others[i])
   }
 }
 
@@ -194,6 +200,7 @@ proof fn meals_get_their_due(
   items: [AssessedReceipt],
   capped: [AssessedReceipt],
   charges: [due.Charge],
+  tipped: [Amount],
   paid: PaidMeals,
   provided: PaidMeals,
   days: [TravelDay],
@@ -202,10 +209,23 @@ proof fn meals_get_their_due(
 ) {
   require itinerary.are_days_of(days, trip.stops), are_provided(provided, items, days, trip)
   require are_allowances_for(allowances, days, policy, paid), meals_ask_for(charges, capped)
-  require meal_receipts.settles(items, paid, capped, provided, days, policy)
-  claim due.pays_meals(allowances, items, charges, trip.hosted_meals, trip.stops, policy)
+  require meal_receipts.settles(items, paid, capped, tipped, provided, days, policy)
+  require have_same_meals(charges, receipts.standing(capped))
+  claim due.pays_meals(
+    allowances,
+    items,
+    charges,
+    due.tips_within(charges, tipped),
+    trip.hosted_meals,
+    trip.stops,
+    policy,
+  )
 
   prove every day in days { itinerary.day_on(days, day.date) == day }
+  prove every meal: DatedMeal {
+    due.spent_on(meal, due.tips_within(charges, tipped))
+      == meal_receipts.tipped_on(meal, capped, tipped)
+  }
 }
 
 proof fn places_agree(days: [TravelDay], stops: [Stop], policy: Policy) {

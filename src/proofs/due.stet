@@ -175,3 +175,22 @@ proof fn paid_by_the_night(
   :hotel(count, _) = bill.expense else return
   prove share(bill, last.date.day_number()) <= (item.verdict.claimed + count - 1) / count
 }
+
+pub proof fn meals_keep_their_caps(
+  allowances: [Allowance],
+  items: [AssessedReceipt],
+  charges: [Charge],
+  stated: [Amount],
+  hosted: [DatedMeal],
+  stops: [Stop],
+  policy: Policy,
+) {
+  spec tips = tips_within(charges, stated)
+
+  require pays_meals(allowances, items, charges, tips, hosted, stops, policy)
+
+  claim rules.keeps_meal_caps(allowances, items, policy)
+  claim tips_only_add(allowances, items, charges, tips, hosted, stops, policy)
+
+  prove every meal: DatedMeal { spent_on(meal, tips) >= 0 }
+}

@@ -23,7 +23,7 @@ proof fn keeps_exchange_rate(
   }
 }
 
-proof fn equal_rates_agree(amount: Int, a: ExchangeRate, b: ExchangeRate) {
+pub proof fn equal_rates_agree(amount: Int, a: ExchangeRate, b: ExchangeRate) {
   require amount >= 0, a.home * b.foreign == b.home * a.foreign
   claim worth(amount, a) == worth(amount, b)
 
