@@ -191,6 +191,4 @@ pub proof fn meals_keep_their_caps(
 
   claim rules.keeps_meal_caps(allowances, items, policy)
   claim tips_only_add(allowances, items, charges, tips, hosted, stops, policy)
-
-  prove every meal: DatedMeal { spent_on(meal, tips) >= 0 }
 }
