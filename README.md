@@ -20,7 +20,7 @@ fn main() -> Result<(), Box<dyn std::error::Error>> {
     let march = |day| TimeDate { year: 2027, month: 3, day };
     let paris = Rates {
         breakfast: 12_00, lunch: 24_00, dinner: 36_00, incidentals: 8_00,
-        hotel_cap: 180_00, meal_cap: 50_00,
+        hotel_cap: 180_00, meal_cap: 50_00, tip_cap: 8_00,
     };
     let policy = Policy {
         currency: "EUR".into(), places: [("Paris".into(), paris)].into(),
@@ -33,7 +33,7 @@ fn main() -> Result<(), Box<dyn std::error::Error>> {
         receipts: vec![Receipt {
             expense: Expense::Hotel { nights: 2, includes_breakfast: false },
             date: march(1), merchant: "Hotel du Nord".into(), number: "1042".into(),
-            currency: "EUR".into(), amount: 390_00,
+            currency: "EUR".into(), amount: 390_00, tip: 0,
         }],
         hosted_meals: vec![DatedMeal { date: march(2), meal: Meal::Lunch }],
         direct_fares: vec![],
@@ -47,7 +47,7 @@ fn main() -> Result<(), Box<dyn std::error::Error>> {
 }
 ```
 
-Input that someone has to correct, such as a gap in the itinerary, a missing exchange rate or a ticket for a journey that doesn't exist, fails the whole call with a `Problem`. A negative amount or a date that doesn't exist is rejected as `InvalidArgument`.
+Input that someone has to correct, such as a gap in the itinerary, a missing exchange rate, a ticket for a journey that doesn't exist or a tip that's larger than its receipt's amount, fails the whole call with a `Problem`. A negative amount, tip or cap, or a date that doesn't exist, is rejected as `InvalidArgument`.
 
 Keep the memory limit, since the library sets no limit on a trip's length. A trip of 10,000 years, as from a mistyped date, takes about 10 seconds and 2 GB. A month with 150,000 receipts takes about a second, and needs more than the example's 64 MB.
 
@@ -58,7 +58,8 @@ Keep the memory limit, since the library sets no limit on a trip's length. A tri
 - **Side trips.** A day is a business day if any business stop includes it, from its day of arrival to its day of leaving. Any other day earns nothing, and its meals and other expenses are refused. Only a ticket may be paid for such a day. A personal night is never paid.
 - **Tickets.** A ticket names the journeys that it covers. Journey 0 goes from home to the first stop, the next goes on to the second, and the last goes home. It's dated and converted by its purchase, and is never cut for its date. Its amount is spread evenly over its journeys, and a share outside any detour is paid in full.
 - **Detours.** A detour is a whole run of personal stops, and the journeys into, between and out of them. If it ends where it began, none of it is paid. Otherwise its tickets share its direct fare, which is what going straight between its ends would have cost. The trip gives that in `direct_fares`, by the detour's first journey. Without one, only the earliest journey that goes straight between those ends is paid, if there is any.
-- **Meals.** A meal that the host paid for, or a breakfast on a paid hotel bill, isn't paid again. Any other is paid by its receipts, up to the meal cap, if that gives more than its allowance, and otherwise by the allowance.
+- **Meals.** A meal that the host paid for, or a breakfast on a paid hotel bill, isn't paid again. Any other is paid by its receipts, up to the meal cap and with their tips on top, if that gives more than its allowance, and otherwise by the allowance.
+- **Tips.** A meal receipt's `tip` says how much of its `amount` was a tip, and is converted at the receipt's rate. A meal's tips are paid up to the `tip_cap` of the day's place, in the order handed in. What that covers doesn't count toward the meal cap, and any tip beyond it does. Both fields are 0 in `with_defaults`.
 - **Hotels.** A bill is spread evenly over its nights, and each night is held to the cap of the place slept.
 - **Duplicates.** Receipts with the same merchant, printed number, currency and amount are paid once, whatever their dates. A slip without a number goes only with receipts of its own date. If one copy says that it's for a meal or a hotel and another doesn't, it's assessed as that meal or hotel. A ticket says less than those, and more than an "other" expense. Among equals, one on a business day comes first, unless they're tickets, and then the earliest.
 - **Currencies.** A receipt is converted at the latest rate on or before its date. If that currency has two rates of different value from that day, the call fails. A conflict that no receipt needs is ignored.
@@ -66,6 +67,8 @@ Keep the memory limit, since the library sets no limit on a trip's length. A tri
 These rules have limits:
 
 - Different amounts are different purchases, since a bill may be split. So a bill that's handed in with and without its tip is paid twice, as is one that's entered in two currencies.
+- A tip is paid only when its meal is paid by receipts. So it's never added to an allowance, or paid for a hosted meal or a hotel's breakfast.
+- A tip on any other kind of expense plays no part, though it still has to be within the amount.
 - If a till repeats its numbers, equal amounts under one number are paid once.
 - A ticket's journeys are priced evenly, whatever each one really cost. So a long flight and a short hop on one ticket get the same share.
 - A fare that's only filed as "other" still goes by its day, as a meal does. So a private one on a business day is paid, with no regard to any direct fare, and a flight home on a personal day isn't.
@@ -91,6 +94,7 @@ They take each receipt as the caller describes it. A dinner that's only ever fil
 - A day that's spent only at personal stops earns no allowance, and its meals and "other" expenses aren't paid.
 - Meals and "other" expenses from outside the trip aren't paid. Nor is a hotel bill's share for a personal night, or for a night outside the trip.
 - No night costs more than its hotel cap, however many bills cover it.
+- A meal's receipts never cost more than its meal cap and its tip cap together.
 - A detour's tickets never cost more than its direct fare, if it's given, however many there are. Whatever a ticket gets beyond the shares for its other journeys counts against that fare.
 - No ticket is paid for a detour that ends where it began. It gets at most the shares for its other journeys.
 - A numbered bill is paid at most once, whatever dates its copies carry. Only one copy of a receipt is paid, even if one is a slip without a number. A copy that's filed as another expense isn't paid in place of a ticket, and neither is paid in place of a meal or a hotel bill.
@@ -98,14 +102,15 @@ They take each receipt as the caller describes it. A dinner that's only ever fil
 **All that's due is paid, and no more.**
 
 - A business day earns its rates in full, or the policy's percentage of them if it's the first or last business day. Personal stops at either end of a trip never change which days are business days, or which are partial.
-- Unless it's hosted or on a hotel bill, each meal of such a day gets what it earns or its receipts up to the meal cap, whichever is more.
+- Unless it's hosted or on a hotel bill, each meal of such a day gets what it earns or what its receipts allow, whichever is more. They allow their tips up to the tip cap, and the rest up to the meal cap. A foreign tip counts at its receipt's rate, to the nearest unit, and a duplicate's doesn't count.
+- Such a meal gets at least what it would if its receipts stated no tips, and gains no more than those tips. So the tip cap adds nothing to a meal without any.
 - An "other" expense on a business day is paid in full, unless it's a duplicate.
 - A ticket that isn't a duplicate gets each share outside a detour, whatever its date. On a detour between two different places, it gets its shares up to what earlier tickets left of the direct fare, and duplicates use up none of that. With no direct fare, it gets only its share for the earliest straight journey.
 - A hotel bill that isn't a duplicate gets its share for each business night, up to what earlier bills left of that night's cap.
 
 **A valid trip is assessed.**
 
-- Valid input has stops that join up, rates for each place that governs a day, hosted meals within the trip, and for each foreign receipt an exchange rate that no other of its currency and date contradicts. Each ticket names one or more of the trip's journeys, once each, and each direct fare names the first journey of a different detour. Anything else fails.
+- Valid input has stops that join up, rates for each place that governs a day, hosted meals within the trip, and for each foreign receipt an exchange rate that no other of its currency and date contradicts. Each ticket names one or more of the trip's journeys, once each, and each direct fare names the first journey of a different detour. No tip is larger than its receipt's amount. Anything else fails.
 - Valid input can fail only as too large. It doesn't if there are at most 10 million receipts, and no allowance rate or receipt is over 100 billion units, at any of its currency's exchange rates.
 - Exchange rates that a receipt doesn't need never change whether it can be converted, or what it's worth.
 - `assess` never panics. It can still run out of memory.
@@ -113,13 +118,14 @@ They take each receipt as the caller describes it. A dinner that's only ever fil
 ## What's only tested
 
 - Which reason each cut gets, how a refused amount is divided among reasons, the order of the cuts, and which receipt a duplicate points to.
-- Which of one meal's receipts is cut when together they exceed the cap. Their total is proved.
+- Which of one meal's receipts is cut when together they exceed its caps. Their total is proved.
+- That stating a tip never lowers the whole trip's approved total, and that tip caps change no cut of a trip without tips. What each meal gets is proved.
 - That exchange rates which no receipt needs leave the rest of the answer the same too.
 - That the rules on journeys change no cut of a trip without tickets or direct fares. Its amounts are proved, by claims in which journeys play no part.
 - Which `Problem` faulty input gets, and the wording of reasons and problems.
 - That merchants, numbers and places match without regard to case, accents or outer spaces. The claims and the code both leave that to `unicode.name_key` and `text_search.fold`.
 - The Rust caller and its statement, and time and memory.
 
-The tests are worked examples, the Rust caller's own, and a plain model that's compared on every amount and reason. The model runs on generated trips, at any partial-day percentage, on generated bills for one amount with any dates, on every pair from a set of bills on a two-night trip, on every three from a set of bills that look alike, and on a set of tickets for every trip of four stops among its cities, with and without direct fares.
+The tests are worked examples, the Rust caller's own, and a plain model that's compared on every amount and reason. The model runs on generated trips, at any partial-day percentage, on generated bills for one amount with any dates, on every pair from a set of bills on a two-night trip, on every three from a set of bills that look alike, on every three from a set of tipped bills for one meal, and on a set of tickets for every trip of four stops among its cities, with and without direct fares.
 
 The ranges of the arguments, such as amounts, dates and the percentage, are checked on every call.
