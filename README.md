@@ -77,9 +77,11 @@ NOTES.md has the finer rules.
 
 ## What's proved
 
-These are claims on `assess` and on the terms that it's judged by, and hold for every input. A business day is one that a business stop includes, counting its days of arrival and of leaving.
+The rules below are proved of `assess` for every input, within these limits:
 
-They take each receipt as the caller describes it. A dinner that's only ever filed as `Expense::Other` is paid in full beside the dinner allowance, and a fare that's filed that way doesn't count as a ticket. Two receipts count as copies only if their merchant, currency and amount all match, and a number or a date links them. The proofs also assume that the two library functions which fold a name return.
+- A receipt is taken to be what it's filed as. A dinner, a hotel bill or a fare that's only filed as "other" escapes the rules on meals, hotels and tickets. Such a dinner is paid in full, beside the dinner allowance.
+- Receipts are copies only if their merchant, currency and amount all match, and a number or a date links them. So a hotel's card slip from check-out, with no number, isn't a copy of the bill that's dated by check-in.
+- Which spellings count as the same merchant, number or place is only tested. The proofs also assume that comparing two names always gives an answer.
 
 **The books balance.**
 
@@ -97,21 +99,22 @@ They take each receipt as the caller describes it. A dinner that's only ever fil
 - A meal's receipts never cost more than its meal cap and its tip cap together.
 - A detour's tickets never cost more than its direct fare, if it's given, however many there are. Whatever a ticket gets beyond the shares for its other journeys counts against that fare.
 - No ticket is paid for a detour that ends where it began. It gets at most the shares for its other journeys.
-- A numbered bill is paid at most once, whatever dates its copies carry. Only one copy of a receipt is paid, even if one is a slip without a number. A copy that's filed as another expense isn't paid in place of a ticket, and neither is paid in place of a meal or a hotel bill.
+- A numbered bill is paid at most once, whatever dates its copies carry. So is one that's handed in with a slip of the same date that has no number.
+- Of a receipt's copies, just one is assessed, and the rest are duplicates. A meal or a hotel bill is chosen before a ticket, and a ticket before an "other" expense. A duplicate is never paid, even if the chosen copy gets nothing.
 
 **All that's due is paid, and no more.**
 
 - A business day earns its rates in full, or the policy's percentage of them if it's the first or last business day. Personal stops at either end of a trip never change which days are business days, or which are partial.
-- Unless it's hosted or on a hotel bill, each meal of such a day gets what it earns or what its receipts allow, whichever is more. They allow their tips up to the tip cap, and the rest up to the meal cap. A foreign tip counts at its receipt's rate, to the nearest unit, and a duplicate's doesn't count.
+- Unless it's hosted or on a hotel bill, each meal of a business day gets its allowance or what its receipts allow, whichever is more. Receipts allow their tips up to the tip cap, and all the rest up to the meal cap. A foreign tip counts at its receipt's rate, to the nearest unit, and a duplicate's doesn't count.
 - Such a meal gets at least what it would if its receipts stated no tips, and gains no more than those tips. So the tip cap adds nothing to a meal without any.
 - An "other" expense on a business day is paid in full, unless it's a duplicate.
-- A ticket that isn't a duplicate gets each share outside a detour, whatever its date. On a detour between two different places, it gets its shares up to what earlier tickets left of the direct fare, and duplicates use up none of that. With no direct fare, it gets only its share for the earliest straight journey.
+- A ticket that isn't a duplicate gets each share outside a detour, whatever its date. On a detour between two different places, it gets its shares up to what earlier tickets left of the direct fare, and duplicates use up none of that. With no direct fare, the only part of the detour that's paid is the earliest journey that goes straight between its ends, if there is one.
 - A hotel bill that isn't a duplicate gets its share for each business night, up to what earlier bills left of that night's cap.
 
 **A valid trip is assessed.**
 
-- Valid input has stops that join up, rates for each place that governs a day, hosted meals within the trip, and for each foreign receipt an exchange rate that no other of its currency and date contradicts. Each ticket names one or more of the trip's journeys, once each, and each direct fare names the first journey of a different detour. No tip is larger than its receipt's amount. Anything else fails.
-- Valid input can fail only as too large. It doesn't if there are at most 10 million receipts, and no allowance rate or receipt is over 100 billion units, at any of its currency's exchange rates.
+- Valid input has stops that join up, rates for each place that governs a day, hosted meals within the trip, and an exchange rate, with no conflict, for each foreign receipt. Each ticket names one or more of the trip's journeys, once each, and each direct fare names the first journey of a different detour. No tip is larger than its receipt's amount. Anything else fails.
+- Valid input fails only if an amount or a total is too large. That can't happen if there are at most 10 million receipts, and no allowance rate or receipt is over 100 billion units, at any of its currency's exchange rates.
 - Exchange rates that a receipt doesn't need never change whether it can be converted, or what it's worth.
 - `assess` never panics. It can still run out of memory.
 
@@ -124,7 +127,7 @@ They take each receipt as the caller describes it. A dinner that's only ever fil
 - That the rules on journeys change no cut of a trip without tickets or direct fares. Its amounts are proved, by claims in which journeys play no part.
 - Which `Problem` faulty input gets, and the wording of reasons and problems.
 - That merchants, numbers and places match without regard to case, accents or outer spaces. The claims and the code both leave that to `unicode.name_key` and `text_search.fold`.
-- The Rust caller and its statement, and time and memory.
+- Passing values to and from Rust, the demo and its statement, and time and memory.
 
 The tests are worked examples, the Rust caller's own, and a plain model that's compared on every amount and reason. The model runs on generated trips, at any partial-day percentage, on generated bills for one amount with any dates, on every pair from a set of bills on a two-night trip, on every three from a set of bills that look alike, on every three from a set of tipped bills for one meal, and on a set of tickets for every trip of four stops among its cities, with and without direct fares.
 
