@@ -99,7 +99,7 @@ The rules below are proved of `assess` for every input, within these limits:
 - A meal's receipts never cost more than its meal cap and its tip cap together.
 - A detour's tickets never cost more than its direct fare, if it's given, however many there are. Whatever a ticket gets beyond the shares for its other journeys counts against that fare.
 - No ticket is paid for a detour that ends where it began. It gets at most the shares for its other journeys.
-- A numbered bill is paid at most once, whatever dates its copies carry. So is one that's handed in with a slip of the same date that has no number.
+- A numbered bill is paid at most once, whatever dates its copies carry. A slip without a number and its copy of the same date are never both paid.
 - Of a receipt's copies, just one is assessed, and the rest are duplicates. A meal or a hotel bill is chosen before a ticket, and a ticket before an "other" expense. A duplicate is never paid, even if the chosen copy gets nothing.
 
 **All that's due is paid, and no more.**
