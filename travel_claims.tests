@@ -418,3 +418,25 @@ test "a hotel bill is paid once for its two dates, and another amount under its 
   expect outcomes(assessed(Trip { stops: [stop("Paris", 1, 6)], receipts }))
     == [(0, [(:duplicate(1), 45_000)]), (45_000, []), (2200, [])]
 }
+
+fn four_nights_in_paris(take receipts: List<Receipt>) -> Assessment {
+  assessed(Trip { stops: [stop("Paris", 1, 5)], receipts })
+}
+
+test "a card slip from any day of a stay is a copy of the hotel bill" {
+  bill = Receipt { ..hotel(1, 2, 39_000), number: each("1042", "") }
+  expect outcomes(four_nights_in_paris([receipt(each(1, 2, 3), 39_000), bill]))
+    == [(0, [(:duplicate(1), 39_000)]), (36_000, [(:over_hotel_cap, 3000)])]
+}
+
+test "a card slip from after check-out, or with its own number, isn't a copy of the hotel bill" {
+  slip = each(receipt(4, 39_000), Receipt { ..receipt(3, 39_000), number: "77" })
+  expect outcomes(four_nights_in_paris([slip, Receipt { ..hotel(1, 2, 39_000), number: "1042" }]))
+    == [(39_000, []), (36_000, [(:over_hotel_cap, 3000)])]
+}
+
+test "a card slip from the day between two stays goes with the earlier" {
+  bills = [hotel(1, 1, 15_000), hotel(2, 1, 15_000), receipt(2, 15_000), receipt(3, 15_000)]
+  expect outcomes(in_paris(bills))
+    == [(15_000, []), (15_000, []), (0, [(:duplicate(0), 15_000)]), (0, [(:duplicate(1), 15_000)])]
+}
