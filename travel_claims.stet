@@ -151,6 +151,9 @@ export fn assess(trip: Trip, policy: Policy, exchange_rates: [ExchangeRate]) -> 
   // So is a numbered bill, whatever dates its copies carry.
   claim if succeeds { rules.pays_each_bill_once(result.receipts) }
 
+  // A stay isn't paid again through its card slip, on whichever of its days the card was charged.
+  claim if succeeds { rules.pays_no_hotel_slip(result.receipts) }
+
   // A meal or a hotel bill isn't paid through a copy that hides what it's for.
   claim if succeeds { rules.pays_no_disguise(result.receipts, trip.receipts) }
 

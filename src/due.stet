@@ -92,11 +92,22 @@ pub spec fn are_one_purchase(a: Int, b: Int, filings: [Filing]) -> Bool {
     }
 }
 
-pub spec fn is_copy(at: Int, filings: [Filing]) -> Bool {
+pub spec fn is_outranked(at: Int, filings: [Filing]) -> Bool {
   opaque
   any i in 0..filings.size {
     are_one_purchase(i, at, filings) and outranks(i, at, filings)
   }
+}
+
+pub spec fn is_hotel_slip(at: Int, filings: [Filing]) -> Bool {
+  opaque
+  0 <= at < filings.size
+    and any bill in filings { rules.is_slip_for_stay(filings[at].receipt, bill.receipt) }
+}
+
+pub spec fn is_copy(at: Int, filings: [Filing]) -> Bool {
+  opaque
+  is_outranked(at, filings) or is_hotel_slip(at, filings)
 }
 
 pub spec fn refuses_copies(items: [AssessedReceipt], filings: [Filing]) -> Bool {

@@ -380,6 +380,23 @@ pub spec fn pays_each_bill_once(items: [AssessedReceipt]) -> Bool {
   }
 }
 
+// An "other" receipt without a number, for a hotel bill's amount, from check-in to check-out.
+pub spec fn is_slip_for_stay(slip: Receipt, bill: Receipt) -> Bool {
+  slip.expense == :other
+    and spelling(slip.number) == ""
+    and spelling(slip.merchant) == spelling(bill.merchant)
+    and slip.currency == bill.currency
+    and slip.amount == bill.amount
+    and bill.expense is :hotel(nights, _)
+    and 0 <= slip.date.day_number() - bill.date.day_number() <= nights
+}
+
+pub spec fn pays_no_hotel_slip(items: [AssessedReceipt]) -> Bool {
+  every slip in items, bill in items {
+    if is_slip_for_stay(slip.receipt, bill.receipt) { slip.verdict.approved == 0 }
+  }
+}
+
 // Says that `twin` shows a journey, a meal, a stay or a hotel's breakfast that `paid` doesn't.
 pub spec fn shows_more(twin: Receipt, paid: Receipt) -> Bool {
   (twin.expense != :other and paid.expense == :other)

@@ -110,12 +110,21 @@ fn Bill.tipped(self) -> Int { min(@tip.cents, @price.cents) }
 // Finds the bill that's assessed in place of this one.
 fn Model.original(self, at: Int) -> Size? {
   alike = @alike(at)
+  if alike.first_where(other => @bills[at].is_slip_for(@bills[other])) is some(stay) {
+    return @original(stay) else stay
+  }
+
   number = @true_number(at, alike)
   best = alike.first_where(other => {
     @true_number(other, alike) == number and (number != 0 or @bills[other].day == @bills[at].day)
   })
 
   if best == at { none } else { best }
+}
+
+fn Bill.is_slip_for(self, stay: Bill) -> Bool {
+  :hotel(extra, _) = stay.kind else return false
+  @kind == :fare and @number == 0 and stay.day <= @day <= stay.day + extra + 1
 }
 
 // A slip has the number 0, and takes that of its own day's best bill that has one.
@@ -481,6 +490,30 @@ test "every three bills that look alike agree with the model" {
     for second in bills {
       for third in bills {
         expect_agreement(Model { legs, bills: [first, second, third], hosted: [], percent: 60 })
+      }
+    }
+  }
+}
+
+// Generated trips seldom have a slip that several stays could take.
+test "a slip on each day agrees with the model, beside every three stays for its amount" {
+  slips = [4, 3, 2, 1, 0, -1].map(day => Bill {
+    day,
+    kind: :fare,
+    price: :feast,
+    number: 0,
+    is_in_pounds: false,
+  })
+
+  kinds: List<Kind> = [:hotel(0, false), :hotel(2, false), :hotel(0, true)]
+  stays = [-1, 0, 1, 2].flat_map(day => kinds.map(kind => Bill { ..slips[0], day, kind }))
+  legs = List.filled(2, Leg { city: :paris, nights: 2, purpose: :business })
+  number: Few = each(0, 1, 2)
+  for first in stays {
+    for second in stays {
+      for third in stays {
+        bills = slips + [first, Bill { ..second, number: 1 }, Bill { ..third, number }]
+        expect_agreement(Model { legs, bills, hosted: [], percent: 60 })
       }
     }
   }
