@@ -21,6 +21,7 @@
 14. A meal's receipts never cost the company more than its meal cap and its tip cap together.
 15. Saying how much of a receipt was a tip never lowers the trip's approved total.
 16. A trip without tips gets the same amounts and cuts, whatever the tip caps are.
+17. A hotel bill's unnumbered slip, filed as "other" and dated within the stay, is never paid.
 
 ## Other rules that a user would notice
 
@@ -66,7 +67,8 @@ Receipts and their copies:
 - A ticket is dated, and converted, by its purchase, and is never cut for its date. A hotel bill goes by its check-in. Any other receipt is dated by the day that it was used, so a flight that's filed as "other" and dated by an earlier purchase is refused as outside the trip.
 - Receipts with the same merchant, printed number, currency and amount are one purchase, whatever their dates and their kinds of expense. Different amounts are different purchases. Other trips' receipts aren't looked at.
 - The copy that says the most is the one assessed: a hotel bill that includes breakfast, then any other hotel bill or a meal, then a ticket, and then the rest. Among equals it's one on a business day (for a hotel bill, one that covers a business night, and for tickets this plays no part), then the earliest dated, then one with a number, and then the first handed in.
-- A slip without a number goes only with receipts of its own date, merchant, currency and amount, so a second metro fare without a number is refused. If some of those have numbers, it goes with the one that comes first in the order above, and so with that bill's other copies.
+- An "other" receipt without a number goes with a hotel bill, numbered or not, that has its merchant, currency and amount, if it's dated from check-in to check-out, both counted. With several such bills, it goes with the first in the order above, and so with that bill's other copies.
+- Any other slip without a number goes only with receipts of its own date, merchant, currency and amount, so a second metro fare without a number is refused. If some of those have numbers, it goes with the one that comes first in the order above, and so with that bill's other copies.
 - If copies name different meals, stays or journeys, only the one that's assessed counts. A bill that's handed in as a lunch and then as a dinner is paid as the lunch, and the dinner keeps its allowance.
 - Merchants and receipt numbers are compared without regard to case, accents or spaces at either end. Currencies have to match exactly.
 

@@ -6,6 +6,7 @@ part proofs/duplicates
 
 import time { Date }
 import ./due { Filing, is_copy }
+import ./hotel_slips { Entry }
 import ./itinerary { TravelDay, day_on, has_business_night }
 import ./names { plain_spelling }
 import ./receipts { AssessedReceipt, Expense, Receipt, only_cut }
@@ -49,8 +50,8 @@ fn is_for_business(receipt: Receipt, days: [TravelDay]) -> Bool {
 
 // The copy with the highest rank is assessed. Detail comes first, since a vaguer copy would get
 // past the rules on meals and hotels.
-data Rank { detail: Int, is_for_business: Bool, earliness: Int, has_number: Bool }
-Rank is Ordered
+pub data Rank { detail: Int, is_for_business: Bool, earliness: Int, has_number: Bool }
+pub Rank is Ordered
 
 // Refuses every copy of a receipt but one.
 pub fn refuse_copies(edit items: [AssessedReceipt], days: [TravelDay]) {
@@ -102,13 +103,32 @@ fn find_originals(receipts: [Receipt], days: [TravelDay]) -> List<Size> {
   purchases =
     List.filled_by(receipts.size, i => printed[if ranks[i].has_number { i } else { bills[i] }])
 
-  originals = best_of_each(purchases, ranks)
+  leaders = best_of_each(purchases, ranks)
+
+  // But a hotel may charge the card on any day of the stay, so its slip goes with that bill.
+  entries = List.filled_by(receipts.size, i => entry_for(receipts[i], printed[i]))
+  stays = hotel_slips.find_stays(entries, ranks)
+  originals = List.filled_by(receipts.size, i => leaders[stays[i] else i])
 
   proof ranks_agree(ranks, filings)
   proof slips_find_their_bills(bills, by_date, slips_last, ranks, filings)
   proof purchases_agree(purchases, printed, bills, filings)
-  proof best_are_not_copies(originals, purchases, ranks, filings)
+  proof best_are_not_outranked(leaders, purchases, ranks, filings)
+  proof stays_agree(stays, entries, filings)
+  proof originals_agree(originals, leaders, stays, purchases, ranks, filings)
   originals
+}
+
+fn entry_for(receipt: Receipt, printed: Purchase) -> Entry {
+  Entry {
+    payment: (printed.amount, printed.currency, printed.merchant),
+    date: receipt.date,
+    role: match receipt.expense {
+      :hotel(nights, _) => :stay(nights)
+      :other if printed.mark is :date(_) => :slip
+      :other | :meal(_) | :ticket(_) => :neither
+    },
+  }
 }
 
 // For each of `purchases`, gives the index of the equal one that ranks highest. The first wins a

@@ -127,3 +127,29 @@ test "of two tickets from one day, one with a number is assessed, and otherwise 
   bill = ticket(900, [1])
   expect originals([Receipt { ..bill, number: "" }, bill, ticket(900, [0])]) == [1, none, 1]
 }
+
+test "a slip from within a stay goes with the hotel bill, and not with a bill of its own date" {
+  slip = dated(6, numbered(""))
+  expect originals([dated(6, dinner("B1")), slip, stay(5, 2), slip]) == [none, 2, none, 2]
+  expect originals([slip, stay(1, Int.max_value())]) == [1, none]
+}
+
+test "only an unnumbered other expense, with the bill's merchant and amount, goes with a stay" {
+  slip = dated(6, numbered(""))
+  other = each(
+    Receipt { ..slip, merchant: "Chez Marie" },
+    Receipt { ..slip, merchant: "Chez Yves" },
+    Receipt { ..slip, currency: "GBP" },
+    Receipt { ..slip, amount: 901 },
+    Receipt { ..slip, expense: :meal(:dinner) },
+    Receipt { ..slip, expense: :ticket([0]) },
+    hotel(6, 1, 900),
+    dated(4, slip),
+  )
+  expect originals([stay(5, 2), other, Receipt { ..slip, merchant: "CHEZ PAUL ", number: " " }])
+    == [none, none, 0]
+}
+
+test "a slip points to the copy of its hotel bill that's assessed" {
+  expect originals([stay(7, 2), stay(5, 2), dated(9, numbered(""))]) == [1, none, 1]
+}

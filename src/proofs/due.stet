@@ -6,7 +6,7 @@ pub proof fn copies_keep_the_rules(items: [AssessedReceipt], receipts: [Receipt]
   require items.size == receipts.size, every i, item in items { item.receipt == receipts[i] }
   require refuses_copies(items, filings(receipts, stops))
   claim rules.pays_no_copy(items) and rules.pays_each_bill_once(items)
-  claim rules.pays_no_disguise(items, receipts)
+  claim rules.pays_no_disguise(items, receipts) and rules.pays_no_hotel_slip(items)
 
   spec all = filings(receipts, stops)
   prove every later in 0..items.size, earlier in 0..later {

@@ -93,19 +93,57 @@ proof fn purchases_agree(
   }
 }
 
-proof fn best_are_not_copies(
-  originals: [Size],
+proof fn best_are_not_outranked(
+  leaders: [Size],
   purchases: [Purchase],
   ranks: [Rank],
   filings: [Filing],
 ) {
   spec count = filings.size
 
-  require originals.size == count, purchases.size == count, give_the_order(ranks, filings)
-  require every i, best in originals { is_best(best, purchases[i], purchases, ranks, count) }
+  require leaders.size == count, purchases.size == count, give_the_order(ranks, filings)
+  require every i, best in leaders { is_best(best, purchases[i], purchases, ranks, count) }
   require every a in 0..count, b in 0..count {
     due.are_one_purchase(a, b, filings) == (purchases[a] == purchases[b])
   }
+
+  claim every i, best in leaders { (best != i) == due.is_outranked(i, filings) }
+}
+
+spec fn are_stays_for(stays: [Size?], filings: [Filing]) -> Bool {
+  stays.size == filings.size and every i, stay in stays {
+    (stay is not none) == due.is_hotel_slip(i, filings)
+      and if stay is some(bill) { due.outranks(bill, i, filings) }
+  }
+}
+
+proof fn stays_agree(stays: [Size?], entries: [Entry], filings: [Filing]) {
+  spec count = filings.size
+
+  require entries.size == count, stays.size == count
+  require every i, stay in stays { hotel_slips.is_stay_for(stay, entries[i], entries) }
+  require every a in 0..count, b in 0..count {
+    entries[a].covers(entries[b]) == rules.is_slip_for_stay(filings[b].receipt, filings[a].receipt)
+  }
+
+  claim are_stays_for(stays, filings)
+}
+
+proof fn originals_agree(
+  originals: [Size],
+  leaders: [Size],
+  stays: [Size?],
+  purchases: [Purchase],
+  ranks: [Rank],
+  filings: [Filing],
+) {
+  spec count = filings.size
+
+  require originals.size == count, leaders.size == count, purchases.size == count
+  require give_the_order(ranks, filings), are_stays_for(stays, filings)
+  require every i, best in leaders { is_best(best, purchases[i], purchases, ranks, count) }
+  require every i, best in leaders { (best != i) == due.is_outranked(i, filings) }
+  require every i, original in originals { original == leaders[stays[i] else i] }
 
   claim every i, original in originals { (original != i) == is_copy(i, filings) }
 }

@@ -107,3 +107,18 @@ fn one_long_detour_whose_last_journey_goes_straight() {
 
     assert_eq!(paid_for_receipts(&trip), 2 * 30_00);
 }
+
+#[test]
+fn many_stays_at_one_price_and_their_slips() {
+    let day = |n: i64| TimeDate { year: 2027 + n / 336, month: 1 + n / 28 % 12, day: 1 + n % 28 };
+    let mut trip = in_paris(day(0), day(75_000));
+    for n in (0..75_000).rev() {
+        let slip = Receipt { date: day(n), ..receipt(1, "Hotel", "EUR", 100_00, Expense::Other) };
+        let expense = Expense::Hotel { nights: 1, includes_breakfast: false };
+        // Every other slip is from check-out.
+        trip.receipts.push(Receipt { date: day(n | 1), ..slip.clone() });
+        trip.receipts.push(Receipt { expense, ..slip });
+    }
+
+    assert_eq!(paid_for_receipts(&trip), 75_000 * 100_00);
+}
