@@ -186,3 +186,20 @@ test "a direct fare has to name the first journey of a detour" {
 test "a second direct fare for a detour is named, even if it's equal" {
   expect with_fares([direct(1, 900), direct(1, each(900, 800))]) fails :second_direct_fare(1)
 }
+
+test "staying on at the same place takes no share of a return ticket" {
+  stops = [stop("Paris", 1, 3), stop("Paris", 3, 5, :personal)]
+  both_ways = ticket(60_000, [0, 1, 2], "")
+  expect outcomes(Trip { stops, receipts: [both_ways, ticket(2000, [1], "")] })
+    == [(60_000, []), (0, [(:personal, 2000)])]
+  expect outcomes(Trip { stops, receipts: [both_ways], direct_fares: [direct(1, 25_000)] })
+    == [(55_000, [(:over_direct_fare, 5000)])]
+}
+
+test "a journey between business stops at one place takes no share, however it's spelled" {
+  expect outcomes(Trip {
+    stops: [stop("Paris", 1, 2), stop("PARIS", 2, 3), stop("Nice", 3, 5, :personal)],
+    receipts: [ticket(60_001, [0, 1, 2, 3], "")],
+    direct_fares: [direct(2, 15_000)],
+  }) == [(35_001, [(:over_direct_fare, 25_000)])]
+}
