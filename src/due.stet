@@ -191,11 +191,17 @@ pub spec fn pays_hotels(items: [AssessedReceipt], charges: [Charge], nights: [Ni
 // A ticket's price for one of its journeys.
 pub spec data Share { journey: Int, amount: Int }
 
-// Deals a ticket out to its journeys, a unit at a time, beginning with the earliest.
-pub spec fn spread(expense: Expense, amount: Int) -> [Share] {
+// A journey that goes nowhere has no price, unless the ticket names no other kind.
+pub spec fn priced_journeys(named: [Int], stops: [Stop]) -> [Int] {
+  moving = named.filter(journey => rules.goes_somewhere(journey, stops))
+  if moving.is_empty() { named } else { moving }
+}
+
+// Deals a ticket out to those journeys, a unit at a time, beginning with the earliest.
+pub spec fn spread(expense: Expense, amount: Int, stops: [Stop]) -> [Share] {
   opaque
   :ticket(named) = expense else return []
-  in_order = named.sorted()
+  in_order = priced_journeys(named, stops).sorted()
   range_list(0, in_order.size).map(i => Share {
     journey: in_order[i],
     amount: (amount + in_order.size - 1 - i) / in_order.size,
@@ -257,7 +263,7 @@ pub spec fn Route.asked(self, first: Int, shares: [Share]) -> Int {
 
 // What's left of a direct fare after the earlier receipts, and then these shares of the next.
 pub spec fn Route.fare_left(self, first: Int, earlier: [Charge], shares: [Share]) -> Int {
-  by_earlier = earlier.sum(bill => @asked(first, spread(bill.expense, bill.amount)))
+  by_earlier = earlier.sum(bill => @asked(first, spread(bill.expense, bill.amount, @stops)))
   max((direct_fare(first, @fares) else 0) - by_earlier - @asked(first, shares), 0)
 }
 
@@ -274,8 +280,10 @@ pub spec fn Route.for_shares(self, shares: [Share], earlier: [Charge]) -> Int {
 pub spec fn pays_tickets(items: [AssessedReceipt], charges: [Charge], route: Route) -> Bool {
   items.size == charges.size and every i, item in items {
     if item.receipt.expense is :ticket(_) {
-      item.verdict.approved
-        == route.for_shares(spread(charges[i].expense, charges[i].amount), charges[..i])
+      item.verdict.approved == route.for_shares(
+        spread(charges[i].expense, charges[i].amount, route.stops),
+        charges[..i],
+      )
     }
   }
 }

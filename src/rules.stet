@@ -8,7 +8,7 @@ import ./itinerary { Purpose, Stop }
 import ./journeys { DirectFare }
 import ./meals { DatedMeal, Meal }
 import ./policy { Policy, Rates }
-import ./receipts { AssessedReceipt, Receipt }
+import ./receipts { AssessedReceipt, Expense, Receipt }
 
 pub spec fn lists_each_day_once(allowances: [Allowance], stops: [Stop]) -> Bool {
   stops.size > 0
@@ -284,6 +284,28 @@ pub spec fn is_same_place(a: Int, b: Int, stops: [Stop]) -> Bool {
   }
 }
 
+pub spec fn goes_somewhere(journey: Int, stops: [Stop]) -> Bool {
+  not is_same_place(journey - 1, journey, stops)
+}
+
+// Also naming a journey that goes nowhere never changes a ticket's shares, if any of its other
+// journeys goes somewhere.
+pub proof fn staying_put_moves_no_share(
+  short: Expense,
+  long: Expense,
+  at: Int,
+  amount: Int,
+  stops: [Stop],
+) {
+  require short is :ticket(others)
+    and long is :ticket(named)
+    and 0 <= at < named.size
+    and others == named[..at] + named[at + 1..]
+    and not goes_somewhere(named[at], stops)
+    and any journey in others { goes_somewhere(journey, stops) }
+  claim spread(long, amount, stops) == spread(short, amount, stops)
+}
+
 // The journeys from `first` to `last`, both counted.
 pub spec data Stretch { first: Int, last: Int }
 
@@ -302,10 +324,11 @@ pub spec fn Stretch.ends_where_it_began(self, stops: [Stop]) -> Bool {
 
 // An answer doesn't say which journey each unit is for. But whatever a ticket is paid beyond the
 // price of its other journeys has to be for these.
-pub spec fn Stretch.paid(self, item: AssessedReceipt) -> Int {
+pub spec fn Stretch.paid(self, item: AssessedReceipt, stops: [Stop]) -> Int {
   if item.receipt.expense is not :ticket(_) { return 0 }
   max(
-    item.verdict.approved - @price_of_others(spread(item.receipt.expense, item.verdict.claimed)),
+    item.verdict.approved
+      - @price_of_others(spread(item.receipt.expense, item.verdict.claimed, stops)),
     0,
   )
 }
@@ -321,7 +344,7 @@ pub spec fn keeps_direct_fares(
 ) -> Bool {
   every fare in fares, detour: Stretch {
     if detour.is_detour(stops) and detour.first == fare.journey {
-      items.sum(item => detour.paid(item)) <= fare.amount
+      items.sum(item => detour.paid(item, stops)) <= fare.amount
     }
   }
 }
@@ -341,8 +364,10 @@ pub spec fn price_without_excursions(shares: [Share], stops: [Stop]) -> Int {
 pub spec fn pays_no_excursion(items: [AssessedReceipt], stops: [Stop]) -> Bool {
   every item in items {
     if item.receipt.expense is :ticket(_) {
-      item.verdict.approved
-        <= price_without_excursions(spread(item.receipt.expense, item.verdict.claimed), stops)
+      item.verdict.approved <= price_without_excursions(
+        spread(item.receipt.expense, item.verdict.claimed, stops),
+        stops,
+      )
     }
   }
 }

@@ -95,7 +95,7 @@ fn cut_ticket(
 ) {
   spec route = turn.route
   spec earlier = turn.earlier
-  spec shares = spread(turn.bill.expense, turn.bill.amount)
+  spec shares = spread(turn.bill.expense, turn.bill.amount, route.stops)
 
   proved require turn.bill.expense is :ticket(listed) and listed == named
   proved require turn.bill.amount == verdict.claimed and verdict.refused == 0
@@ -108,7 +108,7 @@ fn cut_ticket(
   claim are_left(fares_left, route, earlier, shares)
 
   journeys = named.sorted()
-  proof shares_are_even(turn.bill, journeys)
+  proof shares_are_even(turn.bill, journeys, route.stops)
   var personal: Amount = 0, without_fare: Amount = 0, paid: Amount = 0
   for at, journey in journeys {
     invariant personal + without_fare + paid <= first_shares(verdict.claimed, journeys.size, at)

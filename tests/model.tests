@@ -261,17 +261,21 @@ fn Model.detour(self, journey: Int) -> (Int, Int)? {
   if first == last { none } else { (first, last) }
 }
 
-// Deals a ticket out to its journeys, a cent at a time.
-fn Bill.share_for(self, journey: Int) -> Int {
-  :ticket(journeys) = @kind else return 0
+fn Model.goes_nowhere(self, journey: Int) -> Bool { @place(journey - 1) == @place(journey) }
+
+// Deals a ticket out, a cent at a time, to its journeys that go somewhere, or to all if none does.
+fn Model.share_for(self, bill: Bill, journey: Int) -> Int {
+  :ticket(named) = bill.kind else return 0
+  is_local = named.all(other => @goes_nowhere(other))
+  journeys = named.filter(other => is_local or not @goes_nowhere(other))
   later = journeys.count(other => other > journey)
-  if journeys.has(journey) { (@euros() + later) / journeys.size } else { 0 }
+  if journeys.has(journey) { (bill.euros() + later) / journeys.size } else { 0 }
 }
 
 // What is cut from a ticket's share for one journey, if anything can be.
 fn Model.journey_cut(self, at: Int, journey: Int) -> (Reason, Int)? {
   (first, last) = try @detour(journey)
-  share = @bills[at].share_for(journey)
+  share = @share_for(@bills[at], journey)
   ends = (@place(first - 1), @place(last))
   if ends.0 == ends.1 { return (:personal, share) }
 
@@ -280,7 +284,7 @@ fn Model.journey_cut(self, at: Int, journey: Int) -> (Reason, Int)? {
     for index, bill in @bills[..at + 1] {
       if @is_duplicate(index) { continue }
       for other in first..=last {
-        if index < at or other <= journey { asked += bill.share_for(other) }
+        if index < at or other <= journey { asked += @share_for(bill, other) }
       }
     }
 

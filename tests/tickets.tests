@@ -2,7 +2,7 @@
 
 import /travel_claims { Assessment, Trip, assess }
 import /src/exchange { ExchangeRate }
-import /src/itinerary { Stop }
+import /src/itinerary { Purpose, Stop }
 import /src/journeys { DirectFare }
 import /src/policy { Policy }
 import /src/receipts { Receipt }
@@ -202,4 +202,25 @@ test "a journey between business stops at one place takes no share, however it's
     receipts: [ticket(60_001, [0, 1, 2, 3], "")],
     direct_fares: [direct(2, 15_000)],
   }) == [(35_001, [(:over_direct_fare, 25_000)])]
+}
+
+test "also naming a journey that goes nowhere changes nothing for a ticket that goes somewhere" {
+  var stops = List<Stop>()
+  for _ in 0..3 {
+    stops.push(stop(each("Paris", "Nice"), 1, 1, each(Purpose.all)))
+  }
+
+  nowhere = each(1, 2, 3)
+  stops.insert(nowhere, stop(stops[nowhere - 1].place, 1, 1, each(Purpose.all)))
+
+  detour = stops.find_where(visit => visit.purpose == :personal)
+  var trip = Trip { stops }
+  if detour is some(first) and each(true, false) { trip.direct_fares.push(direct(first, 25_000)) }
+
+  choices: List<List<Int>> = [[0], [4], [4, 0], [0, 1, 2, 3, 4]]
+  for choice in choices {
+    others = choice.filter(journey => journey != nowhere)
+    expect outcomes(Trip { ..trip, receipts: [ticket(60_001, [nowhere] + others)] })
+      == outcomes(Trip { ..trip, receipts: [ticket(60_001, others)] })
+  }
 }

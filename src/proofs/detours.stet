@@ -28,9 +28,9 @@ spec fn are_within(shares: [Share], prices: [Share]) -> Bool {
   }
 }
 
-proof fn asks_within_its_price(expense: Expense, asked: Int, claimed: Int) {
+proof fn asks_within_its_price(expense: Expense, asked: Int, claimed: Int, stops: [Stop]) {
   require claimed >= 0, asked == 0 or asked == claimed
-  claim are_within(spread(expense, asked), spread(expense, claimed))
+  claim are_within(spread(expense, asked, stops), spread(expense, claimed, stops))
 }
 
 pub proof fn tickets_keep_the_rules(items: [AssessedReceipt], receipts: [Receipt], route: Route) {
@@ -43,7 +43,7 @@ pub proof fn tickets_keep_the_rules(items: [AssessedReceipt], receipts: [Receipt
   no_excursion_is_paid(items, bills, route)
   prove every fare in route.fares, detour: Stretch {
     if detour.is_detour(route.stops) and detour.first == fare.journey {
-      items.sum(item => detour.paid(item)) <= fare.amount
+      items.sum(item => detour.paid(item, route.stops)) <= fare.amount
     }
   } by {
     tickets_use_up_the_fare(detour, items, bills, route, items.size)
@@ -55,16 +55,16 @@ proof fn no_excursion_is_paid(items: [AssessedReceipt], bills: [Charge], route: 
   claim rules.pays_no_excursion(items, route.stops)
 
   prove every i, item in items {
-    route.for_shares(spread(bills[i].expense, bills[i].amount), bills[..i])
+    route.for_shares(spread(bills[i].expense, bills[i].amount, route.stops), bills[..i])
       <= rules.price_without_excursions(
-        spread(item.receipt.expense, item.verdict.claimed),
+        spread(item.receipt.expense, item.verdict.claimed, route.stops),
         route.stops,
       )
   } by {
-    asks_within_its_price(bills[i].expense, bills[i].amount, item.verdict.claimed)
+    asks_within_its_price(bills[i].expense, bills[i].amount, item.verdict.claimed, route.stops)
     shares_skip_excursions(
-      spread(bills[i].expense, bills[i].amount),
-      spread(bills[i].expense, item.verdict.claimed),
+      spread(bills[i].expense, bills[i].amount, route.stops),
+      spread(bills[i].expense, item.verdict.claimed, route.stops),
       bills[..i],
       route,
     )
@@ -95,7 +95,7 @@ proof fn tickets_use_up_the_fare(
   require 0 <= count <= items.size, pays_tickets(items, bills, route), are_charges_for(bills, items)
   require detour.is_detour(route.stops),
     direct_fare(detour.first, route.fares) is some(fare) and fare >= 0
-  claim items[..count].sum(item => detour.paid(item))
+  claim items[..count].sum(item => detour.paid(item, route.stops))
     <= (direct_fare(detour.first, route.fares) else 0)
       - route.fare_left(detour.first, bills[..count], [])
 
@@ -105,8 +105,8 @@ proof fn tickets_use_up_the_fare(
   (bill, claimed) = (bills[at], items[at].verdict.claimed)
   shares_use_up_the_fare(
     detour,
-    spread(bill.expense, bill.amount),
-    spread(bill.expense, claimed),
+    spread(bill.expense, bill.amount, route.stops),
+    spread(bill.expense, claimed, route.stops),
     bills[..at],
     route,
   )
@@ -154,21 +154,27 @@ pub proof fn only_tickets_count(
   claim pays_tickets(items, others, route)
 
   prove every i, bill in bills {
-    spread(bill.expense, bill.amount) == spread(others[i].expense, others[i].amount)
+    spread(bill.expense, bill.amount, route.stops)
+      == spread(others[i].expense, others[i].amount, route.stops)
   }
 
   prove every i, bill in bills {
-    route.for_shares(spread(bill.expense, bill.amount), bills[..i])
-      == route.for_shares(spread(bill.expense, bill.amount), others[..i])
+    route.for_shares(spread(bill.expense, bill.amount, route.stops), bills[..i])
+      == route.for_shares(spread(bill.expense, bill.amount, route.stops), others[..i])
   } by {
-    same_fares_pay_the_same(spread(bill.expense, bill.amount), bills[..i], others[..i], route)
+    same_fares_pay_the_same(
+      spread(bill.expense, bill.amount, route.stops),
+      bills[..i],
+      others[..i],
+      route,
+    )
   }
 }
 
 spec fn ask_the_same(bills: [Charge], others: [Charge], route: Route) -> Bool {
   every first: Int {
-    bills.sum(bill => route.asked(first, spread(bill.expense, bill.amount)))
-      == others.sum(bill => route.asked(first, spread(bill.expense, bill.amount)))
+    bills.sum(bill => route.asked(first, spread(bill.expense, bill.amount, route.stops)))
+      == others.sum(bill => route.asked(first, spread(bill.expense, bill.amount, route.stops)))
   }
 }
 

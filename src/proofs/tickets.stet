@@ -30,10 +30,11 @@ proof fn capped_have_fares(coverage: [Coverage], route: Route) {
   claim have_fares(coverage, route)
 }
 
-proof fn shares_are_even(bill: Charge, journeys: [Int]) {
-  require bill.amount >= 0, bill.expense is :ticket(named) and journeys == named.sorted()
+proof fn shares_are_even(bill: Charge, journeys: [Int], stops: [Stop]) {
+  require bill.amount >= 0,
+    bill.expense is :ticket(named) and journeys == due.priced_journeys(named, stops).sorted()
 
-  spec (shares, count) = (spread(bill.expense, bill.amount), journeys.size)
+  spec (shares, count) = (spread(bill.expense, bill.amount, stops), journeys.size)
 
   claim shares.size == count and every i, each in shares {
     each.journey == journeys[i]
@@ -54,7 +55,7 @@ proof fn takes_its_share(shares: [Share], at: Int, earlier: [Charge], route: Rou
 }
 
 proof fn asks_for_nothing(bill: Charge, earlier: [Charge], route: Route) {
-  spec shares = spread(bill.expense, bill.amount)
+  spec shares = spread(bill.expense, bill.amount, route.stops)
   spec asks_nothing = bill.amount == 0 or bill.expense is not :ticket(_)
 
   claim if asks_nothing { route.for_shares(shares, earlier) == 0 }
