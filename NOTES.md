@@ -22,6 +22,7 @@
 15. Saying how much of a receipt was a tip never lowers the trip's approved total.
 16. A trip without tips gets the same amounts and cuts, whatever the tip caps are.
 17. A hotel bill's unnumbered slip, filed as "other" and dated within the stay, is never paid.
+18. Also naming a journey that goes nowhere never changes a ticket's shares for its other journeys, if any of those goes somewhere.
 
 ## Other rules that a user would notice
 
@@ -52,7 +53,8 @@ Tips:
 
 Tickets and detours:
 - Journeys count from 0. Journey 0 goes from home to the first stop, and the last goes home, so three stops make four journeys, even if some share a place.
-- A ticket's claimed amount is spread evenly over the journeys that it names. The earliest journeys take the odd units, in whatever order they're named.
+- A ticket's claimed amount is spread evenly over the journeys that it names, apart from any that go nowhere. If they all do, it's spread over them all. The earliest journeys take the odd units, in whatever order they're named.
+- A journey goes nowhere if it's between two stops at the same place, compared as a detour's ends are.
 - A detour is a whole run of personal stops, with or without nights, and the journeys into, between and out of them. Its ends are the business stop, or home, on either side. Places are compared as merchants are, and home matches only home, so not a stop that's called "Home".
 - A share outside any detour is paid in full. Within one, the first of these that applies decides:
   1. If both ends are the same place, every share is refused as personal. A direct fare for it is accepted, and changes nothing.

@@ -7,7 +7,7 @@ import ./due { Owed, Route, direct_fare, goes_straight }
 import ./itinerary { Stop }
 import ./names { plain_spelling }
 import ./problem { Problem }
-import ./rules { Stretch, is_personal_stop }
+import ./rules { Stretch, goes_somewhere, is_personal_stop }
 import ./valid { are_direct_fares }
 import ./verdict { Amount }
 
@@ -129,6 +129,19 @@ fn cover_detour(first: Size, last: Size, stops: [Stop], fares: DirectFares) -> L
   }
 
   List.filled(count, Coverage.no_direct_fare)
+}
+
+// Says of every journey, in order, whether it ends at another place than it began.
+pub fn moves_of(stops: [Stop]) -> List<Bool> {
+  claim are_moves_of(result, stops)
+
+  places = List.filled_by(stops.size + 2, i => place_at(stops, i - 1))
+  List.filled_by(stops.size + 1, journey => places[journey] != places[journey + 1])
+}
+
+pub spec fn are_moves_of(moves: [Bool], stops: [Stop]) -> Bool {
+  moves.size == stops.size + 1
+    and every journey, each in moves { each == goes_somewhere(journey, stops) }
 }
 
 // Home comes before the first stop, and after the last.

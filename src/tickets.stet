@@ -6,7 +6,7 @@ part proofs/tickets
 
 import ./due { Charge, Route, Share, direct_fare, pays_tickets, spread }
 import ./itinerary { Stop }
-import ./journeys { Coverage, DirectFares, coverage_of, covers }
+import ./journeys { Coverage, DirectFares, are_moves_of, coverage_of, covers, moves_of }
 import ./problem { Problem }
 import ./receipts { AssessedReceipt, Receipt, only_cut, standing }
 import ./valid { are_journeys, name_journeys }
@@ -47,6 +47,7 @@ pub fn cut_detours(edit items: [AssessedReceipt], stops: [Stop], fares: DirectFa
 
   coverage = coverage_of(stops, fares)
   proof capped_have_fares(coverage, route)
+  moves = moves_of(stops)
   var fares_left = copy fares.by_detour
   for at, edit item in items {
     invariant items.size == bills.size and every i in at..items.size { items[i] == (old items)[i] }
@@ -64,6 +65,7 @@ pub fn cut_detours(edit items: [AssessedReceipt], stops: [Stop], fares: DirectFa
     cut_ticket(
       edit item.verdict,
       journeys,
+      moves,
       coverage,
       edit fares_left,
       proof_only(Turn { route, earlier: bills[..at], bill: bills[at] }),
@@ -89,6 +91,7 @@ pub spec fn changes_only_tickets(items: [AssessedReceipt], earlier: [AssessedRec
 fn cut_ticket(
   edit verdict: Verdict,
   named: [Int],
+  moves: [Bool],
   coverage: [Coverage],
   edit fares_left: Map<Int, Amount>,
   turn: ProofOnly<Turn>,
@@ -102,12 +105,15 @@ fn cut_ticket(
   proved require are_journeys(named, coverage.size),
     covers(coverage, 0, route),
     have_fares(coverage, route)
+  proved require are_moves_of(moves, route.stops), moves.size == coverage.size
   proved require are_left(fares_left, route, earlier, [])
   claim verdict.claimed == old verdict.claimed
     and verdict.approved == route.for_shares(shares, earlier)
   claim are_left(fares_left, route, earlier, shares)
 
-  journeys = named.sorted()
+  // A journey that goes nowhere takes no share, unless the ticket names no other kind.
+  moving = named.filter(journey => moves[journey])
+  journeys = if moving.is_empty() { named.sorted() } else { moving.sorted() }
   proof shares_are_even(turn.bill, journeys, route.stops)
   var personal: Amount = 0, without_fare: Amount = 0, paid: Amount = 0
   for at, journey in journeys {

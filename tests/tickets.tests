@@ -123,9 +123,14 @@ test "a detour's tickets use up its direct fare in the order that they were hand
 
 test "a ticket for two detours has one cut for each reason" {
   var trip = Trip {
-    stops: [stop("Paris", 1, 3, :personal), stop("Paris", 3, 5), stop("Nice", 5, 7, :personal)],
-    receipts: [ticket(40_003, [0, 1, 2, 3])],
-    direct_fares: [direct(2, 12_000)],
+    stops: [
+      stop("Paris", 1, 2, :personal),
+      stop("Rome", 2, 3, :personal),
+      stop("Paris", 3, 5),
+      stop("Nice", 5, 7, :personal),
+    ],
+    receipts: [ticket(40_003, [0, 1, 3, 4])],
+    direct_fares: [direct(3, 12_000)],
   }
 
   expect outcomes(trip) == [(22_001, [(:personal, 10_001), (:over_direct_fare, 8001)])]
@@ -194,6 +199,18 @@ test "staying on at the same place takes no share of a return ticket" {
     == [(60_000, []), (0, [(:personal, 2000)])]
   expect outcomes(Trip { stops, receipts: [both_ways], direct_fares: [direct(1, 25_000)] })
     == [(55_000, [(:over_direct_fare, 5000)])]
+}
+
+test "arriving early at the same place takes no share either" {
+  var trip = Trip {
+    stops: [stop("Paris", 1, 3, :personal), stop("Paris", 3, 5), stop("Nice", 5, 7, :personal)],
+    receipts: [ticket(40_003, [0, 1, 2, 3])],
+    direct_fares: [direct(2, 12_000)],
+  }
+
+  expect outcomes(trip) == [(25_335, [(:over_direct_fare, 14_668)])]
+  trip.direct_fares.push(direct(0, 0))
+  expect outcomes(trip) == [(12_000, [(:over_direct_fare, 28_003)])]
 }
 
 test "a journey between business stops at one place takes no share, however it's spelled" {
