@@ -241,3 +241,42 @@ test "also naming a journey that goes nowhere changes nothing for a ticket that 
       == outcomes(Trip { ..trip, receipts: [ticket(60_001, others)] })
   }
 }
+
+// Each ticket is for 89.00, and has its journeys and its number.
+fn bought_together(tickets: [(List<Int>, Str)]) -> List<(Int, List<(Reason, Int)>)> {
+  receipts = tickets.map(((journeys, number)) => ticket(8900, journeys, number))
+  outcomes(Trip { stops: [stop("Paris", 1, 3)], receipts })
+}
+
+fn copy_of(original: Size) -> (Int, List<(Reason, Int)>) { (0, [(:duplicate(original), 8900)]) }
+
+test "equal tickets without numbers are copies only if they share a journey" {
+  expect bought_together([([0], ""), ([1], ""), ([1], ""), ([1, 0], "")])
+    == [(8900, []), (8900, []), copy_of(1), copy_of(0)]
+  expect bought_together([([0, 1], ""), ([0], ""), ([1], "")])
+    == [(8900, []), copy_of(0), copy_of(0)]
+}
+
+test "a ticket that's refused as a copy doesn't make a copy of a later one" {
+  expect bought_together([([0], ""), ([0, 1], ""), ([1], "")])
+    == [(8900, []), copy_of(0), (8900, [])]
+}
+
+test "journeys don't tell equal tickets apart if any of them has a number" {
+  expect bought_together([([0], "QX7"), ([1], each("QX7", ""))]) == [(8900, []), copy_of(0)]
+  expect bought_together([([0], "A"), ([1], "B"), ([1], "")])
+    == [(8900, []), (8900, []), copy_of(0)]
+}
+
+test "receipts of other kinds are copies of equal tickets, or the other way, whatever the journeys" {
+  (out, home) = (receipt(2, 8900, :ticket([0])), receipt(2, 8900, :ticket([1])))
+  stops = [stop("Paris", 1, 3)]
+  expect outcomes(Trip { stops, receipts: [receipt(2, 8900), out, home, receipt(2, 8900)] })
+    == [copy_of(1), (8900, []), (8900, []), copy_of(1)]
+  expect outcomes(Trip { stops, receipts: [out, home, receipt(2, 8900, :hotel(1, false))] })
+    == [copy_of(2), copy_of(2), (8900, [])]
+  expect outcomes(Trip {
+    stops,
+    receipts: [out, home, Receipt { ..receipt(2, 8900), number: "7" }],
+  }) == [(8900, []), copy_of(0), copy_of(0)]
+}
