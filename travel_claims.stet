@@ -151,6 +151,10 @@ export fn assess(trip: Trip, policy: Policy, exchange_rates: [ExchangeRate]) -> 
   // So is a numbered bill, whatever dates its copies carry.
   claim if succeeds { rules.pays_each_bill_once(result.receipts) }
 
+  // An unnumbered ticket isn't paid along with an equal one, numbered or not, for any of its
+  // journeys.
+  claim if succeeds { rules.pays_no_journey_twice(result.receipts) }
+
   // A stay isn't paid again through its card slip, on whichever of its days the card was charged.
   claim if succeeds { rules.pays_no_hotel_slip(result.receipts) }
 

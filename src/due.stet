@@ -105,8 +105,32 @@ pub spec fn is_hotel_slip(at: Int, filings: [Filing]) -> Bool {
     and any bill in filings { rules.is_slip_for_stay(filings[at].receipt, bill.receipt) }
 }
 
+// A ticket goes by its journeys if nothing that looks like it has a number, or shows more.
+pub spec fn goes_by_journeys(at: Int, filings: [Filing]) -> Bool {
+  opaque
+  if not (0 <= at < filings.size) { return false }
+  ticket = filings[at].receipt
+  ticket.expense is :ticket(_) and every other in filings {
+    if looks_like(other.receipt, ticket) {
+      not has_number(other.receipt) and not shows_more(other.receipt, ticket)
+    }
+  }
+}
+
+// Says that an earlier ticket looks like this one, shares a journey with it, and isn't itself such
+// a repeat.
+pub spec fn repeats_a_ticket(at: Int, filings: [Filing]) -> Bool {
+  decreases at
+
+  0 <= at < filings.size and any i in 0..at {
+    rules.are_overlapping_tickets(filings[i].receipt, filings[at].receipt)
+      and not repeats_a_ticket(i, filings)
+  }
+}
+
 pub spec fn is_copy(at: Int, filings: [Filing]) -> Bool {
   opaque
+  if goes_by_journeys(at, filings) { return repeats_a_ticket(at, filings) }
   is_outranked(at, filings) or is_hotel_slip(at, filings)
 }
 

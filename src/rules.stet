@@ -372,18 +372,46 @@ pub spec fn pays_no_excursion(items: [AssessedReceipt], stops: [Stop]) -> Bool {
   }
 }
 
+pub spec fn share_a_journey(a: Expense, b: Expense) -> Bool {
+  a is :ticket(named) and b is :ticket(others) and any journey in named { others.has(journey) }
+}
+
+// Two tickets without numbers are told apart by their journeys.
+spec fn are_separate_tickets(a: Receipt, b: Receipt) -> Bool {
+  a.expense is :ticket(_)
+    and b.expense is :ticket(_)
+    and spelling(a.number) == ""
+    and spelling(b.number) == ""
+    and not share_a_journey(a.expense, b.expense)
+}
+
 pub spec fn is_same_purchase(a: Receipt, b: Receipt) -> Bool {
   a.merchant == b.merchant
     and a.number == b.number
     and a.date == b.date
     and a.currency == b.currency
     and a.amount == b.amount
+    and not are_separate_tickets(a, b)
 }
 
 pub spec fn pays_no_copy(items: [AssessedReceipt]) -> Bool {
   every later in 0..items.size, earlier in 0..later {
     if is_same_purchase(items[earlier].receipt, items[later].receipt) {
       items[earlier].verdict.approved == 0 or items[later].verdict.approved == 0
+    }
+  }
+}
+
+pub spec fn are_overlapping_tickets(a: Receipt, b: Receipt) -> Bool {
+  looks_like(a, b) and share_a_journey(a.expense, b.expense)
+}
+
+pub spec fn pays_no_journey_twice(items: [AssessedReceipt]) -> Bool {
+  every i, one in items, j, other in items {
+    if i != j
+        and spelling(one.receipt.number) == ""
+        and are_overlapping_tickets(one.receipt, other.receipt) {
+      one.verdict.approved == 0 or other.verdict.approved == 0
     }
   }
 }

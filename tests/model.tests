@@ -115,11 +115,30 @@ fn Model.original(self, at: Int) -> Size? {
   }
 
   number = @true_number(at, alike)
-  best = alike.first_where(other => {
+  copies = alike.filter(other => {
     @true_number(other, alike) == number and (number != 0 or @bills[other].day == @bills[at].day)
   })
 
+  are_tickets = @bills[at].kind is :ticket(_) and @bills[copies[0]].kind is :ticket(_)
+  best = if number == 0 and are_tickets { @first_for_its_journeys(at, copies) } else { copies[0] }
   if best == at { none } else { best }
+}
+
+// Of the tickets that are assessed among these, finds the first that shares a journey with this
+// one.
+fn Model.first_for_its_journeys(self, at: Int, copies: [Size]) -> Size {
+  var assessed = List<Size>()
+  for next in copies.sorted() {
+    if not assessed.any(other => @bills[other].meets(@bills[next])) { assessed.push(next) }
+  }
+
+  assessed.first_where(other => @bills[other].meets(@bills[at])) else panic("a ticket meets itself")
+}
+
+fn Bill.meets(self, other: Bill) -> Bool {
+  @kind is :ticket(mine)
+    and other.kind is :ticket(theirs)
+    and mine.any(journey => theirs.has(journey))
 }
 
 fn Bill.is_slip_for(self, stay: Bill) -> Bool {
@@ -479,7 +498,14 @@ test "every pair of bills on a two-night trip agrees with the model" {
 }
 
 test "every three bills that look alike agree with the model" {
-  kinds: List<Kind> = [:fare, :meal(:breakfast), :hotel(0, false), :hotel(0, true), :ticket([0])]
+  kinds: List<Kind> = [
+    :fare,
+    :meal(:breakfast),
+    :hotel(0, false),
+    :hotel(0, true),
+    :ticket([0]),
+    :ticket([1]),
+  ]
   numbers: List<Few> = [0, 1, 2]
   bills = kinds.flat_map(kind => numbers.map(number => Bill {
     day: 0,
@@ -520,6 +546,31 @@ test "a slip on each day agrees with the model, beside every three stays for its
         expect_agreement(Model { legs, bills, hosted: [], percent: 60 })
       }
     }
+  }
+}
+
+// Generated trips seldom have several equal tickets from one day. These share a direct fare too.
+test "every four unnumbered tickets that look alike agree with the model" {
+  choices: List<List<Int>> = [[0], [1], [2], [1, 0], [0, 2], [2, 1], [0, 1, 2]]
+  tickets = choices.map(journeys => Bill {
+    day: 0,
+    kind: :ticket(journeys),
+    price: :feast,
+    number: 0,
+    is_in_pounds: false,
+  })
+
+  var piles: List<List<Bill>> = [[]]
+  for _ in 0..4 {
+    piles = piles.flat_map(bills => tickets.map(bill => bills + [bill]))
+  }
+
+  legs: List<Leg> = [
+    Leg { city: :paris, nights: 1, purpose: :business },
+    Leg { city: each(:paris, :nice), nights: 0, purpose: :personal },
+  ]
+  for bills in piles {
+    expect_agreement(Model { legs, bills, hosted: [], percent: 60, direct_fares: [(1, 5000)] })
   }
 }
 
