@@ -10,7 +10,7 @@
 3. A meal is never paid through both an allowance and a receipt, even a breakfast on a hotel bill.
 4. Each day uses the rate for the place where the traveler slept, or last slept on the day home.
 5. The company pays nothing for a personal day, a personal night or a meal that the host paid for. The one exception is a ticket, which may be paid for travel on a personal day.
-6. A receipt that is handed in twice is paid at most once.
+6. A receipt that is handed in twice is paid at most once. Two unnumbered tickets that share no journey count as different receipts.
 7. No night costs the company more than its hotel cap, however many bills cover it.
 8. A numbered bill is paid at most once, whatever dates its copies carry.
 9. Personal nights added at either end of a trip never change which days are business days, or which are partial.
@@ -23,6 +23,7 @@
 16. A trip without tips gets the same amounts and cuts, whatever the tip caps are.
 17. A hotel bill's unnumbered slip, filed as "other" and dated within the stay, is never paid.
 18. Also naming a journey that goes nowhere never changes a ticket's shares for its other journeys, if any of those goes somewhere.
+19. An unnumbered ticket is never paid along with another of the same merchant, date, currency and amount that shares a journey with it.
 
 ## Other rules that a user would notice
 
@@ -71,7 +72,8 @@ Receipts and their copies:
 - The copy that says the most is the one assessed: a hotel bill that includes breakfast, then any other hotel bill or a meal, then a ticket, and then the rest. Among equals it's one on a business day (for a hotel bill, one that covers a business night, and for tickets this plays no part), then the earliest dated, then one with a number, and then the first handed in.
 - An "other" receipt without a number goes with a hotel bill, numbered or not, that has its merchant, currency and amount, if it's dated from check-in to check-out, both counted. With several such bills, it goes with the first in the order above, and so with that bill's other copies.
 - Any other slip without a number goes only with receipts of its own date, merchant, currency and amount, so a second metro fare without a number is refused. If some of those have numbers, it goes with the one that comes first in the order above, and so with that bill's other copies.
-- If copies name different meals, stays or journeys, only the one that's assessed counts. A bill that's handed in as a lunch and then as a dinner is paid as the lunch, and the dinner keeps its allowance.
+- Where none of the copies has a number, and the one that's assessed is a ticket, the other tickets among them are taken in the order handed in. Each is a separate purchase, and is assessed too, if it shares no journey with any of them that's already assessed. Otherwise it's a duplicate of the first of those that it shares one with, even a journey that goes nowhere. An "other" expense among them is a duplicate of the first ticket.
+- If any other copies name different meals, stays or journeys, only the one that's assessed counts. A bill that's handed in as a lunch and then as a dinner is paid as the lunch, and the dinner keeps its allowance.
 - Merchants and receipt numbers are compared without regard to case, accents or spaces at either end. Currencies have to match exactly.
 
 Amounts:

@@ -11,6 +11,7 @@ import ./itinerary { TravelDay, day_on, has_business_night }
 import ./names { plain_spelling }
 import ./receipts { AssessedReceipt, Expense, Receipt, only_cut }
 import ./rules
+import ./ticket_copies
 import ./verdict { Amount }
 
 // What two copies of a receipt have in common. The kind of expense is left out, so that one bill
@@ -108,14 +109,29 @@ fn find_originals(receipts: [Receipt], days: [TravelDay]) -> List<Size> {
   // But a hotel may charge the card on any day of the stay, so its slip goes with that bill.
   entries = List.filled_by(receipts.size, i => entry_for(receipts[i], printed[i]))
   stays = hotel_slips.find_stays(entries, ranks)
-  originals = List.filled_by(receipts.size, i => leaders[stays[i] else i])
+
+  // Where no copy has a number or says more, tickets for different journeys are separate purchases.
+  batches = List.filled_by(receipts.size, i => {
+    are_tickets = receipts[i].expense is :ticket(_) and receipts[leaders[i]].expense is :ticket(_)
+    if are_tickets and purchases[i].mark is :date(_) { some(leaders[i]) } else { none }
+  })
+
+  firsts = ticket_copies.find_firsts(receipts, batches)
+
+  originals = List.filled_by(receipts.size, i => if batches[i] is none {
+    leaders[stays[i] else i]
+  } else {
+    firsts[i]
+  })
 
   proof ranks_agree(ranks, filings)
   proof slips_find_their_bills(bills, by_date, slips_last, ranks, filings)
   proof purchases_agree(purchases, printed, bills, filings)
   proof best_are_not_outranked(leaders, purchases, ranks, filings)
   proof stays_agree(stays, entries, filings)
-  proof originals_agree(originals, leaders, stays, purchases, ranks, filings)
+  proof batches_agree(batches, leaders, purchases, bills, ranks, filings)
+  proof firsts_agree(firsts, batches, receipts, filings, receipts.size)
+  proof originals_agree(originals, leaders, stays, firsts, purchases, ranks, filings)
   originals
 }
 

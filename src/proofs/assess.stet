@@ -90,6 +90,7 @@ proof fn receipts_keep_the_rules(
   claim rules.lists_each_receipt(items, trip.receipts, policy.currency)
   claim rules.converts_each_receipt(items, policy.currency, rates)
   claim rules.pays_no_copy(items) and rules.pays_each_bill_once(items)
+  claim rules.pays_no_journey_twice(items)
   claim due.refuses_copies(items, due.filings(trip.receipts, trip.stops))
   claim rules.pays_no_disguise(items, trip.receipts) and rules.pays_no_hotel_slip(items)
   claim rules.pays_no_stray_receipt(items, trip.stops)

@@ -7,6 +7,7 @@ pub proof fn copies_keep_the_rules(items: [AssessedReceipt], receipts: [Receipt]
   require refuses_copies(items, filings(receipts, stops))
   claim rules.pays_no_copy(items) and rules.pays_each_bill_once(items)
   claim rules.pays_no_disguise(items, receipts) and rules.pays_no_hotel_slip(items)
+  claim rules.pays_no_journey_twice(items)
 
   spec all = filings(receipts, stops)
   prove every later in 0..items.size, earlier in 0..later {
@@ -19,6 +20,15 @@ pub proof fn copies_keep_the_rules(items: [AssessedReceipt], receipts: [Receipt]
   }
 
   no_disguise_is_paid(items, receipts, all)
+  prove every i, one in items, j, other in items {
+    if i != j
+        and not has_number(one.receipt)
+        and rules.are_overlapping_tickets(one.receipt, other.receipt) {
+      one.verdict.approved == 0 or other.verdict.approved == 0
+    }
+  } by {
+    one_ticket_is_a_copy(i, j, all)
+  }
 }
 
 proof fn no_disguise_is_paid(items: [AssessedReceipt], receipts: [Receipt], all: [Filing]) {
@@ -44,6 +54,17 @@ proof fn one_is_a_copy(a: Int, b: Int, all: [Filing]) {
   claim if is_same_bill(one, other) or rules.is_same_purchase(one, other) {
     is_copy(a, all) or is_copy(b, all)
   }
+}
+
+proof fn one_ticket_is_a_copy(slip: Int, twin: Int, all: [Filing]) {
+  require 0 <= slip < all.size, 0 <= twin < all.size, slip != twin
+  require not has_number(all[slip].receipt), not all[slip].is_for_business
+  require rules.are_overlapping_tickets(all[slip].receipt, all[twin].receipt)
+  claim is_copy(slip, all) or is_copy(twin, all)
+
+  if not has_number(all[twin].receipt) { return }
+  best = best_bill(all[slip].receipt, twin, all, all.size)
+  prove goes_with(slip, best, all) and goes_with(best, best, all)
 }
 
 proof fn disguise_is_a_copy(paid: Int, twin: Int, receipts: [Receipt], all: [Filing]) {

@@ -129,10 +129,91 @@ proof fn stays_agree(stays: [Size?], entries: [Entry], filings: [Filing]) {
   claim are_stays_for(stays, filings)
 }
 
+spec fn are_batches_for(batches: [Size?], filings: [Filing]) -> Bool {
+  count = filings.size
+  batches.size == count
+    and (every i, batch in batches { (batch is not none) == due.goes_by_journeys(i, filings) })
+    and every a in 0..count, b in 0..count {
+      if batches[b] is not none and filings[a].receipt.expense is :ticket(_) {
+        (batches[a] == batches[b]) == due.looks_like(filings[a].receipt, filings[b].receipt)
+      }
+    }
+}
+
+proof fn batches_agree(
+  batches: [Size?],
+  leaders: [Size],
+  purchases: [Purchase],
+  bills: [Size],
+  ranks: [Rank],
+  filings: [Filing],
+) {
+  spec count = filings.size
+
+  require batches.size == count, leaders.size == count, purchases.size == count
+  require give_the_order(ranks, filings), are_bills_for(bills, filings)
+  require every i, best in leaders { is_best(best, purchases[i], purchases, ranks, count) }
+  require every a in 0..count, b in 0..count {
+    due.are_one_purchase(a, b, filings) == (purchases[a] == purchases[b])
+  }
+
+  require every i, purchase in purchases {
+    (purchase.mark is :date(_)) == every other in filings {
+      if due.looks_like(other.receipt, filings[i].receipt) { not due.has_number(other.receipt) }
+    }
+  }
+
+  require every i, batch in batches {
+    is_batched = purchases[i].mark is :date(_)
+      and filings[i].receipt.expense is :ticket(_)
+      and filings[leaders[i]].receipt.expense is :ticket(_)
+    if is_batched { batch == leaders[i] } else { batch is none }
+  }
+
+  claim are_batches_for(batches, filings)
+
+  prove every a in 0..count, b in 0..count {
+    if purchases[b].mark is :date(_) {
+      (purchases[a] == purchases[b]) == due.looks_like(filings[a].receipt, filings[b].receipt)
+    }
+  }
+
+  prove every a in 0..count, b in 0..count {
+    (purchases[a] == purchases[b]) == (leaders[a] == leaders[b])
+  }
+
+  prove every a in 0..count, b in 0..count {
+    if purchases[a] == purchases[b] { not due.outranks(a, leaders[b], filings) }
+  }
+}
+
+proof fn firsts_agree(
+  firsts: [Size],
+  batches: [Size?],
+  receipts: [Receipt],
+  filings: [Filing],
+  count: Int,
+) {
+  require 0 <= count <= filings.size, firsts.size == filings.size, receipts.size == filings.size
+  require every i, filing in filings { filing.receipt == receipts[i] }
+  require are_batches_for(batches, filings), ticket_copies.are_firsts(firsts, receipts, batches)
+  claim every i in 0..count {
+    if due.goes_by_journeys(i, filings) { (firsts[i] != i) == due.repeats_a_ticket(i, filings) }
+  }
+
+  if count == 0 { return }
+  at = count - 1
+  firsts_agree(firsts, batches, receipts, filings, at)
+  prove if due.goes_by_journeys(at, filings) {
+    (firsts[at] != at) == due.repeats_a_ticket(at, filings)
+  }
+}
+
 proof fn originals_agree(
   originals: [Size],
   leaders: [Size],
   stays: [Size?],
+  firsts: [Size],
   purchases: [Purchase],
   ranks: [Rank],
   filings: [Filing],
@@ -143,7 +224,14 @@ proof fn originals_agree(
   require give_the_order(ranks, filings), are_stays_for(stays, filings)
   require every i, best in leaders { is_best(best, purchases[i], purchases, ranks, count) }
   require every i, best in leaders { (best != i) == due.is_outranked(i, filings) }
-  require every i, original in originals { original == leaders[stays[i] else i] }
+  require firsts.size == count
+  require every i, original in originals {
+    if due.goes_by_journeys(i, filings) {
+      original == firsts[i] and (firsts[i] != i) == due.repeats_a_ticket(i, filings)
+    } else {
+      original == leaders[stays[i] else i]
+    }
+  }
 
   claim every i, original in originals { (original != i) == is_copy(i, filings) }
 }

@@ -122,3 +122,12 @@ fn many_stays_at_one_price_and_their_slips() {
 
     assert_eq!(paid_for_receipts(&trip), 75_000 * 100_00);
 }
+
+#[test]
+fn many_equal_tickets_handed_in_twice() {
+    let stops = (0..75_000).map(|n| visit(n / 2, Purpose::Business)).collect();
+    let mut trip = Trip::with_defaults(stops);
+    trip.receipts.extend((0..150_000).map(|n| ticket("Rail", 89_00, vec![n % 75_000])));
+
+    assert_eq!(paid_for_receipts(&trip), 75_000 * 89_00);
+}
