@@ -440,3 +440,26 @@ test "a card slip from the day between two stays goes with the earlier" {
   expect outcomes(in_paris(bills))
     == [(15_000, []), (15_000, []), (0, [(:duplicate(0), 15_000)]), (0, [(:duplicate(1), 15_000)])]
 }
+
+fn taxi_bill(merchant: Str, number: Str = "7") -> Receipt {
+  Receipt { ..receipt(2, 4000), merchant, number }
+}
+
+test "invisible characters, and the outer spaces next to them, don't hide a copy" {
+  pasted = each(
+    taxi_bill("Taxi \u{200e}"),
+    taxi_bill("\u{200f} Taxi"),
+    taxi_bill("\u{feff}Ta\u{200b}xi"),
+    taxi_bill("Taxi", "7 \u{200e}"),
+    taxi_bill("Taxi", "\u{feff} \u{200b}"),
+  )
+  expect outcomes(in_paris([taxi_bill("Taxi"), pasted]))
+    == [(4000, []), (0, [(:duplicate(0), 4000)])]
+}
+
+test "invisible characters don't hide a listed place, which is reported as written" {
+  place = "Paris \u{200e}"
+  assessment = assess(Trip { stops: [stop(place, 1, 3)] }, with_elsewhere(), [])
+  expect paid_each_day(assessment) == [6000, 8000, 6000]
+  expect assessment.allowances.all(day => day.place == place)
+}
