@@ -74,7 +74,8 @@ Receipts and their copies:
 - Any other slip without a number goes only with receipts of its own date, merchant, currency and amount, so a second metro fare without a number is refused. If some of those have numbers, it goes with the one that comes first in the order above, and so with that bill's other copies.
 - Where none of the copies has a number, and the one that's assessed is a ticket, the other tickets among them are taken in the order handed in. Each is a separate purchase, and is assessed too, if it shares no journey with any of them that's already assessed. Otherwise it's a duplicate of the first of those that it shares one with, even a journey that goes nowhere. An "other" expense among them is a duplicate of the first ticket.
 - If any other copies name different meals, stays or journeys, only the one that's assessed counts. A bill that's handed in as a lunch and then as a dinner is paid as the lunch, and the dinner keeps its allowance.
-- Merchants and receipt numbers are compared without regard to case, accents or spaces at either end. Currencies have to match exactly.
+- Merchants and receipt numbers are compared without regard to case, accents, invisible characters, or spaces that are at either end once those are gone. Currencies have to match exactly.
+- The invisible characters are those that Unicode calls default ignorable, such as direction marks, zero-width spaces and joiners, and byte order marks. A number that has only those and spaces is no number.
 
 Amounts:
 - Amounts add up in the policy's currency. A receipt is converted once, and that is its claimed amount.

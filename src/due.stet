@@ -20,10 +20,11 @@ import ./rules {
 import ./valid
 import ./verdict { Amount }
 
-// A merchant or a number, without its case, its accents or spaces at either end.
+// A name or a number, without its invisible characters, case, accents or spaces at either end.
 pub spec fn spelling(name: Str) -> Text {
   opaque
-  text_search.fold(unicode.name_key(name))
+  visible = Text.from_chars(name.char_list().filter(c => not unicode.is_default_ignorable(c)))
+  text_search.fold(unicode.name_key(visible))
 }
 
 pub spec fn looks_like(a: Receipt, b: Receipt) -> Bool {

@@ -35,7 +35,7 @@ pub data Policy {
   // The currency of the rates, and of every amount in an assessment.
   currency: Text,
   // The rates for each place. A stop that isn't listed exactly is matched without regard to case,
-  // accents or outer spaces, and it's an error if several places then match.
+  // accents, invisible characters or outer spaces, and it's an error if several places then match.
   places: Map<Text, Rates>,
   // The rates for any other place. Without them, sleeping in such a place is an error.
   elsewhere: Rates? = none,

@@ -79,7 +79,7 @@ pub proof fn side_trips_move_no_day(before: [Stop], stops: [Stop], after: [Stop]
   claim is_partial_day(date, before + stops + after) == is_partial_day(date, stops)
 }
 
-// The listed places that differ from this one at most in case, accents or outer spaces.
+// The listed places that have the same spelling as this one.
 pub spec fn namesakes(place: Str, policy: Policy) -> [Text] {
   policy.places.keys().filter(name => spelling(name) == spelling(place))
 }
