@@ -463,3 +463,16 @@ test "invisible characters don't hide a listed place, which is reported as writt
   expect paid_each_day(assessment) == [6000, 8000, 6000]
   expect assessment.allowances.all(day => day.place == place)
 }
+
+test "Armenian capitals don't hide a copy, in the usual spelling or the older" {
+  bills = [taxi_bill("Երևան Տաքսի"), taxi_bill("ԵՐԵՎԱՆ ՏԱՔՍԻ"), taxi_bill("ԵՐԵՒԱՆ ՏԱՔՍԻ")]
+  expect outcomes(in_paris(bills))
+    == [(4000, []), (0, [(:duplicate(0), 4000)]), (0, [(:duplicate(0), 4000)])]
+}
+
+test "Armenian capitals don't hide a listed place" {
+  var policy = with_elsewhere()
+  policy.places["Երևան"] = policy.places["Paris"]
+  expect paid_each_day(assess(Trip { stops: [stop("ԵՐԵՎԱՆ", 1, 3)] }, policy, []))
+    == [6000, 8000, 6000]
+}
