@@ -26,3 +26,15 @@ test "an invisible character neither stands for a space inside a name, nor hides
     expect plain_spelling("Le{mark} {mark}Taxi") != plain_spelling("LeTaxi")
   }
 }
+
+test "every way to write the Armenian ev matches, wherever it is in a name" {
+  first = each("Ե", "ե")
+  ev: Text = each("և", "{first}Վ", "{first}վ", "{first}Ւ", "{first}ւ", "{first}\u{200c}ւ")
+  (before, after) = (each("", "Եր", "և"), each("", "ան", "ԵՒ"))
+  expect plain_spelling("{before}{ev}{after}") == plain_spelling("{before}և{after}")
+}
+
+test "the Armenian letters վ and ւ are still told apart, unless they follow ե" {
+  before = each("", "ո", "Ա", "է", "ե ")
+  expect plain_spelling("{before}վ") != plain_spelling("{before}ւ")
+}
