@@ -76,6 +76,7 @@ Receipts and their copies:
 - If any other copies name different meals, stays or journeys, only the one that's assessed counts. A bill that's handed in as a lunch and then as a dinner is paid as the lunch, and the dinner keeps its allowance.
 - Merchants and receipt numbers are compared without regard to case, accents, invisible characters, or spaces that are at either end once those are gone. Currencies have to match exactly.
 - The invisible characters are those that Unicode calls default ignorable, such as direction marks, zero-width spaces and joiners, and byte order marks. A number that has only those and spaces is no number.
+- Wherever names are compared, the Armenian "և", "ԵՎ" and "ԵՒ" all match, in capitals or not.
 
 Amounts:
 - Amounts add up in the policy's currency. A receipt is converted once, and that is its claimed amount.

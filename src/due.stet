@@ -21,10 +21,11 @@ import ./valid
 import ./verdict { Amount }
 
 // A name or a number, without its invisible characters, case, accents or spaces at either end.
+// The Armenian "և" is written one way.
 pub spec fn spelling(name: Str) -> Text {
   opaque
   visible = Text.from_chars(name.char_list().filter(c => not unicode.is_default_ignorable(c)))
-  text_search.fold(unicode.name_key(visible))
+  text_search.fold(unicode.name_key(visible)).replace("եւ", "եվ")
 }
 
 pub spec fn looks_like(a: Receipt, b: Receipt) -> Bool {

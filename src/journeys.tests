@@ -31,3 +31,10 @@ test "a journey between a detour's ends has to go the right way" {
   stops = [work("Paris"), visit("Nice"), visit("Rome"), visit("Paris"), visit("Nice"), work("Rome")]
   expect without_fares(stops)[1..6].all(journey => journey == :no_direct_fare)
 }
+
+test "a journey's ends match as any other names do" {
+  (one, other) = each(("Paris", "\u{feff}PÂRIS \u{200e}"), ("Երևան", "ԵՐԵՎԱՆ"))
+  expect moves_of([work(one), visit(other)]) == [true, false, true]
+  expect without_fares([work(one), visit("Nice"), work(other)])
+    == [:in_full, :personal, :personal, :in_full]
+}

@@ -11,5 +11,8 @@ pub fn plain_spelling(name: Str) -> Text {
 
   // Accents have to go along with case, since Greek capitals drop them, and Turkish ones keep the
   // dot of an i.
-  text_search.fold(unicode.name_key(visible))
+  folded = text_search.fold(unicode.name_key(visible))
+
+  // Unicode folds the Armenian "և" to match the older capitals "ԵՒ", but the usual ones are "ԵՎ".
+  folded.replace("եւ", "եվ")
 }
