@@ -1,8 +1,7 @@
 # Notes
 
 ## Open questions about the spec
-1. Should a tip be paid beside a meal's allowance? The ticket on tips pays them on any business day, and assesses the rest of the receipt by itself. For a dinner of 30.00 with a tip of 4.00, that would pay the tip and the allowance of 36.00 too, which breaks rule 3. For a hosted meal or a hotel's breakfast, it would break rule 5 or 3. Those rules are kept, so a tip is paid only when its meal is paid by receipts.
-2. Should a tip on a receipt that isn't for a meal fail the call? The ticket says that other expenses have no tip, but names no problem for one. It's ignored, unless it's negative or larger than the amount.
+1. Should invisible characters keep a place from being listed "exactly"? It matters only if the policy lists several places that match, such as "Córdoba" and "Cordoba". "Córdoba" with a direction mark then matches both, as it does with an outer space, and the call fails as an unknown place.
 
 ## Rules that must always hold
 1. Approved and refused amounts add up to each claimed amount exactly.
@@ -44,6 +43,8 @@ Meals and hotels:
 - A hosted meal outside the trip is an error. One that's listed twice counts once.
 
 Tips:
+- A tip is paid only when its meal is paid by receipts.
+- A tip on any other expense is ignored, but has to be within its amount.
 - A tip is part of its receipt's amount. A foreign one is converted by itself, at its receipt's rate, and the rest is what that leaves of the claimed amount.
 - The tip cap goes by the day's place, and isn't reduced on a partial day. Receipts for the same meal share it, in the order that they were handed in.
 - What the tip cap covers doesn't count toward the meal cap. The rest of the receipt does, with any tip beyond the tip cap, and what's over is one cut for being over the meal cap.

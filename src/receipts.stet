@@ -21,7 +21,8 @@ pub type Expense =
   | hotel(nights: Nights, includes_breakfast: Bool)
   | meal(Meal)
   // Travel on these journeys, in any order. Journey 0 goes from home to the first stop, the next
-  // goes on to the second, and the last goes home.
+  // goes on to the second, and the last goes home. One between two stops at the same place takes no
+  // share of the amount, unless the ticket names only such journeys.
   | ticket(journeys: List<Int>)
   // Local fares, fees and anything else that goes by its day and has no cap.
   | other
