@@ -2,12 +2,14 @@
 
 must only panic explicitly
 
+part proofs/ticket_copies
+
 import ./receipts { Receipt }
 import ./rules { share_a_journey }
 
-// For each ticket that's in a batch, gives the index of the first assessed one in that batch that
-// it shares a journey with. If there's none it's assessed too, and gets its own index, as any other
-// receipt does.
+// Tickets that only their journeys can tell apart have the same number in `batches`. For each, this
+// gives the index of the first assessed one in its batch that it shares a journey with. If there's
+// none it's assessed too, and gets its own index, as a receipt without a batch does.
 pub fn find_firsts(receipts: [Receipt], batches: [Size?]) -> List<Size> {
   require batches.size == receipts.size
   claim result.size == receipts.size and are_firsts(result, receipts, batches)
@@ -49,36 +51,4 @@ fn hold(edit holders: Map<(Size, Int), Size>, batch: Size, journeys: [Int], tick
 
   for journey in journeys { holders[(batch, journey)] = ticket }
   ticket
-}
-
-pub spec fn are_firsts(firsts: [Size], receipts: [Receipt], batches: [Size?]) -> Bool {
-  firsts.size <= receipts.size == batches.size and every at, first in firsts {
-    (first != at) == any i in 0..at {
-      firsts[i] == i
-        and batches[at] is not none
-        and batches[i] == batches[at]
-        and share_a_journey(receipts[i].expense, receipts[at].expense)
-    }
-  }
-}
-
-spec fn are_holders(
-  holders: Map<(Size, Int), Size>,
-  firsts: [Size],
-  receipts: [Receipt],
-  batches: [Size?],
-) -> Bool {
-  firsts.size <= receipts.size == batches.size
-    and (every key, at in holders {
-      at < firsts.size
-        and firsts[at] == at
-        and batches[at] == key.0
-        and receipts[at].expense is :ticket(journeys)
-        and journeys.has(key.1)
-    })
-    and every at, first in firsts {
-      if first == at and batches[at] is some(batch) and receipts[at].expense is :ticket(journeys) {
-        every journey in journeys { holders.has((batch, journey)) }
-      }
-    }
 }

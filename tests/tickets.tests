@@ -268,7 +268,7 @@ test "journeys don't tell equal tickets apart if any of them has a number" {
     == [(8900, []), (8900, []), copy_of(0)]
 }
 
-test "receipts of other kinds are copies of equal tickets, or the other way, whatever the journeys" {
+test "journeys don't tell a ticket apart from an equal receipt of another kind" {
   (out, home) = (receipt(2, 8900, :ticket([0])), receipt(2, 8900, :ticket([1])))
   stops = [stop("Paris", 1, 3)]
   expect outcomes(Trip { stops, receipts: [receipt(2, 8900), out, home, receipt(2, 8900)] })
