@@ -28,11 +28,6 @@ spec fn are_within(shares: [Share], prices: [Share]) -> Bool {
   }
 }
 
-proof fn asks_within_its_price(expense: Expense, asked: Int, claimed: Int, stops: [Stop]) {
-  require claimed >= 0, asked == 0 or asked == claimed
-  claim are_within(spread(expense, asked, stops), spread(expense, claimed, stops))
-}
-
 pub proof fn tickets_keep_the_rules(items: [AssessedReceipt], receipts: [Receipt], route: Route) {
   require pays_tickets(items, charges(items, receipts, route.stops), route)
   require valid.are_direct_fares(route.fares, route.stops)
@@ -61,7 +56,6 @@ proof fn no_excursion_is_paid(items: [AssessedReceipt], bills: [Charge], route: 
         route.stops,
       )
   } by {
-    asks_within_its_price(bills[i].expense, bills[i].amount, item.verdict.claimed, route.stops)
     shares_skip_excursions(
       spread(bills[i].expense, bills[i].amount, route.stops),
       spread(bills[i].expense, item.verdict.claimed, route.stops),

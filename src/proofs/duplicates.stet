@@ -179,10 +179,6 @@ proof fn batches_agree(
   }
 
   prove every a in 0..count, b in 0..count {
-    (purchases[a] == purchases[b]) == (leaders[a] == leaders[b])
-  }
-
-  prove every a in 0..count, b in 0..count {
     if purchases[a] == purchases[b] { not due.outranks(a, leaders[b], filings) }
   }
 }
@@ -204,9 +200,6 @@ proof fn firsts_agree(
   if count == 0 { return }
   at = count - 1
   firsts_agree(firsts, batches, receipts, filings, at)
-  prove if due.goes_by_journeys(at, filings) {
-    (firsts[at] != at) == due.repeats_a_ticket(at, filings)
-  }
 }
 
 proof fn originals_agree(
