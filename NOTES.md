@@ -1,28 +1,20 @@
 # Notes
 
 ## Open questions about the spec
-1. Should invisible characters keep a place from being listed "exactly"? It matters only if the policy lists several places that match, such as "Córdoba" and "Cordoba". "Córdoba" with a direction mark then matches both, as it does with an outer space, and the call fails as an unknown place.
+There are none.
 
 ## Rules that must always hold
-1. Approved and refused amounts add up to each claimed amount exactly.
-2. Every amount that is cut has a reason.
-3. A meal is never paid through both an allowance and a receipt, even a breakfast on a hotel bill.
-4. Each day uses the rate for the place where the traveler slept, or last slept on the day home.
-5. The company pays nothing for a personal day, a personal night or a meal that the host paid for. The one exception is a ticket, which may be paid for travel on a personal day.
-6. A receipt that is handed in twice is paid at most once. Two unnumbered tickets that share no journey count as different receipts.
-7. No night costs the company more than its hotel cap, however many bills cover it.
-8. A numbered bill is paid at most once, whatever dates its copies carry.
-9. Personal nights added at either end of a trip never change which days are business days, or which are partial.
-10. Exchange rates for a currency or a date that no receipt needs never change the answer.
-11. A detour's tickets never cost the company more than its direct fare, if given, however many there are.
-12. No ticket is paid for a detour that ends where it began.
-13. The rules on journeys change no amount and no cut of a trip without tickets or direct fares.
-14. A meal's receipts never cost the company more than its meal cap and its tip cap together.
-15. Saying how much of a receipt was a tip never lowers the trip's approved total.
-16. A trip without tips gets the same amounts and cuts, whatever the tip caps are.
-17. A hotel bill's unnumbered slip, filed as "other" and dated within the stay, is never paid.
-18. Also naming a journey that goes nowhere never changes a ticket's shares for its other journeys, if any of those goes somewhere.
-19. An unnumbered ticket is never paid along with another of the same merchant, date, currency and amount that shares a journey with it.
+1. Approved and refused amounts add up to each claimed amount exactly, and every amount that is cut has a reason.
+2. A meal is never paid through both an allowance and a receipt, even a breakfast on a hotel bill.
+3. Each day uses the rate for the place where the traveler slept, or last slept on the day home.
+4. The company pays nothing for a personal day, a personal night or a meal that the host paid for. The one exception is a ticket, which may be paid for travel on a personal day.
+5. Personal nights added at either end of a trip never change which days are business days, or which are partial.
+6. A receipt that is handed in twice is paid at most once. That holds for a numbered bill, whatever dates its copies carry, and for an unnumbered ticket and any other of the same merchant, date, currency and amount that shares a journey with it. A hotel bill's slip from within the stay is never paid. Two unnumbered tickets that share no journey count as different receipts.
+7. However many receipts there are, no night costs the company more than its hotel cap, and no meal's receipts more than its meal cap and its tip cap together.
+8. A detour's tickets never cost the company more than its direct fare, if given, however many there are. They cost nothing if it ends where it began.
+9. Also naming a journey that goes nowhere never changes a ticket's shares for its other journeys, if any of those goes somewhere.
+10. Saying how much of a receipt was a tip never lowers the trip's approved total, and the tip caps play no part in a trip without tips.
+11. Exchange rates for a currency or a date that no receipt needs never change the answer.
 
 ## Other rules that a user would notice
 
@@ -32,7 +24,7 @@ Days and places:
 - The partial days are the trip's first and last business days. If they're the same day, it's reduced once.
 - A business day that ends in a personal night has the rates of the place slept, like any other.
 - A night on a plane or a train has to be a stop of its own, such as "In transit", with rates in the policy. A trip with no night at all uses its last business stop.
-- A place that the policy lists exactly gets those rates. Any other is matched as merchants are. With one match it gets that place's rates and caps, and with none the rates for elsewhere. With several it's an unknown place, even if there are rates for elsewhere. A day reports its place as the traveler wrote it.
+- A place that the policy lists exactly, which means character for character, gets those rates. Any other is matched as merchants are. With one match it gets that place's rates and caps, and with none the rates for elsewhere. With several it's an unknown place, even if there are rates for elsewhere. A day reports its place as the traveler wrote it.
 - Every place slept needs rates and every foreign receipt an exchange rate, even on a side trip, since what's refused is reported too.
 
 Meals and hotels:
