@@ -1,24 +1,10 @@
 import sim
 import time { Date }
 import ./src/exchange { PositiveAmount }
-import ./src/policy { Rates }
-import ./src/samples { hotel, march, meal_on, outcome, receipt, sample_policy, stop }
-import ./src/verdict { Reason }
-
-fn assessed(trip: Trip) -> Assessment { assess(trip, sample_policy(), []) }
-
-fn paid_each_day(assessment: Assessment) -> List<Int> {
-  assessment.allowances.map(
-    day => day.breakfast.approved
-      + day.lunch.approved
-      + day.dinner.approved
-      + day.incidentals.approved
-  )
+import ./src/samples {
+  hotel, march, meal_on, modest_rates, outcome, rate, receipt, sample_policy, stop, with_elsewhere,
 }
-
-fn outcomes(assessment: Assessment) -> List<(Int, List<(Reason, Int)>)> {
-  assessment.receipts.map(item => outcome(item.verdict))
-}
+import ./tests/helpers { assessed, in_paris, outcomes, paid_each_day }
 
 test "each day earns the rate of the place slept, and the first and last a part of it" {
   assessment = assessed(Trip { stops: [stop("Paris", 1, 3), stop("London", 3, 4)] })
@@ -40,14 +26,14 @@ test "each part of a partial day is rounded to the nearest unit, and a half goes
   var policy = sample_policy()
   edit rates = policy.places.get("Paris") else panic("Paris has rates")
   (rates.breakfast, rates.lunch, rates.dinner) = (1001, 1002, 1003)
-  day = assess(Trip { stops: [stop("Paris", 1, 1)] }, policy, []).allowances[0]
+  day = assessed(Trip { stops: [stop("Paris", 1, 1)] }, policy).allowances[0]
   expect (day.breakfast.approved, day.lunch.approved, day.dinner.approved) == (751, 752, 752)
 }
 
 test "the policy says how much of a partial day is paid" {
   (percent, cents) = each((0, 0), (1, 80), (50, 4000), (99, 7920), (100, 8000))
   policy = Policy { ..sample_policy(), partial_day_percent: percent }
-  assessment = assess(Trip { stops: [stop("Paris", 1, 3)] }, policy, [])
+  assessment = assessed(Trip { stops: [stop("Paris", 1, 3)] }, policy)
   expect paid_each_day(assessment) == [cents, 8000, cents]
 }
 
@@ -77,19 +63,11 @@ test "arriving early doesn't make the first day of work a full one" {
     == [(:partial_day, 300), (:partial_day, 600), (:partial_day, 900), (:partial_day, 200)]
 }
 
-// A full day comes to 50.00 in Nice, and in any place that isn't listed.
-fn with_elsewhere() -> Policy {
-  var policy = sample_policy()
-  modest = Rates { ..policy.places["Nice"], lunch: 1600, dinner: 2000 }
-  policy.places["Nice"] = modest
-  policy.elsewhere = modest
-  policy
-}
-
 test "the day of leaving for a side trip is paid in full, at the rates of the place slept" {
   stops = [stop("Paris", 1, 3), stop("Nice", 3, 5, :personal), stop("Paris", 5, 7)]
-  expect paid_each_day(assess(Trip { stops }, with_elsewhere(), []))
-    == [6000, 8000, 5000, 0, 8000, 8000, 6000]
+  var policy = with_elsewhere()
+  policy.places["Nice"] = modest_rates()
+  expect paid_each_day(assessed(Trip { stops }, policy)) == [6000, 8000, 5000, 0, 8000, 8000, 6000]
 }
 
 test "a hosted meal is taken off once, however often it's listed" {
@@ -111,21 +89,21 @@ test "a hosted meal has to be on a day of the trip" {
 test "a place that isn't listed needs the rates for elsewhere" {
   trip = Trip { stops: [stop("Oslo", 1, 2)] }
   var policy = sample_policy()
-  expect assess(trip, policy, []) fails :unknown_place("Oslo")
+  expect assessed(trip, policy) fails :unknown_place("Oslo")
 
   policy.elsewhere = policy.places.get("Nice")
-  expect paid_each_day(assess(trip, policy, [])) == [4500, 4500]
+  expect paid_each_day(assessed(trip, policy)) == [4500, 4500]
 }
 
 test "a listed place keeps its own rates when there are rates for elsewhere" {
   var policy = sample_policy()
   policy.elsewhere = policy.places.get("Nice")
   trip = Trip { stops: [stop("Paris", 1, 3), stop("Oslo", 3, 4)] }
-  expect paid_each_day(assess(trip, policy, [])) == [6000, 8000, 6000, 4500]
+  expect paid_each_day(assessed(trip, policy)) == [6000, 8000, 6000, 4500]
 }
 
 fn two_days_in(place: Str, policy: Policy) -> Assessment {
-  assess(Trip { stops: [stop(place, 1, 2)] }, policy, [])
+  assessed(Trip { stops: [stop(place, 1, 2)] }, policy)
 }
 
 test "case, accents and outer spaces don't hide a listed place, which is reported as written" {
@@ -142,7 +120,7 @@ test "a place that matches none gets the rates for elsewhere" {
 
 test "a place that's spelled differently has the caps of its match" {
   receipts = [hotel(1, 1, 20_000), receipt(1, 6000, :meal(:dinner))]
-  expect outcomes(assess(Trip { stops: [stop("paris", 1, 2)], receipts }, with_elsewhere(), []))
+  expect outcomes(assessed(Trip { stops: [stop("paris", 1, 2)], receipts }, with_elsewhere()))
     == [(18_000, [(:over_hotel_cap, 2000)]), (5000, [(:over_meal_cap, 1000)])]
 }
 
@@ -151,13 +129,13 @@ test "a place that matches several has to be written exactly, even if their rate
   policy.places["Córdoba"] = policy.places["Paris"]
   policy.places["Cordoba"] = policy.places["Nice"]
   expect paid_each_day(two_days_in("Córdoba", policy)) == [6000, 6000]
-  expect paid_each_day(two_days_in("Cordoba", policy)) == [3750, 3750]
+  expect paid_each_day(two_days_in("Cordoba", policy)) == [4500, 4500]
   expect paid_each_day(two_days_in("paris", policy)) == [6000, 6000]
   expect two_days_in("cordoba", policy) fails :unknown_place("cordoba")
 
   // A visit without a night needs no rates.
   stops = [stop("cordoba", 1, 1), stop("Paris", 1, 2)]
-  expect paid_each_day(assess(Trip { stops }, policy, [])) == [6000, 6000]
+  expect paid_each_day(assessed(Trip { stops }, policy)) == [6000, 6000]
 
   policy.places["Cordoba"] = policy.places["Paris"]
   expect two_days_in("cordoba", policy) fails :unknown_place("cordoba")
@@ -167,7 +145,7 @@ test "totals that don't fit are a failure" {
   var policy = sample_policy()
   edit rates = policy.places.get("Paris") else panic("Paris has rates")
   rates.dinner = Int.max_value()
-  expect assess(Trip { stops: [stop("Paris", 1, 1)] }, policy, []) fails :too_large
+  expect assessed(Trip { stops: [stop("Paris", 1, 1)] }, policy) fails :too_large
 }
 
 test "a receipt is paid only on a business day of the trip" {
@@ -186,8 +164,7 @@ test "a receipt is paid only on a business day of the trip" {
 test "a foreign receipt claims its converted amount, which counts in the totals" {
   fare = Receipt { ..receipt(1, 2500), currency: "GBP" }
   trip = Trip { stops: [stop("London", 1, 1)], receipts: [fare] }
-  pounds = ExchangeRate { currency: "GBP", since: march(1), foreign: 100, home: 118 }
-  assessment = assess(trip, sample_policy(), [pounds])
+  assessment = assessed(trip, rates: [rate("GBP", 1, 100, 118)])
   expect assessment.receipts == [AssessedReceipt { receipt: fare, verdict: Verdict.in_full(2950) }]
   expect assessment.totals == Totals { claimed: 12_950, approved: 10_450, refused: 2500 }
   expect assessed(trip) fails :no_exchange_rate("GBP", march(1))
@@ -197,10 +174,6 @@ test "a foreign receipt needs an exchange rate even if nothing of it could be pa
   fare = Receipt { ..each(receipt(1, 0), receipt(9, 900)), currency: "GBP" }
   trip = Trip { stops: [stop("London", 1, 1)], receipts: [fare] }
   expect assessed(trip) fails :no_exchange_rate("GBP", _)
-}
-
-fn rate(currency: Str, since: Int, foreign: PositiveAmount, home: PositiveAmount) -> ExchangeRate {
-  ExchangeRate { currency, since: march(since), foreign, home }
 }
 
 fn taxi_in_pounds(day: Int) -> Trip {
@@ -217,14 +190,14 @@ test "equal rates don't conflict, and a conflict in an unused currency doesn't m
     rate("JPY", 1, 100, 61),
     rate("JPY", 1, 100, 62),
   ]
-  expect outcomes(assess(taxi_in_pounds(2), sample_policy(), rates)) == [(4720, [])]
+  expect outcomes(assessed(taxi_in_pounds(2), rates: rates)) == [(4720, [])]
 }
 
 test "a conflict fails the call only if a receipt, paid or not, needs that rate" {
   rates = [rate("GBP", 1, 100, 118), rate("GBP", 1, 100, 119), rate("GBP", 3, 100, 120)]
-  expect outcomes(assess(taxi_in_pounds(3), sample_policy(), rates)) == [(4800, [])]
+  expect outcomes(assessed(taxi_in_pounds(3), rates: rates)) == [(4800, [])]
   trip = each(taxi_in_pounds(2), Trip { ..taxi_in_pounds(2), stops: [stop("Paris", 5, 6)] })
-  expect assess(trip, sample_policy(), rates) fails :conflicting_exchange_rates("GBP", march(1))
+  expect assessed(trip, rates: rates) fails :conflicting_exchange_rates("GBP", march(1))
 }
 
 test "rates that no receipt needs never change the answer" (drawn: List<(u8, u8, PositiveAmount)>) {
@@ -238,8 +211,8 @@ test "rates that no receipt needs never change the answer" (drawn: List<(u8, u8,
 
   var trip = taxi_in_pounds(3)
   trip.receipts.push(receipt(2, 900))
-  expect assess(trip, sample_policy(), unneeded[..at] + [needed] + unneeded[at..])
-    == assess(trip, sample_policy(), [needed])
+  expect assessed(trip, rates: unneeded[..at] + [needed] + unneeded[at..])
+    == assessed(trip, rates: [needed])
 }
 
 test "each night is held to the cap of the place slept" {
@@ -272,11 +245,6 @@ test "a bill may have any number of nights" {
     == [(2, [(:outside_trip, 3)])]
 }
 
-// Assesses three days in Paris, where a full dinner's allowance is 36.00 and the meal cap is 50.00.
-fn in_paris(take receipts: List<Receipt>) -> Assessment {
-  assessed(Trip { stops: [stop("Paris", 1, 3)], receipts })
-}
-
 test "a receipt for more than the meal's allowance is paid in its place" {
   assessment = in_paris([receipt(2, 3601, :meal(:dinner))])
   expect outcomes(assessment) == [(3601, [])]
@@ -299,7 +267,7 @@ test "the allowance that a receipt has to beat is reduced by the policy's own pe
   (percent, allowance) = each((50, 1800), (100, 3600))
   policy = Policy { ..sample_policy(), partial_day_percent: percent }
   dinners = [receipt(1, allowance, :meal(:dinner)), receipt(3, allowance + 1, :meal(:dinner))]
-  assessment = assess(Trip { stops: [stop("Paris", 1, 3)], receipts: dinners }, policy, [])
+  assessment = assessed(Trip { stops: [stop("Paris", 1, 3)], receipts: dinners }, policy)
   expect assessment.receipts.map(item => Int(item.verdict.approved)) == [0, allowance + 1]
   expect assessment.allowances.map(day => Int(day.dinner.approved)) == [allowance, 3600, 0]
 }
@@ -459,7 +427,7 @@ test "invisible characters, and the outer spaces next to them, don't hide a copy
 
 test "invisible characters don't hide a listed place, which is reported as written" {
   place = "Paris \u{200e}"
-  assessment = assess(Trip { stops: [stop(place, 1, 3)] }, with_elsewhere(), [])
+  assessment = assessed(Trip { stops: [stop(place, 1, 3)] }, with_elsewhere())
   expect paid_each_day(assessment) == [6000, 8000, 6000]
   expect assessment.allowances.all(day => day.place == place)
 }
@@ -473,6 +441,6 @@ test "Armenian capitals don't hide a copy, in the usual spelling or the older" {
 test "Armenian capitals don't hide a listed place" {
   var policy = with_elsewhere()
   policy.places["Երևան"] = policy.places["Paris"]
-  expect paid_each_day(assess(Trip { stops: [stop("ԵՐԵՎԱՆ", 1, 3)] }, policy, []))
+  expect paid_each_day(assessed(Trip { stops: [stop("ԵՐԵՎԱՆ", 1, 3)] }, policy))
     == [6000, 8000, 6000]
 }

@@ -1,6 +1,7 @@
-// Short ways to write the tests' input.
+// Short ways to write the tests' input, and to read a verdict.
 
 import time { Date }
+import ./exchange { ExchangeRate, PositiveAmount }
 import ./itinerary { Purpose, Stop }
 import ./meals { DatedMeal, Meal }
 import ./policy { Policy, Rates }
@@ -42,6 +43,15 @@ pub fn ticket(cents: Amount, take journeys: List<Int>, number: Str = "T-1") -> R
     currency: "EUR",
     amount: cents,
   }
+}
+
+pub fn rate(
+  currency: Str,
+  since: Int,
+  foreign: PositiveAmount,
+  home: PositiveAmount,
+) -> ExchangeRate {
+  ExchangeRate { currency, since: march(since), foreign, home }
 }
 
 // A full day comes to 80.00 in Paris, 100.00 in London and 60.00 in Nice.
@@ -90,6 +100,16 @@ pub fn sample_policy() -> Policy {
   }
 }
 
-pub fn outcome(verdict: Verdict) -> (Int, List<(Reason, Int)>) {
+// A full day comes to 50.00, which is less than at any listed place.
+pub fn modest_rates() -> Rates {
+  Rates { ..sample_policy().places["Nice"], lunch: 1600, dinner: 2000 }
+}
+
+pub fn with_elsewhere() -> Policy { Policy { ..sample_policy(), elsewhere: modest_rates() } }
+
+// What is approved, and each amount that is cut with its reason.
+pub type Outcome = (Int, List<(Reason, Int)>)
+
+pub fn outcome(verdict: Verdict) -> Outcome {
   (verdict.approved, verdict.cuts.map(cut => (cut.reason, Int(cut.amount))))
 }

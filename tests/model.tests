@@ -9,7 +9,7 @@ import /src/journeys { DirectFare }
 import /src/meals { DatedMeal, Meal }
 import /src/policy { Percent, Policy, Rates }
 import /src/receipts { Receipt }
-import /src/samples { march, outcome, sample_policy }
+import /src/samples { Outcome, march, outcome, sample_policy }
 import /src/verdict { Amount, Reason }
 
 // There are few choices of each thing, so that receipts often meet on one meal or one night.
@@ -239,9 +239,6 @@ fn Model.allowable_for_meal(self, day: Int, meal: Meal, count: Int) -> Int {
 fn Model.receipts_win(self, day: Int, meal: Meal) -> Bool {
   @allowable_for_meal(day, meal, @bills.size) > @meal_allowance(day, meal)
 }
-
-// What is approved, and each amount that is cut with its reason.
-type Outcome = (Int, List<(Reason, Int)>)
 
 fn paid_after(claimed: Int, cuts: [(Reason, Int)]) -> Outcome {
   (claimed - cuts.sum(cut => cut.1), cuts.filter(cut => cut.1 != 0))

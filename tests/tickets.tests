@@ -1,26 +1,13 @@
 // Worked examples of tickets, detours and direct fares.
 
-import /travel_claims { Assessment, Trip, assess }
+import /travel_claims { Assessment, Trip }
 import /src/exchange { ExchangeRate }
 import /src/itinerary { Purpose, Stop }
 import /src/journeys { DirectFare }
-import /src/policy { Policy }
 import /src/receipts { Receipt }
-import /src/samples { february, march, outcome, receipt, sample_policy, stop, ticket }
-import /src/verdict { Amount, Reason, Verdict }
-
-fn assessed(trip: Trip, rates: [ExchangeRate] = []) -> Assessment {
-  assess(trip, Policy { ..sample_policy(), elsewhere: sample_policy().places["Nice"] }, rates)
-}
-
-fn outcomes(trip: Trip) -> List<(Int, List<(Reason, Int)>)> {
-  assessed(trip).receipts.map(item => outcome(item.verdict))
-}
-
-fn paid_each_day(trip: Trip) -> List<Int> {
-  assessed(trip).allowances
-    .map(day => [day.breakfast, day.lunch, day.dinner, day.incidentals].sum(part => part.approved))
-}
+import /src/samples { Outcome, february, march, rate, receipt, stop, ticket, with_elsewhere }
+import /src/verdict { Amount, Verdict }
+import ./helpers { assessed, in_paris, outcomes, paid_each_day }
 
 fn direct(journey: Int, amount: Amount) -> DirectFare { DirectFare { journey, amount } }
 
@@ -28,16 +15,15 @@ fn home_by_nice() -> List<Stop> { [stop("Paris", 1, 3), stop("Nice", 3, 5, :pers
 
 test "a ticket is converted by its purchase" {
   flight = Receipt { ..ticket(30_000, [0, 1]), currency: "GBP" }
-  trip = Trip { stops: [stop("Paris", 1, 3)], receipts: [flight] }
-  earlier = ExchangeRate { currency: "GBP", since: february(1), foreign: 100, home: 118 }
-  later = ExchangeRate { ..earlier, since: march(1), home: 120 }
-  expect assessed(trip, [earlier, later]).receipts[0].verdict == Verdict.in_full(35_400)
-  expect assessed(trip, [later]) fails :no_exchange_rate("GBP", february(8))
+  later = rate("GBP", 1, 100, 120)
+  earlier = ExchangeRate { ..later, since: february(1), home: 118 }
+  expect in_paris([flight], [earlier, later]).receipts[0].verdict == Verdict.in_full(35_400)
+  expect in_paris([flight], [later]) fails :no_exchange_rate("GBP", february(8))
 }
 
 test "a ticket is never cut for its date" {
   flight = Receipt { ..ticket(9000, [0]), date: each(february(8), march(2), march(4), march(9)) }
-  expect outcomes(Trip { stops: home_by_nice(), receipts: [flight] }) == [(9000, [])]
+  expect outcomes(assessed(Trip { stops: home_by_nice(), receipts: [flight] })) == [(9000, [])]
 }
 
 fn with_third_receipt(take third: Receipt) -> Assessment {
@@ -61,9 +47,11 @@ test "whoever stays the weekend keeps the flight home, up to any direct fare" {
   }
 
   capped = Trip { ..trip, direct_fares: [direct(1, 15_000)] }
-  expect outcomes(trip) == [(40_001, []), (0, [(:personal, 3000)])]
-  expect outcomes(capped) == [(35_001, [(:over_direct_fare, 5000)]), (0, [(:personal, 3000)])]
-  expect paid_each_day(each(trip, capped)) == [6000, 8000, 8000, 8000, 6000, 0, 0]
+  expect outcomes(assessed(trip, with_elsewhere())) == [(40_001, []), (0, [(:personal, 3000)])]
+  expect outcomes(assessed(capped, with_elsewhere()))
+    == [(35_001, [(:over_direct_fare, 5000)]), (0, [(:personal, 3000)])]
+  expect paid_each_day(assessed(each(trip, capped), with_elsewhere()))
+    == [6000, 8000, 8000, 8000, 6000, 0, 0]
 }
 
 test "no ticket is paid for a detour that ends where it began, even with a direct fare" {
@@ -72,11 +60,11 @@ test "no ticket is paid for a detour that ends where it began, even with a direc
     receipts: [ticket(60_000, [0, 1, 2, 3])],
   }
 
-  expect outcomes(each(trip, Trip { ..trip, direct_fares: [direct(1, 10_000)] }))
+  expect outcomes(assessed(each(trip, Trip { ..trip, direct_fares: [direct(1, 10_000)] })))
     == [(30_000, [(:personal, 30_000)])]
 
   for edit visit in trip.stops { visit.purpose = :personal }
-  expect outcomes(trip) == [(0, [(:personal, 60_000)])]
+  expect outcomes(assessed(trip)) == [(0, [(:personal, 60_000)])]
 }
 
 fn by_nice_and_rome() -> Trip {
@@ -92,7 +80,7 @@ fn by_nice_and_rome() -> Trip {
 }
 
 test "a detour with neither a direct fare nor a straight journey isn't paid" {
-  expect outcomes(by_nice_and_rome()) == [
+  expect outcomes(assessed(by_nice_and_rome())) == [
     (0, [(:no_direct_fare, 9000)]),
     (10_000, [(:no_direct_fare, 10_000)]),
     (0, [(:no_direct_fare, 4000)]),
@@ -107,17 +95,17 @@ test "only the earliest straight journey of a detour is paid" {
     stop("London", 5, 7),
   ]
   receipts = [ticket(6000, [3]), ticket(7000, [2], "T-2"), ticket(8000, [1], "T-3")]
-  expect outcomes(Trip { stops, receipts })
+  expect outcomes(assessed(Trip { stops, receipts }))
     == [(0, [(:personal, 6000)]), (0, [(:personal, 7000)]), (8000, [])]
 }
 
 test "the earliest journeys take the odd units, in whatever order they're named" {
-  expect outcomes(Trip { stops: home_by_nice(), receipts: [ticket(301, [2, 1, 0])] })
+  expect outcomes(assessed(Trip { stops: home_by_nice(), receipts: [ticket(301, [2, 1, 0])] }))
     == [(101, [(:no_direct_fare, 200)])]
 }
 
 test "a detour's tickets use up its direct fare in the order that they were handed in" {
-  expect outcomes(Trip { ..by_nice_and_rome(), direct_fares: [direct(1, 15_000)] })
+  expect outcomes(assessed(Trip { ..by_nice_and_rome(), direct_fares: [direct(1, 15_000)] }))
     == [(9000, []), (16_000, [(:over_direct_fare, 4000)]), (0, [(:over_direct_fare, 4000)])]
 }
 
@@ -133,9 +121,10 @@ test "a ticket for two detours has one cut for each reason" {
     direct_fares: [direct(3, 12_000)],
   }
 
-  expect outcomes(trip) == [(22_001, [(:personal, 10_001), (:over_direct_fare, 8001)])]
+  expect outcomes(assessed(trip, with_elsewhere()))
+    == [(22_001, [(:personal, 10_001), (:over_direct_fare, 8001)])]
   trip.direct_fares.push(direct(0, 0))
-  expect outcomes(trip) == [(12_000, [(:over_direct_fare, 28_003)])]
+  expect outcomes(assessed(trip, with_elsewhere())) == [(12_000, [(:over_direct_fare, 28_003)])]
 }
 
 test "a ticket's cuts are in the order of their reasons, and not of their journeys" {
@@ -147,11 +136,9 @@ test "a ticket's cuts are in the order of their reasons, and not of their journe
     stop("Bath", 5, 6, :personal),
     stop("London", 6, 7),
   ]
-  expect outcomes(Trip {
-    stops,
-    receipts: [ticket(3002, [0, 2, 4])],
-    direct_fares: [direct(0, 300)],
-  }) == [(300, [(:personal, 1000), (:no_direct_fare, 1001), (:over_direct_fare, 701)])]
+  trip = Trip { stops, receipts: [ticket(3002, [0, 2, 4])], direct_fares: [direct(0, 300)] }
+  expect outcomes(assessed(trip, with_elsewhere()))
+    == [(300, [(:personal, 1000), (:no_direct_fare, 1001), (:over_direct_fare, 701)])]
 }
 
 test "a ticket's copies are refused whole, and use up no direct fare" {
@@ -162,7 +149,8 @@ test "a ticket's copies are refused whole, and use up no direct fare" {
     rail,
     ticket(8000, [2], "T-2"),
   ]
-  expect outcomes(Trip { stops: home_by_nice(), receipts, direct_fares: [direct(1, 15_000)] }) == [
+  trip = Trip { stops: home_by_nice(), receipts, direct_fares: [direct(1, 15_000)] }
+  expect outcomes(assessed(trip)) == [
     (0, [(:duplicate(2), 10_000)]),
     (0, [(:duplicate(2), 10_000)]),
     (10_000, []),
@@ -195,10 +183,10 @@ test "a second direct fare for a detour is named, even if it's equal" {
 test "staying on at the same place takes no share of a return ticket" {
   stops = [stop("Paris", 1, 3), stop("Paris", 3, 5, :personal)]
   both_ways = ticket(60_000, [0, 1, 2], "")
-  expect outcomes(Trip { stops, receipts: [both_ways, ticket(2000, [1], "")] })
+  expect outcomes(assessed(Trip { stops, receipts: [both_ways, ticket(2000, [1], "")] }))
     == [(60_000, []), (0, [(:personal, 2000)])]
-  expect outcomes(Trip { stops, receipts: [both_ways], direct_fares: [direct(1, 25_000)] })
-    == [(55_000, [(:over_direct_fare, 5000)])]
+  capped = Trip { stops, receipts: [both_ways], direct_fares: [direct(1, 25_000)] }
+  expect outcomes(assessed(capped)) == [(55_000, [(:over_direct_fare, 5000)])]
 }
 
 test "arriving early at the same place takes no share either" {
@@ -208,17 +196,19 @@ test "arriving early at the same place takes no share either" {
     direct_fares: [direct(2, 12_000)],
   }
 
-  expect outcomes(trip) == [(25_335, [(:over_direct_fare, 14_668)])]
+  expect outcomes(assessed(trip)) == [(25_335, [(:over_direct_fare, 14_668)])]
   trip.direct_fares.push(direct(0, 0))
-  expect outcomes(trip) == [(12_000, [(:over_direct_fare, 28_003)])]
+  expect outcomes(assessed(trip)) == [(12_000, [(:over_direct_fare, 28_003)])]
 }
 
 test "a journey between business stops at one place takes no share, however it's spelled" {
-  expect outcomes(Trip {
+  trip = Trip {
     stops: [stop("Paris", 1, 2), stop("PARIS", 2, 3), stop("Nice", 3, 5, :personal)],
     receipts: [ticket(60_001, [0, 1, 2, 3], "")],
     direct_fares: [direct(2, 15_000)],
-  }) == [(35_001, [(:over_direct_fare, 25_000)])]
+  }
+
+  expect outcomes(assessed(trip, with_elsewhere())) == [(35_001, [(:over_direct_fare, 25_000)])]
 }
 
 test "also naming a journey that goes nowhere changes nothing for a ticket that goes somewhere" {
@@ -237,18 +227,17 @@ test "also naming a journey that goes nowhere changes nothing for a ticket that 
   choices: List<List<Int>> = [[0], [4], [4, 0], [0, 1, 2, 3, 4]]
   for choice in choices {
     others = choice.filter(journey => journey != nowhere)
-    expect outcomes(Trip { ..trip, receipts: [ticket(60_001, [nowhere] + others)] })
-      == outcomes(Trip { ..trip, receipts: [ticket(60_001, others)] })
+    expect outcomes(assessed(Trip { ..trip, receipts: [ticket(60_001, [nowhere] + others)] }))
+      == outcomes(assessed(Trip { ..trip, receipts: [ticket(60_001, others)] }))
   }
 }
 
 // Each ticket is for 89.00, and has its journeys and its number.
-fn bought_together(tickets: [(List<Int>, Str)]) -> List<(Int, List<(Reason, Int)>)> {
-  receipts = tickets.map(((journeys, number)) => ticket(8900, journeys, number))
-  outcomes(Trip { stops: [stop("Paris", 1, 3)], receipts })
+fn bought_together(tickets: [(List<Int>, Str)]) -> List<Outcome> {
+  outcomes(in_paris(tickets.map(((journeys, number)) => ticket(8900, journeys, number))))
 }
 
-fn copy_of(original: Size) -> (Int, List<(Reason, Int)>) { (0, [(:duplicate(original), 8900)]) }
+fn copy_of(original: Size) -> Outcome { (0, [(:duplicate(original), 8900)]) }
 
 test "equal tickets without numbers are copies only if they share a journey" {
   expect bought_together([([0], ""), ([1], ""), ([1], ""), ([1, 0], "")])
@@ -270,13 +259,10 @@ test "journeys don't tell equal tickets apart if any of them has a number" {
 
 test "journeys don't tell a ticket apart from an equal receipt of another kind" {
   (out, home) = (receipt(2, 8900, :ticket([0])), receipt(2, 8900, :ticket([1])))
-  stops = [stop("Paris", 1, 3)]
-  expect outcomes(Trip { stops, receipts: [receipt(2, 8900), out, home, receipt(2, 8900)] })
+  expect outcomes(in_paris([receipt(2, 8900), out, home, receipt(2, 8900)]))
     == [copy_of(1), (8900, []), (8900, []), copy_of(1)]
-  expect outcomes(Trip { stops, receipts: [out, home, receipt(2, 8900, :hotel(1, false))] })
+  expect outcomes(in_paris([out, home, receipt(2, 8900, :hotel(1, false))]))
     == [copy_of(2), copy_of(2), (8900, [])]
-  expect outcomes(Trip {
-    stops,
-    receipts: [out, home, Receipt { ..receipt(2, 8900), number: "7" }],
-  }) == [(8900, []), copy_of(0), copy_of(0)]
+  expect outcomes(in_paris([out, home, Receipt { ..receipt(2, 8900), number: "7" }]))
+    == [(8900, []), copy_of(0), copy_of(0)]
 }

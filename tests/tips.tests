@@ -1,26 +1,14 @@
 // Worked examples of tips and tip caps.
 
-import /travel_claims { Assessment, Trip, assess }
-import /src/exchange { ExchangeRate, PositiveAmount }
+import /travel_claims { Trip }
 import /src/policy { Policy, Rates }
 import /src/receipts { Receipt }
-import /src/samples { hotel, march, meal_on, outcome, receipt, sample_policy, stop, ticket }
-import /src/verdict { Amount, Reason }
+import /src/samples { hotel, march, meal_on, outcome, rate, receipt, sample_policy, stop, ticket }
+import /src/verdict { Amount }
+import ./helpers { assessed, in_paris, outcomes }
 
 fn dinner(cents: Amount, tip: Amount, number: Str = "7") -> Receipt {
   Receipt { ..receipt(2, cents, :meal(:dinner)), tip, number }
-}
-
-fn in_paris(take receipts: List<Receipt>, rates: [ExchangeRate] = []) -> Assessment {
-  assess(Trip { stops: [stop("Paris", 1, 3)], receipts }, sample_policy(), rates)
-}
-
-fn outcomes(assessment: Assessment) -> List<(Int, List<(Reason, Int)>)> {
-  assessment.receipts.map(item => outcome(item.verdict))
-}
-
-fn pounds(since: Int, home: PositiveAmount) -> ExchangeRate {
-  ExchangeRate { currency: "GBP", since: march(since), foreign: 100, home }
 }
 
 test "a tip can't be larger than its amount, even on a copy or a receipt that isn't paid" {
@@ -30,7 +18,7 @@ test "a tip can't be larger than its amount, even on a copy or a receipt that is
 
 test "a tip is compared with its amount before they're rounded" {
   bill = Receipt { ..dinner(5800, 5801), currency: "GBP" }
-  expect in_paris([bill], [pounds(1, 1)]) fails :tip_over_amount(0)
+  expect in_paris([bill], [rate("GBP", 1, 100, 1)]) fails :tip_over_amount(0)
 }
 
 test "a tip may be the whole amount" {
@@ -67,7 +55,7 @@ test "a later receipt's tip is paid though the meal cap is used up" {
 
 test "a foreign tip is converted at its receipt's rate, and a half goes up" {
   bill = Receipt { ..dinner(5555, 525), currency: "GBP" }
-  assessment = in_paris([bill], [pounds(1, 118), pounds(3, 150)])
+  assessment = in_paris([bill], [rate("GBP", 1, 100, 118), rate("GBP", 3, 100, 150)])
   expect assessment.receipts[0].verdict.claimed == 6555
   expect outcomes(assessment) == [(5620, [(:over_meal_cap, 935)])]
 }
@@ -80,8 +68,8 @@ fn with_caps(place: Str, meal_cap: Amount, tip_cap: Amount) -> Policy {
 
 test "the tip cap is that of the place slept" {
   trip = Trip { stops: [stop("Paris", 1, 2), stop("London", 2, 4)], receipts: [dinner(8000, 1400)] }
-  expect outcomes(assess(trip, sample_policy(), [])) == [(7200, [(:over_meal_cap, 800)])]
-  expect outcomes(assess(trip, with_caps("London", 6000, 0), []))
+  expect outcomes(assessed(trip)) == [(7200, [(:over_meal_cap, 800)])]
+  expect outcomes(assessed(trip, with_caps("London", 6000, 0)))
     == [(6000, [(:over_meal_cap, 2000)])]
 }
 
@@ -97,10 +85,10 @@ test "the rates for elsewhere have a tip cap, which is 0 unless said" {
   }
 
   var policy = Policy { ..sample_policy(), elsewhere: rates }
-  expect outcomes(assess(trip, policy, [])) == [(5000, [(:over_meal_cap, 600)])]
+  expect outcomes(assessed(trip, policy)) == [(5000, [(:over_meal_cap, 600)])]
 
   policy.elsewhere = Rates { ..rates, tip_cap: 500 }
-  expect outcomes(assess(trip, policy, [])) == [(5500, [(:over_meal_cap, 100)])]
+  expect outcomes(assessed(trip, policy)) == [(5500, [(:over_meal_cap, 100)])]
 }
 
 test "a partial day has the whole tip cap" {
@@ -135,10 +123,10 @@ test "under a low meal cap, receipts are paid only if their tips take them past 
   (meal_cap, tip) = each((3000, 600), (0, 3600))
   policy = with_caps("Paris", meal_cap, 4000)
   var trip = Trip { stops: [stop("Paris", 1, 3)], receipts: [dinner(9000, tip)] }
-  expect outcomes(assess(trip, policy, [])) == [(0, [(:covered_by_allowance, 9000)])]
+  expect outcomes(assessed(trip, policy)) == [(0, [(:covered_by_allowance, 9000)])]
 
   trip.receipts[0].tip += 1
-  expect outcomes(assess(trip, policy, [])) == [(3601, [(:over_meal_cap, 5399)])]
+  expect outcomes(assessed(trip, policy)) == [(3601, [(:over_meal_cap, 5399)])]
 }
 
 test "no tip is paid for a hosted meal, a hotel's breakfast or a day without business" {
@@ -155,7 +143,7 @@ test "no tip is paid for a hosted meal, a hotel's breakfast or a day without bus
     hosted_meals: [meal_on(2, :dinner)],
   }
 
-  expect outcomes(assess(trip, sample_policy(), [])) == [
+  expect outcomes(assessed(trip)) == [
     (0, [(:paid_by_host, 5600)]),
     (0, [(:included_in_hotel, 5600)]),
     (0, [(:personal, 5600)]),
@@ -166,6 +154,6 @@ test "no tip is paid for a hosted meal, a hotel's breakfast or a day without bus
 
 test "both caps may be as large as any amount" {
   trip = Trip { stops: [stop("Paris", 1, 3)], receipts: [dinner(9000, 900)] }
-  expect outcomes(assess(trip, with_caps("Paris", Int.max_value(), Int.max_value()), []))
+  expect outcomes(assessed(trip, with_caps("Paris", Int.max_value(), Int.max_value())))
     == [(9000, [])]
 }

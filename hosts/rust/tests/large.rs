@@ -8,6 +8,15 @@ fn in_paris(arrives: TimeDate, leaves: TimeDate) -> Trip {
     Trip::with_defaults(vec![stop])
 }
 
+fn visit(town: i64, purpose: Purpose) -> Stop {
+    Stop { place: format!("Town {town}"), arrives: march(1), leaves: march(1), purpose }
+}
+
+fn paid_for_receipts(trip: &Trip, rates: &[ExchangeRate]) -> i64 {
+    let assessment = assess(trip, &sample::policy(), rates).unwrap();
+    assessment.receipts.iter().map(|item| item.verdict.approved).sum()
+}
+
 #[test]
 fn many_receipts_and_exchange_rates() {
     let mut trip = in_paris(march(1), march(31));
@@ -24,10 +33,8 @@ fn many_receipts_and_exchange_rates() {
         .map(|since| ExchangeRate { currency: "GBP".into(), since, foreign: 1, home: 2 })
         .collect();
 
-    let assessment = assess(&trip, &sample::policy(), &rates).unwrap();
-    let paid: i64 = assessment.receipts.iter().map(|item| item.verdict.approved).sum();
     // Each of 30 days gets its hotel cap, its meal cap and one taxi.
-    assert_eq!(paid, 30 * (180_00 + 50_00 + 20_00));
+    assert_eq!(paid_for_receipts(&trip, &rates), 30 * (180_00 + 50_00 + 20_00));
 }
 
 #[test]
@@ -51,23 +58,14 @@ fn many_places_spelled_differently_and_many_copies_of_one_bill() {
         let (arrives, leaves) = (month(n), month(n + 1));
         let place = format!("TOWN {n}");
         trip.stops.push(Stop { place, arrives, leaves, purpose: Purpose::Business });
-        let mut ticket = receipt(1, "Air", "EUR", 400_00, Expense::Other);
-        (ticket.date, ticket.number) = (arrives, "T-1".into());
-        trip.receipts.push(ticket);
+        let mut bill = receipt(1, "Air", "EUR", 400_00, Expense::Other);
+        (bill.date, bill.number) = (arrives, "T-1".into());
+        trip.receipts.push(bill);
     }
 
     let assessment = assess(&trip, &policy, &[]).unwrap();
     let days = assessment.allowances.len() as i64;
     assert_eq!(assessment.totals.approved, days * 80_00 - 2 * 20_00 + 400_00);
-}
-
-fn visit(town: i64, purpose: Purpose) -> Stop {
-    Stop { place: format!("Town {town}"), arrives: march(1), leaves: march(1), purpose }
-}
-
-fn paid_for_receipts(trip: &Trip) -> i64 {
-    let assessment = assess(trip, &sample::policy(), &[]).unwrap();
-    assessment.receipts.iter().map(|item| item.verdict.approved).sum()
 }
 
 #[test]
@@ -79,10 +77,8 @@ fn many_tipped_receipts() {
         trip.receipts.push(Receipt { tip: 1, ..bill });
     }
 
-    let assessment = assess(&trip, &sample::policy(), &sample::exchange_rates()).unwrap();
-    let paid: i64 = assessment.receipts.iter().map(|item| item.verdict.approved).sum();
     // Each of 30 days gets its meal cap, and its tip cap a cent at a time.
-    assert_eq!(paid, 30 * (50_00 + 8_00));
+    assert_eq!(paid_for_receipts(&trip, &sample::exchange_rates()), 30 * (50_00 + 8_00));
 }
 
 #[test]
@@ -96,7 +92,7 @@ fn many_detours_and_many_tickets() {
     }
     trip.receipts.push(ticket("Air", 100_000 * 30_00, (0..100_000).rev().collect()));
 
-    assert_eq!(paid_for_receipts(&trip), 50_000 * 50_00);
+    assert_eq!(paid_for_receipts(&trip, &[]), 50_000 * 50_00);
 }
 
 #[test]
@@ -105,7 +101,7 @@ fn one_long_detour_whose_last_journey_goes_straight() {
     trip.stops.extend((0..100_000).rev().map(|town| visit(town, Purpose::Personal)));
     trip.receipts.push(ticket("Air", 100_002 * 30_00, (0..100_002).collect()));
 
-    assert_eq!(paid_for_receipts(&trip), 2 * 30_00);
+    assert_eq!(paid_for_receipts(&trip, &[]), 2 * 30_00);
 }
 
 #[test]
@@ -120,7 +116,7 @@ fn many_stays_at_one_price_and_their_slips() {
         trip.receipts.push(Receipt { expense, ..slip });
     }
 
-    assert_eq!(paid_for_receipts(&trip), 75_000 * 100_00);
+    assert_eq!(paid_for_receipts(&trip, &[]), 75_000 * 100_00);
 }
 
 #[test]
@@ -129,5 +125,5 @@ fn many_equal_tickets_handed_in_twice() {
     let mut trip = Trip::with_defaults(stops);
     trip.receipts.extend((0..150_000).map(|n| ticket("Rail", 89_00, vec![n % 75_000])));
 
-    assert_eq!(paid_for_receipts(&trip), 75_000 * 89_00);
+    assert_eq!(paid_for_receipts(&trip, &[]), 75_000 * 89_00);
 }
