@@ -1,7 +1,10 @@
 // Worked examples of a trip's days, and of the call as a whole. Each other subject has a file in
 // tests/.
 
-import ./src/samples { hotel, modest_rates, outcome, receipt, sample_policy, stop, with_elsewhere }
+import ./src/samples {
+  hotel, march, meal_on, modest_rates, outcome, rate, receipt, sample_policy, stop, ticket,
+  with_elsewhere,
+}
 import ./tests/helpers { assessed, outcomes, paid_each_day }
 
 test "each day earns the rate of the place slept, and the first and last a part of it" {
@@ -68,13 +71,6 @@ test "the day of leaving for a side trip is paid in full, at the rates of the pl
   expect paid_each_day(assessed(Trip { stops }, policy)) == [6000, 8000, 5000, 0, 8000, 8000, 6000]
 }
 
-test "totals that don't fit are a failure" {
-  var policy = sample_policy()
-  edit rates = policy.places.get("Paris") else panic("Paris has rates")
-  rates.dinner = Int.max_value()
-  expect assessed(Trip { stops: [stop("Paris", 1, 1)] }, policy) fails :too_large
-}
-
 test "a receipt is paid only on a business day of the trip" {
   stops = [stop("Paris", 2, 3), stop("Nice", 3, 5, :personal), stop("Paris", 5, 6)]
   assessment = assessed(Trip { stops, receipts: [1, 2, 3, 4, 6, 7].map(day => receipt(day, 900)) })
@@ -86,4 +82,41 @@ test "a receipt is paid only on a business day of the trip" {
     (900, []),
     (0, [(:outside_trip, 900)]),
   ]
+}
+
+test "totals that don't fit are a failure" {
+  var policy = sample_policy()
+  edit rates = policy.places.get("Paris") else panic("Paris has rates")
+  rates.dinner = Int.max_value()
+  expect assessed(Trip { stops: [stop("Paris", 1, 1)] }, policy) fails :too_large
+}
+
+test "as each fault is corrected, the call names the next" {
+  var trip = Trip {
+    stops: [stop("Oslo", 1, 2), stop("Paris", 3, 3)],
+    receipts: [
+      Receipt { ..receipt(2, 1000), currency: "GBP" },
+      Receipt { ..receipt(2, 2000, :meal(:dinner)), tip: 2001 },
+      ticket(8900, [9], ""),
+    ],
+    hosted_meals: [meal_on(9, :lunch)],
+    direct_fares: [DirectFare { journey: 0, amount: 5000 }],
+  }
+
+  expect assessed(trip) fails :stops_do_not_join(1)
+  trip.stops[1].arrives = march(2)
+  expect assessed(trip) fails :direct_fare_without_detour(0)
+  trip.direct_fares.clear()
+  expect assessed(trip) fails :unknown_journey(2)
+  trip.receipts[2].expense = :ticket([0])
+  expect assessed(trip) fails :tip_over_amount(1)
+  trip.receipts[1].tip = 200
+  expect assessed(trip) fails :no_exchange_rate("GBP", march(2))
+
+  rates = [rate("GBP", 1, 100, 118)]
+  expect assessed(trip, rates: rates) fails :unknown_place("Oslo")
+  expect assessed(trip, with_elsewhere(), rates) fails :hosted_meal_outside_trip(0)
+  trip.hosted_meals[0].date = march(2)
+  expect outcomes(assessed(trip, with_elsewhere(), rates))
+    == [(1180, []), (0, [(:covered_by_allowance, 2000)]), (8900, [])]
 }

@@ -48,11 +48,28 @@ test "fares without numbers on two dates are both paid" {
     == [(40_000, []), (40_000, [])]
 }
 
+fn on_each_day(number: Str) -> Assessment {
+  in_paris([1, 2, 3].map(day => Receipt { ..receipt(day, 4000), number }))
+}
+
+test "a mark that stands for no number still counts as one" {
+  expect outcomes(on_each_day(each("n/a", "-")))
+    == [(4000, []), (0, [(:duplicate(0), 4000)]), (0, [(:duplicate(0), 4000)])]
+  expect outcomes(on_each_day("")) == [(4000, []), (4000, []), (4000, [])]
+}
+
 test "a hotel bill is paid once for its two dates, and another amount under its number is paid too" {
   bills = [hotel(4, 3, 45_000), hotel(1, 3, 45_000), receipt(4, 2200)]
   receipts = bills.map(bill => Receipt { ..bill, number: "1042" })
   expect outcomes(assessed(Trip { stops: [stop("Paris", 1, 6)], receipts }))
     == [(0, [(:duplicate(1), 45_000)]), (45_000, []), (2200, [])]
+}
+
+test "a hotel bill isn't paid at all if the copy that says the most is outside the trip" {
+  bills = [hotel(1, 2, 30_000), hotel(3, 2, 30_000, includes_breakfast: true)]
+  assessment = in_paris(bills.map(bill => Receipt { ..bill, number: "1042" }))
+  expect outcomes(assessment) == [(0, [(:duplicate(1), 30_000)]), (0, [(:outside_trip, 30_000)])]
+  expect assessment.totals.approved == 20_000
 }
 
 fn four_nights_in_paris(take receipts: List<Receipt>) -> Assessment {

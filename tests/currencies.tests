@@ -1,12 +1,13 @@
 // Worked examples of foreign receipts and exchange rates.
 
 import sim
+import time { Date }
 import /travel_claims { Totals, Trip }
-import /src/exchange { PositiveAmount }
+import /src/exchange { ExchangeRate, PositiveAmount }
 import /src/receipts { AssessedReceipt, Receipt }
 import /src/samples { march, rate, receipt, stop }
 import /src/verdict { Verdict }
-import ./helpers { assessed, outcomes }
+import ./helpers { assessed, in_paris, outcomes }
 
 test "a foreign receipt claims its converted amount, which counts in the totals" {
   fare = Receipt { ..receipt(1, 2500), currency: "GBP" }
@@ -21,6 +22,15 @@ test "a foreign receipt needs an exchange rate even if nothing of it could be pa
   fare = Receipt { ..each(receipt(1, 0), receipt(9, 900)), currency: "GBP" }
   trip = Trip { stops: [stop("London", 1, 1)], receipts: [fare] }
   expect assessed(trip) fails :no_exchange_rate("GBP", _)
+}
+
+test "a rate never expires, and its currency has to match exactly" {
+  since = Date.of(2000, 1, 1) else panic("that's a date")
+  (ancient, lower_case) =
+    (ExchangeRate { ..rate("GBP", 1, 100, 118), since }, rate("gbp", 1, 100, 130))
+  fare = Receipt { ..receipt(2, 10_000), currency: "GBP" }
+  expect outcomes(in_paris([fare], [ancient, lower_case])) == [(11_800, [])]
+  expect in_paris([fare], [lower_case]) fails :no_exchange_rate("GBP", march(2))
 }
 
 fn taxi_in_pounds(day: Int) -> Trip {

@@ -60,6 +60,16 @@ test "a place that matches several has to be written exactly, even if their rate
   expect two_days_in("cordoba", policy) fails :unknown_place("cordoba")
 }
 
+test "a place is listed exactly only if it's the same character for character" {
+  var policy = with_elsewhere()
+  policy.places["Córdoba"] = policy.places["Paris"]
+  policy.places["Cordoba"] = policy.places["London"]
+  expect assessed(Trip { stops: [stop("Córdoba", 1, 3)] }, policy).totals.approved == 20_000
+
+  place = each("Córdoba\u{200e}", "Córdoba ")
+  expect assessed(Trip { stops: [stop(place, 1, 3)] }, policy) fails :unknown_place(place)
+}
+
 test "invisible characters don't hide a listed place, which is reported as written" {
   place = "Paris \u{200e}"
   assessment = assessed(Trip { stops: [stop(place, 1, 3)] }, with_elsewhere())

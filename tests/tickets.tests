@@ -211,6 +211,12 @@ test "a journey between business stops at one place takes no share, however it's
   expect outcomes(assessed(trip, with_elsewhere())) == [(35_001, [(:over_direct_fare, 25_000)])]
 }
 
+test "a ticket whose journeys all go nowhere is spread over them all" {
+  stops = [stop("Paris", 1, 2), stop("Paris", 2, 3), stop("Paris", 3, 5, :personal)]
+  expect outcomes(assessed(Trip { stops, receipts: [ticket(2001, [2, 1], "")] }))
+    == [(1001, [(:personal, 1000)])]
+}
+
 test "also naming a journey that goes nowhere changes nothing for a ticket that goes somewhere" {
   var stops = List<Stop>()
   for _ in 0..3 {
@@ -244,6 +250,12 @@ test "equal tickets without numbers are copies only if they share a journey" {
     == [(8900, []), (8900, []), copy_of(1), copy_of(0)]
   expect bought_together([([0, 1], ""), ([0], ""), ([1], "")])
     == [(8900, []), copy_of(0), copy_of(0)]
+}
+
+test "equal tickets are copies even if the journey that they share goes nowhere" {
+  stops = [stop("Paris", 1, 3), stop("Paris", 3, 5, :personal)]
+  receipts = [ticket(8900, [0, 1], ""), ticket(8900, [1, 2], "")]
+  expect outcomes(assessed(Trip { stops, receipts })) == [(8900, []), copy_of(0)]
 }
 
 test "a ticket that's refused as a copy doesn't make a copy of a later one" {

@@ -106,6 +106,13 @@ test "only the tip on the copy that's assessed counts" {
     == [(5000, [(:over_meal_cap, 800)]), (0, [(:duplicate(0), 5800)])]
 }
 
+test "a bill that's handed in with and without its tip is paid twice" {
+  assessment = in_paris([dinner(2500, 0), dinner(2800, 300)])
+  expect outcomes(assessment) == [(2500, []), (2800, [])]
+  expect outcome(assessment.allowances[1].dinner) == (0, [(:paid_by_receipt, 3600)])
+  expect assessment.totals.approved == 21_700
+}
+
 test "a tip counts toward beating the allowance" {
   assessment = in_paris([dinner(4000, 600)])
   expect outcomes(assessment) == [(4000, [])]
