@@ -18,6 +18,7 @@ import ./src/policy { Policy }
 import ./src/problem { Problem }
 import ./src/receipts { AssessedReceipt, Receipt }
 import ./src/rules
+import ./src/terms
 import ./src/tickets
 import ./src/tips
 import ./src/trip_policy { TripPolicy }
@@ -145,7 +146,7 @@ export fn assess(trip: Trip, policy: Policy, exchange_rates: [ExchangeRate]) -> 
   // A receipt that's handed in twice is paid at most once.
   claim if succeeds { rules.pays_no_copy(result.receipts) }
   claim if succeeds {
-    due.refuses_copies(result.receipts, due.filings(trip.receipts, trip.stops))
+    due.refuses_copies(result.receipts, terms.filings(trip.receipts, trip.stops))
   }
 
   // So is a numbered bill, whatever dates its copies carry.

@@ -3,9 +3,7 @@
 
 part proofs/due, proofs/detours
 
-import text_search
 import time { Date }
-import unicode
 import ./allowances { Allowance }
 import ./exchange { ExchangeRate }
 import ./itinerary { Stop }
@@ -13,128 +11,15 @@ import ./journeys { DirectFare }
 import ./meals { DatedMeal, Meal }
 import ./policy { Policy }
 import ./receipts { AssessedReceipt, Expense, Receipt }
-import ./rules {
-  Span, Stretch, hotel_cap_in, is_business_day, is_partial_day, is_personal_stop, is_same_bill,
-  is_same_place, is_spent_on, shows_more,
+import ./rules { Span }
+import ./terms {
+  Filing, Share, Stretch, filings, goes_straight, goes_with, has_number, hotel_cap_in,
+  hotel_pays_for_breakfast, is_bill_for, is_business_day, is_copy, is_in_force, is_partial_day,
+  is_same_bill, is_spent_on, looks_like, meal_cap_in, outranks, paid_by_receipts, shows_more,
+  spread, stretch_around, tip_cap_in, worth,
 }
 import ./valid
 import ./verdict { Amount }
-
-// A name or a number, without its invisible characters, case, accents or spaces at either end.
-// The Armenian "և" is written one way.
-pub spec fn spelling(name: Str) -> Text {
-  opaque
-  visible = Text.from_chars(name.char_list().filter(c => not unicode.is_default_ignorable(c)))
-  text_search.fold(unicode.name_key(visible)).replace("եւ", "եվ")
-}
-
-pub spec fn looks_like(a: Receipt, b: Receipt) -> Bool {
-  spelling(a.merchant) == spelling(b.merchant)
-    and a.date == b.date
-    and a.currency == b.currency
-    and a.amount == b.amount
-}
-
-pub spec fn has_number(receipt: Receipt) -> Bool { spelling(receipt.number) != "" }
-
-// A receipt, and whether it's from a business day, or is a hotel bill that covers a business night.
-// Business days play no part for a ticket.
-pub spec data Filing { receipt: Receipt, is_for_business: Bool }
-
-pub spec fn filings(receipts: [Receipt], stops: [Stop]) -> [Filing] {
-  receipts.map(receipt => Filing { receipt, is_for_business: is_for_business(receipt, stops) })
-}
-
-pub spec fn is_for_business(receipt: Receipt, stops: [Stop]) -> Bool {
-  if receipt.expense is :ticket(_) { return false }
-  :hotel(nights, _) = receipt.expense else return is_business_day(receipt.date, stops)
-  check_in = receipt.date.day_number()
-  any night in check_in..check_in + nights { is_spent_on(:business, night, stops) }
-}
-
-// Says which of two copies is assessed: the one that shows more of what it's for, or else the one
-// that's for business, the earlier dated, the one with a number, or the first.
-pub spec fn outranks(a: Int, b: Int, filings: [Filing]) -> Bool {
-  if not (0 <= a < filings.size and 0 <= b < filings.size) { return false }
-  (one, other) = (filings[a].receipt, filings[b].receipt)
-  if shows_more(one, other) { return true }
-  if shows_more(other, one) { return false }
-  if filings[a].is_for_business != filings[b].is_for_business { return filings[a].is_for_business }
-  if one.date != other.date { return one.date.day_number() < other.date.day_number() }
-  if has_number(one) == has_number(other) { a < b } else { has_number(one) }
-}
-
-// A numbered receipt goes with itself. A slip, which has no number, goes with the numbered one of
-// its own date that no other outranks.
-pub spec fn goes_with(at: Int, bill: Int, filings: [Filing]) -> Bool {
-  opaque
-  if not (0 <= at < filings.size and 0 <= bill < filings.size) { return false }
-  receipt = filings[at].receipt
-  if has_number(receipt) { return bill == at }
-  is_bill_for(filings[bill].receipt, receipt) and every i, other in filings {
-    if is_bill_for(other.receipt, receipt) { not outranks(i, bill, filings) }
-  }
-}
-
-spec fn is_bill_for(bill: Receipt, slip: Receipt) -> Bool {
-  has_number(bill) and looks_like(bill, slip)
-}
-
-// Two receipts are for one purchase if they go with copies of one bill, or are slips that look
-// alike.
-pub spec fn are_one_purchase(a: Int, b: Int, filings: [Filing]) -> Bool {
-  opaque
-  if not (0 <= a < filings.size and 0 <= b < filings.size) { return false }
-  (one, other) = (filings[a].receipt, filings[b].receipt)
-  (not has_number(one) and not has_number(other) and looks_like(one, other))
-    or any x in 0..filings.size, y in 0..filings.size {
-      goes_with(a, x, filings)
-        and goes_with(b, y, filings)
-        and is_same_bill(filings[x].receipt, filings[y].receipt)
-    }
-}
-
-pub spec fn is_outranked(at: Int, filings: [Filing]) -> Bool {
-  opaque
-  any i in 0..filings.size {
-    are_one_purchase(i, at, filings) and outranks(i, at, filings)
-  }
-}
-
-pub spec fn is_hotel_slip(at: Int, filings: [Filing]) -> Bool {
-  opaque
-  0 <= at < filings.size
-    and any bill in filings { rules.is_slip_for_stay(filings[at].receipt, bill.receipt) }
-}
-
-// A ticket goes by its journeys if nothing that looks like it has a number, or shows more.
-pub spec fn goes_by_journeys(at: Int, filings: [Filing]) -> Bool {
-  opaque
-  if not (0 <= at < filings.size) { return false }
-  ticket = filings[at].receipt
-  ticket.expense is :ticket(_) and every other in filings {
-    if looks_like(other.receipt, ticket) {
-      not has_number(other.receipt) and not shows_more(other.receipt, ticket)
-    }
-  }
-}
-
-// Says that an earlier ticket looks like this one, shares a journey with it, and isn't itself such
-// a repeat.
-pub spec fn repeats_a_ticket(at: Int, filings: [Filing]) -> Bool {
-  decreases at
-
-  0 <= at < filings.size and any i in 0..at {
-    rules.are_overlapping_tickets(filings[i].receipt, filings[at].receipt)
-      and not repeats_a_ticket(i, filings)
-  }
-}
-
-pub spec fn is_copy(at: Int, filings: [Filing]) -> Bool {
-  opaque
-  if goes_by_journeys(at, filings) { return repeats_a_ticket(at, filings) }
-  is_outranked(at, filings) or is_hotel_slip(at, filings)
-}
 
 pub spec fn refuses_copies(items: [AssessedReceipt], filings: [Filing]) -> Bool {
   every i, item in items {
@@ -214,56 +99,11 @@ pub spec fn pays_hotels(items: [AssessedReceipt], charges: [Charge], nights: [Ni
   }
 }
 
-// A ticket's price for one of its journeys.
-pub spec data Share { journey: Int, amount: Int }
-
-// A journey that goes nowhere has no price, unless the ticket names no other kind.
-pub spec fn priced_journeys(named: [Int], stops: [Stop]) -> [Int] {
-  moving = named.filter(journey => rules.goes_somewhere(journey, stops))
-  if moving.is_empty() { named } else { moving }
-}
-
-// Deals a ticket out to those journeys, a unit at a time, beginning with the earliest.
-pub spec fn spread(expense: Expense, amount: Int, stops: [Stop]) -> [Share] {
-  opaque
-  :ticket(named) = expense else return []
-  in_order = priced_journeys(named, stops).sorted()
-  range_list(0, in_order.size).map(i => Share {
-    journey: in_order[i],
-    amount: (amount + in_order.size - 1 - i) / in_order.size,
-  })
-}
-
-// The journeys from the business stop, or home, before this journey to the one after it.
-pub spec fn stretch_around(journey: Int, stops: [Stop]) -> Stretch {
-  Stretch { first: first_of_stretch(journey, stops), last: last_of_stretch(journey, stops) }
-}
-
-spec fn first_of_stretch(journey: Int, stops: [Stop]) -> Int {
-  decreases journey
-  claim result <= journey and not is_personal_stop(result - 1, stops)
-  claim every i in result..journey { is_personal_stop(i, stops) }
-
-  if is_personal_stop(journey - 1, stops) { first_of_stretch(journey - 1, stops) } else { journey }
-}
-
-spec fn last_of_stretch(journey: Int, stops: [Stop]) -> Int {
-  decreases stops.size - journey
-  claim result >= journey and not is_personal_stop(result, stops)
-  claim every i in journey..result { is_personal_stop(i, stops) }
-
-  if is_personal_stop(journey, stops) { last_of_stretch(journey + 1, stops) } else { journey }
-}
-
 // What tickets are judged by.
 pub spec data Route { stops: [Stop], fares: [DirectFare] }
 
 pub spec fn direct_fare(first: Int, fares: [DirectFare]) -> Int? {
   fares.first_where(fare => fare.journey == first)?.amount
-}
-
-pub spec fn goes_straight(journey: Int, detour: Stretch, stops: [Stop]) -> Bool {
-  is_same_place(journey - 1, detour.first - 1, stops) and is_same_place(journey, detour.last, stops)
 }
 
 // How much of a share is owed. A capped one names its detour's first journey.
@@ -337,7 +177,7 @@ pub spec fn is_provided(
   hosted.has(meal)
     or (meal.meal == :breakfast
       and is_spent_on(:business, meal.date.day_number() - 1, stops)
-      and any item in items { rules.hotel_pays_for_breakfast(item, meal.date) })
+      and any item in items { hotel_pays_for_breakfast(item, meal.date) })
 }
 
 pub spec fn spent_on(meal: DatedMeal, charges: [Charge]) -> Int {
@@ -348,21 +188,12 @@ pub spec fn spent_on(meal: DatedMeal, charges: [Charge]) -> Int {
   })
 }
 
-pub spec fn paid_by_receipts(meal: DatedMeal, items: [AssessedReceipt]) -> Int {
-  items.sum(item => if item.receipt.expense == :meal(meal.meal) and item.receipt.date == meal.date {
-    item.verdict.approved
-  } else {
-    0
-  })
-}
-
 // A receipt's tip, in the policy's currency.
 pub spec fn tip_of(receipt: Receipt, home: Str, rates: [ExchangeRate]) -> Int {
   opaque
   if receipt.currency == home { return receipt.tip }
-  in_force =
-    rates.first_where(rate => rules.is_in_force(rate, receipt.currency, receipt.date, rates))
-  if in_force is some(rate) { rules.worth(receipt.tip, rate) } else { 0 }
+  in_force = rates.first_where(rate => is_in_force(rate, receipt.currency, receipt.date, rates))
+  if in_force is some(rate) { worth(receipt.tip, rate) } else { 0 }
 }
 
 pub spec fn tips_of(receipts: [Receipt], home: Str, rates: [ExchangeRate]) -> [Int] {
@@ -400,8 +231,8 @@ pub spec fn pays_meals(
     receipts = within_caps(
       spent_on(meal, charges),
       spent_on(meal, tips),
-      rules.meal_cap_in(day.place, policy),
-      rules.tip_cap_in(day.place, policy),
+      meal_cap_in(day.place, policy),
+      tip_cap_in(day.place, policy),
     )
     is_due = not is_provided(meal, hosted, items, stops)
     day.part(kind).approved == (if is_due and receipts <= allowance { allowance } else { 0 })
@@ -425,7 +256,7 @@ pub spec fn tips_only_add(
     meal = DatedMeal { date: day.date, meal: kind }
     untipped = max(
       earned(day.part(kind).claimed, day.date, stops, policy),
-      min(spent_on(meal, charges), rules.meal_cap_in(day.place, policy)),
+      min(spent_on(meal, charges), meal_cap_in(day.place, policy)),
     )
     gain = day.part(kind).approved + paid_by_receipts(meal, items) - untipped
     is_provided(meal, hosted, items, stops) or 0 <= gain <= spent_on(meal, tips)

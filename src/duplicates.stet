@@ -5,12 +5,11 @@ must only panic explicitly
 part proofs/duplicates
 
 import time { Date }
-import ./due { Filing, is_copy }
 import ./hotel_slips { Entry }
 import ./itinerary { TravelDay, day_on, has_business_night }
 import ./names { plain_spelling }
 import ./receipts { AssessedReceipt, Expense, Receipt, only_cut }
-import ./rules
+import ./terms { Filing, is_copy }
 import ./ticket_copies
 import ./verdict { Amount }
 

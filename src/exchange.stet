@@ -4,7 +4,7 @@ must only panic explicitly
 
 import time { Date }
 import ./problem { Problem }
-import ./rules { converts_to, has_begun }
+import ./terms { converts_to, has_begun }
 import ./valid { has_conflict, has_exchange_rate, is_safe, safe_amount }
 import ./verdict { Amount }
 

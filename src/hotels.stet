@@ -10,7 +10,7 @@ import ./itinerary { TravelDay, ends_at_home }
 import ./meals { DatedMeal, PaidMeals }
 import ./policy { Policy }
 import ./receipts { AssessedReceipt, Nights, only_cut, standing }
-import ./rules { hotel_cap_in, hotel_pays_for_breakfast }
+import ./terms { hotel_cap_in, hotel_pays_for_breakfast }
 import ./trip_policy { TripPolicy }
 import ./verdict { Amount, Verdict, even_share, first_shares }
 

@@ -7,7 +7,8 @@ part proofs/itinerary
 import time { Date }
 import ./problem { Problem }
 import ./receipts { Nights }
-import ./rules { day_trip_stop, is_business_day, is_day_home, is_partial_day, is_spent_on }
+import ./rules
+import ./terms { day_trip_stop, is_business_day, is_day_home, is_partial_day, is_spent_on }
 
 pub type Purpose = business | personal
 

@@ -3,11 +3,11 @@
 
 must only panic explicitly
 
-import ./due { Owed, Route, direct_fare, goes_straight }
+import ./due { Owed, Route, direct_fare }
 import ./itinerary { Stop }
 import ./names { plain_spelling }
 import ./problem { Problem }
-import ./rules { Stretch, goes_somewhere, is_personal_stop }
+import ./terms { Stretch, goes_somewhere, goes_straight, is_personal_stop }
 import ./valid { are_direct_fares }
 import ./verdict { Amount }
 

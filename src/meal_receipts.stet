@@ -5,13 +5,14 @@ must only panic explicitly
 part proofs/meal_receipts
 
 import ./allowances { earned, share_of }
-import ./due { paid_by_receipts, spent_on, tips_within, within_caps }
+import ./due { spent_on, tips_within, within_caps }
 import ./itinerary { TravelDay, day_on }
 import ./meals { DatedMeal, PaidMeals }
 import ./policy { Policy }
 import ./problem { Problem }
 import ./receipts { AssessedReceipt, only_cut, standing }
-import ./rules { rates_of, receipt_pays }
+import ./rules { receipt_pays }
+import ./terms { paid_by_receipts, rates_of }
 import ./trip_policy { TripPolicy }
 import ./verdict { Amount, Verdict }
 

@@ -1,25 +1,26 @@
-// The rules that `assess` is proved to keep, stated on its input and its answer. Nothing here runs.
+// What must never happen, stated on the input of `assess` and its answer. It's proved to keep each
+// of these rules. They're worded without due.stet, which says what is owed. Nothing here runs.
 
 import time { Date }
 import ./allowances { Allowance }
-import ./due { Share, looks_like, paid_by_receipts, spelling, spread }
 import ./exchange { ExchangeRate }
-import ./itinerary { Purpose, Stop }
+import ./itinerary { Stop }
 import ./journeys { DirectFare }
 import ./meals { DatedMeal, Meal }
-import ./policy { Policy, Rates }
+import ./policy { Policy }
 import ./receipts { AssessedReceipt, Expense, Receipt }
+import ./terms {
+  Share, Stretch, are_overlapping_tickets, converts_to, day_trip_stop, goes_somewhere, hotel_cap_in,
+  hotel_pays_for_breakfast, is_business_day, is_partial_day, is_same_bill, is_slip_for_stay,
+  is_spent_on, looks_like, meal_cap_in, paid_by_receipts, rates_of, share_a_journey, shows_more,
+  spelling, spread, tip_cap_in,
+}
 
 pub spec fn lists_each_day_once(allowances: [Allowance], stops: [Stop]) -> Bool {
   stops.size > 0
     and allowances.size > 0
     and allowances[allowances.size - 1].date == stops[stops.size - 1].leaves
     and every i, day in allowances { day.date.day_number() == stops[0].arrives.day_number() + i }
-}
-
-// A trip without a night goes by its last business stop, or by its last stop if all are personal.
-pub spec fn day_trip_stop(stops: [Stop]) -> Int {
-  stops.find_last_where(stop => stop.purpose == :business) else stops.size - 1
 }
 
 pub spec fn goes_by_place_slept(allowances: [Allowance], stops: [Stop]) -> Bool {
@@ -44,33 +45,6 @@ pub spec fn ignores_personal_visits(allowances: [Allowance], stops: [Stop]) -> B
   }
 }
 
-pub spec fn is_day_home(date: Date, stops: [Stop]) -> Bool {
-  stops.size > 0 and date.day_number() == stops[stops.size - 1].leaves.day_number()
-}
-
-// A night has the number of the day that it follows.
-pub spec fn is_spent_on(purpose: Purpose, night: Int, stops: [Stop]) -> Bool {
-  any stop in stops {
-    stop.purpose == purpose and stop.arrives.day_number() <= night < stop.leaves.day_number()
-  }
-}
-
-pub spec fn is_business_day(date: Date, stops: [Stop]) -> Bool {
-  any stop in stops { stop.purpose == :business and stop.has_day(date) }
-}
-
-// A business day that has no business before it, or none after it.
-pub spec fn is_partial_day(date: Date, stops: [Stop]) -> Bool {
-  opaque
-  day = date.day_number()
-  has_earlier = any stop in stops {
-    stop.purpose == :business and stop.arrives.day_number() < day
-  }
-
-  has_later = any stop in stops { stop.purpose == :business and stop.leaves.day_number() > day }
-  is_business_day(date, stops) and not (has_earlier and has_later)
-}
-
 // Personal stops before or after a trip never change which days are business days, or which are
 // partial.
 pub proof fn side_trips_move_no_day(before: [Stop], stops: [Stop], after: [Stop], date: Date) {
@@ -79,39 +53,12 @@ pub proof fn side_trips_move_no_day(before: [Stop], stops: [Stop], after: [Stop]
   claim is_partial_day(date, before + stops + after) == is_partial_day(date, stops)
 }
 
-// The listed places that have the same spelling as this one.
-pub spec fn namesakes(place: Str, policy: Policy) -> [Text] {
-  policy.places.keys().filter(name => spelling(name) == spelling(place))
-}
-
-// A place has its own rates, or else those of its one namesake. Only a place without any gets the
-// rates for elsewhere.
-pub spec fn rates_of(place: Str, policy: Policy) -> Rates? {
-  opaque
-  if policy.places.has(place) { return policy.places.get(place) }
-  names = namesakes(place, policy)
-  if names.size == 0 { return policy.elsewhere }
-  if names.size == 1 { policy.places.get(names[0]) } else { none }
-}
-
 pub spec fn claims_rates_of_place(day: Allowance, policy: Policy) -> Bool {
   rates_of(day.place, policy) is some(rates)
     and day.breakfast.claimed == rates.breakfast
     and day.lunch.claimed == rates.lunch
     and day.dinner.claimed == rates.dinner
     and day.incidentals.claimed == rates.incidentals
-}
-
-pub spec fn hotel_cap_in(place: Str, policy: Policy) -> Int {
-  rates_of(place, policy)?.hotel_cap else 0
-}
-
-pub spec fn meal_cap_in(place: Str, policy: Policy) -> Int {
-  rates_of(place, policy)?.meal_cap else 0
-}
-
-pub spec fn tip_cap_in(place: Str, policy: Policy) -> Int {
-  rates_of(place, policy)?.tip_cap else 0
 }
 
 pub spec fn keeps_meal_caps(
@@ -159,12 +106,6 @@ pub spec fn pays_for_none_of(
   every meal in meals {
     not allowance_pays(allowances, meal) and not receipt_pays(items, meal)
   }
-}
-
-pub spec fn hotel_pays_for_breakfast(item: AssessedReceipt, morning: Date) -> Bool {
-  item.receipt.expense is :hotel(nights, true)
-    and item.verdict.approved > 0
-    and 1 <= morning.day_number() - item.receipt.date.day_number() <= nights
 }
 
 pub spec fn pays_hotel_breakfasts_once(
@@ -271,23 +212,6 @@ pub spec fn pays_only_business_nights(
   }
 }
 
-// Journey n leads from stop n - 1 to stop n. An index that isn't a stop's stands for home.
-pub spec fn is_personal_stop(index: Int, stops: [Stop]) -> Bool {
-  0 <= index < stops.size and stops[index].purpose == :personal
-}
-
-pub spec fn is_same_place(a: Int, b: Int, stops: [Stop]) -> Bool {
-  if 0 <= a < stops.size and 0 <= b < stops.size {
-    spelling(stops[a].place) == spelling(stops[b].place)
-  } else {
-    not (0 <= a < stops.size or 0 <= b < stops.size)
-  }
-}
-
-pub spec fn goes_somewhere(journey: Int, stops: [Stop]) -> Bool {
-  not is_same_place(journey - 1, journey, stops)
-}
-
 // Also naming a journey that goes nowhere never changes a ticket's shares, if any of its other
 // journeys goes somewhere.
 pub proof fn staying_put_moves_no_share(
@@ -304,37 +228,6 @@ pub proof fn staying_put_moves_no_share(
     and not goes_somewhere(named[at], stops)
     and any journey in others { goes_somewhere(journey, stops) }
   claim spread(long, amount, stops) == spread(short, amount, stops)
-}
-
-// The journeys from `first` to `last`, both counted.
-pub spec data Stretch { first: Int, last: Int }
-
-pub spec fn Stretch.has(self, journey: Int) -> Bool { @first <= journey <= @last }
-
-pub spec fn Stretch.is_detour(self, stops: [Stop]) -> Bool {
-  @first < @last
-    and not is_personal_stop(@first - 1, stops)
-    and not is_personal_stop(@last, stops)
-    and every i in @first..@last { is_personal_stop(i, stops) }
-}
-
-pub spec fn Stretch.ends_where_it_began(self, stops: [Stop]) -> Bool {
-  is_same_place(@first - 1, @last, stops)
-}
-
-// An answer doesn't say which journey each unit is for. But whatever a ticket is paid beyond the
-// price of its other journeys has to be for these.
-pub spec fn Stretch.paid(self, item: AssessedReceipt, stops: [Stop]) -> Int {
-  if item.receipt.expense is not :ticket(_) { return 0 }
-  max(
-    item.verdict.approved
-      - @price_of_others(spread(item.receipt.expense, item.verdict.claimed, stops)),
-    0,
-  )
-}
-
-pub spec fn Stretch.price_of_others(self, shares: [Share]) -> Int {
-  shares.sum(each => if @has(each.journey) { 0 } else { each.amount })
 }
 
 pub spec fn keeps_direct_fares(
@@ -372,10 +265,6 @@ pub spec fn pays_no_excursion(items: [AssessedReceipt], stops: [Stop]) -> Bool {
   }
 }
 
-pub spec fn share_a_journey(a: Expense, b: Expense) -> Bool {
-  a is :ticket(named) and b is :ticket(others) and any journey in named { others.has(journey) }
-}
-
 // Two tickets without numbers are told apart by their journeys.
 spec fn are_separate_tickets(a: Receipt, b: Receipt) -> Bool {
   a.expense is :ticket(_)
@@ -402,10 +291,6 @@ pub spec fn pays_no_copy(items: [AssessedReceipt]) -> Bool {
   }
 }
 
-pub spec fn are_overlapping_tickets(a: Receipt, b: Receipt) -> Bool {
-  looks_like(a, b) and share_a_journey(a.expense, b.expense)
-}
-
 pub spec fn pays_no_journey_twice(items: [AssessedReceipt]) -> Bool {
   every i, one in items, j, other in items {
     if i != j
@@ -416,15 +301,6 @@ pub spec fn pays_no_journey_twice(items: [AssessedReceipt]) -> Bool {
   }
 }
 
-// A printed number names a bill, whichever day it's entered for and whatever it's filed as.
-pub spec fn is_same_bill(a: Receipt, b: Receipt) -> Bool {
-  spelling(a.number) != ""
-    and spelling(a.number) == spelling(b.number)
-    and spelling(a.merchant) == spelling(b.merchant)
-    and a.currency == b.currency
-    and a.amount == b.amount
-}
-
 pub spec fn pays_each_bill_once(items: [AssessedReceipt]) -> Bool {
   every later in 0..items.size, earlier in 0..later {
     if is_same_bill(items[earlier].receipt, items[later].receipt) {
@@ -433,28 +309,10 @@ pub spec fn pays_each_bill_once(items: [AssessedReceipt]) -> Bool {
   }
 }
 
-// An "other" receipt without a number, for a hotel bill's amount, from check-in to check-out.
-pub spec fn is_slip_for_stay(slip: Receipt, bill: Receipt) -> Bool {
-  slip.expense == :other
-    and spelling(slip.number) == ""
-    and spelling(slip.merchant) == spelling(bill.merchant)
-    and slip.currency == bill.currency
-    and slip.amount == bill.amount
-    and bill.expense is :hotel(nights, _)
-    and 0 <= slip.date.day_number() - bill.date.day_number() <= nights
-}
-
 pub spec fn pays_no_hotel_slip(items: [AssessedReceipt]) -> Bool {
   every slip in items, bill in items {
     if is_slip_for_stay(slip.receipt, bill.receipt) { slip.verdict.approved == 0 }
   }
-}
-
-// Says that `twin` shows a journey, a meal, a stay or a hotel's breakfast that `paid` doesn't.
-pub spec fn shows_more(twin: Receipt, paid: Receipt) -> Bool {
-  (twin.expense != :other and paid.expense == :other)
-    or (twin.expense is :meal(_) | :hotel(_, _) and paid.expense is :ticket(_))
-    or (twin.expense is :hotel(_, true) and paid.expense is not :hotel(_, true))
 }
 
 // Two receipts that look alike can be for different purchases only if two printed numbers say so.
@@ -494,41 +352,6 @@ pub spec fn lists_each_receipt(
   items.size == receipts.size and every i, item in items {
     item.receipt == receipts[i]
       and (item.receipt.currency != currency or item.verdict.claimed == item.receipt.amount)
-  }
-}
-
-pub spec fn has_begun(rate: ExchangeRate, currency: Str, date: Date) -> Bool {
-  rate.currency == currency and rate.since <= date
-}
-
-// Says that `rate` is the currency's latest on or before `date`, or is tied for that.
-pub spec fn is_in_force(
-  rate: ExchangeRate,
-  currency: Str,
-  date: Date,
-  rates: [ExchangeRate],
-) -> Bool {
-  has_begun(rate, currency, date) and every other in rates {
-    if has_begun(other, currency, date) { other.since <= rate.since }
-  }
-}
-
-// This is rounded, and a half goes up.
-pub spec fn worth(amount: Int, rate: ExchangeRate) -> Int {
-  (2 * amount * rate.home + rate.foreign) / (2 * rate.foreign)
-}
-
-// Says that `amount` is worth `converted` at the latest rate on or before its date.
-pub spec fn converts_to(
-  converted: Int,
-  amount: Int,
-  currency: Str,
-  date: Date,
-  rates: [ExchangeRate],
-) -> Bool {
-  opaque
-  any rate in rates {
-    is_in_force(rate, currency, date, rates) and converted == worth(amount, rate)
   }
 }
 

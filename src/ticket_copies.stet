@@ -5,7 +5,7 @@ must only panic explicitly
 part proofs/ticket_copies
 
 import ./receipts { Receipt }
-import ./rules { share_a_journey }
+import ./terms { share_a_journey }
 
 // Tickets that only their journeys can tell apart have the same number in `batches`. For each, this
 // gives the index of the first assessed one in its batch that it shares a journey with. If there's

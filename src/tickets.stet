@@ -4,11 +4,12 @@ must only panic explicitly
 
 part proofs/tickets
 
-import ./due { Charge, Route, Share, direct_fare, pays_tickets, spread }
+import ./due { Charge, Route, direct_fare, pays_tickets }
 import ./itinerary { Stop }
 import ./journeys { Coverage, DirectFares, are_moves_of, coverage_of, covers, moves_of }
 import ./problem { Problem }
 import ./receipts { AssessedReceipt, Receipt, only_cut, standing }
+import ./terms { Share, spread }
 import ./valid { are_journeys, name_journeys }
 import ./verdict { Amount, Verdict, even_share, first_shares }
 

@@ -8,7 +8,8 @@ import ./due { tip_of, tips_of }
 import ./exchange { Exchange, ExchangeRate }
 import ./problem { Problem }
 import ./receipts { AssessedReceipt, Receipt, only_cut }
-import ./rules { converts_each_receipt, converts_to, is_in_force, lists_each_receipt, worth }
+import ./rules { converts_each_receipt, lists_each_receipt }
+import ./terms { converts_to, worth }
 import ./valid {
   can_convert, equal_rates_agree, has_exchange_rate, has_safe_amounts, include_their_tips, is_safe,
 }

@@ -2,12 +2,11 @@
 
 must only panic explicitly
 
-import ./due { spelling }
 import ./itinerary { TravelDay }
 import ./names { plain_spelling }
 import ./policy { Percent, Policy, Rates }
 import ./problem { Problem }
-import ./rules { namesakes, rates_of }
+import ./terms { namesakes, rates_of, spelling }
 import ./valid { has_rates }
 
 // The policy as it applies to one trip. Matching a name is slow, so it's done once for each place.

@@ -9,7 +9,7 @@ import ./journeys { DirectFare }
 import ./meals { DatedMeal }
 import ./policy { Policy, Rates }
 import ./receipts { Receipt }
-import ./rules { converts_to, day_trip_stop, is_in_force, is_personal_stop, rates_of, worth }
+import ./terms { converts_to, day_trip_stop, is_in_force, is_personal_stop, rates_of, worth }
 
 pub spec fn has_rates(place: Str, policy: Policy) -> Bool { rates_of(place, policy) is not none }
 

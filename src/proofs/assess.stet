@@ -20,7 +20,7 @@ proof fn days_keep_the_rules(
 
   itinerary.side_trips_are_not_business(stops)
   prove every day in allowances, kind: Meal {
-    rules.is_business_day(day.date, stops) or day.part(kind).approved == 0
+    terms.is_business_day(day.date, stops) or day.part(kind).approved == 0
   }
 }
 
@@ -91,7 +91,7 @@ proof fn receipts_keep_the_rules(
   claim rules.converts_each_receipt(items, policy.currency, rates)
   claim rules.pays_no_copy(items) and rules.pays_each_bill_once(items)
   claim rules.pays_no_journey_twice(items)
-  claim due.refuses_copies(items, due.filings(trip.receipts, trip.stops))
+  claim due.refuses_copies(items, terms.filings(trip.receipts, trip.stops))
   claim rules.pays_no_disguise(items, trip.receipts) and rules.pays_no_hotel_slip(items)
   claim rules.pays_no_stray_receipt(items, trip.stops)
   claim due.charges(items, trip.receipts, trip.stops) == charges
@@ -109,11 +109,12 @@ proof fn receipts_keep_the_rules(
 
 proof fn filings_agree(handed_in: [Receipt], days: [TravelDay], stops: [Stop]) {
   require itinerary.are_days_of(days, stops)
-  claim duplicates.filings_of(handed_in, days) == due.filings(handed_in, stops)
+  claim duplicates.filings_of(handed_in, days) == terms.filings(handed_in, stops)
 
   itinerary.finds_business_days(days, stops)
   prove every i, receipt in handed_in {
-    duplicates.filings_of(handed_in, days)[i].is_for_business == due.is_for_business(receipt, stops)
+    duplicates.filings_of(handed_in, days)[i].is_for_business
+      == terms.is_for_business(receipt, stops)
   } by {
     if receipt.expense is :hotel(nights, _) {
       itinerary.finds_business_nights(days, stops, receipt.date, nights)
@@ -124,7 +125,7 @@ proof fn filings_agree(handed_in: [Receipt], days: [TravelDay], stops: [Stop]) {
 spec fn meals_ask_for(charges: [due.Charge], items: [AssessedReceipt]) -> Bool {
   opaque
   every meal: DatedMeal {
-    due.spent_on(meal, charges) == due.paid_by_receipts(meal, items)
+    due.spent_on(meal, charges) == terms.paid_by_receipts(meal, items)
   }
 }
 
@@ -189,8 +190,8 @@ proof fn meals_keep_the_rules(
   }
 
   prove every i in 1..days.size, item in items {
-    if rules.is_spent_on(:business, days[i - 1].date.day_number(), trip.stops)
-        and rules.hotel_pays_for_breakfast(item, days[i].date) {
+    if terms.is_spent_on(:business, days[i - 1].date.day_number(), trip.stops)
+        and terms.hotel_pays_for_breakfast(item, days[i].date) {
       provided.has(DatedMeal { date: days[i].date, meal: :breakfast })
     }
   }

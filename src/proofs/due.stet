@@ -23,7 +23,7 @@ pub proof fn copies_keep_the_rules(items: [AssessedReceipt], receipts: [Receipt]
   prove every i, one in items, j, other in items {
     if i != j
         and not has_number(one.receipt)
-        and rules.are_overlapping_tickets(one.receipt, other.receipt) {
+        and terms.are_overlapping_tickets(one.receipt, other.receipt) {
       one.verdict.approved == 0 or other.verdict.approved == 0
     }
   } by {
@@ -59,7 +59,7 @@ proof fn one_is_a_copy(a: Int, b: Int, all: [Filing]) {
 proof fn one_ticket_is_a_copy(slip: Int, twin: Int, all: [Filing]) {
   require 0 <= slip < all.size, 0 <= twin < all.size, slip != twin
   require not has_number(all[slip].receipt), not all[slip].is_for_business
-  require rules.are_overlapping_tickets(all[slip].receipt, all[twin].receipt)
+  require terms.are_overlapping_tickets(all[slip].receipt, all[twin].receipt)
   claim is_copy(slip, all) or is_copy(twin, all)
 
   if not has_number(all[twin].receipt) { return }

@@ -4,7 +4,7 @@ part of duplicates
 
 spec fn give_the_order(ranks: [Rank], filings: [Filing]) -> Bool {
   ranks.size == filings.size and every a in 0..ranks.size, b in 0..ranks.size {
-    due.outranks(a, b, filings) == (ranks[a] > ranks[b] or (ranks[a] == ranks[b] and a < b))
+    terms.outranks(a, b, filings) == (ranks[a] > ranks[b] or (ranks[a] == ranks[b] and a < b))
   }
 }
 
@@ -14,7 +14,7 @@ proof fn ranks_agree(ranks: [Rank], filings: [Filing]) {
     ranks[i].detail == detail(filing.receipt.expense)
       and ranks[i].is_for_business == filing.is_for_business
       and ranks[i].earliness == -filing.receipt.date.day_number()
-      and ranks[i].has_number == due.has_number(filing.receipt)
+      and ranks[i].has_number == terms.has_number(filing.receipt)
   }
 
   claim give_the_order(ranks, filings)
@@ -24,7 +24,7 @@ proof fn ranks_agree(ranks: [Rank], filings: [Filing]) {
 spec fn stand_in(at: Int, bills: [Size], filings: [Filing]) -> Int {
   require 0 <= at < filings.size, bills.size == filings.size
 
-  if due.has_number(filings[at].receipt) { at } else { bills[at] }
+  if terms.has_number(filings[at].receipt) { at } else { bills[at] }
 }
 
 // Says that receipts which look alike have one entry in `bills`, and that a slip goes with it.
@@ -32,14 +32,14 @@ spec fn are_bills_for(bills: [Size], filings: [Filing]) -> Bool {
   count = filings.size
   bills.size == count
     and (every i, bill in bills {
-      bill < count and due.looks_like(filings[bill].receipt, filings[i].receipt)
+      bill < count and terms.looks_like(filings[bill].receipt, filings[i].receipt)
     })
     and (every a in 0..count, b in 0..count {
-      if due.looks_like(filings[a].receipt, filings[b].receipt) { bills[a] == bills[b] }
+      if terms.looks_like(filings[a].receipt, filings[b].receipt) { bills[a] == bills[b] }
     })
     and every a in 0..count, b in 0..count {
-      due.goes_with(a, b, filings)
-        == (due.has_number(filings[b].receipt) and b == stand_in(a, bills, filings))
+      terms.goes_with(a, b, filings)
+        == (terms.has_number(filings[b].receipt) and b == stand_in(a, bills, filings))
     }
 }
 
@@ -57,7 +57,7 @@ proof fn slips_find_their_bills(
   require every i, best in bills { is_best(best, by_date[i], by_date, slips_last, count) }
   require every i, rank in ranks {
     rank.detail >= 0
-      and if due.has_number(filings[i].receipt) {
+      and if terms.has_number(filings[i].receipt) {
         slips_last[i] == rank
       } else {
         slips_last[i].detail < 0
@@ -65,7 +65,7 @@ proof fn slips_find_their_bills(
   }
 
   require every a in 0..count, b in 0..count {
-    (by_date[a] == by_date[b]) == due.looks_like(filings[a].receipt, filings[b].receipt)
+    (by_date[a] == by_date[b]) == terms.looks_like(filings[a].receipt, filings[b].receipt)
   }
 
   claim are_bills_for(bills, filings)
@@ -84,12 +84,14 @@ proof fn purchases_agree(
   require every a in 0..count, b in 0..count {
     (one, other) = (filings[a].receipt, filings[b].receipt)
     (printed[a] == printed[b])
-      == (rules.is_same_bill(one, other)
-        or (not due.has_number(one) and not due.has_number(other) and due.looks_like(one, other)))
+      == (terms.is_same_bill(one, other)
+        or (not terms.has_number(one)
+          and not terms.has_number(other)
+          and terms.looks_like(one, other)))
   }
 
   claim every a in 0..count, b in 0..count {
-    due.are_one_purchase(a, b, filings) == (purchases[a] == purchases[b])
+    terms.are_one_purchase(a, b, filings) == (purchases[a] == purchases[b])
   }
 }
 
@@ -104,16 +106,16 @@ proof fn best_are_not_outranked(
   require leaders.size == count, purchases.size == count, give_the_order(ranks, filings)
   require every i, best in leaders { is_best(best, purchases[i], purchases, ranks, count) }
   require every a in 0..count, b in 0..count {
-    due.are_one_purchase(a, b, filings) == (purchases[a] == purchases[b])
+    terms.are_one_purchase(a, b, filings) == (purchases[a] == purchases[b])
   }
 
-  claim every i, best in leaders { (best != i) == due.is_outranked(i, filings) }
+  claim every i, best in leaders { (best != i) == terms.is_outranked(i, filings) }
 }
 
 spec fn are_stays_for(stays: [Size?], filings: [Filing]) -> Bool {
   stays.size == filings.size and every i, stay in stays {
-    (stay is not none) == due.is_hotel_slip(i, filings)
-      and if stay is some(bill) { due.outranks(bill, i, filings) }
+    (stay is not none) == terms.is_hotel_slip(i, filings)
+      and if stay is some(bill) { terms.outranks(bill, i, filings) }
   }
 }
 
@@ -123,7 +125,7 @@ proof fn stays_agree(stays: [Size?], entries: [Entry], filings: [Filing]) {
   require entries.size == count, stays.size == count
   require every i, stay in stays { hotel_slips.is_stay_for(stay, entries[i], entries) }
   require every a in 0..count, b in 0..count {
-    entries[a].covers(entries[b]) == rules.is_slip_for_stay(filings[b].receipt, filings[a].receipt)
+    entries[a].covers(entries[b]) == terms.is_slip_for_stay(filings[b].receipt, filings[a].receipt)
   }
 
   claim are_stays_for(stays, filings)
@@ -132,10 +134,10 @@ proof fn stays_agree(stays: [Size?], entries: [Entry], filings: [Filing]) {
 spec fn are_batches_for(batches: [Size?], filings: [Filing]) -> Bool {
   count = filings.size
   batches.size == count
-    and (every i, batch in batches { (batch is not none) == due.goes_by_journeys(i, filings) })
+    and (every i, batch in batches { (batch is not none) == terms.goes_by_journeys(i, filings) })
     and every a in 0..count, b in 0..count {
       if batches[b] is not none and filings[a].receipt.expense is :ticket(_) {
-        (batches[a] == batches[b]) == due.looks_like(filings[a].receipt, filings[b].receipt)
+        (batches[a] == batches[b]) == terms.looks_like(filings[a].receipt, filings[b].receipt)
       }
     }
 }
@@ -154,12 +156,12 @@ proof fn batches_agree(
   require give_the_order(ranks, filings), are_bills_for(bills, filings)
   require every i, best in leaders { is_best(best, purchases[i], purchases, ranks, count) }
   require every a in 0..count, b in 0..count {
-    due.are_one_purchase(a, b, filings) == (purchases[a] == purchases[b])
+    terms.are_one_purchase(a, b, filings) == (purchases[a] == purchases[b])
   }
 
   require every i, purchase in purchases {
     (purchase.mark is :date(_)) == every other in filings {
-      if due.looks_like(other.receipt, filings[i].receipt) { not due.has_number(other.receipt) }
+      if terms.looks_like(other.receipt, filings[i].receipt) { not terms.has_number(other.receipt) }
     }
   }
 
@@ -174,12 +176,12 @@ proof fn batches_agree(
 
   prove every a in 0..count, b in 0..count {
     if purchases[b].mark is :date(_) {
-      (purchases[a] == purchases[b]) == due.looks_like(filings[a].receipt, filings[b].receipt)
+      (purchases[a] == purchases[b]) == terms.looks_like(filings[a].receipt, filings[b].receipt)
     }
   }
 
   prove every a in 0..count, b in 0..count {
-    if purchases[a] == purchases[b] { not due.outranks(a, leaders[b], filings) }
+    if purchases[a] == purchases[b] { not terms.outranks(a, leaders[b], filings) }
   }
 }
 
@@ -194,7 +196,7 @@ proof fn firsts_agree(
   require every i, filing in filings { filing.receipt == receipts[i] }
   require are_batches_for(batches, filings), ticket_copies.are_firsts(firsts, receipts, batches)
   claim every i in 0..count {
-    if due.goes_by_journeys(i, filings) { (firsts[i] != i) == due.repeats_a_ticket(i, filings) }
+    if terms.goes_by_journeys(i, filings) { (firsts[i] != i) == terms.repeats_a_ticket(i, filings) }
   }
 
   if count == 0 { return }
@@ -216,11 +218,11 @@ proof fn originals_agree(
   require originals.size == count, leaders.size == count, purchases.size == count
   require give_the_order(ranks, filings), are_stays_for(stays, filings)
   require every i, best in leaders { is_best(best, purchases[i], purchases, ranks, count) }
-  require every i, best in leaders { (best != i) == due.is_outranked(i, filings) }
+  require every i, best in leaders { (best != i) == terms.is_outranked(i, filings) }
   require firsts.size == count
   require every i, original in originals {
-    if due.goes_by_journeys(i, filings) {
-      original == firsts[i] and (firsts[i] != i) == due.repeats_a_ticket(i, filings)
+    if terms.goes_by_journeys(i, filings) {
+      original == firsts[i] and (firsts[i] != i) == terms.repeats_a_ticket(i, filings)
     } else {
       original == leaders[stays[i] else i]
     }

@@ -32,7 +32,7 @@ proof fn capped_have_fares(coverage: [Coverage], route: Route) {
 
 proof fn shares_are_even(bill: Charge, journeys: [Int], stops: [Stop]) {
   require bill.amount >= 0,
-    bill.expense is :ticket(named) and journeys == due.priced_journeys(named, stops).sorted()
+    bill.expense is :ticket(named) and journeys == terms.priced_journeys(named, stops).sorted()
 
   spec (shares, count) = (spread(bill.expense, bill.amount, stops), journeys.size)
 
