@@ -16,6 +16,7 @@ import ./src/meal_receipts
 import ./src/meals { DatedMeal, Meal, PaidMeals }
 import ./src/policy { Policy }
 import ./src/problem { Problem }
+import ./src/proofs/due_keeps_rules
 import ./src/receipts { AssessedReceipt, Receipt }
 import ./src/rules
 import ./src/terms
@@ -229,7 +230,7 @@ export fn assess(trip: Trip, policy: Policy, exchange_rates: [ExchangeRate]) -> 
     trip,
     policy,
   )
-  proof due.meals_keep_their_caps(
+  proof due_keeps_rules.meals_keep_their_caps(
     allowances,
     items,
     receipts.standing(admitted),
@@ -238,8 +239,8 @@ export fn assess(trip: Trip, policy: Policy, exchange_rates: [ExchangeRate]) -> 
     trip.stops,
     policy,
   )
-  proof due.hotels_keep_the_rules(allowances, items, trip.receipts, trip.stops, policy)
-  proof due.tickets_keep_the_rules(items, trip.receipts, route_of(trip))
+  proof due_keeps_rules.hotels_keep_the_rules(allowances, items, trip.receipts, trip.stops, policy)
+  proof due_keeps_rules.tickets_keep_the_rules(items, trip.receipts, route_of(trip))
   proof receipts_fit(items)
   proof allowances_fit(allowances, trip.stops, policy)
 

@@ -1,7 +1,7 @@
 // What the company owes for a trip, as README.md and NOTES.md define it. `assess` is proved to pay
 // exactly this. Nothing here runs.
 
-part proofs/due, proofs/detours
+part proofs/due
 
 import time { Date }
 import ./allowances { Allowance }
@@ -11,15 +11,11 @@ import ./journeys { DirectFare }
 import ./meals { DatedMeal, Meal }
 import ./policy { Policy }
 import ./receipts { AssessedReceipt, Expense, Receipt }
-import ./rules { Span }
 import ./terms {
-  Filing, Share, Stretch, filings, goes_straight, goes_with, has_number, hotel_cap_in,
-  hotel_pays_for_breakfast, is_bill_for, is_business_day, is_copy, is_in_force, is_partial_day,
-  is_same_bill, is_spent_on, looks_like, meal_cap_in, outranks, paid_by_receipts, shows_more,
+  Filing, Share, Stretch, filings, goes_straight, hotel_cap_in, hotel_pays_for_breakfast,
+  is_business_day, is_copy, is_in_force, is_partial_day, is_spent_on, meal_cap_in, paid_by_receipts,
   spread, stretch_around, tip_cap_in, worth,
 }
-import ./valid
-import ./verdict { Amount }
 
 pub spec fn refuses_copies(items: [AssessedReceipt], filings: [Filing]) -> Bool {
   every i, item in items {

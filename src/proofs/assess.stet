@@ -104,7 +104,7 @@ proof fn receipts_keep_the_rules(
   itinerary.side_trips_are_not_business(trip.stops)
   prove screened.map(item => item.receipt) == trip.receipts
   filings_agree(trip.receipts, days, trip.stops)
-  due.copies_keep_the_rules(items, trip.receipts, trip.stops)
+  due_keeps_rules.copies_keep_the_rules(items, trip.receipts, trip.stops)
 }
 
 proof fn filings_agree(handed_in: [Receipt], days: [TravelDay], stops: [Stop]) {

@@ -1,215 +1,65 @@
-// Shows that paying what is due keeps the rules on copies and on hotels.
+// Lemmas about what a ticket is owed.
 
 part of due
 
-pub proof fn copies_keep_the_rules(items: [AssessedReceipt], receipts: [Receipt], stops: [Stop]) {
-  require items.size == receipts.size, every i, item in items { item.receipt == receipts[i] }
-  require refuses_copies(items, filings(receipts, stops))
-  claim rules.pays_no_copy(items) and rules.pays_each_bill_once(items)
-  claim rules.pays_no_disguise(items, receipts) and rules.pays_no_hotel_slip(items)
-  claim rules.pays_no_journey_twice(items)
-
-  spec all = filings(receipts, stops)
-  prove every later in 0..items.size, earlier in 0..later {
-    if is_same_bill(items[earlier].receipt, items[later].receipt)
-        or rules.is_same_purchase(items[earlier].receipt, items[later].receipt) {
-      items[earlier].verdict.approved == 0 or items[later].verdict.approved == 0
-    }
-  } by {
-    one_is_a_copy(earlier, later, all)
+pub proof fn finds_its_detour(detour: Stretch, route: Route) {
+  require detour.is_detour(route.stops)
+  claim every journey: Int {
+    if detour.has(journey) { route.owed(journey) == route.owed_within(detour, journey) }
   }
 
-  no_disguise_is_paid(items, receipts, all)
-  prove every i, one in items, j, other in items {
-    if i != j
-        and not has_number(one.receipt)
-        and terms.are_overlapping_tickets(one.receipt, other.receipt) {
-      one.verdict.approved == 0 or other.verdict.approved == 0
-    }
-  } by {
-    one_ticket_is_a_copy(i, j, all)
+  // Detours never overlap.
+  prove every journey: Int {
+    if detour.has(journey) { stretch_around(journey, route.stops) == detour }
   }
 }
 
-proof fn no_disguise_is_paid(items: [AssessedReceipt], receipts: [Receipt], all: [Filing]) {
-  require items.size == receipts.size, all.size == receipts.size, refuses_copies(items, all)
-  require every i, receipt in receipts { items[i].receipt == receipt and all[i].receipt == receipt }
-  claim rules.pays_no_disguise(items, receipts)
-
-  prove every paid, item in items, i, twin in receipts {
-    if item.verdict.approved > 0
-        and (looks_like(twin, item.receipt) or is_same_bill(twin, item.receipt))
-        and shows_more(twin, item.receipt) {
-      rules.may_be_apart(item.receipt, twin, receipts)
-    }
-  } by {
-    disguise_is_a_copy(paid, i, receipts, all)
+spec fn have_same_tickets(bills: [Charge], others: [Charge]) -> Bool {
+  bills.size == others.size and every i, bill in bills {
+    bill.expense == others[i].expense and (bill.expense is not :ticket(_) or bill == others[i])
   }
 }
 
-proof fn one_is_a_copy(a: Int, b: Int, all: [Filing]) {
-  require 0 <= a < all.size, 0 <= b < all.size, a != b
-
-  spec (one, other) = (all[a].receipt, all[b].receipt)
-  claim if is_same_bill(one, other) or rules.is_same_purchase(one, other) {
-    is_copy(a, all) or is_copy(b, all)
-  }
-}
-
-proof fn one_ticket_is_a_copy(slip: Int, twin: Int, all: [Filing]) {
-  require 0 <= slip < all.size, 0 <= twin < all.size, slip != twin
-  require not has_number(all[slip].receipt), not all[slip].is_for_business
-  require terms.are_overlapping_tickets(all[slip].receipt, all[twin].receipt)
-  claim is_copy(slip, all) or is_copy(twin, all)
-
-  if not has_number(all[twin].receipt) { return }
-  best = best_bill(all[slip].receipt, twin, all, all.size)
-  prove goes_with(slip, best, all) and goes_with(best, best, all)
-}
-
-proof fn disguise_is_a_copy(paid: Int, twin: Int, receipts: [Receipt], all: [Filing]) {
-  require 0 <= paid < all.size, 0 <= twin < all.size, all.size == receipts.size
-  require every i, receipt in receipts { all[i].receipt == receipt }
-
-  spec (plain, full) = (receipts[paid], receipts[twin])
-
-  require looks_like(full, plain) or is_same_bill(full, plain), shows_more(full, plain)
-
-  claim is_copy(paid, all) or rules.may_be_apart(plain, full, receipts)
-
-  // Two slips, or two bills with one number, are one purchase. Two numbers tell them apart.
-  if has_number(plain) == has_number(full) { return }
-
-  // Just one of the two is a slip, and there's a best bill for it to go with.
-  slip = if has_number(plain) { twin } else { paid }
-  bill = if has_number(plain) { paid } else { twin }
-  best = best_bill(receipts[slip], bill, all, all.size)
-  prove goes_with(slip, best, all) and goes_with(best, best, all) and goes_with(bill, bill, all)
-}
-
-// Finds the best bill for a slip, among `known` and the first `count` receipts.
-spec fn best_bill(slip: Receipt, known: Int, all: [Filing], count: Int) -> Int {
-  require 0 <= count <= all.size, 0 <= known < all.size, is_bill_for(all[known].receipt, slip)
-  claim 0 <= result < all.size and is_bill_for(all[result].receipt, slip)
-  claim every i in 0..count {
-    if is_bill_for(all[i].receipt, slip) { not outranks(i, result, all) }
-  }
-
-  if count == 0 { return known }
-  best = best_bill(slip, known, all, count - 1)
-  at = count - 1
-  if is_bill_for(all[at].receipt, slip) and outranks(at, best, all) { at } else { best }
-}
-
-pub proof fn hotels_keep_the_rules(
-  allowances: [Allowance],
-  items: [AssessedReceipt],
-  receipts: [Receipt],
-  stops: [Stop],
-  policy: Policy,
-) {
-  require pays_hotels(items, charges(items, receipts, stops), nights(allowances, stops, policy))
-
-  spec bills = charges(items, receipts, stops)
-  spec all_nights = nights(allowances, stops, policy)
-
-  claim rules.keeps_hotel_caps(allowances, items, stops, policy)
-  claim rules.pays_only_business_nights(allowances, items, stops)
-
-  prove every span: Span { span.paid(items) <= span.caps(allowances, stops, policy) } by {
-    paid_within(span, items, bills, all_nights, items.size)
-  }
-
-  prove every i, item in items {
-    for_stay(bills[i], bills[..i], all_nights)
-      <= rules.price_of_business_nights(item, allowances, stops)
-  } by {
-    paid_by_the_night(item, bills[i], bills[..i], allowances, stops, policy)
-  }
-}
-
-// How much of a night's cap the bills use, if it's in the span.
-spec fn used(span: Span, night: Night, bills: [Charge]) -> Int {
-  if span.has(night.number) { night.cap - cap_left(night, bills) } else { 0 }
-}
-
-proof fn paid_within(
-  span: Span,
+// What a ticket is owed doesn't depend on receipts of any other kind.
+pub proof fn only_tickets_count(
   items: [AssessedReceipt],
   bills: [Charge],
-  nights: [Night],
-  count: Int,
+  others: [Charge],
+  route: Route,
 ) {
-  require 0 <= count <= items.size, pays_hotels(items, bills, nights)
-  require every night in nights { night.cap >= 0 }
-  require every i, item in items {
-    bills[i].expense == item.receipt.expense and bills[i].date == item.receipt.date
+  require pays_tickets(items, bills, route), have_same_tickets(bills, others)
+  claim pays_tickets(items, others, route)
+
+  prove every i, bill in bills {
+    spread(bill.expense, bill.amount, route.stops)
+      == spread(others[i].expense, others[i].amount, route.stops)
   }
 
-  claim span.paid(items[..count]) <= nights.sum(night => used(span, night, bills[..count]))
-
-  if count == 0 { return }
-  at = count - 1
-  paid_within(span, items, bills, nights, at)
-  prove every night in nights {
-    used(span, night, bills[..count])
-      == used(span, night, bills[..at])
-        + if span.has(night.number) {
-          min(share(bills[at], night.number), cap_left(night, bills[..at]))
-        } else {
-          0
-        }
-  }
-
-  if span.has_stay(items[at].receipt) {
-    prove every night in nights {
-      span.has(night.number) or share(bills[at], night.number) == 0
-    }
-
-    prove nights.sum(night => used(span, night, bills[..count]))
-      == nights.sum(night => used(span, night, bills[..at]))
-        + for_stay(bills[at], bills[..at], nights)
-  } else {
-    sum_le(
-      nights,
-      night => used(span, night, bills[..at]),
-      night => used(span, night, bills[..count]),
+  prove every i, bill in bills {
+    route.for_shares(spread(bill.expense, bill.amount, route.stops), bills[..i])
+      == route.for_shares(spread(bill.expense, bill.amount, route.stops), others[..i])
+  } by {
+    same_fares_pay_the_same(
+      spread(bill.expense, bill.amount, route.stops),
+      bills[..i],
+      others[..i],
+      route,
     )
   }
 }
 
-proof fn paid_by_the_night(
-  item: AssessedReceipt,
-  bill: Charge,
-  earlier: [Charge],
-  allowances: [Allowance],
-  stops: [Stop],
-  policy: Policy,
-) {
-  require bill.expense == item.receipt.expense, bill.date == item.receipt.date
-  require bill.amount <= item.verdict.claimed
-  claim for_stay(bill, earlier, nights(allowances, stops, policy))
-    <= rules.price_of_business_nights(item, allowances, stops)
-
-  last = allowances.last() else return
-  paid_by_the_night(item, bill, earlier, allowances[..allowances.size - 1], stops, policy)
-  :hotel(count, _) = bill.expense else return
-  prove share(bill, last.date.day_number()) <= (item.verdict.claimed + count - 1) / count
+spec fn ask_the_same(bills: [Charge], others: [Charge], route: Route) -> Bool {
+  every first: Int {
+    bills.sum(bill => route.asked(first, spread(bill.expense, bill.amount, route.stops)))
+      == others.sum(bill => route.asked(first, spread(bill.expense, bill.amount, route.stops)))
+  }
 }
 
-pub proof fn meals_keep_their_caps(
-  allowances: [Allowance],
-  items: [AssessedReceipt],
-  charges: [Charge],
-  stated: [Amount],
-  hosted: [DatedMeal],
-  stops: [Stop],
-  policy: Policy,
-) {
-  spec tips = tips_within(charges, stated)
+proof fn same_fares_pay_the_same(shares: [Share], bills: [Charge], others: [Charge], route: Route) {
+  require ask_the_same(bills, others, route)
+  claim route.for_shares(shares, bills) == route.for_shares(shares, others)
 
-  require pays_meals(allowances, items, charges, tips, hosted, stops, policy)
-
-  claim rules.keeps_meal_caps(allowances, items, policy)
-  claim tips_only_add(allowances, items, charges, tips, hosted, stops, policy)
+  if shares.size > 0 {
+    same_fares_pay_the_same(shares[..shares.size - 1], bills, others, route)
+  }
 }
