@@ -103,7 +103,7 @@ export fn assess(trip: Trip, policy: Policy, exchange_rates: [ExchangeRate]) -> 
   // A day that's spent only at personal stops earns no allowance.
   claim if succeeds { rules.pays_no_side_trip(result.allowances, trip.stops) }
 
-  // Meals and fares aren't paid on such a day, or on one outside the trip.
+  // Meals and "other" expenses aren't paid on such a day, or on one outside the trip.
   claim if succeeds { rules.pays_no_stray_receipt(result.receipts, trip.stops) }
 
   // A personal night isn't paid, and nor is one outside the trip.
@@ -168,7 +168,7 @@ export fn assess(trip: Trip, policy: Policy, exchange_rates: [ExchangeRate]) -> 
   claim if succeeds {
     charges = due.charges(result.receipts, trip.receipts, trip.stops)
     nights = due.nights(result.allowances, trip.stops, policy)
-    due.pays_fares(result.receipts, charges)
+    due.pays_other_expenses(result.receipts, charges)
       and due.pays_hotels(result.receipts, charges, nights)
       and due.pays_tickets(result.receipts, charges, route_of(trip))
       and due.pays_meals(

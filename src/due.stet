@@ -26,7 +26,7 @@ pub spec fn refuses_copies(items: [AssessedReceipt], filings: [Filing]) -> Bool 
 // What a receipt asks for before any cap.
 pub spec data Charge { expense: Expense, date: Date, amount: Int }
 
-// A copy asks for nothing. Nor does a meal or a fare that isn't from a business day.
+// A copy asks for nothing. Nor does a meal or an "other" expense that isn't from a business day.
 pub spec fn charges(items: [AssessedReceipt], receipts: [Receipt], stops: [Stop]) -> [Charge] {
   range_list(0, items.size).map(i => {
     item = items[i]
@@ -44,7 +44,7 @@ pub spec fn charges(items: [AssessedReceipt], receipts: [Receipt], stops: [Stop]
   })
 }
 
-pub spec fn pays_fares(items: [AssessedReceipt], charges: [Charge]) -> Bool {
+pub spec fn pays_other_expenses(items: [AssessedReceipt], charges: [Charge]) -> Bool {
   items.size == charges.size and every i, item in items {
     if item.receipt.expense == :other { item.verdict.approved == charges[i].amount }
   }

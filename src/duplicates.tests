@@ -60,7 +60,7 @@ test "a receipt that differs in any detail is another purchase" {
   expect originals([bill, other]) == [none, none]
 }
 
-test "a slip without a number is a copy of a numbered bill, before or after it" {
+test "a receipt without a number is a copy of a numbered bill, before or after it" {
   expect originals([numbered(""), numbered("A7"), numbered("A8"), numbered(" ")])
     == [1, none, none, 1]
 }
@@ -71,7 +71,7 @@ test "every copy points to the one that says what it's for, with or without a nu
   expect originals([numbered("A7"), dinner(""), numbered("A7"), numbered("")]) == [1, none, 1, 1]
 }
 
-test "a slip takes the place of one bill at most, and of none if a bill says as much" {
+test "an unnumbered receipt takes the place of one bill at most, and of none if a bill says as much" {
   expect originals([numbered("A7"), numbered("A8"), dinner("")]) == [2, none, none]
   expect originals([numbered("A7"), dinner("A8"), dinner("")]) == [none, none, 1]
 }
@@ -98,7 +98,7 @@ test "the copy that says the most is assessed, whatever its date" {
   expect originals([dated(5, numbered("A7")), dated(9, dinner("A7"))]) == [1, none]
 }
 
-test "a slip goes with a bill of its own date, and so with that bill's other copies" {
+test "an unnumbered receipt goes with a bill of its own date, and so with its other copies" {
   (bill, slip) = (numbered("A7"), numbered(""))
   expect originals([dated(5, bill), dated(7, bill), dated(7, slip), dated(6, slip)])
     == [none, 0, 0, none]

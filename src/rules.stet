@@ -10,10 +10,10 @@ import ./meals { DatedMeal, Meal }
 import ./policy { Policy }
 import ./receipts { AssessedReceipt, Expense, Receipt }
 import ./terms {
-  Share, Stretch, are_overlapping_tickets, converts_to, day_trip_stop, goes_somewhere, hotel_cap_in,
-  hotel_pays_for_breakfast, is_business_day, is_partial_day, is_same_bill, is_slip_for_stay,
-  is_spent_on, looks_like, meal_cap_in, paid_by_receipts, rates_of, share_a_journey, shows_more,
-  spelling, spread, tip_cap_in,
+  Share, Stretch, are_overlapping_tickets, converts_to, day_trip_stop, goes_somewhere, has_number,
+  hotel_cap_in, hotel_pays_for_breakfast, is_business_day, is_partial_day, is_slip_for_stay,
+  is_spent_on, match_by_date, match_by_number, meal_cap_in, paid_by_receipts, rates_of,
+  share_a_journey, shows_more, spelling, spread, tip_cap_in,
 }
 
 pub spec fn lists_each_day_once(allowances: [Allowance], stops: [Stop]) -> Bool {
@@ -269,12 +269,14 @@ pub spec fn pays_no_excursion(items: [AssessedReceipt], stops: [Stop]) -> Bool {
 spec fn are_separate_tickets(a: Receipt, b: Receipt) -> Bool {
   a.expense is :ticket(_)
     and b.expense is :ticket(_)
-    and spelling(a.number) == ""
-    and spelling(b.number) == ""
+    and not has_number(a)
+    and not has_number(b)
     and not share_a_journey(a.expense, b.expense)
 }
 
-pub spec fn is_same_purchase(a: Receipt, b: Receipt) -> Bool {
+// They have the same date, payment and number, character for character, and aren't separate
+// tickets.
+pub spec fn match_exactly(a: Receipt, b: Receipt) -> Bool {
   a.merchant == b.merchant
     and a.number == b.number
     and a.date == b.date
@@ -285,7 +287,7 @@ pub spec fn is_same_purchase(a: Receipt, b: Receipt) -> Bool {
 
 pub spec fn pays_no_copy(items: [AssessedReceipt]) -> Bool {
   every later in 0..items.size, earlier in 0..later {
-    if is_same_purchase(items[earlier].receipt, items[later].receipt) {
+    if match_exactly(items[earlier].receipt, items[later].receipt) {
       items[earlier].verdict.approved == 0 or items[later].verdict.approved == 0
     }
   }
@@ -294,7 +296,7 @@ pub spec fn pays_no_copy(items: [AssessedReceipt]) -> Bool {
 pub spec fn pays_no_journey_twice(items: [AssessedReceipt]) -> Bool {
   every i, one in items, j, other in items {
     if i != j
-        and spelling(one.receipt.number) == ""
+        and not has_number(one.receipt)
         and are_overlapping_tickets(one.receipt, other.receipt) {
       one.verdict.approved == 0 or other.verdict.approved == 0
     }
@@ -303,7 +305,7 @@ pub spec fn pays_no_journey_twice(items: [AssessedReceipt]) -> Bool {
 
 pub spec fn pays_each_bill_once(items: [AssessedReceipt]) -> Bool {
   every later in 0..items.size, earlier in 0..later {
-    if is_same_bill(items[earlier].receipt, items[later].receipt) {
+    if match_by_number(items[earlier].receipt, items[later].receipt) {
       items[earlier].verdict.approved == 0 or items[later].verdict.approved == 0
     }
   }
@@ -315,12 +317,13 @@ pub spec fn pays_no_hotel_slip(items: [AssessedReceipt]) -> Bool {
   }
 }
 
-// Two receipts that look alike can be for different purchases only if two printed numbers say so.
+// Two receipts that match by date can be for different purchases only if two printed numbers say
+// so.
 pub spec fn may_be_apart(paid: Receipt, twin: Receipt, receipts: [Receipt]) -> Bool {
   opaque
   number = spelling(paid.number)
-  number != "" and spelling(twin.number) != number and any bill in receipts {
-    looks_like(bill, paid) and spelling(bill.number) != "" and spelling(bill.number) != number
+  has_number(paid) and spelling(twin.number) != number and any bill in receipts {
+    match_by_date(bill, paid) and has_number(bill) and spelling(bill.number) != number
   }
 }
 
@@ -329,7 +332,7 @@ pub spec fn may_be_apart(paid: Receipt, twin: Receipt, receipts: [Receipt]) -> B
 pub spec fn pays_no_disguise(items: [AssessedReceipt], receipts: [Receipt]) -> Bool {
   every item in items, twin in receipts {
     if item.verdict.approved > 0
-        and (looks_like(twin, item.receipt) or is_same_bill(twin, item.receipt))
+        and (match_by_date(twin, item.receipt) or match_by_number(twin, item.receipt))
         and shows_more(twin, item.receipt) {
       may_be_apart(item.receipt, twin, receipts)
     }

@@ -13,15 +13,15 @@ test "one bill isn't paid as two meals, or counted twice toward one" {
 }
 
 test "a dinner that's also handed in as another expense isn't paid beside its allowance" {
-  slip = Receipt { ..receipt(2, 9000), number: each("", "A7") }
-  assessment = in_paris([slip, receipt(2, 9000, :meal(:dinner))])
+  vaguer = Receipt { ..receipt(2, 9000), number: each("", "A7") }
+  assessment = in_paris([vaguer, receipt(2, 9000, :meal(:dinner))])
   expect outcomes(assessment) == [(0, [(:duplicate(1), 9000)]), (5000, [(:over_meal_cap, 4000)])]
   expect outcome(assessment.allowances[1].dinner) == (0, [(:paid_by_receipt, 3600)])
 }
 
 test "a copy that says less doesn't hide a hotel bill's cap or its breakfasts" {
-  slip = each(receipt(1, 90_000), hotel(1, 2, 90_000))
-  assessment = in_paris([slip, hotel(1, 2, 90_000, includes_breakfast: true)])
+  vaguer = each(receipt(1, 90_000), hotel(1, 2, 90_000))
+  assessment = in_paris([vaguer, hotel(1, 2, 90_000, includes_breakfast: true)])
   expect outcomes(assessment)
     == [(0, [(:duplicate(1), 90_000)]), (36_000, [(:over_hotel_cap, 54_000)])]
   expect assessment.allowances.map(day => day.breakfast.approved) == [900, 0, 0]

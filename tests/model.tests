@@ -14,7 +14,7 @@ import /src/verdict { Amount, Reason }
 
 // There are few choices of each thing, so that receipts often meet on one meal or one night.
 type Few = Int where 0 <= it <= 2
-type Kind = fare | meal(Meal) | hotel(extra_nights: Few, has_breakfast: Bool) | ticket(List<Int>)
+type Kind = other | meal(Meal) | hotel(extra_nights: Few, has_breakfast: Bool) | ticket(List<Int>)
 
 table Price | cents: Int {
   snack     | 301
@@ -143,10 +143,10 @@ fn Bill.meets(self, other: Bill) -> Bool {
 
 fn Bill.is_slip_for(self, stay: Bill) -> Bool {
   :hotel(extra, _) = stay.kind else return false
-  @kind == :fare and @number == 0 and stay.day <= @day <= stay.day + extra + 1
+  @kind == :other and @number == 0 and stay.day <= @day <= stay.day + extra + 1
 }
 
-// A slip has the number 0, and takes that of its own day's best bill that has one.
+// An unnumbered bill has the number 0, and takes that of its own day's best bill that has one.
 fn Model.true_number(self, at: Int, alike: [Size]) -> Int {
   if @bills[at].number != 0 { return @bills[at].number }
   for other in alike {
@@ -168,7 +168,7 @@ fn Model.alike(self, at: Int) -> List<Size> {
 
   alike.sorted_by(index => {
     bill = @bills[index]
-    vagueness = (bill.kind is not :hotel(_, true), bill.kind == :fare, bill.kind is :ticket(_))
+    vagueness = (bill.kind is not :hotel(_, true), bill.kind == :other, bill.kind is :ticket(_))
     (vagueness, not @is_for_business(bill), bill.day, bill.number == 0)
   })
 }
@@ -377,7 +377,7 @@ fn date(day: Int) -> Date { march(30).plus_days(day) else panic("that's a date")
 fn Bill.receipt(self) -> Receipt {
   Receipt {
     expense: match @kind {
-      :fare => :other
+      :other => :other
       :meal(meal) => :meal(meal)
       :hotel(extra, has_breakfast) => :hotel(nights: extra + 1, includes_breakfast: has_breakfast)
       :ticket(journeys) => :ticket(journeys)
@@ -472,7 +472,13 @@ test "bills for one amount agree with the model, whatever their dates" (first: L
 // Generated trips seldom have several grounds to cut one amount, so this tries every way for them
 // to meet: on the first day, a middle one, the day home and outside the trip.
 test "every pair of bills on a two-night trip agrees with the model" {
-  kinds: List<Kind> = [:fare, :meal(:breakfast), :hotel(0, true), :hotel(2, true), :hotel(1, false)]
+  kinds: List<Kind> = [
+    :other,
+    :meal(:breakfast),
+    :hotel(0, true),
+    :hotel(2, true),
+    :hotel(1, false),
+  ]
   var bills = List<Bill>()
   for day in -1..=2 {
     for kind in kinds {
@@ -496,7 +502,7 @@ test "every pair of bills on a two-night trip agrees with the model" {
 
 test "every three bills that look alike agree with the model" {
   kinds: List<Kind> = [
-    :fare,
+    :other,
     :meal(:breakfast),
     :hotel(0, false),
     :hotel(0, true),
@@ -526,7 +532,7 @@ test "every three bills that look alike agree with the model" {
 test "a slip on each day agrees with the model, beside every three stays for its amount" {
   slips = [4, 3, 2, 1, 0, -1].map(day => Bill {
     day,
-    kind: :fare,
+    kind: :other,
     price: :feast,
     number: 0,
     is_in_pounds: false,

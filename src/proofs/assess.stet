@@ -95,7 +95,7 @@ proof fn receipts_keep_the_rules(
   claim rules.pays_no_disguise(items, trip.receipts) and rules.pays_no_hotel_slip(items)
   claim rules.pays_no_stray_receipt(items, trip.stops)
   claim due.charges(items, trip.receipts, trip.stops) == charges
-  claim due.pays_fares(items, charges)
+  claim due.pays_other_expenses(items, charges)
   claim due.pays_hotels(items, charges, hotels.nights_of(days, policy))
   claim due.pays_tickets(items, charges, route_of(trip))
   claim meals_ask_for(charges, capped) and have_same_meals(charges, receipts.standing(capped))

@@ -14,8 +14,8 @@ import /src/policy { Policy }
 import /src/receipts { AssessedReceipt, Receipt }
 import /src/rules { Span }
 import /src/terms {
-  Filing, Share, Stretch, filings, goes_with, has_number, is_bill_for, is_copy, is_same_bill,
-  looks_like, outranks, shows_more, spread,
+  Filing, Share, Stretch, filings, goes_with, has_number, is_copy, lends_its_number, match_by_date,
+  match_by_number, outranks, shows_more, spread,
 }
 import /src/valid
 import /src/verdict { Amount }
@@ -29,8 +29,8 @@ pub proof fn copies_keep_the_rules(items: [AssessedReceipt], receipts: [Receipt]
 
   spec all = filings(receipts, stops)
   prove every later in 0..items.size, earlier in 0..later {
-    if is_same_bill(items[earlier].receipt, items[later].receipt)
-        or rules.is_same_purchase(items[earlier].receipt, items[later].receipt) {
+    if match_by_number(items[earlier].receipt, items[later].receipt)
+        or rules.match_exactly(items[earlier].receipt, items[later].receipt) {
       items[earlier].verdict.approved == 0 or items[later].verdict.approved == 0
     }
   } by {
@@ -56,7 +56,7 @@ proof fn no_disguise_is_paid(items: [AssessedReceipt], receipts: [Receipt], all:
 
   prove every paid, item in items, i, twin in receipts {
     if item.verdict.approved > 0
-        and (looks_like(twin, item.receipt) or is_same_bill(twin, item.receipt))
+        and (match_by_date(twin, item.receipt) or match_by_number(twin, item.receipt))
         and shows_more(twin, item.receipt) {
       rules.may_be_apart(item.receipt, twin, receipts)
     }
@@ -69,20 +69,20 @@ proof fn one_is_a_copy(a: Int, b: Int, all: [Filing]) {
   require 0 <= a < all.size, 0 <= b < all.size, a != b
 
   spec (one, other) = (all[a].receipt, all[b].receipt)
-  claim if is_same_bill(one, other) or rules.is_same_purchase(one, other) {
+  claim if match_by_number(one, other) or rules.match_exactly(one, other) {
     is_copy(a, all) or is_copy(b, all)
   }
 }
 
-proof fn one_ticket_is_a_copy(slip: Int, twin: Int, all: [Filing]) {
-  require 0 <= slip < all.size, 0 <= twin < all.size, slip != twin
-  require not has_number(all[slip].receipt), not all[slip].is_for_business
-  require terms.are_overlapping_tickets(all[slip].receipt, all[twin].receipt)
-  claim is_copy(slip, all) or is_copy(twin, all)
+proof fn one_ticket_is_a_copy(unnumbered: Int, twin: Int, all: [Filing]) {
+  require 0 <= unnumbered < all.size, 0 <= twin < all.size, unnumbered != twin
+  require not has_number(all[unnumbered].receipt), not all[unnumbered].is_for_business
+  require terms.are_overlapping_tickets(all[unnumbered].receipt, all[twin].receipt)
+  claim is_copy(unnumbered, all) or is_copy(twin, all)
 
   if not has_number(all[twin].receipt) { return }
-  best = best_bill(all[slip].receipt, twin, all, all.size)
-  prove goes_with(slip, best, all) and goes_with(best, best, all)
+  best = best_bill(all[unnumbered].receipt, twin, all, all.size)
+  prove goes_with(unnumbered, best, all) and goes_with(best, best, all)
 }
 
 proof fn disguise_is_a_copy(paid: Int, twin: Int, receipts: [Receipt], all: [Filing]) {
@@ -91,32 +91,36 @@ proof fn disguise_is_a_copy(paid: Int, twin: Int, receipts: [Receipt], all: [Fil
 
   spec (plain, full) = (receipts[paid], receipts[twin])
 
-  require looks_like(full, plain) or is_same_bill(full, plain), shows_more(full, plain)
+  require match_by_date(full, plain) or match_by_number(full, plain), shows_more(full, plain)
 
   claim is_copy(paid, all) or rules.may_be_apart(plain, full, receipts)
 
-  // Two slips, or two bills with one number, are one purchase. Two numbers tell them apart.
+  // Two unnumbered receipts, or two with one number, are in one group. Two numbers tell them apart.
   if has_number(plain) == has_number(full) { return }
 
-  // Just one of the two is a slip, and there's a best bill for it to go with.
-  slip = if has_number(plain) { twin } else { paid }
+  // Just one of the two has no number, and there's a best bill for it to go with.
+  unnumbered = if has_number(plain) { twin } else { paid }
   bill = if has_number(plain) { paid } else { twin }
-  best = best_bill(receipts[slip], bill, all, all.size)
-  prove goes_with(slip, best, all) and goes_with(best, best, all) and goes_with(bill, bill, all)
+  best = best_bill(receipts[unnumbered], bill, all, all.size)
+  prove goes_with(unnumbered, best, all)
+    and goes_with(best, best, all)
+    and goes_with(bill, bill, all)
 }
 
-// Finds the best bill for a slip, among `known` and the first `count` receipts.
-spec fn best_bill(slip: Receipt, known: Int, all: [Filing], count: Int) -> Int {
-  require 0 <= count <= all.size, 0 <= known < all.size, is_bill_for(all[known].receipt, slip)
-  claim 0 <= result < all.size and is_bill_for(all[result].receipt, slip)
+// Finds the best bill for an unnumbered receipt, among `known` and the first `count` receipts.
+spec fn best_bill(unnumbered: Receipt, known: Int, all: [Filing], count: Int) -> Int {
+  require 0 <= count <= all.size,
+    0 <= known < all.size,
+    lends_its_number(all[known].receipt, unnumbered)
+  claim 0 <= result < all.size and lends_its_number(all[result].receipt, unnumbered)
   claim every i in 0..count {
-    if is_bill_for(all[i].receipt, slip) { not outranks(i, result, all) }
+    if lends_its_number(all[i].receipt, unnumbered) { not outranks(i, result, all) }
   }
 
   if count == 0 { return known }
-  best = best_bill(slip, known, all, count - 1)
+  best = best_bill(unnumbered, known, all, count - 1)
   at = count - 1
-  if is_bill_for(all[at].receipt, slip) and outranks(at, best, all) { at } else { best }
+  if lends_its_number(all[at].receipt, unnumbered) and outranks(at, best, all) { at } else { best }
 }
 
 pub proof fn hotels_keep_the_rules(

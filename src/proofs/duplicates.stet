@@ -32,10 +32,10 @@ spec fn are_bills_for(bills: [Size], filings: [Filing]) -> Bool {
   count = filings.size
   bills.size == count
     and (every i, bill in bills {
-      bill < count and terms.looks_like(filings[bill].receipt, filings[i].receipt)
+      bill < count and terms.match_by_date(filings[bill].receipt, filings[i].receipt)
     })
     and (every a in 0..count, b in 0..count {
-      if terms.looks_like(filings[a].receipt, filings[b].receipt) { bills[a] == bills[b] }
+      if terms.match_by_date(filings[a].receipt, filings[b].receipt) { bills[a] == bills[b] }
     })
     and every a in 0..count, b in 0..count {
       terms.goes_with(a, b, filings)
@@ -65,7 +65,7 @@ proof fn slips_find_their_bills(
   }
 
   require every a in 0..count, b in 0..count {
-    (by_date[a] == by_date[b]) == terms.looks_like(filings[a].receipt, filings[b].receipt)
+    (by_date[a] == by_date[b]) == terms.match_by_date(filings[a].receipt, filings[b].receipt)
   }
 
   claim are_bills_for(bills, filings)
@@ -84,14 +84,14 @@ proof fn purchases_agree(
   require every a in 0..count, b in 0..count {
     (one, other) = (filings[a].receipt, filings[b].receipt)
     (printed[a] == printed[b])
-      == (terms.is_same_bill(one, other)
+      == (terms.match_by_number(one, other)
         or (not terms.has_number(one)
           and not terms.has_number(other)
-          and terms.looks_like(one, other)))
+          and terms.match_by_date(one, other)))
   }
 
   claim every a in 0..count, b in 0..count {
-    terms.are_one_purchase(a, b, filings) == (purchases[a] == purchases[b])
+    terms.are_in_one_group(a, b, filings) == (purchases[a] == purchases[b])
   }
 }
 
@@ -106,7 +106,7 @@ proof fn best_are_not_outranked(
   require leaders.size == count, purchases.size == count, give_the_order(ranks, filings)
   require every i, best in leaders { is_best(best, purchases[i], purchases, ranks, count) }
   require every a in 0..count, b in 0..count {
-    terms.are_one_purchase(a, b, filings) == (purchases[a] == purchases[b])
+    terms.are_in_one_group(a, b, filings) == (purchases[a] == purchases[b])
   }
 
   claim every i, best in leaders { (best != i) == terms.is_outranked(i, filings) }
@@ -137,7 +137,7 @@ spec fn are_batches_for(batches: [Size?], filings: [Filing]) -> Bool {
     and (every i, batch in batches { (batch is not none) == terms.goes_by_journeys(i, filings) })
     and every a in 0..count, b in 0..count {
       if batches[b] is not none and filings[a].receipt.expense is :ticket(_) {
-        (batches[a] == batches[b]) == terms.looks_like(filings[a].receipt, filings[b].receipt)
+        (batches[a] == batches[b]) == terms.match_by_date(filings[a].receipt, filings[b].receipt)
       }
     }
 }
@@ -156,12 +156,14 @@ proof fn batches_agree(
   require give_the_order(ranks, filings), are_bills_for(bills, filings)
   require every i, best in leaders { is_best(best, purchases[i], purchases, ranks, count) }
   require every a in 0..count, b in 0..count {
-    terms.are_one_purchase(a, b, filings) == (purchases[a] == purchases[b])
+    terms.are_in_one_group(a, b, filings) == (purchases[a] == purchases[b])
   }
 
   require every i, purchase in purchases {
     (purchase.mark is :date(_)) == every other in filings {
-      if terms.looks_like(other.receipt, filings[i].receipt) { not terms.has_number(other.receipt) }
+      if terms.match_by_date(other.receipt, filings[i].receipt) {
+        not terms.has_number(other.receipt)
+      }
     }
   }
 
@@ -176,7 +178,7 @@ proof fn batches_agree(
 
   prove every a in 0..count, b in 0..count {
     if purchases[b].mark is :date(_) {
-      (purchases[a] == purchases[b]) == terms.looks_like(filings[a].receipt, filings[b].receipt)
+      (purchases[a] == purchases[b]) == terms.match_by_date(filings[a].receipt, filings[b].receipt)
     }
   }
 

@@ -4,29 +4,26 @@ part of terms
 
 pub spec fn has_number(receipt: Receipt) -> Bool { spelling(receipt.number) != "" }
 
-pub spec fn looks_like(a: Receipt, b: Receipt) -> Bool {
-  spelling(a.merchant) == spelling(b.merchant)
-    and a.date == b.date
-    and a.currency == b.currency
-    and a.amount == b.amount
+spec fn is_same_payment(a: Receipt, b: Receipt) -> Bool {
+  spelling(a.merchant) == spelling(b.merchant) and a.currency == b.currency and a.amount == b.amount
 }
 
-// A printed number names a bill, whichever day it's entered for and whatever it's filed as.
-pub spec fn is_same_bill(a: Receipt, b: Receipt) -> Bool {
-  spelling(a.number) != ""
-    and spelling(a.number) == spelling(b.number)
-    and spelling(a.merchant) == spelling(b.merchant)
-    and a.currency == b.currency
-    and a.amount == b.amount
+// They're for the same payment on one date, whatever their numbers.
+pub spec fn match_by_date(a: Receipt, b: Receipt) -> Bool {
+  is_same_payment(a, b) and a.date == b.date
 }
 
-// An "other" receipt without a number, for a hotel bill's amount, from check-in to check-out.
+// They're for the same payment under one printed number, whatever their dates.
+pub spec fn match_by_number(a: Receipt, b: Receipt) -> Bool {
+  is_same_payment(a, b) and has_number(a) and spelling(a.number) == spelling(b.number)
+}
+
+// A slip is an "other" receipt without a number. It's for a stay if it has the hotel bill's
+// payment, and is dated from check-in to check-out.
 pub spec fn is_slip_for_stay(slip: Receipt, bill: Receipt) -> Bool {
   slip.expense == :other
-    and spelling(slip.number) == ""
-    and spelling(slip.merchant) == spelling(bill.merchant)
-    and slip.currency == bill.currency
-    and slip.amount == bill.amount
+    and not has_number(slip)
+    and is_same_payment(slip, bill)
     and bill.expense is :hotel(nights, _)
     and 0 <= slip.date.day_number() - bill.date.day_number() <= nights
 }
@@ -36,7 +33,7 @@ pub spec fn share_a_journey(a: Expense, b: Expense) -> Bool {
 }
 
 pub spec fn are_overlapping_tickets(a: Receipt, b: Receipt) -> Bool {
-  looks_like(a, b) and share_a_journey(a.expense, b.expense)
+  match_by_date(a, b) and share_a_journey(a.expense, b.expense)
 }
 
 // Says that `twin` shows a journey, a meal, a stay or a hotel's breakfast that `paid` doesn't.
@@ -73,40 +70,41 @@ pub spec fn outranks(a: Int, b: Int, filings: [Filing]) -> Bool {
   if has_number(one) == has_number(other) { a < b } else { has_number(one) }
 }
 
-// A numbered receipt goes with itself. A slip, which has no number, goes with the numbered one of
-// its own date that no other outranks.
+// A numbered receipt goes with itself. Any other goes with the numbered one of its own date that no
+// other outranks.
 pub spec fn goes_with(at: Int, bill: Int, filings: [Filing]) -> Bool {
   opaque
   if not (0 <= at < filings.size and 0 <= bill < filings.size) { return false }
   receipt = filings[at].receipt
   if has_number(receipt) { return bill == at }
-  is_bill_for(filings[bill].receipt, receipt) and every i, other in filings {
-    if is_bill_for(other.receipt, receipt) { not outranks(i, bill, filings) }
+  lends_its_number(filings[bill].receipt, receipt) and every i, other in filings {
+    if lends_its_number(other.receipt, receipt) { not outranks(i, bill, filings) }
   }
 }
 
-pub spec fn is_bill_for(bill: Receipt, slip: Receipt) -> Bool {
-  has_number(bill) and looks_like(bill, slip)
+// Says that `bill` has a number, which an unnumbered receipt of its date could go by.
+pub spec fn lends_its_number(bill: Receipt, unnumbered: Receipt) -> Bool {
+  has_number(bill) and match_by_date(bill, unnumbered)
 }
 
-// Two receipts are for one purchase if they go with copies of one bill, or are slips that look
-// alike.
-pub spec fn are_one_purchase(a: Int, b: Int, filings: [Filing]) -> Bool {
+// Two receipts are in one group if they go with bills that match by number, or have no numbers and
+// match by date. So two that don't match each other can be linked through a third.
+pub spec fn are_in_one_group(a: Int, b: Int, filings: [Filing]) -> Bool {
   opaque
   if not (0 <= a < filings.size and 0 <= b < filings.size) { return false }
   (one, other) = (filings[a].receipt, filings[b].receipt)
-  (not has_number(one) and not has_number(other) and looks_like(one, other))
+  (not has_number(one) and not has_number(other) and match_by_date(one, other))
     or any x in 0..filings.size, y in 0..filings.size {
       goes_with(a, x, filings)
         and goes_with(b, y, filings)
-        and is_same_bill(filings[x].receipt, filings[y].receipt)
+        and match_by_number(filings[x].receipt, filings[y].receipt)
     }
 }
 
 pub spec fn is_outranked(at: Int, filings: [Filing]) -> Bool {
   opaque
   any i in 0..filings.size {
-    are_one_purchase(i, at, filings) and outranks(i, at, filings)
+    are_in_one_group(i, at, filings) and outranks(i, at, filings)
   }
 }
 
@@ -116,20 +114,20 @@ pub spec fn is_hotel_slip(at: Int, filings: [Filing]) -> Bool {
     and any bill in filings { is_slip_for_stay(filings[at].receipt, bill.receipt) }
 }
 
-// A ticket goes by its journeys if nothing that looks like it has a number, or shows more.
+// A ticket goes by its journeys if nothing that matches it by date has a number, or shows more.
 pub spec fn goes_by_journeys(at: Int, filings: [Filing]) -> Bool {
   opaque
   if not (0 <= at < filings.size) { return false }
   ticket = filings[at].receipt
   ticket.expense is :ticket(_) and every other in filings {
-    if looks_like(other.receipt, ticket) {
+    if match_by_date(other.receipt, ticket) {
       not has_number(other.receipt) and not shows_more(other.receipt, ticket)
     }
   }
 }
 
-// Says that an earlier ticket looks like this one, shares a journey with it, and isn't itself such
-// a repeat.
+// Says that an earlier ticket matches this one by date, shares a journey with it, and isn't itself
+// such a repeat.
 pub spec fn repeats_a_ticket(at: Int, filings: [Filing]) -> Bool {
   decreases at
 
@@ -139,6 +137,7 @@ pub spec fn repeats_a_ticket(at: Int, filings: [Filing]) -> Bool {
   }
 }
 
+// Says that a receipt is refused as a duplicate.
 pub spec fn is_copy(at: Int, filings: [Filing]) -> Bool {
   opaque
   if goes_by_journeys(at, filings) { return repeats_a_ticket(at, filings) }
