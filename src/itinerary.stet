@@ -88,74 +88,76 @@ pub fn travel_days(stops: [Stop]) -> List<TravelDay> fails Problem {
   claim if succeeds { are_days_of(result, stops) }
 
   check_order(stops)
-  proof never_overlap(stops)
-  first = stops[0]
-  last = stops[stops.size - 1]
-  departures = business_departures(stops)
-  work_begins = stops.first_where(stop => stop.purpose == :business)?.arrives
-  work_ends = stops.last_where(stop => stop.purpose == :business)?.leaves
-  proof finds_partial_days(stops, work_begins, work_ends)
-  spec start = first.arrives.day_number()
+  beds = stop_for_each_night(stops)
+  last_slept = beds.last() else stop_for_day_trip(stops)
+  work = WorkDates(stops)
+  start = stops[0].arrives.day_number()
 
-  // On a trip without a night, the last place of work stands in for the place slept.
-  var last_slept = stops.find_last_where(stop => stop.purpose == :business) else stops.size - 1
-  var days = List<TravelDay>()
-  for at, stop in stops {
-    invariant start + days.size == if at == 0 { start } else { stops[at - 1].leaves.day_number() }
-    invariant every earlier in stops[..at] { earlier.leaves.day_number() <= start + days.size }
-    invariant is_consecutive(days, first.arrives) and follows_nights(days, stops[..at])
-    invariant describes(days, stops) and 0 <= last_slept < stops.size
-    invariant if days.size == 0 {
-      last_slept == day_trip_stop(stops)
-    } else {
-      stops[last_slept].has_night(days[days.size - 1].date)
+  // The day home is the one that's past the last bed.
+  days = List.filled_by(beds.size + 1, index => {
+    date = Date.from_day_number(start + index)
+    bed = beds.get(index)
+    night = bed.map(at => stops[at].purpose)
+    TravelDay {
+      date,
+      place: stops[bed else last_slept].place,
+      purpose: work.purpose_of(date, night),
+      night,
+      is_partial: work.is_partial(date),
     }
-
-    for number in stop.arrives.day_number()..stop.leaves.day_number() {
-      invariant start + days.size == number
-      invariant is_consecutive(days, first.arrives) and follows_nights(days, stops[..at + 1])
-      invariant describes(days, stops) and 0 <= last_slept < stops.size
-      invariant if days.size == 0 {
-        last_slept == day_trip_stop(stops)
-      } else {
-        stops[last_slept].has_night(days[days.size - 1].date)
-      }
-
-      invariant if days.size > 0 { days[days.size - 1].place == stops[last_slept].place }
-
-      date = Date.from_day_number(number)
-      proof time.epoch_day_round_trip(date)
-      proof time.epoch_day_round_trip(first.arrives)
-      proof finds_day_at_work(stops, date)
-      prove (stop.purpose == :business) == is_spent_on(:business, number, stops)
-      prove is_business_day(date, stops) == (departures.has(date) or stop.purpose == :business)
-      prove is_partial_day(date, stops) == (date == work_begins or date == work_ends)
-      days.push(TravelDay {
-        date,
-        place: stop.place,
-        purpose: if departures.has(date) { :business } else { stop.purpose },
-        night: stop.purpose,
-        is_partial: date == work_begins or date == work_ends,
-      })
-
-      last_slept = at
-    }
-  }
-
-  proof finds_day_at_work(stops, last.leaves)
-  prove not is_spent_on(:business, last.leaves.day_number(), stops)
-  prove is_business_day(last.leaves, stops) == departures.has(last.leaves)
-  prove is_partial_day(last.leaves, stops) == (last.leaves == work_ends)
-  days.push(TravelDay {
-    date: last.leaves,
-    place: stops[last_slept].place,
-    purpose: if departures.has(last.leaves) { :business } else { :personal },
-    night: none,
-    is_partial: last.leaves == work_ends,
   })
 
+  proof days_follow_their_beds(days, beds, work, stops)
   days
 }
+
+// For each night of the trip, gives the index of the stop where it's spent.
+fn stop_for_each_night(stops: [Stop]) -> List<Size> {
+  proved require stops.size > 0 and is_in_order(stops)
+  spec start = stops[0].arrives.day_number()
+
+  claim are_beds(result, stops) and start + result.size == stops[stops.size - 1].leaves.day_number()
+
+  var beds = List<Size>()
+  for at, stop in stops {
+    invariant start + beds.size == if at == 0 { start } else { stops[at - 1].leaves.day_number() }
+    invariant are_beds(beds, stops)
+
+    beds.grow_by(stop.nights(), at)
+  }
+
+  beds
+}
+
+// On a trip without a night, the last place of work stands in for the place slept.
+fn stop_for_day_trip(stops: [Stop]) -> Int {
+  stops.find_last_where(stop => stop.purpose == :business) else stops.size - 1
+}
+
+// The dates on which the trip's work begins and ends, and on which each business stop is left.
+data WorkDates { begins: Date?, ends: Date?, departures: Set<Date> }
+
+fn WorkDates.new(stops: [Stop]) -> WorkDates {
+  claim are_work_dates(result, stops)
+
+  var departures = Set<Date>()
+  for stop in stops {
+    if stop.purpose == :business { departures.add(stop.leaves) }
+  }
+
+  WorkDates {
+    begins: stops.first_where(stop => stop.purpose == :business)?.arrives,
+    ends: stops.last_where(stop => stop.purpose == :business)?.leaves,
+    departures,
+  }
+}
+
+// The day of leaving a business stop is a business day, wherever the traveler then sleeps.
+fn WorkDates.purpose_of(self, date: Date, night: Purpose?) -> Purpose {
+  if night == :business or @departures.has(date) { :business } else { :personal }
+}
+
+fn WorkDates.is_partial(self, date: Date) -> Bool { date == @begins or date == @ends }
 
 // Finds a date in a list that `travel_days` made.
 pub fn day_on(days: [TravelDay], date: Date) -> read TravelDay? {
@@ -192,19 +194,4 @@ fn check_order(stops: [Stop]) fails Problem {
     if stop.nights() < 0 { fail :stop_runs_backward(index) }
     if index > 0 and stop.arrives != stops[index - 1].leaves { fail :stops_do_not_join(index) }
   }
-}
-
-// Returns the dates on which a business stop is left. Such a day is a business day wherever the
-// traveler then sleeps.
-fn business_departures(stops: [Stop]) -> Set<Date> {
-  claim every date: Date {
-    result.has(date) == any stop in stops { stop.purpose == :business and stop.leaves == date }
-  }
-
-  var dates = Set<Date>()
-  for stop in stops {
-    if stop.purpose == :business { dates.add(stop.leaves) }
-  }
-
-  dates
 }
