@@ -6,7 +6,7 @@ part proofs/duplicates
 
 import time { Date }
 import ./hotel_slips { Entry }
-import ./itinerary { TravelDay, day_on, has_business_night }
+import ./itinerary { TravelDay, covers_business_night, day_on, ends_at_home, has_business_night }
 import ./names { plain_spelling }
 import ./receipts { AssessedReceipt, Expense, Receipt, only_cut }
 import ./terms { Filing, is_copy }
@@ -41,6 +41,9 @@ table detail(expense: Expense) -> Int {
 // Says that a receipt is from a business day, or is a hotel bill that covers a business night.
 // The day on which a ticket was bought says nothing of what it's for.
 fn is_for_business(receipt: Receipt, days: [TravelDay]) -> Bool {
+  proved require ends_at_home(days)
+  claim result == filing_of(receipt, days).is_for_business
+
   match receipt.expense {
     :hotel(nights, _) => has_business_night(days, receipt.date, nights)
     :ticket(_) => false
@@ -55,6 +58,7 @@ pub Rank is Ordered
 
 // Refuses every copy of a receipt but one.
 pub fn refuse_copies(edit items: [AssessedReceipt], days: [TravelDay]) {
+  proved require ends_at_home(days)
   claim only_cut(items, old items) and refuses_just_copies(items, old items, days)
 
   originals = find_originals(items.map(item => item.receipt), days)
@@ -64,8 +68,19 @@ pub fn refuse_copies(edit items: [AssessedReceipt], days: [TravelDay]) {
   }
 }
 
+spec fn filing_of(receipt: Receipt, days: [TravelDay]) -> Filing {
+  Filing {
+    receipt,
+    is_for_business: match receipt.expense {
+      :hotel(nights, _) => covers_business_night(days, receipt.date, nights)
+      :ticket(_) => false
+      :meal(_) | :other => day_on(days, receipt.date)?.purpose == :business
+    },
+  }
+}
+
 pub spec fn filings_of(receipts: [Receipt], days: [TravelDay]) -> [Filing] {
-  receipts.map(receipt => Filing { receipt, is_for_business: is_for_business(receipt, days) })
+  receipts.map(receipt => filing_of(receipt, days))
 }
 
 pub spec fn refuses_just_copies(
@@ -83,6 +98,7 @@ pub spec fn refuses_just_copies(
 fn find_originals(receipts: [Receipt], days: [TravelDay]) -> List<Size> {
   spec filings = filings_of(receipts, days)
 
+  proved require ends_at_home(days)
   claim result.size == receipts.size
   claim every i, original in result { (original != i) == is_copy(i, filings) }
 

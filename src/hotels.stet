@@ -6,7 +6,7 @@ part proofs/hotels
 
 import time { Date }
 import ./due { Charge, Night, cap_left, for_stay, pays_hotels, share }
-import ./itinerary { TravelDay, ends_at_home }
+import ./itinerary { TravelDay, ends_at_home, stay_on }
 import ./meals { DatedMeal, PaidMeals }
 import ./policy { Policy }
 import ./receipts { AssessedReceipt, Nights, only_cut, standing }
@@ -78,18 +78,18 @@ fn cap_bill(
   claim takes_shares(caps_left, old caps_left, bill, days, days.size)
 
   var on_trip: Amount = 0, on_business: Amount = 0, within_cap: Amount = 0
-  (start, end) = billed_days(check_in, nights, days)
-  for index in max(start, 0)..end {
+  stay = stay_on(days, check_in, nights)
+  for index in stay.from..stay.to {
     invariant within_cap
       <= on_business
       <= on_trip
-      <= first_shares(verdict.claimed, nights, index - start)
+      <= first_shares(verdict.claimed, nights, index - stay.check_in)
     invariant within_cap == (old caps_left).sum() - caps_left.sum()
 
     // What's paid comes out of the caps of the business nights so far.
     invariant takes_shares(caps_left, old caps_left, bill, days, index)
 
-    price = even_share(verdict.claimed, nights, index - start)
+    price = even_share(verdict.claimed, nights, index - stay.check_in)
     prove price == share(bill, days[index].date.day_number())
     on_trip = on_trip.checked_add(price) else panic("a bill's nights add up to the bill")
     if days[index].night == :personal { continue }
@@ -117,8 +117,8 @@ pub fn add_breakfasts(edit paid: PaidMeals, items: [AssessedReceipt], days: [Tra
     :hotel(nights, true) = item.receipt.expense else continue
     if item.verdict.approved == 0 { continue }
 
-    (start, end) = billed_days(item.receipt.date, nights, days)
-    for index in max(start, 0)..end {
+    stay = stay_on(days, item.receipt.date, nights)
+    for index in stay.from..stay.to {
       invariant every done in items[..at] { has_breakfasts(paid, done, days, days.size) }
       invariant has_breakfasts(paid, item, days, index + 1)
 
@@ -158,12 +158,4 @@ pub spec fn adds_only_breakfasts(
         and any item in items { hotel_pays_for_breakfast(item, meal.date) }
     }
   }
-}
-
-// Returns a stay's check-in and check-out as indexes of `days`. The first is negative if the stay
-// begins before the trip, and the second goes no further than the day home.
-fn billed_days(check_in: Date, nights: Nights, days: [TravelDay]) -> (Int, Int) {
-  first = days.first() else panic("a trip has at least one day")
-  start = time.days_between(first.date, check_in)
-  (start, start + min(nights, days.size - 1 - start))
 }

@@ -171,13 +171,24 @@ pub spec fn covers_business_night(days: [TravelDay], check_in: Date, nights: Int
   }
 }
 
+// A stay, as indexes of a trip's days. Its nights from `from` up to `to` are those of the trip, and
+// `check_in` is negative if it begins before the trip.
+pub data Stay { check_in: Int, from: Int, to: Int }
+
+// Fits a stay to a list that `travel_days` made, whose last day has no night.
+pub fn stay_on(days: [TravelDay], check_in: Date, nights: Nights) -> Stay {
+  first = days.first() else panic("a trip has at least one day")
+  start = time.days_between(first.date, check_in)
+  Stay { check_in: start, from: max(start, 0), to: start + min(nights, days.size - 1 - start) }
+}
+
 // Says whether a stay covers a business night of a list that `travel_days` made.
 pub fn has_business_night(days: [TravelDay], check_in: Date, nights: Nights) -> Bool {
+  proved require ends_at_home(days)
   claim result == covers_business_night(days, check_in, nights)
 
-  first = days.first() else return false
-  start = time.days_between(first.date, check_in)
-  for index in max(start, 0)..start + min(nights, days.size - start) {
+  stay = stay_on(days, check_in, nights)
+  for index in stay.from..stay.to {
     if days[index].night == :business { return true }
   }
 

@@ -62,6 +62,15 @@ test "days run through a leap day" {
   expect days.map(day => "{day.date}") == ["2028-02-28", "2028-02-29", "2028-03-01"]
 }
 
+test "a stay keeps just the nights of the trip, so none after the day home" {
+  days = travel_days([stop("Paris", 3, 6)])
+  expect stay_on(days, march(4), 1) == Stay { check_in: 1, from: 1, to: 2 }
+  expect stay_on(days, march(1), Int.max_value()) == Stay { check_in: -2, from: 0, to: 3 }
+
+  outside = stay_on(days, march(each(1, 6, 9)), 2)
+  expect outside.to <= outside.from
+}
+
 test "an itinerary has to account for each night once" {
   expect travel_days([]) fails :no_stops
   expect travel_days([stop("Paris", 1, 3), stop("Nice", 3, 2)]) fails :stop_runs_backward(1)
