@@ -2,10 +2,7 @@
 
 part of hotel_slips
 
-spec fn are_in_order(a: Entry, b: Entry) -> Bool {
-  not ((b.payment, b.date.day_number(), b.role == :slip)
-    < (a.payment, a.date.day_number(), a.role == :slip))
-}
+spec fn are_in_order(a: Entry, b: Entry) -> Bool { not (sort_key(b) < sort_key(a)) }
 
 proof fn stays_lead_their_slips(order: [Size], entries: [Entry]) {
   require every at in order { at < entries.size }
@@ -14,10 +11,10 @@ proof fn stays_lead_their_slips(order: [Size], entries: [Entry]) {
   }
 
   claim every stay in 0..order.size, slip in 0..order.size {
-    if entries[order[stay]].covers(entries[order[slip]]) {
+    if covers(entries[order[stay]], entries[order[slip]]) {
       stay < slip and every between in stay + 1..slip {
-        entries[order[between]].role != :slip
-          or entries[order[stay]].covers(entries[order[between]])
+        not is_slip(entries[order[between]])
+          or covers(entries[order[stay]], entries[order[between]])
       }
     }
   }
@@ -29,7 +26,7 @@ spec fn has_stays_for(begun: [Candidate], order: [Size], step: Int, entries: [En
     and (every at in order { at < entries.size })
     and (every each in begun { each.at < entries.size })
     and every stay in 0..step, slip in step..order.size {
-      if entries[order[stay]].covers(entries[order[slip]]) {
+      if covers(entries[order[stay]], entries[order[slip]]) {
         any each in begun { each.at == order[stay] }
       }
     }
