@@ -204,11 +204,7 @@ export fn assess(trip: Trip, policy: Policy, exchange_rates: [ExchangeRate]) -> 
   spec by_host = paid_meals
   hotels.add_breakfasts(edit paid_meals, items, days)
   spec provided = paid_meals
-  tipped = tips.convert(trip.receipts, exchange)
-  proof tips.are_within_claims(
-    tipped, capped, screened, trip.receipts, policy.currency, exchange_rates,
-  )
-  meal_receipts.settle(edit items, edit paid_meals, tipped, days, trip_policy)
+  meal_receipts.settle(edit items, edit paid_meals, days, trip_policy, exchange)
   allowances = allowances_for(days, trip_policy, paid_meals)
 
   proof days_keep_the_rules(allowances, paid_meals, days, trip.stops, policy)
@@ -223,7 +219,7 @@ export fn assess(trip: Trip, policy: Policy, exchange_rates: [ExchangeRate]) -> 
     items,
     capped,
     receipts.standing(admitted),
-    tipped,
+    exchange,
     paid_meals,
     provided,
     days,
@@ -234,7 +230,7 @@ export fn assess(trip: Trip, policy: Policy, exchange_rates: [ExchangeRate]) -> 
     allowances,
     items,
     receipts.standing(admitted),
-    tipped,
+    stated_tips,
     trip.hosted_meals,
     trip.stops,
     policy,

@@ -187,6 +187,9 @@ pub spec fn spent_on(meal: DatedMeal, charges: [Charge]) -> Int {
 // A receipt's tip, in the policy's currency.
 pub spec fn tip_of(receipt: Receipt, home: Str, rates: [ExchangeRate]) -> Int {
   opaque
+
+  claim result >= 0
+
   if receipt.currency == home { return receipt.tip }
   in_force = rates.first_where(rate => is_in_force(rate, receipt.currency, receipt.date, rates))
   if in_force is some(rate) { worth(receipt.tip, rate) } else { 0 }

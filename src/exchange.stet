@@ -4,7 +4,7 @@ must only panic explicitly
 
 import time { Date }
 import ./problem { Problem }
-import ./terms { converts_to, has_begun }
+import ./terms { converts_to, has_begun, is_in_force, worth }
 import ./valid { has_conflict, has_exchange_rate, is_safe, safe_amount }
 import ./verdict { Amount }
 
@@ -85,6 +85,12 @@ pub fn Exchange.convert(self, amount: Amount, currency: Str, date: Date) -> Amou
     if succeeds { result <= safe_amount } else { never fails :too_large }
   }
 
+  claim if fails :too_large {
+    currency != @home_currency and any rate in @given {
+      is_in_force(rate, currency, date, @given) and worth(amount, rate) > Int.max_value()
+    }
+  }
+
   claim if succeeds {
     if currency == @home_currency {
       result == amount
@@ -99,7 +105,10 @@ pub fn Exchange.convert(self, amount: Amount, currency: Str, date: Date) -> Amou
     fail :conflicting_exchange_rates(currency: currency, date: rate.since)
   }
 
-  amount.mul_div(rate.home, rate.foreign, :half_up) else fail :too_large
+  converted = amount.mul_div(rate.home, rate.foreign, :half_up)
+  prove is_in_force(rate, currency, date, @given)
+  prove if converted is none { worth(amount, rate) > Int.max_value() }
+  converted else fail :too_large
 }
 
 fn Exchange.rate_on(self, currency: Str, date: Date) -> read ExchangeRate? {

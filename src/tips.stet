@@ -4,15 +4,12 @@ must only panic explicitly
 
 part proofs/tips
 
-import ./due { tip_of, tips_of }
+import ./due { tip_of }
 import ./exchange { Exchange, ExchangeRate }
 import ./problem { Problem }
-import ./receipts { AssessedReceipt, Receipt, only_cut }
-import ./rules { converts_each_receipt, lists_each_receipt }
-import ./terms { converts_to, worth }
-import ./valid {
-  can_convert, equal_rates_agree, has_exchange_rate, has_safe_amounts, include_their_tips, is_safe,
-}
+import ./receipts { AssessedReceipt, Receipt }
+import ./terms { converts_to, is_in_force, worth }
+import ./valid { equal_rates_agree, has_exchange_rate, include_their_tips }
 import ./verdict { Amount }
 
 // Fails unless each tip is within its receipt's amount.
@@ -24,32 +21,30 @@ pub fn check_amounts(receipts: [Receipt]) fails Problem {
   }
 }
 
-// Gives each receipt's tip in the policy's currency.
-pub fn convert(receipts: [Receipt], exchange: Exchange) -> List<Amount> fails Problem {
-  spec home = exchange.home_currency
-  spec rates = exchange.given
+// Gives a receipt's tip in the policy's currency.
+pub fn convert(item: AssessedReceipt, exchange: Exchange) -> Amount {
+  proved require is_convertible(item, exchange)
+  claim result == tip_of(item.receipt, exchange.home_currency, exchange.given)
+  claim result <= item.verdict.claimed
 
-  proved require include_their_tips(receipts) and can_convert(receipts, home, rates)
+  receipt = item.receipt
+  proof converts_like_its_receipt(receipt, exchange.home_currency, exchange.given)
 
-  claim succeeds or fails :too_large
-  claim if has_safe_amounts(receipts, home, rates) { succeeds }
-  claim if succeeds { result == tips_of(receipts, home, rates) }
-
-  var tips = List<Amount>()
-  for at, receipt in receipts {
-    invariant tips.size == at and every i, tip in tips { tip == tip_of(receipts[i], home, rates) }
-
-    proof converts_like_its_receipt(receipt, home, rates)
-
-    // Most receipts have no tip, and needn't have their rate looked up again.
-    tips.push(
-      if receipt.tip == 0 {
-        0
-      } else {
-        exchange.convert(receipt.tip, receipt.currency, receipt.date)
-      }
-    )
+  // Most receipts have no tip, and needn't have their rate looked up again.
+  if receipt.tip == 0 { return 0 }
+  exchange.convert(receipt.tip, receipt.currency, receipt.date) catch _ {
+    panic("the receipt's whole amount was converted at this rate")
   }
+}
 
-  tips
+// Says that a receipt's tip is within its amount, and that the amount has been converted.
+pub spec fn is_convertible(item: AssessedReceipt, exchange: Exchange) -> Bool {
+  (receipt, claimed) = (item.receipt, item.verdict.claimed)
+  receipt.tip <= receipt.amount
+    and has_exchange_rate(receipt.currency, receipt.date, exchange.home_currency, exchange.given)
+    and if receipt.currency == exchange.home_currency {
+      claimed == receipt.amount
+    } else {
+      converts_to(claimed, receipt.amount, receipt.currency, receipt.date, exchange.given)
+    }
 }

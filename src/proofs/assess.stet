@@ -202,7 +202,7 @@ proof fn meals_get_their_due(
   items: [AssessedReceipt],
   capped: [AssessedReceipt],
   charges: [due.Charge],
-  tipped: [Amount],
+  exchange: Exchange,
   paid: PaidMeals,
   provided: PaidMeals,
   days: [TravelDay],
@@ -211,8 +211,12 @@ proof fn meals_get_their_due(
 ) {
   require itinerary.are_days_of(days, trip.stops), are_provided(provided, items, days, trip)
   require are_allowances_for(allowances, days, policy, paid), meals_ask_for(charges, capped)
-  require meal_receipts.settles(items, paid, capped, tipped, provided, days, policy)
+  require meal_receipts.settles(items, paid, capped, provided, days, policy, exchange)
   require have_same_meals(charges, receipts.standing(capped))
+  require rules.lists_each_receipt(capped, trip.receipts, policy.currency)
+
+  spec tipped = due.tips_of(trip.receipts, exchange.home_currency, exchange.given)
+
   claim due.pays_meals(
     allowances,
     items,
@@ -226,7 +230,7 @@ proof fn meals_get_their_due(
   prove every day in days { itinerary.day_on(days, day.date) == day }
   prove every meal: DatedMeal {
     due.spent_on(meal, due.tips_within(charges, tipped))
-      == meal_receipts.tipped_on(meal, capped, tipped)
+      == meal_receipts.tips_on(meal, capped, exchange)
   }
 }
 

@@ -18,7 +18,6 @@ import /src/terms {
   match_by_number, outranks, shows_more, spread,
 }
 import /src/valid
-import /src/verdict { Amount }
 
 pub proof fn copies_keep_the_rules(items: [AssessedReceipt], receipts: [Receipt], stops: [Stop]) {
   require items.size == receipts.size, every i, item in items { item.receipt == receipts[i] }
@@ -223,13 +222,14 @@ pub proof fn meals_keep_their_caps(
   allowances: [Allowance],
   items: [AssessedReceipt],
   charges: [Charge],
-  stated: [Amount],
+  stated: [Int],
   hosted: [DatedMeal],
   stops: [Stop],
   policy: Policy,
 ) {
   spec tips = tips_within(charges, stated)
 
+  require every tip in stated { tip >= 0 }
   require pays_meals(allowances, items, charges, tips, hosted, stops, policy)
 
   claim rules.keeps_meal_caps(allowances, items, policy)

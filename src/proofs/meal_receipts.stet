@@ -17,15 +17,15 @@ spec fn are_left(left: Caps?, caps: Caps?, spent: Int, tips: Int) -> Bool {
     and now.rest == max(full.rest - (spent - covered), 0)
 }
 
-proof fn adds_to_its_meal(items: [AssessedReceipt], tips: [Amount], at: Int) {
-  spec within = tips_within(standing(items), tips)
+proof fn adds_to_its_meal(items: [AssessedReceipt], exchange: Exchange, at: Int) {
+  require 0 <= at < items.size
 
-  require 0 <= at < items.size, tips.size == items.size
+  spec tip = tip_of(items[at].receipt, exchange.home_currency, exchange.given)
 
   claim every meal: DatedMeal {
     counts = items[at].receipt.meal() == meal and items[at].verdict.approved > 0
-    spent_on(meal, within[..at + 1])
-        == spent_on(meal, within[..at]) + (if counts { tips[at] } else { 0 })
+    tips_on(meal, items[..at + 1], exchange)
+        == tips_on(meal, items[..at], exchange) + (if counts { tip } else { 0 })
       and paid_by_receipts(meal, items[..at + 1])
         == paid_by_receipts(meal, items[..at]) + if counts { items[at].verdict.approved } else { 0 }
   }

@@ -9,8 +9,10 @@ proof fn converts_like_its_receipt(receipt: Receipt, home: Str, rates: [Exchange
   require receipt.tip <= receipt.amount, has_exchange_rate(currency, date, home, rates)
 
   claim if currency == home or receipt.tip == 0 { tip == receipt.tip }
-  claim if is_safe(receipt.amount, currency, home, rates) {
-    is_safe(receipt.tip, currency, home, rates)
+  claim every rate in rates {
+    if currency != home and is_in_force(rate, currency, date, rates) {
+      tip == worth(receipt.tip, rate)
+    }
   }
 
   claim currency == home or every converted: Int {
@@ -28,23 +30,5 @@ proof fn converts_like_its_receipt(receipt: Receipt, home: Str, rates: [Exchange
     if a.home * b.foreign == b.home * a.foreign { worth(receipt.tip, a) == worth(receipt.tip, b) }
   } by {
     equal_rates_agree(receipt.tip, a, b)
-  }
-}
-
-pub proof fn are_within_claims(
-  tips: [Amount],
-  items: [AssessedReceipt],
-  screened: [AssessedReceipt],
-  receipts: [Receipt],
-  home: Str,
-  rates: [ExchangeRate],
-) {
-  require include_their_tips(receipts), can_convert(receipts, home, rates)
-  require lists_each_receipt(screened, receipts, home), converts_each_receipt(screened, home, rates)
-  require only_cut(items, screened), tips == tips_of(receipts, home, rates)
-  claim tips.size == items.size and every i, tip in tips { tip <= items[i].verdict.claimed }
-
-  prove every i, tip in tips { tip <= screened[i].verdict.claimed } by {
-    converts_like_its_receipt(receipts[i], home, rates)
   }
 }
