@@ -5,7 +5,9 @@ must only panic explicitly
 
 part src/proofs/assess
 
-import ./src/allowances { Allowance, allowances_for, are_allowances_for }
+import ./src/allowances {
+  Allowance, allowances_for, are_allowances_for, is_allowance_for, share_of,
+}
 import ./src/due
 import ./src/duplicates
 import ./src/exchange { Exchange, ExchangeRate }
@@ -122,18 +124,9 @@ export fn assess(trip: Trip, policy: Policy, exchange_rates: [ExchangeRate]) -> 
   }
 
   // No meal loses by a tip that's stated, or gains more than its tips.
-  spec stated_tips = due.tips_of(trip.receipts, policy.currency, exchange_rates)
   claim if succeeds {
-    charges = due.charges(result.receipts, trip.receipts, trip.stops)
-    due.tips_only_add(
-      result.allowances,
-      result.receipts,
-      charges,
-      due.tips_within(charges, stated_tips),
-      trip.hosted_meals,
-      trip.stops,
-      policy,
-    )
+    dining = dining_of(result.receipts, trip, policy, exchange_rates)
+    due.tips_only_add(result.allowances, result.receipts, dining)
   }
 
   // A detour's tickets never cost more than its direct fare, however many there are.
@@ -171,76 +164,89 @@ export fn assess(trip: Trip, policy: Policy, exchange_rates: [ExchangeRate]) -> 
     due.pays_other_expenses(result.receipts, charges)
       and due.pays_hotels(result.receipts, charges, nights)
       and due.pays_tickets(result.receipts, charges, route_of(trip))
-      and due.pays_meals(
-        result.allowances,
-        result.receipts,
-        charges,
-        due.tips_within(charges, stated_tips),
-        trip.hosted_meals,
-        trip.stops,
-        policy,
-      )
   }
 
+  claim if succeeds {
+    dining = dining_of(result.receipts, trip, policy, exchange_rates)
+    due.pays_meals(result.allowances, result.receipts, dining)
+  }
+
+  // The order of these steps decides which problem is named, and which reason a cut gets. First the
+  // trip is checked.
   days = travel_days(trip.stops)
   proof places_agree(days, trip.stops, policy)
   direct_fares = DirectFares(trip.direct_fares, trip.stops)
   tickets.check_journeys(trip.receipts, trip.stops.size + 1)
   tips.check_amounts(trip.receipts)
+
+  // Each receipt is converted, and refused whole if it's from the wrong day or is a copy.
   exchange = Exchange(policy.currency, exchange_rates)
   var items = receipts.screen(trip.receipts, days, exchange)
-  spec screened = items
+  spec after_screening = items
   duplicates.refuse_copies(edit items, days)
-  spec admitted = items
+  spec after_duplicates = items
+
+  // Hotel bills are cut night by night, and tickets journey by journey.
   trip_policy = TripPolicy(policy, days)
   hotels.apply_caps(edit items, days, trip_policy)
-  spec lodged = items
+  spec after_hotels = items
   tickets.cut_detours(edit items, trip.stops, direct_fares)
-  spec capped = items
-  proof caps_combine(capped, lodged, admitted, hotels.nights_of(days, policy), route_of(trip))
-  proof receipts_fit(capped)
+  spec after_tickets = items
+  proof receipts_fit(items)
 
+  // A meal is paid by the first that applies: the host, a hotel bill, its receipts or its
+  // allowance.
   var paid_meals = meals.paid_by_host(trip.hosted_meals, days)
-  spec by_host = paid_meals
+  spec paid_by_host = paid_meals
   hotels.add_breakfasts(edit paid_meals, items, days)
-  spec provided = paid_meals
+  spec paid_by_host_or_hotel = paid_meals
   meal_receipts.settle(edit items, edit paid_meals, days, trip_policy, exchange)
   allowances = allowances_for(days, trip_policy, paid_meals)
 
-  proof days_keep_the_rules(allowances, paid_meals, days, trip.stops, policy)
-  proof visits_set_no_rate(allowances, trip.stops)
-  proof receipts_keep_the_rules(
-    items, capped, admitted, screened, days, trip, policy, exchange_rates,
-  )
-  proof provided_meals_agree(provided, by_host, items, capped, days, trip)
-  proof meals_keep_the_rules(allowances, items, paid_meals, provided, days, trip, policy)
-  proof meals_get_their_due(
-    allowances,
-    items,
-    capped,
-    receipts.standing(admitted),
-    exchange,
-    paid_meals,
-    provided,
-    days,
+  // The rest is the proof that those steps keep the claims above.
+  spec steps = Steps {
     trip,
     policy,
-  )
-  proof due_keeps_rules.meals_keep_their_caps(
+    exchange,
+    days,
+    after_screening,
+    after_duplicates,
+    after_hotels,
+    after_tickets,
+    after_meals: items,
+    paid_by_host,
+    paid_by_host_or_hotel,
+    paid_meals,
     allowances,
-    items,
-    receipts.standing(admitted),
-    stated_tips,
-    trip.hosted_meals,
-    trip.stops,
-    policy,
-  )
-  proof due_keeps_rules.hotels_keep_the_rules(allowances, items, trip.receipts, trip.stops, policy)
-  proof due_keeps_rules.tickets_keep_the_rules(items, trip.receipts, route_of(trip))
+  }
+
+  proof days_keep_the_rules(steps)
+  proof visits_set_no_rate(allowances, trip.stops)
+  proof receipts_keep_the_rules(steps)
+  proof travel_keeps_the_rules(steps)
+  proof provided_meals_agree(steps)
+  proof meals_keep_the_rules(steps)
+  proof meals_get_their_due(steps)
   proof receipts_fit(items)
   proof allowances_fit(allowances, trip.stops, policy)
 
   Assessment { totals: add_up(allowances, items), allowances, receipts: items }
+}
+
+spec fn dining_of(
+  items: [AssessedReceipt],
+  trip: Trip,
+  policy: Policy,
+  exchange_rates: [ExchangeRate],
+) -> due.Dining {
+  charges = due.charges(items, trip.receipts, trip.stops)
+  due.Dining {
+    charges,
+    tips: due.tips_within(charges, due.tips_of(trip.receipts, policy.currency, exchange_rates)),
+    hosted: trip.hosted_meals,
+    stops: trip.stops,
+    policy,
+  }
 }
 
 spec fn route_of(trip: Trip) -> due.Route {

@@ -48,7 +48,7 @@ pub spec fn share_of(rate: Int, day: TravelDay, percent: Int) -> Int {
   }
 }
 
-spec fn is_allowance_for(
+pub spec fn is_allowance_for(
   allowance: Allowance,
   day: TravelDay,
   policy: Policy,

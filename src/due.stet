@@ -207,6 +207,15 @@ pub spec fn tips_within(charges: [Charge], tips: [Int]) -> [Charge] {
   })
 }
 
+// What meals are judged by. `tips` has the part of each charge that's a tip.
+pub spec data Dining {
+  charges: [Charge],
+  tips: [Charge],
+  hosted: [DatedMeal],
+  stops: [Stop],
+  policy: Policy,
+}
+
 // Tips are covered up to the tip cap, and all the rest up to the meal cap.
 pub spec fn within_caps(spent: Int, tips: Int, meal_cap: Int, tip_cap: Int) -> Int {
   covered = min(tips, tip_cap)
@@ -215,29 +224,28 @@ pub spec fn within_caps(spent: Int, tips: Int, meal_cap: Int, tip_cap: Int) -> I
 
 // A meal that isn't provided is paid by its receipts, up to the caps, if that gives more than its
 // allowance. Otherwise it's paid by the allowance.
-pub spec fn pays_meals(
-  allowances: [Allowance],
+pub spec fn pays_meal(
+  day: Allowance,
+  kind: Meal,
   items: [AssessedReceipt],
-  charges: [Charge],
-  tips: [Charge],
-  hosted: [DatedMeal],
-  stops: [Stop],
-  policy: Policy,
+  dining: Dining,
 ) -> Bool {
-  every day in allowances, kind: Meal {
-    meal = DatedMeal { date: day.date, meal: kind }
-    allowance = earned(day.part(kind).claimed, day.date, stops, policy)
-    receipts = within_caps(
-      spent_on(meal, charges),
-      spent_on(meal, tips),
-      meal_cap_in(day.place, policy),
-      tip_cap_in(day.place, policy),
-    )
-    is_due = not is_provided(meal, hosted, items, stops)
-    day.part(kind).approved == (if is_due and receipts <= allowance { allowance } else { 0 })
-      and paid_by_receipts(meal, items)
-        == if is_due and receipts > allowance { receipts } else { 0 }
-  }
+  Dining { charges, tips, hosted, stops, policy } = dining
+  meal = DatedMeal { date: day.date, meal: kind }
+  allowance = earned(day.part(kind).claimed, day.date, stops, policy)
+  receipts = within_caps(
+    spent_on(meal, charges),
+    spent_on(meal, tips),
+    meal_cap_in(day.place, policy),
+    tip_cap_in(day.place, policy),
+  )
+  is_due = not is_provided(meal, hosted, items, stops)
+  day.part(kind).approved == (if is_due and receipts <= allowance { allowance } else { 0 })
+    and paid_by_receipts(meal, items) == if is_due and receipts > allowance { receipts } else { 0 }
+}
+
+pub spec fn pays_meals(allowances: [Allowance], items: [AssessedReceipt], dining: Dining) -> Bool {
+  every day in allowances, kind: Meal { pays_meal(day, kind, items, dining) }
 }
 
 // Each meal that isn't provided gets at least what it would if no tip were stated, and gains no
@@ -245,12 +253,9 @@ pub spec fn pays_meals(
 pub spec fn tips_only_add(
   allowances: [Allowance],
   items: [AssessedReceipt],
-  charges: [Charge],
-  tips: [Charge],
-  hosted: [DatedMeal],
-  stops: [Stop],
-  policy: Policy,
+  dining: Dining,
 ) -> Bool {
+  Dining { charges, tips, hosted, stops, policy } = dining
   every day in allowances, kind: Meal {
     meal = DatedMeal { date: day.date, meal: kind }
     untipped = max(

@@ -5,11 +5,10 @@ part detours
 
 import /src/allowances { Allowance }
 import /src/due {
-  Charge, Night, Route, cap_left, charges, direct_fare, for_stay, nights, pays_hotels, pays_meals,
-  pays_tickets, refuses_copies, share, tips_only_add, tips_within,
+  Charge, Dining, Night, Route, cap_left, charges, direct_fare, for_stay, nights, pays_hotels,
+  pays_meals, pays_tickets, refuses_copies, share, tips_only_add,
 }
 import /src/itinerary { Stop }
-import /src/meals { DatedMeal }
 import /src/policy { Policy }
 import /src/receipts { AssessedReceipt, Receipt }
 import /src/rules { Span }
@@ -221,17 +220,9 @@ proof fn paid_by_the_night(
 pub proof fn meals_keep_their_caps(
   allowances: [Allowance],
   items: [AssessedReceipt],
-  charges: [Charge],
-  stated: [Int],
-  hosted: [DatedMeal],
-  stops: [Stop],
-  policy: Policy,
+  dining: Dining,
 ) {
-  spec tips = tips_within(charges, stated)
-
-  require every tip in stated { tip >= 0 }
-  require pays_meals(allowances, items, charges, tips, hosted, stops, policy)
-
-  claim rules.keeps_meal_caps(allowances, items, policy)
-  claim tips_only_add(allowances, items, charges, tips, hosted, stops, policy)
+  require pays_meals(allowances, items, dining), every tip in dining.tips { tip.amount >= 0 }
+  claim rules.keeps_meal_caps(allowances, items, dining.policy)
+  claim tips_only_add(allowances, items, dining)
 }
