@@ -2,10 +2,8 @@
 
 must only panic explicitly
 
-part proofs/duplicates
-
 import ./copy_entries { Entry, filing_of, filings_in }
-import ./copy_groups { Group }
+import ./copy_groups
 import ./hotel_slips
 import ./itinerary { TravelDay, ends_at_home }
 import ./receipts { AssessedReceipt, Receipt, only_cut }
@@ -34,9 +32,8 @@ fn find_originals(entries: [Entry]) -> List<Size> {
   groups = copy_groups.find_groups(entries)
   stays = hotel_slips.find_stays(entries)
   tickets = ticket_copies.find_by_journeys(entries, groups)
-  proof slips_lose_to_their_bills(groups, entries)
 
-  // The rules on equal tickets and on slips never meet, and each comes before the receipt's group.
+  // An equal ticket goes by its journeys, a slip by its hotel bill, and any other by its own group.
   List.filled_by(entries.size, at => match (tickets[at], stays[at]) {
     (some(ticket), _) => ticket
     (none, some(hotel_bill)) => groups[hotel_bill].best

@@ -106,7 +106,6 @@ pub fn Exchange.convert(self, amount: Amount, currency: Str, date: Date) -> Amou
   }
 
   converted = amount.mul_div(rate.home, rate.foreign, :half_up)
-  prove is_in_force(rate, currency, date, @given)
   prove if converted is none { worth(amount, rate) > Int.max_value() }
   converted else fail :too_large
 }

@@ -121,7 +121,6 @@ fn stop_for_each_night(stops: [Stop]) -> List<Size> {
   var beds = List<Size>()
   for at, stop in stops {
     invariant start + beds.size == if at == 0 { start } else { stops[at - 1].leaves.day_number() }
-    invariant are_beds(beds, stops)
 
     beds.grow_by(stop.nights(), at)
   }

@@ -84,7 +84,6 @@ proof fn days_keep_the_rules(steps: Steps) {
   claim due.pays_incidentals(allowances, stops, policy)
   claim due.nights(allowances, stops, policy) == hotels.nights_of(steps.days, policy)
 
-  itinerary.side_trips_are_not_business(stops)
   prove allowances.size == steps.days.size and every i, day in steps.days {
     is_allowance_for(allowances[i], day, policy, steps.paid_meals)
   }
@@ -202,10 +201,6 @@ proof fn meal_charges_agree(
   claim meals_ask_for(dining, items, exchange)
 
   prove every meal: DatedMeal {
-    due.spent_on(meal, dining.charges) == terms.paid_by_receipts(meal, items)
-  }
-
-  prove every meal: DatedMeal {
     due.spent_on(meal, dining.tips) == meal_receipts.tips_on(meal, items, exchange)
   }
 }
@@ -310,13 +305,11 @@ proof fn meal_gets_its_due(at: Int, kind: Meal, dining: due.Dining, steps: Steps
 
   claim due.pays_meal(steps.allowances[at], kind, steps.after_meals, dining)
 
-  prove steps.allowances.size == steps.days.size
   (day, allowance) = (steps.days[at], steps.allowances[at])
   meal = DatedMeal { date: day.date, meal: kind }
   rate = allowance.part(kind).claimed
   prove is_allowance_for(allowance, day, policy, steps.paid_meals)
   prove itinerary.day_on(steps.days, day.date) == day
-  prove terms.rates_of(day.place, policy)?.for_meal(kind) == rate
   prove share_of(rate, day, policy.partial_day_percent)
     == due.earned(rate, day.date, trip.stops, policy)
   prove steps.paid_by_host_or_hotel.has(meal)

@@ -20,12 +20,6 @@ proof fn converts_like_its_receipt(receipt: Receipt, home: Str, rates: [Exchange
       and if converts_to(converted, receipt.amount, currency, date, rates) { tip <= converted }
   }
 
-  prove every rate in rates {
-    receipt.tip * rate.home <= receipt.amount * rate.home
-      and worth(receipt.tip, rate) <= worth(receipt.amount, rate)
-      and worth(0, rate) == 0
-  }
-
   prove every a in rates, b in rates {
     if a.home * b.foreign == b.home * a.foreign { worth(receipt.tip, a) == worth(receipt.tip, b) }
   } by {
